@@ -1,0 +1,15 @@
+// These tests run the real server on a simulated network, disk and clock. Each file in routes/ has
+// the scenes for its own routes, which use the helpers here.
+import server/scenarios { Reply, TestClient, anonymous, as_user, kill, start }
+
+// A scene begins on 2027-03-01, just after 09:00 UTC, and is given the manager.
+pub fn with_hotel(scene: fn(TestClient)) { with_server(() => scene(log_in("boss"))) }
+
+fn with_server(scene: fn()) {
+  scenarios.run(main, settings: ["MANAGER_NAME=boss", "MANAGER_PASSWORD=boss password"], scene)
+}
+
+pub fn log_in(name: Str) -> TestClient {
+  as_user(name)
+    .with_login(anonymous().post("/login", "name={name}&password={name}+password", :form))
+}

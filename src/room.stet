@@ -1,0 +1,26 @@
+// A room, and the steps that take it from one guest to the next.
+
+// Room numbers and features are compared by their spelling, so each has only one: "12a" and never
+// "12A".
+fn is_label(text: Str) -> Bool {
+  1 <= text.size <= 32 and text.bytes.all(c => c is 'a'..='z' | '0'..='9' | '_' | '-')
+}
+
+pub type RoomNumber = Text where is_label(it), "must be 1 to 32 of a-z, 0-9, _ and -"
+
+// Anything that a guest can be promised about one room, in the hotel's own words, such as "king",
+// "suite" or "roll_in_shower".
+pub type Feature = Text where is_label(it), "must be 1 to 32 of a-z, 0-9, _ and -"
+
+pub type Features = List<Feature> where it.size <= 32
+pub type Floor = Int where -20 <= it <= 300
+
+// How much work a room is to clean.
+pub type Points = Int where 1 <= it <= 100
+
+pub data Layout { floor: Floor, points: Points, features: Features }
+
+pub type Status = occupied
+
+// A new room counts as occupied, so that nothing happens to it until the desk posts a departure.
+pub data Room { layout: Layout, status: Status = :occupied }
