@@ -10,3 +10,7 @@ pub table Role | rank: Int {
 }
 
 pub type Manager = http.Staff<Text>
+
+pub fn role_of(rank: Int) -> Role {
+  Role.all.first_where(role => role.rank == rank) else panic("every account has one of the roles")
+}

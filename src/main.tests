@@ -1,5 +1,6 @@
 // These tests run the real server on a simulated network, disk and clock. Each file in routes/ has
 // the scenes for its own routes, which use the helpers here.
+import json
 import server/scenarios { Reply, TestClient, anonymous, as_user, kill, start }
 
 // A scene begins on 2027-03-01, just after 09:00 UTC, and is given the manager.
@@ -12,4 +13,11 @@ fn with_server(scene: fn()) {
 pub fn log_in(name: Str) -> TestClient {
   as_user(name)
     .with_login(anonymous().post("/login", "name={name}&password={name}+password", :form))
+}
+
+pub data Hired { id: Text, client: TestClient }
+
+pub fn hire(boss: TestClient, name: Str, role: Role) -> Hired {
+  form = json.object().put("name", name).put("password", "{name} password").put("role", role.name)
+  Hired { id: boss.post("/staff", form.finish()).text_at("id"), client: log_in(name) }
 }
