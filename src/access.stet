@@ -1,5 +1,7 @@
 // Who may do what. A handler names one of these callers as its first parameter.
-import server/http
+import error
+import server/http { SignedIn }
+import server/verbs
 
 // `rank` is the role's number in the accounts library, which saves it, so don't renumber them.
 pub table Role | rank: Int {
@@ -9,8 +11,33 @@ pub table Role | rank: Int {
   manager      | 3
 }
 
-pub type Manager = http.Staff<Text>
-
 pub fn role_of(rank: Int) -> Role {
   Role.all.first_where(role => role.rank == rank) else panic("every account has one of the roles")
+}
+
+// A manager can stand in for the desk or an inspector. Only attendants clean, so nobody inspects
+// their own work.
+pub table may_work_as(role: Role, job: Role) -> Bool {
+  :attendant | :attendant                      => true
+  :inspector | :inspector                      => true
+  :desk      | :desk                           => true
+  :manager   | :inspector or :desk or :manager => true
+  _          | _                               => false
+}
+
+fn permit(caller: SignedIn<Text>, job: Role) {
+  if not may_work_as(role_of(caller.role), job) { fail error.forbidden(code: "not_your_job") }
+}
+
+pub type AnyStaff = SignedIn<Text>
+pub type Manager = http.Staff<Text>
+
+pub check Desk { pub readonly by: SignedIn<Text> }
+
+pub Desk is verbs.Caller<Text> {
+  checks = ["desk"]
+  fn admit(take by: SignedIn<Text>, _given: (), edit _tx: verbs.NoDatabase) -> Desk {
+    permit(by, :desk)
+    Desk { by }
+  }
 }

@@ -21,3 +21,9 @@ pub fn hire(boss: TestClient, name: Str, role: Role) -> Hired {
   form = json.object().put("name", name).put("password", "{name} password").put("role", role.name)
   Hired { id: boss.post("/staff", form.finish()).text_at("id"), client: log_in(name) }
 }
+
+// Adds a room of 3 points. Its floor is its number's hundreds.
+pub fn add_room(boss: TestClient, number: Int, features: [Text]) {
+  form = json.object().put("floor", number / 100).put("points", 3).put("features", features)
+  expect boss.put("/rooms/{number}", form.finish()).status() == 200
+}

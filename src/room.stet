@@ -20,7 +20,18 @@ pub type Points = Int where 1 <= it <= 100
 
 pub data Layout { floor: Floor, points: Points, features: Features }
 
-pub type Status = occupied
+// Why a room is in the queue.
+pub type Reason = departure
+
+pub type Status =
+  | occupied
+  | queued(from: Moment, reason: Reason)  // Its door stays closed until `from`.
 
 // A new room counts as occupied, so that nothing happens to it until the desk posts a departure.
 pub data Room { layout: Layout, status: Status = :occupied }
+
+// Posting a departure again moves its time, as for a late checkout.
+pub fn Room.post_departure(edit self, at: Moment) { @status = :queued(at, :departure) }
+
+// The guest is staying after all.
+pub fn Room.cancel_departure(edit self) { @status = :occupied }

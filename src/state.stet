@@ -1,24 +1,36 @@
 // The stored data, and the rules that every change to it has to pass.
 import server/saved_state { Tx }
 import server/store
+import ./refusal { Refusal }
 import ./room { Room }
 
 const max_rooms = 3_000
 
 pub type State {
   pub rooms: store.Table<Text, Room> = store.Table(),  // by number
+
+  // Connecting doors, by the rooms on either side. Each is here twice, once from each side.
+  pub doors: store.Table<(Text, Text), ()> = store.Table(),
 }
 
 pub State is store.Tables
 
 pub const database = saved_state.Database<State>.new()
 
+pub fn State.room(self, number: Str) -> Room {
+  @rooms.get(number) else fail Refusal.no_such_room.error()
+}
+
 pub State is saved_state.Stored {
   keeps_members = true
 
-  fn rules(_before: State, after: State, edit tx: Tx) {
+  fn rules(before: State, after: State, edit tx: Tx) {
     // A new table won't compile until it's listed here.
-    State { rooms } = after
+    State { rooms, doors } = after
+
+    two_sided =
+      doors.all_changes(before.doors, ((a, b), _, _) => doors.has((a, b)) == doors.has((b, a)))
+    tx.guard_rule("a door connects both ways", two_sided)
 
     tx.guard_rule(
       "the rooms are within quota",

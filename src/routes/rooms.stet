@@ -1,22 +1,115 @@
-// The routes that describe the building.
+// The routes for rooms, their doors and their departures.
 import json { Json }
 import server/http { Request, Response }
 import server/verbs { Verbs }
-import /src/access { Manager }
-import /src/room { Features, Floor, Layout, Points, Room, RoomNumber }
-import /src/state { database }
+import /src/access { AnyStaff, Desk, Manager }
+import /src/building
+import /src/room { Features, Floor, Layout, Points, Reason, RoomNumber }
+import /src/state { database, State }
 
-pub fn add_routes(edit router: http.Router<Text>) { router.write("PUT /rooms/:number", put_room) }
+pub fn add_routes(edit router: http.Router<Text>) {
+  router.read("GET /rooms", list_rooms)
+  router.read("GET /rooms/:number", show_room)
+  router.write("PUT /rooms/:number", put_room)
+  router.write("DELETE /rooms/:number", remove_room)
+  router.write("PUT /rooms/:number/doors/:other", add_door)
+  router.write("DELETE /rooms/:number/doors/:other", remove_door)
+  router.write("PUT /rooms/:number/departure", post_departure)
+  router.write("DELETE /rooms/:number/departure", cancel_departure)
+}
+
+// All staff see this, so it says nothing about guests.
+data RoomView is Json {
+  number: Text,
+  floor: Int,
+  points: Int,
+  features: Features,
+  connects_to: List<Text>,
+  status: Text,
+  reason: Reason? = none,
+  from: Moment? = none,
+}
+
+fn view_of(state: State, number: Str) -> RoomView {
+  room = state.room(number)
+  Layout { floor, points, features } = room.layout
+  connects_to = building.neighbors(state, number)
+  view = RoomView { number, floor, points, features, connects_to, status: "occupied" }
+  match room.status {
+    :occupied => view
+    :queued(from, reason) => RoomView { ..view, status: "queued", from, reason }
+  }
+}
+
+pub fn room_reply(state: State, number: Str) -> Response {
+  http.json_of(200, view_of(state, number))
+}
+
+data RoomList is Json { rooms: List<RoomView> }
+
+fn list_rooms(_: AnyStaff, request: Request) -> RoomList {
+  database.read(request, state => {
+    RoomList { rooms: state.rooms.all().keys().map(number => view_of(state, number)) }
+  })
+}
+
+fn show_room(_: AnyStaff, request: Request, number: RoomNumber) -> RoomView {
+  database.read(request, state => view_of(state, number))
+}
 
 data LayoutForm is Json { floor: Floor, points: Points, features: Features }
-
-data RoomView is Json { number: Text, floor: Int, points: Int, features: Features, status: Text }
 
 fn put_room(caller: Manager, request: Request, number: RoomNumber, form: LayoutForm) -> Response {
   LayoutForm { floor, points, features } = form
   database.write(request, caller, (state, _) => {
-    room = Room { layout: Layout { floor, points, features } }
+    building.set_layout(edit state, number, Layout { floor, points, features })
+    room_reply(state, number)
+  })
+}
+
+fn remove_room(caller: Manager, request: Request, number: RoomNumber) -> Response {
+  database.write(request, caller, (state, _) => {
+    building.remove_room(edit state, number)
+    http.empty(204)
+  })
+}
+
+fn add_door(caller: Manager, request: Request, number: RoomNumber, other: RoomNumber) -> Response {
+  database.write(request, caller, (state, _) => {
+    building.connect(edit state, number, other)
+    room_reply(state, number)
+  })
+}
+
+fn remove_door(
+  caller: Manager,
+  request: Request,
+  number: RoomNumber,
+  other: RoomNumber,
+) -> Response {
+  database.write(request, caller, (state, _) => {
+    building.disconnect(edit state, number, other)
+    room_reply(state, number)
+  })
+}
+
+// With no time, the guest has just left.
+data Departure is Json { at: Moment? }
+
+fn post_departure(desk: Desk, request: Request, number: RoomNumber, form: Departure) -> Response {
+  database.write(request, desk.by, (state, tx) => {
+    var room = state.room(number)
+    room.post_departure(form.at else tx.now)
     state.rooms.put(number, room)
-    http.json_of(200, RoomView { number, floor, points, features, status: room.status.name })
+    room_reply(state, number)
+  })
+}
+
+fn cancel_departure(desk: Desk, request: Request, number: RoomNumber) -> Response {
+  database.write(request, desk.by, (state, _) => {
+    var room = state.room(number)
+    room.cancel_departure()
+    state.rooms.put(number, room)
+    room_reply(state, number)
   })
 }
