@@ -27,3 +27,18 @@ pub fn add_room(boss: TestClient, number: Int, features: [Text]) {
   form = json.object().put("floor", number / 100).put("points", 3).put("features", features)
   expect boss.put("/rooms/{number}", form.finish()).status() == 200
 }
+
+// A shift of eight hours from now.
+pub fn shift_form(attendant: Str, max_points: Int) -> Text {
+  json.object()
+    .put("attendant", attendant)
+    .put("ends_at", Clock.now() + 8h)
+    .put("max_points", max_points)
+    .finish()
+}
+
+pub fn put_on_shift(boss: TestClient, name: Str, max_points: Int) -> Hired {
+  attendant = hire(boss, name, :attendant)
+  expect boss.post("/shifts", shift_form(attendant.id, max_points)).status() == 201
+  attendant
+}

@@ -1,10 +1,16 @@
 // Each reason that the hotel has to refuse a request. A case's name is the reply's "error".
 import error
 
-pub table Refusal | status: u16 | message: error.Sentence {
-  no_such_room    | 404         | "There's no such room."
-  door_to_itself  | 400         | "A room can't connect to itself."
-  too_many_doors  | 409         | "A room can have at most two connecting doors."
+pub table Refusal   | status: u16 | message: error.Sentence {
+  no_such_room      | 404         | "There's no such room."
+  door_to_itself    | 400         | "A room can't connect to itself."
+  too_many_doors    | 409         | "A room can have at most two connecting doors."
+  no_such_attendant | 404         | "There's no such attendant."
+  no_shift          | 404         | "That attendant has no shift."
+  empty_shift       | 400         | "A shift has to end after it starts, and in the future."
+  shift_not_over    | 409         | "That attendant's last shift isn't over."
+  still_cleaning    | 409         | "That attendant is still cleaning a room."
+  over_points       | 409         | "That would be more points than the shift allows."
 }
 
 pub fn Refusal.error(self) -> error.Error { error.new(@status, @message, code: "{self}") }

@@ -1,16 +1,21 @@
 // The stored data, and the rules that every change to it has to pass.
 import server/saved_state { Tx }
 import server/store
+import ./shift { Shift }
 import ./refusal { Refusal }
 import ./room { Room }
 
 const max_rooms = 3_000
+const max_shifts = 1_000
 
 pub type State {
   pub rooms: store.Table<Text, Room> = store.Table(),  // by number
 
   // Connecting doors, by the rooms on either side. Each is here twice, once from each side.
   pub doors: store.Table<(Text, Text), ()> = store.Table(),
+
+  // Each attendant's latest shift, by their id.
+  pub shifts: store.Table<Text, Shift> = store.Table(),
 }
 
 pub State is store.Tables
@@ -21,12 +26,16 @@ pub fn State.room(self, number: Str) -> Room {
   @rooms.get(number) else fail Refusal.no_such_room.error()
 }
 
+pub fn State.shift(self, attendant: Str) -> Shift {
+  @shifts.get(attendant) else fail Refusal.no_shift.error()
+}
+
 pub State is saved_state.Stored {
   keeps_members = true
 
   fn rules(before: State, after: State, edit tx: Tx) {
     // A new table won't compile until it's listed here.
-    State { rooms, doors } = after
+    State { rooms, doors, shifts } = after
 
     two_sided =
       doors.all_changes(before.doors, ((a, b), _, _) => doors.has((a, b)) == doors.has((b, a)))
@@ -36,6 +45,12 @@ pub State is saved_state.Stored {
       "the rooms are within quota",
       rooms.size() <= max_rooms,
       message: "There are too many rooms.",
+    )
+
+    tx.guard_rule(
+      "the shifts are within quota",
+      shifts.size() <= max_shifts,
+      message: "There are too many attendants.",
     )
   }
 }

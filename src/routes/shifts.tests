@@ -1,0 +1,33 @@
+import server/scenarios { wait }
+import /src/main { hire, put_on_shift, shift_form, with_hotel }
+
+with scenarios
+
+test "only an attendant is given a shift, and one at a time" {
+  with_hotel(boss => {
+    dee = hire(boss, "dee", :desk)
+    expect boss.post("/shifts", shift_form(dee.id, 9)).text_at("error") == "no_such_attendant"
+
+    ann = put_on_shift(boss, "ann", 9)
+    expect boss.post("/shifts", shift_form(ann.id, 12)).text_at("error") == "shift_not_over"
+    wait(8h)
+    expect boss.post("/shifts", shift_form(ann.id, 12)).status() == 201
+    expect ann.client.get("/shifts").int_at("shifts.0.max_points") == 12
+  })
+}
+
+test "a shift that's already over is refused" {
+  with_hotel(boss => {
+    form = shift_form(hire(boss, "ann", :attendant).id, 9)
+    wait(9h)
+    expect boss.post("/shifts", form).text_at("error") == "empty_shift"
+  })
+}
+
+test "only a manager changes a shift's points" {
+  with_hotel(boss => {
+    ann = put_on_shift(boss, "ann", 9)
+    expect ann.client.patch("/shifts/{ann.id}", `{"max_points":3}`).status() == 403
+    expect boss.patch("/shifts/{ann.id}", `{"max_points":3}`).int_at("max_points") == 3
+  })
+}
