@@ -1,0 +1,111 @@
+// Which room an attendant should clean next. Each consideration is priced in minutes, and the
+// cheapest room wins. So a trip that costs 25 is worth making for a room that's needed more than 25
+// minutes sooner.
+import /src/room { Floor, Points }
+import /src/shift { time_to_clean }
+
+// Who a room is being cleaned for.
+pub type Demand = in_lobby(since: Moment) | arriving(at: Moment) | nobody
+
+// A room in the queue.
+pub data Chore { room: Text, floor: Floor, points: Points, opens_at: Moment, demand: Demand }
+
+// An attendant who is asking for a room.
+pub data Asker {
+  floor: Floor?,
+  points_left: Int,
+  is_busier_than_crew: Bool,  // They've used more of their allowance than the crew has of its own.
+}
+
+const longest_slack = 480
+const unwanted_cost = 600  // more than any room that's wanted, however far away or heavy
+const floor_change_cost = 20
+const cost_per_floor = 5
+const longest_trip_cost = 60
+const cost_per_point = 2
+const heaviest_room_cost = 20
+
+pub fn Asker.can_take(self, chore: Chore, now: Moment) -> Bool {
+  claim result == (chore.opens_at <= now and chore.points <= @points_left)
+
+  chore.opens_at <= now and chore.points <= @points_left
+}
+
+// Returns the position of the room that they should clean.
+pub fn choose(chores: [Chore], asker: Asker, now: Moment) -> Size? {
+  claim if result is some(at) { at < chores.size and asker.can_take(chores[at], now) }
+
+  // Nobody stands idle while there's a room that they could clean.
+  claim if result is none {
+    every chore in chores { not asker.can_take(chore, now) }
+  }
+
+  // Nobody is left in the lobby to save an attendant a trip.
+  claim if result is some(at) and chores[at].demand is not :in_lobby(_) {
+    every chore in chores {
+      not (chore.demand is :in_lobby(_) and asker.can_take(chore, now))
+    }
+  }
+
+  cheapest(chores, asker, now, lobby_only: true)
+    else cheapest(chores, asker, now, lobby_only: false)
+}
+
+// A tie goes to the earlier chore.
+fn cheapest(chores: [Chore], asker: Asker, now: Moment, lobby_only: Bool) -> Size? {
+  var best: Size? = none, best_cost = 0
+  for at, chore in chores {
+    if not asker.can_take(chore, now) or (lobby_only and chore.demand is not :in_lobby(_)) {
+      continue
+    }
+
+    cost = slack(chore, now) + trip_cost(asker.floor, chore.floor) + load_cost(asker, chore.points)
+    if best is none or cost < best_cost {
+      best = at
+      best_cost = cost
+    }
+  }
+
+  best
+}
+
+// How many minutes the room can wait before it has to be started. For a party in the lobby it's
+// negative, by as long as they've waited. A party that's overdue but isn't here gains nothing by
+// it.
+fn slack(chore: Chore, now: Moment) -> Int {
+  match chore.demand {
+    :in_lobby(since) => (since - now) / 1m
+    :arriving(at) => ((at - now - time_to_clean(chore.points)) / 1m).clamp(0, longest_slack)
+    :nobody => unwanted_cost
+  }
+}
+
+fn trip_cost(from: Floor?, to: Floor) -> Int {
+  floors = (to - (from else return 0)).abs()
+  if floors == 0 {
+    0
+  } else {
+    min(floor_change_cost + cost_per_floor * floors, longest_trip_cost)
+  }
+}
+
+// Steers heavy rooms to those who have done the least so far.
+fn load_cost(asker: Asker, points: Points) -> Int {
+  weight = min(cost_per_point * points, heaviest_room_cost)
+  if asker.is_busier_than_crew { weight } else { -weight }
+}
+
+// The points assigned and allowed, for one attendant or for all who are on shift.
+pub data Workload { assigned: Int = 0, allowed: Int = 0 }
+
+pub fn Workload.add(edit self, other: Workload) {
+  @assigned += other.assigned
+  @allowed += other.allowed
+}
+
+pub fn Asker.new(floor: Floor?, own: Workload, crew: Workload) -> Asker {
+  claim result.points_left == own.allowed - own.assigned
+
+  is_busier_than_crew = own.assigned * crew.allowed > crew.assigned * own.allowed
+  Asker { floor, points_left: own.allowed - own.assigned, is_busier_than_crew }
+}
