@@ -41,3 +41,13 @@ pub Desk is verbs.Caller<Text> {
     Desk { by }
   }
 }
+
+pub check Attendant { pub readonly by: SignedIn<Text> }
+
+pub Attendant is verbs.Caller<Text> {
+  checks = ["attendant"]
+  fn admit(take by: SignedIn<Text>, _given: (), edit _tx: verbs.NoDatabase) -> Attendant {
+    permit(by, :attendant)
+    Attendant { by }
+  }
+}

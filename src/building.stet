@@ -13,7 +13,7 @@ pub fn set_layout(edit state: State, number: Str, layout: Layout) {
 }
 
 pub fn remove_room(edit state: State, number: Str) {
-  _ = state.room(number)
+  if state.room(number).status is :cleaning(_) { fail Refusal.still_cleaning.error() }
   for other in neighbors(state, number) { disconnect(edit state, number, other) }
   state.rooms.remove(number)
 }

@@ -1,7 +1,11 @@
-// The changes that involve attendants' shifts.
+// Sending attendants to rooms, and what they report back. These changes keep a room and its
+// attendant's shift in step.
+import ./room { Status }
 import ./refusal { Refusal }
-import ./shift { Shift, Terms }
+import ./shift { Job, Shift, Terms }
 import ./state { State }
+
+const revisit_after = 30m
 
 // A new shift starts from no points, so it can only replace one that's over.
 pub fn add_shift(edit state: State, attendant: Str, terms: Terms, now: Moment) {
@@ -12,4 +16,47 @@ pub fn add_shift(edit state: State, attendant: Str, terms: Terms, now: Moment) {
   }
 
   state.shifts.put(attendant, Shift(terms))
+}
+
+// The planner only proposes a room. This is what decides that the attendant may have it.
+pub fn assign(edit state: State, attendant: Str, number: Str, now: Moment) {
+  var shift = state.shift(attendant), room = state.room(number)
+  if not shift.is_on(now) { fail Refusal.off_shift.error() }
+  if not (room.status is :queued(from, _) and from <= now) {
+    panic("the planner offers only open rooms")
+  }
+
+  shift.assign(Job { room: number, points: room.layout.points, started_at: now }, room.layout.floor)
+  room.status = :cleaning(attendant)
+  state.shifts.put(attendant, shift)
+  state.rooms.put(number, room)
+}
+
+pub type Report = cleaned | do_not_disturb | handed_back
+
+pub fn report(edit state: State, attendant: Str, number: Str, outcome: Report, now: Moment) {
+  :cleaning(assigned) = state.room(number).status else fail Refusal.not_being_cleaned.error()
+  if assigned != attendant { fail Refusal.not_your_room.error() }
+
+  move_on(edit state, number, match outcome {
+    :cleaned => :cleaned(now)
+    :do_not_disturb => :queued(now + revisit_after, :do_not_disturb)
+    :handed_back => :queued(now, :handed_back)
+  })
+}
+
+// The guest is staying after all. This works at any step, so that their room isn't given away.
+pub fn cancel_departure(edit state: State, number: Str) { move_on(edit state, number, :occupied) }
+
+// Gives a room its next status, and frees whoever was cleaning it.
+fn move_on(edit state: State, number: Str, status: Status) {
+  var room = state.room(number)
+  if room.status is :cleaning(attendant) {
+    var shift = state.shift(attendant)
+    if status is :cleaned(_) { shift.finish_job() } else { shift.drop_job() }
+    state.shifts.put(attendant, shift)
+  }
+
+  room.status = status
+  state.rooms.put(number, room)
 }

@@ -8,6 +8,7 @@ import server/config
 import server/http
 import server/members
 import server/saved_state
+import ./routes/cleaning
 import ./routes/shifts
 import ./access { Role }
 import ./routes/accounts
@@ -18,6 +19,7 @@ fn add_routes(edit router: http.Router<Text>) {
   accounts.add_routes(edit router)
   rooms.add_routes(edit router)
   shifts.add_routes(edit router)
+  cleaning.add_routes(edit router)
   router.health("/healthz", () => true)
 }
 

@@ -42,3 +42,19 @@ pub fn put_on_shift(boss: TestClient, name: Str, max_points: Int) -> Hired {
   expect boss.post("/shifts", shift_form(attendant.id, max_points)).status() == 201
   attendant
 }
+
+pub fn add_dirty_room(boss: TestClient, number: Int, features: [Text]) {
+  add_room(boss, number, features)
+  expect boss.put("/rooms/{number}/departure", `{}`).status() == 200
+}
+
+pub fn Hired.ask(self) -> Reply { @client.post("/next-room", "") }
+
+pub fn Hired.next_room(self) -> Text { @ask().text_at("room.number") }
+
+// Returns the room that they were given.
+pub fn Hired.clean_next_room(self) -> Text {
+  number = @next_room()
+  expect @client.post("/rooms/{number}/cleaned", "").text_at("status") == "cleaned"
+  number
+}

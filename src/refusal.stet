@@ -9,8 +9,12 @@ pub table Refusal   | status: u16 | message: error.Sentence {
   no_shift          | 404         | "That attendant has no shift."
   empty_shift       | 400         | "A shift has to end after it starts, and in the future."
   shift_not_over    | 409         | "That attendant's last shift isn't over."
-  still_cleaning    | 409         | "That attendant is still cleaning a room."
+  still_cleaning    | 409         | "The attendant has to finish their room or hand it back first."
   over_points       | 409         | "That would be more points than the shift allows."
+  off_shift         | 409         | "Your shift hasn't started, or it's over."
+  already_vacated   | 409         | "That room is being cleaned, or has been."
+  not_being_cleaned | 409         | "Nobody is cleaning that room."
+  not_your_room     | 403         | "Another attendant is cleaning that room."
 }
 
 pub fn Refusal.error(self) -> error.Error { error.new(@status, @message, code: "{self}") }

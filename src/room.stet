@@ -1,4 +1,5 @@
 // A room, and the steps that take it from one guest to the next.
+import ./refusal { Refusal }
 
 // Room numbers and features are compared by their spelling, so each has only one: "12a" and never
 // "12A".
@@ -21,17 +22,22 @@ pub type Points = Int where 1 <= it <= 100
 pub data Layout { floor: Floor, points: Points, features: Features }
 
 // Why a room is in the queue.
-pub type Reason = departure
+pub type Reason = departure | do_not_disturb | handed_back
 
 pub type Status =
   | occupied
   | queued(from: Moment, reason: Reason)  // Its door stays closed until `from`.
+  | cleaning(attendant: Text)
+  | cleaned(at: Moment)
 
 // A new room counts as occupied, so that nothing happens to it until the desk posts a departure.
 pub data Room { layout: Layout, status: Status = :occupied }
 
 // Posting a departure again moves its time, as for a late checkout.
-pub fn Room.post_departure(edit self, at: Moment) { @status = :queued(at, :departure) }
+pub fn Room.post_departure(edit self, at: Moment) {
+  if @status is not :occupied and @status is not :queued(_, _) {
+    fail Refusal.already_vacated.error()
+  }
 
-// The guest is staying after all.
-pub fn Room.cancel_departure(edit self) { @status = :occupied }
+  @status = :queued(at, :departure)
+}

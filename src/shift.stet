@@ -49,3 +49,13 @@ pub fn Shift.assign(edit self, job: Job, floor: Floor) {
   @job = job
   @floor = floor
 }
+
+pub fn Shift.finish_job(edit self) {
+  claim @points_assigned() == (old self).points_assigned()
+
+  @points_done = @points_assigned()
+  @job = none
+}
+
+// A room that wasn't cleaned doesn't count toward the shift's points.
+pub fn Shift.drop_job(edit self) { @job = none }

@@ -2,6 +2,7 @@
 import json { Json }
 import server/http { Request, Response }
 import server/verbs { Verbs }
+import /src/housekeeping
 import /src/access { AnyStaff, Desk, Manager }
 import /src/building
 import /src/room { Features, Floor, Layout, Points, Reason, RoomNumber }
@@ -19,7 +20,7 @@ pub fn add_routes(edit router: http.Router<Text>) {
 }
 
 // All staff see this, so it says nothing about guests.
-data RoomView is Json {
+pub data RoomView is Json {
   number: Text,
   floor: Int,
   points: Int,
@@ -28,9 +29,10 @@ data RoomView is Json {
   status: Text,
   reason: Reason? = none,
   from: Moment? = none,
+  attendant: Text? = none,
 }
 
-fn view_of(state: State, number: Str) -> RoomView {
+pub fn view_of(state: State, number: Str) -> RoomView {
   room = state.room(number)
   Layout { floor, points, features } = room.layout
   connects_to = building.neighbors(state, number)
@@ -38,6 +40,8 @@ fn view_of(state: State, number: Str) -> RoomView {
   match room.status {
     :occupied => view
     :queued(from, reason) => RoomView { ..view, status: "queued", from, reason }
+    :cleaning(attendant) => RoomView { ..view, status: "cleaning", attendant }
+    :cleaned(_) => RoomView { ..view, status: "cleaned" }
   }
 }
 
@@ -107,9 +111,7 @@ fn post_departure(desk: Desk, request: Request, number: RoomNumber, form: Depart
 
 fn cancel_departure(desk: Desk, request: Request, number: RoomNumber) -> Response {
   database.write(request, desk.by, (state, _) => {
-    var room = state.room(number)
-    room.cancel_departure()
-    state.rooms.put(number, room)
+    housekeeping.cancel_departure(edit state, number)
     room_reply(state, number)
   })
 }

@@ -1,0 +1,81 @@
+import tasks
+import server/scenarios { wait }
+import /src/main { add_dirty_room, hire, put_on_shift, with_hotel }
+
+with scenarios
+
+test "an attendant is given rooms until their points run out" {
+  with_hotel(boss => {
+    ann = put_on_shift(boss, "ann", 8)
+    expect ann.ask().text_at("answer") == "nothing_to_clean"
+    for number in 101..=103 { add_dirty_room(boss, number, []) }
+
+    expect ann.next_room() == "101"
+    expect ann.clean_next_room() == "101"
+    expect ann.clean_next_room() == "102"
+    expect ann.ask().text_at("answer") == "out_of_points"
+
+    expect boss.patch("/shifts/{ann.id}", `{"max_points":5}`).text_at("error") == "over_points"
+    expect boss.patch("/shifts/{ann.id}", `{"max_points":9}`).int_at("points_assigned") == 6
+    expect ann.next_room() == "103"
+  })
+}
+
+test "nobody is given a room outside their shift" {
+  with_hotel(boss => {
+    add_dirty_room(boss, 101, [])
+    expect hire(boss, "bo", :attendant).ask().text_at("error") == "no_shift"
+    ann = put_on_shift(boss, "ann", 9)
+    wait(8h)
+    expect ann.ask().text_at("error") == "off_shift"
+  })
+}
+
+test "a room marked do not disturb costs no points, and is revisited after half an hour" {
+  with_hotel(boss => {
+    for number in 101..=102 { add_dirty_room(boss, number, []) }
+    ann = put_on_shift(boss, "ann", 6)
+    expect ann.next_room() == "101"
+    marked = ann.client.post("/rooms/101/do-not-disturb", "")
+    expect marked.text_at("reason") == "do_not_disturb"
+    expect ann.clean_next_room() == "102"
+
+    wait(29m)
+    expect ann.ask().text_at("ask_again_at") == marked.text_at("from")
+    wait(1m)
+    expect ann.next_room() == "101"
+  })
+}
+
+test "only its attendant reports on a room, and one that's handed back goes to the next" {
+  with_hotel(boss => {
+    add_dirty_room(boss, 101, [])
+    (ann, bo) = (put_on_shift(boss, "ann", 9), put_on_shift(boss, "bo", 9))
+    expect ann.client.post("/rooms/101/cleaned", "").text_at("error") == "not_being_cleaned"
+    expect ann.next_room() == "101"
+    expect bo.client.post("/rooms/101/cleaned", "").text_at("error") == "not_your_room"
+    expect boss.delete("/rooms/101").text_at("error") == "still_cleaning"
+    expect ann.client.post("/rooms/101/hand-back", "").status() == 200
+    expect bo.next_room() == "101"
+  })
+}
+
+test "calling off a departure frees the attendant who was sent there" {
+  with_hotel(boss => {
+    for number in 101..=102 { add_dirty_room(boss, number, []) }
+    ann = put_on_shift(boss, "ann", 3)
+    expect ann.next_room() == "101"
+    expect boss.put("/rooms/101/departure", `{}`).text_at("error") == "already_vacated"
+    expect boss.delete("/rooms/101/departure").text_at("status") == "occupied"
+    expect ann.next_room() == "102"
+  })
+}
+
+test "attendants who ask at the same time, and twice each, get one room each" {
+  with_hotel(boss => {
+    for number in 101..=104 { add_dirty_room(boss, number, []) }
+    crew = [put_on_shift(boss, "ann", 9), put_on_shift(boss, "bo", 9)]
+    given = simulate(only: [], () => tasks.map_index(4, i => crew[i % 2].next_room()))
+    expect given[0] == given[2] and given[1] == given[3] and given[0] != given[1]
+  })
+}
