@@ -45,6 +45,18 @@ pub fn report(edit state: State, attendant: Str, number: Str, outcome: Report, n
   })
 }
 
+// Puts whatever room an attendant has back in the queue.
+pub fn take_back_room(edit state: State, attendant: Str, now: Moment) {
+  if state.shifts.get(attendant)?.job is some(job) {
+    report(edit state, attendant, job.room, :handed_back, now)
+  }
+}
+
+pub fn remove_attendant(edit state: State, attendant: Str, now: Moment) {
+  take_back_room(edit state, attendant, now)
+  state.shifts.remove(attendant)
+}
+
 // The guest is staying after all. This works at any step, so that their room isn't given away.
 pub fn cancel_departure(edit state: State, number: Str) { move_on(edit state, number, :occupied) }
 

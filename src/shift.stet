@@ -59,3 +59,8 @@ pub fn Shift.finish_job(edit self) {
 
 // A room that wasn't cleaned doesn't count toward the shift's points.
 pub fn Shift.drop_job(edit self) { @job = none }
+
+// When to give up on a room that its attendant went home without reporting.
+pub fn Shift.abandoned_at(self) -> Moment? {
+  @job.map(job => max(@terms.ends_at, job.expected_end()) + 1h)
+}

@@ -8,6 +8,12 @@ import ./room { Room }
 const max_rooms = 3_000
 const max_shifts = 1_000
 
+pub data ShiftIndexes { abandoned: store.Due }
+
+pub ShiftIndexes is store.Indexes<Text, Shift> {
+  fn add_keys(edit self, _attendant: Text, shift: Shift) { @abandoned.add(shift.abandoned_at()) }
+}
+
 pub type State {
   pub rooms: store.Table<Text, Room> = store.Table(),  // by number
 
@@ -15,7 +21,7 @@ pub type State {
   pub doors: store.Table<(Text, Text), ()> = store.Table(),
 
   // Each attendant's latest shift, by their id.
-  pub shifts: store.Table<Text, Shift> = store.Table(),
+  pub shifts: store.Table<Text, Shift, store.InMemory, ShiftIndexes> = store.Table(),
 }
 
 pub State is store.Tables

@@ -4,6 +4,7 @@ import server/account
 import server/http { Anyone, NoLimit, Request, Response, SignedIn }
 import server/members { Member }
 import server/verbs { Verbs }
+import /src/housekeeping
 import /src/access { Manager, Role }
 import /src/state { database }
 
@@ -62,8 +63,9 @@ fn add_staff(caller: Manager, request: Request, form: NewStaff) -> Response {
 }
 
 fn remove_staff(caller: Manager, request: Request, id: Str) -> Response {
-  database.write(request, caller, (_, tx) => {
+  database.write(request, caller, (state, tx) => {
     members.remove_account(edit tx, id, members.as_staff(caller), database)
+    housekeeping.remove_attendant(edit state, id, tx.now)
     http.empty(204)
   })
 }

@@ -79,3 +79,18 @@ test "attendants who ask at the same time, and twice each, get one room each" {
     expect given[0] == given[2] and given[1] == given[3] and given[0] != given[1]
   })
 }
+
+test "a room goes back in the queue if its attendant goes home or is removed" {
+  with_hotel(boss => {
+    add_dirty_room(boss, 101, [])
+    expect put_on_shift(boss, "ann", 9).next_room() == "101"
+    wait(8h + 59m)
+    bo = put_on_shift(boss, "bo", 9)
+    expect bo.ask().text_at("answer") == "nothing_to_clean"
+    wait(2m)
+    expect bo.next_room() == "101"
+
+    expect boss.delete("/staff/{bo.id}").status() == 204
+    expect put_on_shift(boss, "cy", 9).next_room() == "101"
+  })
+}

@@ -1,6 +1,7 @@
 // The routes for attendants' shifts. A shift goes by its attendant's id.
 import json { Json }
 import server/http { Request, Response }
+import server/jobs
 import server/verbs { Verbs }
 import /src/access { AnyStaff, Manager, Role }
 import /src/housekeeping
@@ -12,6 +13,14 @@ pub fn add_routes(edit router: http.Router<Text>) {
   router.read("GET /shifts", list_shifts)
   router.write("POST /shifts", add_shift)
   router.write("PATCH /shifts/:id", amend_shift)
+
+  router.background(() => {
+    jobs.when_due(
+      database,
+      state => state.shifts.times(it => it.abandoned),
+      (state, tx, attendant) => { housekeeping.take_back_room(edit state, attendant, tx.now) },
+    )
+  })
 }
 
 data ShiftView is Json {
