@@ -51,3 +51,13 @@ pub Attendant is verbs.Caller<Text> {
     Attendant { by }
   }
 }
+
+pub check Inspector { pub readonly by: SignedIn<Text> }
+
+pub Inspector is verbs.Caller<Text> {
+  checks = ["inspector"]
+  fn admit(take by: SignedIn<Text>, _given: (), edit _tx: verbs.NoDatabase) -> Inspector {
+    permit(by, :inspector)
+    Inspector { by }
+  }
+}

@@ -26,7 +26,10 @@ pub fn assign(edit state: State, attendant: Str, number: Str, now: Moment) {
     panic("the planner offers only open rooms")
   }
 
-  shift.assign(Job { room: number, points: room.layout.points, started_at: now }, room.layout.floor)
+  shift.assign(
+    Job { room: number, points: room.points_to_clean(), started_at: now },
+    room.layout.floor,
+  )
   room.status = :cleaning(attendant)
   state.shifts.put(attendant, shift)
   state.rooms.put(number, room)

@@ -8,6 +8,7 @@ import server/config
 import server/http
 import server/members
 import server/saved_state
+import ./routes/inspections
 import ./routes/cleaning
 import ./routes/shifts
 import ./access { Role }
@@ -20,6 +21,7 @@ fn add_routes(edit router: http.Router<Text>) {
   rooms.add_routes(edit router)
   shifts.add_routes(edit router)
   cleaning.add_routes(edit router)
+  inspections.add_routes(edit router)
   router.health("/healthz", () => true)
 }
 

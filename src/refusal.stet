@@ -15,6 +15,7 @@ pub table Refusal   | status: u16 | message: error.Sentence {
   already_vacated   | 409         | "That room is being cleaned, or has been."
   not_being_cleaned | 409         | "Nobody is cleaning that room."
   not_your_room     | 403         | "Another attendant is cleaning that room."
+  not_cleaned       | 409         | "That room isn't waiting for an inspection."
 }
 
 pub fn Refusal.error(self) -> error.Error { error.new(@status, @message, code: "{self}") }

@@ -22,16 +22,28 @@ pub type Points = Int where 1 <= it <= 100
 pub data Layout { floor: Floor, points: Points, features: Features }
 
 // Why a room is in the queue.
-pub type Reason = departure | do_not_disturb | handed_back
+pub type Reason = departure | do_not_disturb | handed_back | returned
 
 pub type Status =
   | occupied
   | queued(from: Moment, reason: Reason)  // Its door stays closed until `from`.
   | cleaning(attendant: Text)
-  | cleaned(at: Moment)
+  | cleaned(at: Moment)  // It's waiting for an inspector.
+  | passed
+
+pub type Fault = Text where 1 <= it.size <= 1_000
 
 // A new room counts as occupied, so that nothing happens to it until the desk posts a departure.
-pub data Room { layout: Layout, status: Status = :occupied }
+pub data Room {
+  layout: Layout,
+  status: Status = :occupied,
+  fault: Fault? = none,  // why an inspector returned it
+}
+
+// Putting a returned room right is half the work of cleaning it.
+pub fn Room.points_to_clean(self) -> Points {
+  if @fault is none { @layout.points } else { @layout.points.ceil_div(2) }
+}
 
 // Posting a departure again moves its time, as for a late checkout.
 pub fn Room.post_departure(edit self, at: Moment) {
@@ -40,4 +52,18 @@ pub fn Room.post_departure(edit self, at: Moment) {
   }
 
   @status = :queued(at, :departure)
+  @fault = none
+}
+
+pub fn Room.pass(edit self) {
+  if @status is not :cleaned(_) { fail Refusal.not_cleaned.error() }
+  @status = :passed
+  @fault = none
+}
+
+// An inspector can also take back a pass, until the room is released.
+pub fn Room.send_back(edit self, fault: Fault, now: Moment) {
+  if @status is not :cleaned(_) and @status is not :passed { fail Refusal.not_cleaned.error() }
+  @status = :queued(now, :returned)
+  @fault = fault
 }

@@ -33,7 +33,7 @@ pub fn chores_in(state: State) -> List<Chore> {
     Chore {
       room: number,
       floor: room.layout.floor,
-      points: room.layout.points,
+      points: room.points_to_clean(),
       opens_at,
       demand: :nobody,
     }

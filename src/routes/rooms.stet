@@ -27,6 +27,7 @@ pub data RoomView is Json {
   features: Features,
   connects_to: List<Text>,
   status: Text,
+  fault: Text?,
   reason: Reason? = none,
   from: Moment? = none,
   attendant: Text? = none,
@@ -36,12 +37,22 @@ pub fn view_of(state: State, number: Str) -> RoomView {
   room = state.room(number)
   Layout { floor, points, features } = room.layout
   connects_to = building.neighbors(state, number)
-  view = RoomView { number, floor, points, features, connects_to, status: "occupied" }
+  view = RoomView {
+    number,
+    floor,
+    points,
+    features,
+    connects_to,
+    status: "occupied",
+    fault: room.fault,
+  }
+
   match room.status {
     :occupied => view
     :queued(from, reason) => RoomView { ..view, status: "queued", from, reason }
     :cleaning(attendant) => RoomView { ..view, status: "cleaning", attendant }
     :cleaned(_) => RoomView { ..view, status: "cleaned" }
+    :passed => RoomView { ..view, status: "passed" }
   }
 }
 
@@ -49,7 +60,7 @@ pub fn room_reply(state: State, number: Str) -> Response {
   http.json_of(200, view_of(state, number))
 }
 
-data RoomList is Json { rooms: List<RoomView> }
+pub data RoomList is Json { rooms: List<RoomView> }
 
 fn list_rooms(_: AnyStaff, request: Request) -> RoomList {
   database.read(request, state => {

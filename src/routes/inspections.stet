@@ -1,0 +1,41 @@
+// The inspectors' routes.
+import json { Json }
+import server/http { Request, Response }
+import server/verbs { Verbs }
+import /src/access { Inspector }
+import /src/room { Fault, RoomNumber }
+import /src/state { database }
+import ./rooms { RoomList }
+
+pub fn add_routes(edit router: http.Router<Text>) {
+  router.read("GET /inspections", list_cleaned)
+  router.write("POST /rooms/:number/pass", pass)
+  router.write("POST /rooms/:number/return", send_back)
+}
+
+fn list_cleaned(_: Inspector, request: Request) -> RoomList {
+  database.read(request, state => {
+    cleaned = state.rooms.all().keys().filter(number => state.room(number).status is :cleaned(_))
+    RoomList { rooms: cleaned.map(number => rooms.view_of(state, number)) }
+  })
+}
+
+fn pass(inspector: Inspector, request: Request, number: RoomNumber) -> Response {
+  database.write(request, inspector.by, (state, _) => {
+    var room = state.room(number)
+    room.pass()
+    state.rooms.put(number, room)
+    rooms.room_reply(state, number)
+  })
+}
+
+data Return is Json { fault: Fault }
+
+fn send_back(inspector: Inspector, request: Request, number: RoomNumber, form: Return) -> Response {
+  database.write(request, inspector.by, (state, tx) => {
+    var room = state.room(number)
+    room.send_back(form.fault, tx.now)
+    state.rooms.put(number, room)
+    rooms.room_reply(state, number)
+  })
+}

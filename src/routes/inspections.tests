@@ -1,0 +1,33 @@
+import server/scenarios
+import /src/main { add_dirty_room, hire, put_on_shift, with_hotel }
+
+with scenarios
+
+test "a room passes only once it's cleaned, and not on its attendant's or the desk's word" {
+  with_hotel(boss => {
+    add_dirty_room(boss, 101, [])
+    (ann, ivy) = (put_on_shift(boss, "ann", 9), hire(boss, "ivy", :inspector).client)
+    expect ivy.post("/rooms/101/pass", "").text_at("error") == "not_cleaned"
+    expect ann.clean_next_room() == "101"
+    expect ivy.get("/inspections").text_at("rooms.0.number") == "101"
+
+    expect ann.client.post("/rooms/101/pass", "").status() == 403
+    expect hire(boss, "dee", :desk).client.post("/rooms/101/pass", "").status() == 403
+    expect ivy.post("/rooms/101/pass", "").text_at("status") == "passed"
+    expect ivy.get("/inspections").int_at("rooms.size") == 0
+  })
+}
+
+test "a returned room is cleaned again for half its points, even if it had passed" {
+  with_hotel(boss => {
+    add_dirty_room(boss, 101, [])
+    ann = put_on_shift(boss, "ann", 9)
+    expect ann.clean_next_room() == "101"
+    if each(false, true) { expect boss.post("/rooms/101/pass", "").status() == 200 }
+
+    expect boss.post("/rooms/101/return", `{"fault":"no towels"}`).text_at("reason") == "returned"
+    expect boss.post("/rooms/101/pass", "").text_at("error") == "not_cleaned"
+    expect ann.ask().text_at("room.fault") == "no towels"
+    expect boss.get("/shifts").int_at("shifts.0.points_assigned") == 3 + 2
+  })
+}
