@@ -8,6 +8,7 @@ import server/config
 import server/http
 import server/members
 import server/saved_state
+import ./routes/arrivals
 import ./routes/inspections
 import ./routes/cleaning
 import ./routes/shifts
@@ -22,6 +23,7 @@ fn add_routes(edit router: http.Router<Text>) {
   shifts.add_routes(edit router)
   cleaning.add_routes(edit router)
   inspections.add_routes(edit router)
+  arrivals.add_routes(edit router)
   router.health("/healthz", () => true)
 }
 

@@ -58,3 +58,18 @@ pub fn Hired.clean_next_room(self) -> Text {
   expect @client.post("/rooms/{number}/cleaned", "").text_at("status") == "cleaned"
   number
 }
+
+// `needs` and `held` are JSON.
+pub fn post_arrival(desk: TestClient, due_in: Duration, needs: Str, held: Str) -> Reply {
+  form = json.object()
+    .put("name", "Lee")
+    .put("arrives_at", Clock.now() + due_in)
+    .put("needs", json.decode<List<List<Text>>>(needs))
+    .put("rooms", json.decode<List<Text>>(held))
+  desk.post("/arrivals", form.finish())
+}
+
+// Returns the new arrival's id.
+pub fn book(desk: TestClient, due_in: Duration, needs: Str, held: Str = "[]") -> Text {
+  post_arrival(desk, due_in, needs, held).text_at("id")
+}

@@ -16,6 +16,9 @@ pub table Refusal   | status: u16 | message: error.Sentence {
   not_being_cleaned | 409         | "Nobody is cleaning that room."
   not_your_room     | 403         | "Another attendant is cleaning that room."
   not_cleaned       | 409         | "That room isn't waiting for an inspection."
+  no_such_arrival   | 404         | "There's no such arrival."
+  promise_broken    | 409         | "Those rooms don't have all that the party was promised."
+  room_held         | 409         | "One of those rooms is held for another party."
 }
 
 pub fn Refusal.error(self) -> error.Error { error.new(@status, @message, code: "{self}") }

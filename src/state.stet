@@ -1,17 +1,27 @@
 // The stored data, and the rules that every change to it has to pass.
 import server/saved_state { Tx }
 import server/store
+import ./arrival { Arrival }
 import ./shift { Shift }
 import ./refusal { Refusal }
-import ./room { Room }
+import ./room { Features, Room, RoomNumber }
 
 const max_rooms = 3_000
+const max_arrivals = 6_000
 const max_shifts = 1_000
 
 pub data ShiftIndexes { abandoned: store.Due }
 
 pub ShiftIndexes is store.Indexes<Text, Shift> {
   fn add_keys(edit self, _attendant: Text, shift: Shift) { @abandoned.add(shift.abandoned_at()) }
+}
+
+pub data ArrivalIndexes { held_room: store.Index<Text> }
+
+pub ArrivalIndexes is store.Indexes<Text, Arrival> {
+  fn add_keys(edit self, _id: Text, arrival: Arrival) {
+    for number in arrival.rooms { @held_room.add_unique(number) }
+  }
 }
 
 pub type State {
@@ -22,6 +32,8 @@ pub type State {
 
   // Each attendant's latest shift, by their id.
   pub shifts: store.Table<Text, Shift, store.InMemory, ShiftIndexes> = store.Table(),
+
+  pub arrivals: store.Table<Text, Arrival, store.InMemory, ArrivalIndexes> = store.Table(),
 }
 
 pub State is store.Tables
@@ -36,12 +48,47 @@ pub fn State.shift(self, attendant: Str) -> Shift {
   @shifts.get(attendant) else fail Refusal.no_shift.error()
 }
 
+pub fn State.arrival(self, id: Str) -> Arrival {
+  @arrivals.get(id) else fail Refusal.no_such_arrival.error()
+}
+
+// Whether these are different rooms, each with the features of its need and a door to the next.
+pub fn State.suits(self, needs: [Features], numbers: [RoomNumber]) -> Bool {
+  numbers.size == needs.size
+    and every i in 0..numbers.size {
+      @rooms.get(numbers[i]) is some(room)
+        and needs[i].all(feature => room.layout.features.has(feature))
+    }
+    and every i in 1..numbers.size {
+      @doors.has((numbers[i - 1], numbers[i])) and not numbers[..i].has(numbers[i])
+    }
+}
+
+pub fn State.keeps_promise_to(self, arrival: Arrival) -> Bool {
+  arrival.rooms.is_empty() or @suits(arrival.needs, arrival.rooms)
+}
+
+fn State.suits_its_holder(self, number: Str) -> Bool {
+  @arrivals
+    .all_with_key(it => it.held_room, number)
+    .values()
+    .all(holder => @keeps_promise_to(holder))
+}
+
 pub State is saved_state.Stored {
   keeps_members = true
 
   fn rules(before: State, after: State, edit tx: Tx) {
     // A new table won't compile until it's listed here.
-    State { rooms, doors, shifts } = after
+    State { rooms, doors, shifts, arrivals } = after
+
+    still_suit = rooms.all_changes(before.rooms, (number, _, _) => after.suits_its_holder(number))
+      and doors.all_changes(before.doors, ((number, _), _, _) => after.suits_its_holder(number))
+    tx.guard_rule(
+      "a held room keeps what was promised",
+      still_suit,
+      message: "A party that was promised this holds the room. Move them first.",
+    )
 
     two_sided =
       doors.all_changes(before.doors, ((a, b), _, _) => doors.has((a, b)) == doors.has((b, a)))
@@ -57,6 +104,12 @@ pub State is saved_state.Stored {
       "the shifts are within quota",
       shifts.size() <= max_shifts,
       message: "There are too many attendants.",
+    )
+
+    tx.guard_rule(
+      "the arrivals are within quota",
+      arrivals.size() <= max_arrivals,
+      message: "There are too many arrivals.",
     )
   }
 }

@@ -1,0 +1,19 @@
+// A party that's expected, and what it was promised.
+import ./room { Features, RoomNumber }
+
+pub type PartyName = Text where 1 <= it.size <= 200
+
+// The features promised for each of a party's rooms. Several rooms are a row of connecting ones, in
+// which each has a door to the next.
+pub type Needs = List<Features> where 1 <= it.size <= 4
+
+// The rooms that are held for a party: one for each of its needs and in their order, or none yet.
+pub type Held = List<RoomNumber> where it.size <= 4
+
+pub data Arrival {
+  name: PartyName,
+  arrives_at: Moment,
+  needs: Needs,
+  rooms: Held = [],
+  in_lobby_since: Moment? = none,
+}

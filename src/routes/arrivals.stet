@@ -1,0 +1,81 @@
+// The front desk's routes for arriving parties.
+import json { Json }
+import server/http { Request, Response }
+import server/verbs { Verbs }
+import /src/access { Desk }
+import /src/arrival { Arrival, Held, Needs, PartyName }
+import /src/desk
+import /src/state { database }
+
+pub fn add_routes(edit router: http.Router<Text>) {
+  router.read("GET /arrivals/:id", show_arrival)
+  router.write("POST /arrivals", add_arrival)
+  router.write("PATCH /arrivals/:id", change_arrival)
+  router.write("DELETE /arrivals/:id", cancel_arrival)
+}
+
+data ArrivalView is Json {
+  id: Text,
+  name: Text,
+  arrives_at: Moment,
+  needs: Needs,
+  rooms: Held,
+  in_lobby: Bool,
+}
+
+fn view_of(id: Str, arrival: Arrival) -> ArrivalView {
+  Arrival { name, arrives_at, needs, rooms, in_lobby_since } = arrival
+  ArrivalView { id, name, arrives_at, needs, rooms, in_lobby: in_lobby_since is not none }
+}
+
+fn show_arrival(_: Desk, request: Request, id: Str) -> ArrivalView {
+  database.read(request, state => view_of(id, state.arrival(id)))
+}
+
+data ArrivalForm is Json {
+  name: PartyName,
+  arrives_at: Moment,
+  needs: Needs,
+  rooms: Held = [],
+  in_lobby: Bool = false,
+}
+
+fn form_of(arrival: Arrival) -> ArrivalForm {
+  Arrival { name, arrives_at, needs, rooms, .. } = arrival
+  ArrivalForm { name, arrives_at, needs, rooms, in_lobby: arrival.in_lobby_since is not none }
+}
+
+fn ArrivalForm.to_arrival(self, came_at: Moment) -> Arrival {
+  ArrivalForm { name, arrives_at, needs, rooms, in_lobby } = self
+  Arrival { name, arrives_at, needs, rooms, in_lobby_since: if in_lobby { came_at } else { none } }
+}
+
+fn add_arrival(caller: Desk, request: Request, form: ArrivalForm) -> Response {
+  database.write(request, caller.by, (state, tx) => {
+    (id, arrival) = (tx.new_id(), form.to_arrival(tx.now))
+    desk.save_arrival(edit state, id, arrival)
+    http.json_of(201, view_of(id, arrival))
+  })
+}
+
+fn change_arrival(
+  caller: Desk,
+  request: Request,
+  id: Str,
+  patch: http.Patch<ArrivalForm>,
+) -> Response {
+  database.write(request, caller.by, (state, tx) => {
+    current = state.arrival(id)
+    changed = patch.applied_to(form_of(current)).to_arrival(current.in_lobby_since else tx.now)
+    desk.save_arrival(edit state, id, changed)
+    http.json_of(200, view_of(id, changed))
+  })
+}
+
+fn cancel_arrival(caller: Desk, request: Request, id: Str) -> Response {
+  database.write(request, caller.by, (state, _) => {
+    _ = state.arrival(id)
+    state.arrivals.remove(id)
+    http.empty(204)
+  })
+}
