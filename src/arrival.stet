@@ -16,4 +16,5 @@ pub data Arrival {
   needs: Needs,
   rooms: Held = [],
   in_lobby_since: Moment? = none,
+  released_at: Moment? = none,  // After this its rooms are occupied, and no longer held.
 }

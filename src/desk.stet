@@ -1,4 +1,5 @@
 // The front desk's changes to arrivals and the rooms that are held for them.
+import ./room { Room }
 import ./arrival { Arrival }
 import ./refusal { Refusal }
 import ./state { State }
@@ -6,5 +7,28 @@ import ./state { State }
 pub fn save_arrival(edit state: State, id: Str, arrival: Arrival) {
   if not state.keeps_promise_to(arrival) { fail Refusal.promise_broken.error() }
   if state.arrivals.has_conflict(id, arrival) { fail Refusal.room_held.error() }
+  state.arrivals.put(id, arrival)
+}
+
+// An arrival that hasn't been given its rooms yet.
+pub fn waiting_arrival(state: State, id: Str) -> Arrival {
+  arrival = state.arrival(id)
+  if arrival.released_at is not none { fail Refusal.already_released.error() }
+  arrival
+}
+
+pub fn release(edit state: State, id: Str, now: Moment) {
+  var arrival = waiting_arrival(state, id)
+  if arrival.rooms.is_empty() { fail Refusal.no_rooms_held.error() }
+  if not arrival.rooms.all(number => state.rooms.get(number)?.status == :passed) {
+    fail Refusal.not_passed.error()
+  }
+
+  for number in arrival.rooms {
+    state.rooms.put(number, Room { ..state.room(number), status: :occupied })
+  }
+
+  arrival.released_at = now
+  arrival.in_lobby_since = none
   state.arrivals.put(id, arrival)
 }

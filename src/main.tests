@@ -73,3 +73,10 @@ pub fn post_arrival(desk: TestClient, due_in: Duration, needs: Str, held: Str) -
 pub fn book(desk: TestClient, due_in: Duration, needs: Str, held: Str = "[]") -> Text {
   post_arrival(desk, due_in, needs, held).text_at("id")
 }
+
+// Has the attendant clean their next room, passes it and returns its number.
+pub fn make_next_ready(boss: TestClient, attendant: Hired) -> Text {
+  number = attendant.clean_next_room()
+  expect boss.post("/rooms/{number}/pass", "").status() == 200
+  number
+}

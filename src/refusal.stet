@@ -19,6 +19,9 @@ pub table Refusal   | status: u16 | message: error.Sentence {
   no_such_arrival   | 404         | "There's no such arrival."
   promise_broken    | 409         | "Those rooms don't have all that the party was promised."
   room_held         | 409         | "One of those rooms is held for another party."
+  no_rooms_held     | 409         | "No rooms are held for that party yet."
+  not_passed        | 409         | "Not all of the party's rooms have passed inspection."
+  already_released  | 409         | "That party already has its rooms."
 }
 
 pub fn Refusal.error(self) -> error.Error { error.new(@status, @message, code: "{self}") }

@@ -16,11 +16,14 @@ pub ShiftIndexes is store.Indexes<Text, Shift> {
   fn add_keys(edit self, _attendant: Text, shift: Shift) { @abandoned.add(shift.abandoned_at()) }
 }
 
-pub data ArrivalIndexes { held_room: store.Index<Text> }
+pub data ArrivalIndexes { held_room: store.Index<Text>, forgotten: store.Due }
 
 pub ArrivalIndexes is store.Indexes<Text, Arrival> {
   fn add_keys(edit self, _id: Text, arrival: Arrival) {
-    for number in arrival.rooms { @held_room.add_unique(number) }
+    match arrival.released_at {
+      none => for number in arrival.rooms { @held_room.add_unique(number) }
+      some(released_at) => @forgotten.add(released_at + 24h)
+    }
   }
 }
 

@@ -1,6 +1,7 @@
 // The front desk's routes for arriving parties.
 import json { Json }
 import server/http { Request, Response }
+import server/jobs
 import server/verbs { Verbs }
 import /src/access { Desk }
 import /src/arrival { Arrival, Held, Needs, PartyName }
@@ -12,6 +13,15 @@ pub fn add_routes(edit router: http.Router<Text>) {
   router.write("POST /arrivals", add_arrival)
   router.write("PATCH /arrivals/:id", change_arrival)
   router.write("DELETE /arrivals/:id", cancel_arrival)
+  router.write("POST /arrivals/:id/release", release)
+
+  router.background(() => {
+    jobs.when_due(
+      database,
+      state => state.arrivals.times(it => it.forgotten),
+      (state, _, id) => state.arrivals.remove(id),
+    )
+  })
 }
 
 data ArrivalView is Json {
@@ -21,11 +31,13 @@ data ArrivalView is Json {
   needs: Needs,
   rooms: Held,
   in_lobby: Bool,
+  released_at: Moment?,
 }
 
 fn view_of(id: Str, arrival: Arrival) -> ArrivalView {
-  Arrival { name, arrives_at, needs, rooms, in_lobby_since } = arrival
-  ArrivalView { id, name, arrives_at, needs, rooms, in_lobby: in_lobby_since is not none }
+  Arrival { name, arrives_at, needs, rooms, in_lobby_since, released_at } = arrival
+  in_lobby = in_lobby_since is not none
+  ArrivalView { id, name, arrives_at, needs, rooms, in_lobby, released_at }
 }
 
 fn show_arrival(_: Desk, request: Request, id: Str) -> ArrivalView {
@@ -65,7 +77,7 @@ fn change_arrival(
   patch: http.Patch<ArrivalForm>,
 ) -> Response {
   database.write(request, caller.by, (state, tx) => {
-    current = state.arrival(id)
+    current = desk.waiting_arrival(state, id)
     changed = patch.applied_to(form_of(current)).to_arrival(current.in_lobby_since else tx.now)
     desk.save_arrival(edit state, id, changed)
     http.json_of(200, view_of(id, changed))
@@ -77,5 +89,12 @@ fn cancel_arrival(caller: Desk, request: Request, id: Str) -> Response {
     _ = state.arrival(id)
     state.arrivals.remove(id)
     http.empty(204)
+  })
+}
+
+fn release(caller: Desk, request: Request, id: Str) -> Response {
+  database.write(request, caller.by, (state, tx) => {
+    desk.release(edit state, id, tx.now)
+    http.json_of(200, view_of(id, state.arrival(id)))
   })
 }
