@@ -1,6 +1,6 @@
 // The front desk's changes to arrivals and the rooms that are held for them.
 import ./room { Room }
-import ./arrival { Arrival }
+import ./arrival { Arrival, Held }
 import ./refusal { Refusal }
 import ./state { State }
 
@@ -31,4 +31,27 @@ pub fn release(edit state: State, id: Str, now: Moment) {
   arrival.released_at = now
   arrival.in_lobby_since = none
   state.arrivals.put(id, arrival)
+}
+
+// One party's part in a swap. `from` is empty if it has no rooms yet.
+pub data Move { arrival: Text, from: Held, to: Held }
+
+// This may fail partway, and relies on the store to undo a change that fails.
+pub fn swap_rooms(edit state: State, moves: [Move]) {
+  if Set.of(moves.map(move => move.arrival)).size < moves.size { fail Refusal.moved_twice.error() }
+
+  for move in moves {
+    var arrival = waiting_arrival(state, move.arrival)
+    if arrival.rooms != move.from { fail Refusal.stale_swap.error() }
+    if not state.suits(arrival.needs, move.to) { fail Refusal.promise_broken.error() }
+    arrival.rooms = move.to
+    state.arrivals.put(move.arrival, arrival)
+  }
+
+  // Two parties that trade rooms share one until both have moved, so this check comes last.
+  for move in moves {
+    if move.to.any(number => state.arrivals.count_by(it => it.held_room, number) > 1) {
+      fail Refusal.room_held.error()
+    }
+  }
 }

@@ -8,6 +8,7 @@ import server/config
 import server/http
 import server/members
 import server/saved_state
+import ./routes/swaps
 import ./routes/arrivals
 import ./routes/inspections
 import ./routes/cleaning
@@ -24,6 +25,7 @@ fn add_routes(edit router: http.Router<Text>) {
   cleaning.add_routes(edit router)
   inspections.add_routes(edit router)
   arrivals.add_routes(edit router)
+  swaps.add_routes(edit router)
   router.health("/healthz", () => true)
 }
 

@@ -22,6 +22,8 @@ pub table Refusal   | status: u16 | message: error.Sentence {
   no_rooms_held     | 409         | "No rooms are held for that party yet."
   not_passed        | 409         | "Not all of the party's rooms have passed inspection."
   already_released  | 409         | "That party already has its rooms."
+  moved_twice       | 400         | "A swap can move each party only once."
+  stale_swap        | 409         | "A party no longer holds the rooms that this swap moves it from."
 }
 
 pub fn Refusal.error(self) -> error.Error { error.new(@status, @message, code: "{self}") }

@@ -1,0 +1,21 @@
+// The front desk's routes for swapping rooms between parties.
+import json { Json }
+import server/http { Request, Response }
+import server/verbs { Verbs }
+import /src/access { Desk }
+import /src/desk { Move }
+import /src/state { database }
+
+pub fn add_routes(edit router: http.Router<Text>) {
+  // One swap may move a party for each room in the hotel.
+  router.with(http.Options { max_body: 1 << 20 }, group => group.write("POST /swaps", make_swap))
+}
+
+data Swap is Json { moves: List<Move> }
+
+fn make_swap(caller: Desk, request: Request, form: Swap) -> Response {
+  database.write(request, caller.by, (state, _) => {
+    desk.swap_rooms(edit state, form.moves)
+    http.empty(204)
+  })
+}
