@@ -1,0 +1,121 @@
+// The rooms that could go to arriving parties, arranged so that it's quick to find those that suit
+// a need. A room goes by its position here, which is called its slot.
+import bitset { BitSet }
+import /src/arrival { Needs }
+import /src/building
+import /src/room { Room, RoomNumber }
+import /src/shift { time_to_clean }
+import /src/state { State }
+
+pub const time_to_inspect = 10m
+
+// The soonest that a room could pass if it were next in the queue, or none if its guest is staying.
+pub fn soonest_ready(state: State, room: Room, now: Moment) -> Moment? {
+  match room.status {
+    :occupied => none
+    :queued(from, _) => max(from, now) + time_to_clean(room.points_to_clean()) + time_to_inspect
+    :cleaning(attendant) => {
+      job = state.shifts.get(attendant)?.job
+        else panic("a room that's being cleaned is someone's job")
+      max(job.expected_end(), now) + time_to_inspect
+    }
+    :cleaned(_) => now + time_to_inspect
+    :passed => now
+  }
+}
+
+data Vacancy { number: RoomNumber, ready_at: Moment, feature_count: Int }
+
+pub type Supply {
+  vacancies: List<Vacancy>,  // the readiest first
+  doors: List<List<Size>>,
+  slots: Map<Text, Size>,
+  with_feature: Map<Text, BitSet>,
+}
+
+pub fn Supply.new(state: State, now: Moment) -> Supply {
+  var vacancies = state.rooms.all().to_list().filter_map(((number, room)) => {
+    Vacancy {
+      number,
+      ready_at: try soonest_ready(state, room, now),
+      feature_count: room.layout.features.size,
+    }
+  })
+
+  vacancies.sort_by(vacancy => vacancy.ready_at)
+
+  var slots = Map<Text, Size>(), with_feature = Map<Text, BitSet>()
+  for slot, vacancy in vacancies {
+    slots[vacancy.number] = slot
+    for feature in state.room(vacancy.number).layout.features {
+      with_feature.get_or_insert(feature, BitSet()).add(slot)
+    }
+  }
+
+  doors = vacancies.map(vacancy => {
+    building.neighbors(state, vacancy.number).filter_map(number => slots.get(number))
+  })
+
+  Supply { vacancies, doors, slots, with_feature }
+}
+
+pub fn Supply.size(self) -> Size { @vacancies.size }
+
+pub fn Supply.all_slots(self) -> BitSet { BitSet().complement(@size()) }
+
+pub fn Supply.slot_of(self, number: Str) -> Size? { @slots.get(number) }
+
+pub fn Supply.number_of(self, slot: Size) -> RoomNumber { @vacancies[slot].number }
+
+// For each need, the rooms that have all of its features.
+pub fn Supply.suiting(self, needs: Needs) -> List<BitSet> {
+  needs.map(features => {
+    var found = @all_slots()
+    for feature in features {
+      found.retain_all(@with_feature.get(feature) else return BitSet())
+    }
+
+    found
+  })
+}
+
+// When the last of these rooms could be ready.
+pub fn Supply.ready_at(self, row: [Size]) -> Moment {
+  @vacancies[row.max() else panic("a row has a room")].ready_at
+}
+
+// How much these rooms have that some other party might need.
+pub fn Supply.richness(self, row: [Size]) -> Int {
+  row.sum(slot => @vacancies[slot].feature_count + @doors[slot].size)
+}
+
+// Visits each row of connecting rooms that takes one from each of `choices`, and could be ready by
+// `deadline`. `visit` returns the deadline for the rest of the search.
+pub fn Supply.each_row(self, choices: [BitSet], deadline: Moment, visit: fn([Size]) -> Moment) {
+  var row = List<Size>(), latest = deadline
+  for first in choices[0].iter() {
+    if @vacancies[first].ready_at > latest { return }
+    if choices.size == 1 {
+      latest = visit([first])
+      continue
+    }
+
+    for second in @doors[first] {
+      row.clear()
+      row.push(first)
+      if @extend_row(edit row, second, choices) and @ready_at(row) <= latest { latest = visit(row) }
+    }
+  }
+}
+
+// A room has at most two doors, so once a row has a direction there's only one way to go on.
+fn Supply.extend_row(self, edit row: List<Size>, second: Size, choices: [BitSet]) -> Bool {
+  var next = second
+  while choices[row.size].has(next) {
+    row.push(next)
+    if row.size == choices.size { return true }
+    next = @doors[next].first_where(slot => not row.has(slot)) else return false
+  }
+
+  false
+}
