@@ -18,3 +18,8 @@ pub data Arrival {
   in_lobby_since: Moment? = none,
   released_at: Moment? = none,  // After this its rooms are occupied, and no longer held.
 }
+
+// When the party wants its rooms, which is never in the past.
+pub fn Arrival.due_at(self, now: Moment) -> Moment {
+  if @in_lobby_since is none { max(@arrives_at, now) } else { now }
+}

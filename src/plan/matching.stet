@@ -1,0 +1,211 @@
+// Works out which rooms each party should have, starting from those that the desk holds for it.
+//
+// Parties take turns, the lobby first and then by time. One that would wait looks for readier
+// rooms, and may take another party's if that party can move to free ones. Longer chains aren't
+// searched.
+import bitset { BitSet }
+import /src/arrival { Arrival, Held }
+import /src/state { State }
+import ./supply { Supply }
+
+pub const horizon = 24h   // Parties due later, and rooms ready later, aren't matched yet.
+const safety_margin = 2h  // A party is content with rooms that could be ready this long before it.
+const least_gain = 5m     // A smaller one isn't worth the desk's trouble.
+const grace = 1h          // See `may_wait_until`.
+
+// Later than any real time, for a party with no rooms, or with one whose guest is staying.
+const no_time = Moment.epoch() + forever
+
+// `rooms` is empty if the party holds none, and none could be found.
+pub data Placement { id: Text, arrival: Arrival, rooms: Held }
+
+// Returns a placement for each party that hasn't been released, the most urgent first.
+pub fn place(state: State, now: Moment) -> List<Placement> {
+  var placements = state.arrivals.all().to_list().filter_map(((id, arrival)) => {
+    if arrival.released_at is none { Placement { id, arrival, rooms: arrival.rooms } } else { none }
+  })
+
+  placements.sort_by(placement => turn_of(placement.arrival))
+
+  var seating = Seating(Supply(state, now), now)
+  for placement in placements { seating.add(placement.arrival) }
+  for party in 0..placements.size { seating.improve(party) }
+  for party in 0..placements.size {
+    if seating.rooms_of(party) is some(rooms) { placements[party].rooms = rooms }
+  }
+
+  placements
+}
+
+fn turn_of(arrival: Arrival) -> (Bool, Moment) {
+  (arrival.in_lobby_since is none, arrival.in_lobby_since else arrival.arrives_at)
+}
+
+data Party {
+  due_at: Moment,
+  is_in_lobby: Bool,
+  suitable: List<BitSet>,
+  held_ready_at: Moment = no_time,  // for the rooms that the desk holds
+  row: List<Size> = [],             // It leaves out any room that's occupied.
+}
+
+// Who has which rooms so far. A party goes by its turn, so a lower number is more urgent.
+type Seating {
+  supply: Supply,
+  now: Moment,
+  parties: List<Party> = [],
+  holders: List<Size?>,  // by slot
+  free: BitSet,          // the slots that have no holder
+}
+
+fn Seating.new(take supply: Supply, now: Moment) -> Seating {
+  nobody: Size? = none
+  Seating { now, holders: List.filled(supply.size(), nobody), free: supply.all_slots(), supply }
+}
+
+fn Seating.add(edit self, arrival: Arrival) {
+  party = @parties.size
+  is_in_lobby = arrival.in_lobby_since is not none
+  @parties.push(Party {
+    due_at: arrival.due_at(@now),
+    is_in_lobby,
+    suitable: @supply.suiting(arrival.needs),
+  })
+
+  @seat(party, arrival.rooms.filter_map(number => @supply.slot_of(number)))
+  @parties[party].held_ready_at = @ready_at(party)
+}
+
+// Gives a party these free rooms in place of its own.
+fn Seating.seat(edit self, party: Size, take row: List<Size>) {
+  for slot in @parties[party].row {
+    @holders[slot] = none
+    @free.add(slot)
+  }
+
+  for slot in row {
+    @holders[slot] = party
+    @free.remove(slot)
+  }
+
+  @parties[party].row = row
+}
+
+fn Party.is_seated(self) -> Bool { @row.size == @suitable.size }
+
+fn Seating.ready_at(self, party: Size) -> Moment {
+  if @parties[party].is_seated() { @supply.ready_at(@parties[party].row) } else { no_time }
+}
+
+fn Seating.rooms_of(self, party: Size) -> Held? {
+  if not @parties[party].is_seated() { return none }
+  @parties[party].row.map(slot => @supply.number_of(slot))
+}
+
+fn Seating.content_at(self, party: Size) -> Moment {
+  max(@parties[party].due_at - safety_margin, @now)
+}
+
+fn Seating.improve(edit self, party: Size) {
+  if @parties[party].due_at > @now + horizon or @ready_at(party) <= @content_at(party) { return }
+
+  own = @parties[party].row
+  deadline = @worthwhile_by(party)
+  @seat(party, [])
+  @seat(party, @best_free_row(party, deadline) else own)
+  if @ready_at(party) <= @content_at(party) { return }
+
+  for row in @rows_to_ask_for(party) {
+    if @try_to_take(party, row) { return }
+  }
+}
+
+// The latest that other rooms could be ready, and still be worth moving to.
+fn Seating.worthwhile_by(self, party: Size) -> Moment {
+  min(@ready_at(party) - least_gain, @now + horizon)
+}
+
+// The readiest free rooms that suit a party, and of those the plainest.
+fn Seating.best_free_row(self, party: Size, deadline: Moment) -> List<Size>? {
+  var choices = copy @parties[party].suitable
+  for edit choice in choices { choice.retain_all(@free) }
+
+  var best: List<Size>? = none, best_rank = (no_time, 0)
+  @supply.each_row(choices, deadline, row => {
+    rank = (@supply.ready_at(row), @supply.richness(row))
+    if rank < best_rank {
+      best = copy row
+      best_rank = rank
+    }
+
+    best_rank.0
+  })
+
+  best
+}
+
+// The rows that would be worth moving to: the readiest first, and then those whose holders are the
+// least urgent.
+fn Seating.rows_to_ask_for(self, party: Size) -> List<List<Size>> {
+  deadline = @worthwhile_by(party)
+  var ranked = List<((Moment, Int), List<Size>)>()
+  @supply.each_row(@parties[party].suitable, deadline, row => {
+    first_holder = @others_in(row, party).first() else party
+    ranked.push(((max(@supply.ready_at(row), @content_at(party)), -first_holder), copy row))
+    deadline
+  })
+
+  ranked.sort_by(((rank, _)) => rank)
+  ranked.map(((_, row)) => row)
+}
+
+// The other parties that have any of these rooms, the most urgent first.
+fn Seating.others_in(self, row: [Size], party: Size) -> List<Size> {
+  var others = List<Size>()
+  for slot in row {
+    if @holders[slot] is some(holder) and holder != party { others.push_unique(holder) }
+  }
+
+  others.sort()
+  others
+}
+
+// Moves a party to `row`, and its holders to free rooms. If one of them has nowhere to go, it
+// changes nothing.
+fn Seating.try_to_take(edit self, party: Size, row: [Size]) -> Bool {
+  others = @others_in(row, party)
+  deadlines = others.map(other => @may_wait_until(other, party))
+  before = (others + [party]).map(moved => (moved, copy @parties[moved].row))
+
+  for other in others { @seat(other, []) }
+  @seat(party, row)
+  for at, other in others {
+    new_row = @best_free_row(other, deadlines[at]) else {
+      for (moved, _) in before { @seat(moved, []) }
+      for (moved, old_row) in before { @seat(moved, old_row) }
+      return false
+    }
+
+    @seat(other, new_row)
+  }
+
+  true
+}
+
+// How late `holder`'s new rooms may be ready, if it gives up its own to `asker`.
+fn Seating.may_wait_until(self, holder: Size, asker: Size) -> Moment {
+  Party { due_at, is_in_lobby, held_ready_at, .. } = @parties[holder]
+  var latest = max(@ready_at(holder), if asker < holder { due_at } else { @content_at(holder) })
+
+  // A clean room isn't kept from the lobby for a party that hasn't turned up.
+  if @parties[asker].is_in_lobby and not is_in_lobby { latest = max(latest, @now + grace) }
+
+  // Rather than leave the asker with no room at all, the holder gives back what this plan gained
+  // it.
+  if not @parties[asker].is_seated() {
+    patience = max(@parties[asker].due_at, @now + grace)
+    latest = max(latest, max(due_at, min(held_ready_at, patience)))
+  }
+
+  latest
+}

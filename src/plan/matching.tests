@@ -1,0 +1,66 @@
+import /src/building
+import /src/room { Status }
+import /src/state { noon, put_arrival, put_room }
+
+const dirty: Status = :queued(noon, :departure)
+
+fn planned(hotel: State) -> Text {
+  place(hotel, noon).map(placement => placement.id + "=" + placement.rooms.join("+")).join(" ")
+}
+
+test "the family in the lobby gets the clean connecting rooms that two later guests held" {
+  var hotel = State {}
+  for number in [101, 102] { put_room(edit hotel, number, [], :passed) }
+  for number in [201, 202] { put_room(edit hotel, number, [], dirty) }
+  building.connect(edit hotel, "101", "102")
+  building.connect(edit hotel, "201", "202")
+  put_arrival(edit hotel, "family", 0s, [[], []], ["201", "202"])
+  put_arrival(edit hotel, "ann", 3h, [[]], ["101"])
+  put_arrival(edit hotel, "bo", 4h, [[]], ["102"])
+  expect planned(hotel) == "family=101+102 ann=201 bo=202"
+
+  // If one of them was promised something that only their room has, nobody moves.
+  put_room(edit hotel, 102, ["view"], :passed)
+  put_arrival(edit hotel, "bo", 4h, [["view"]], ["102"])
+  expect planned(hotel) == "family=201+202 ann=101 bo=102"
+}
+
+test "a party is moved away from a closed door, unless it will open in good time" {
+  var hotel = State {}
+  put_room(edit hotel, 101, [], :queued(noon + 30m, :do_not_disturb))
+  put_room(edit hotel, 102, [], dirty)
+  put_arrival(edit hotel, "ann", 1h, [[]], ["101"])
+  expect planned(hotel) == "ann=102"
+  put_arrival(edit hotel, "ann", 6h, [[]], ["101"])
+  expect planned(hotel) == "ann=101"
+}
+
+test "the lobby takes a clean room from a party that hasn't turned up, but not from one that has" {
+  var hotel = State {}
+  put_room(edit hotel, 101, [], :passed)
+  put_room(edit hotel, 102, [], dirty)
+  put_arrival(edit hotel, "ann", 0s, [[]], ["102"])
+  put_arrival(edit hotel, "bo", -3h, [[]], ["101"])
+  expect planned(hotel) == "ann=101 bo=102"
+  put_arrival(edit hotel, "bo", 0s, [[]], ["101"])
+  expect planned(hotel) == "ann=102 bo=101"
+}
+
+test "the only accessible room is left for the party that was promised one" {
+  var hotel = State {}
+  put_room(edit hotel, 101, ["accessible"], :passed)
+  put_room(edit hotel, 102, [], each(dirty, :passed))
+  put_arrival(edit hotel, "ann", 0s, [[]], [])
+  put_arrival(edit hotel, "bo", 6h, [["accessible"]], [])
+  expect planned(hotel) == "ann=102 bo=101"
+}
+
+test "next week's parties and departures aren't matched yet" {
+  var hotel = State {}
+  expect planned(hotel) == ""
+  put_room(edit hotel, 101, [], :passed)
+  put_room(edit hotel, 102, ["view"], :queued(noon + 168h, :departure))
+  put_arrival(edit hotel, "ann", 168h, [[]], [])
+  put_arrival(edit hotel, "bo", 1h, [["view"]], [])
+  expect planned(hotel) == "bo= ann="
+}
