@@ -13,8 +13,9 @@ const safety_margin = 2h  // A party is content with rooms that could be ready t
 const least_gain = 5m     // A smaller one isn't worth the desk's trouble.
 const grace = 1h          // See `may_wait_until`.
 
-// Later than any real time, for a party with no rooms, or with one whose guest is staying.
-const no_time = Moment.epoch() + forever
+// The ready time of a party with no rooms, or with one whose guest is staying. It is past the year
+// 9999, so it is later than any time that can be posted.
+const no_time = Moment.from_seconds(500_000_000_000)
 
 // `rooms` is empty if the party holds none, and none could be found.
 pub data Placement { id: Text, arrival: Arrival, rooms: Held }

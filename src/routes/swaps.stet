@@ -2,16 +2,31 @@
 import json { Json }
 import server/http { Request, Response }
 import server/verbs { Verbs }
+import /src/plan/matching
+import /src/plan/suggestions
 import /src/access { Desk }
 import /src/desk { Move }
 import /src/state { database }
 
 pub fn add_routes(edit router: http.Router<Text>) {
+  router.read("GET /swaps", suggest_swaps)
+
   // One swap may move a party for each room in the hotel.
   router.with(http.Options { max_body: 1 << 20 }, group => group.write("POST /swaps", make_swap))
 }
 
 data Swap is Json { moves: List<Move> }
+
+data SwapList is Json { swaps: List<Swap> }
+
+fn suggest_swaps(_: Desk, request: Request) -> SwapList {
+  now = Clock.now()
+  database.read(request, state => {
+    SwapList {
+      swaps: suggestions.swaps_for(matching.place(state, now)).map(moves => Swap { moves }),
+    }
+  })
+}
 
 fn make_swap(caller: Desk, request: Request, form: Swap) -> Response {
   database.write(request, caller.by, (state, _) => {

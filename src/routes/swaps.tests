@@ -1,6 +1,6 @@
 import tasks
 import server/scenarios { Reply, TestClient }
-import /src/main { add_room, book, with_hotel }
+import /src/main { add_dirty_room, add_room, book, make_next_ready, put_on_shift, with_hotel }
 
 with scenarios
 
@@ -36,5 +36,20 @@ test "when two clerks give away the same room at once, only one succeeds" {
     }))
 
     expect statuses.sorted() == [204, 409]
+  })
+}
+
+test "a suggested swap can be posted as it is, and gets the lobby a room" {
+  with_hotel(boss => {
+    for number in 101..=102 { add_dirty_room(boss, number, []) }
+    expect make_next_ready(boss, put_on_shift(boss, "ann", 9)) == "101"
+    _ = book(boss, 5h, `[[]]`, `["101"]`)
+    early = book(boss, 6h, `[[]]`, `["102"]`)
+    expect boss.get("/swaps").int_at("swaps.size") == 0
+
+    expect boss.patch("/arrivals/{early}", `{"in_lobby":true}`).status() == 200
+    expect boss.post("/swaps", boss.get("/swaps").json_at("swaps.0")).status() == 204
+    expect boss.get("/swaps").int_at("swaps.size") == 0
+    expect boss.post("/arrivals/{early}/release", "").text_at("rooms.0") == "101"
   })
 }

@@ -1,0 +1,42 @@
+import /src/state { noon, put_arrival, put_room, random_hotel, State }
+import ./supply
+
+test "moves that don't depend on each other are separate swaps" {
+  var hotel = State {}
+  put_room(edit hotel, 101, ["king"], :passed)
+  put_room(edit hotel, 102, ["king"], :queued(noon, :departure))
+  put_room(edit hotel, 103, ["twin"], :passed)
+  put_arrival(edit hotel, "ann", 0s, [["king"]], ["102"])
+  put_arrival(edit hotel, "bo", 1h, [["twin"]], [])
+  put_arrival(edit hotel, "cy", 5h, [["king"]], ["101"])
+  swaps = swaps_for(matching.place(hotel, noon))
+  expect swaps.map(moves => moves.map(move => move.arrival).join("+")) == ["ann+cy", "bo"]
+}
+
+fn soonest_for(hotel: State, id: Str) -> Moment {
+  times = hotel.arrival(id).rooms.map(number => {
+    supply.soonest_ready(hotel, hotel.room(number), noon) else (noon + forever)
+  })
+
+  times.max() else (noon + forever)
+}
+
+test "the desk accepts each suggestion, alone or with the rest, and it makes nobody late" (
+  seed: u64,
+) {
+  hotel = random_hotel(seed)
+  var after_all = copy hotel
+  for moves in swaps_for(matching.place(hotel, noon)) {
+    var after = copy hotel
+    desk.swap_rooms(edit after, moves)
+    desk.swap_rooms(edit after_all, moves)
+
+    for move in moves {
+      party = hotel.arrival(move.arrival)
+      in_time = if party.in_lobby_since is none { max(party.arrives_at, noon + 1h) } else { noon }
+      expect soonest_for(after, move.arrival) <= max(soonest_for(hotel, move.arrival), in_time)
+    }
+
+    expect moves.any(move => soonest_for(after, move.arrival) < soonest_for(hotel, move.arrival))
+  }
+}
