@@ -1,4 +1,5 @@
 // Answers an attendant who asks for their next room.
+import ./demands { Demands }
 import /src/housekeeping
 import /src/refusal { Refusal }
 import /src/shift { Shift }
@@ -8,12 +9,12 @@ import ./priority { Asker, Chore, Workload }
 pub type Answer = clean(Text) | doors_closed(until: Moment) | out_of_points | nothing_to_clean
 
 // Someone who already has a room is told the same one, so it's safe to ask twice.
-pub fn next_room(edit state: State, attendant: Str, now: Moment) -> Answer {
+pub fn next_room(edit state: State, attendant: Str, wanted: Demands, now: Moment) -> Answer {
   shift = state.shift(attendant)
   if shift.job is some(job) { return :clean(job.room) }
   if not shift.is_on(now) { fail Refusal.off_shift.error() }
 
-  chores = chores_in(state)
+  chores = wanted.chores_in(state)
   asker = Asker(shift.floor, workload_of(shift), crew_workload(state, now))
   at = priority.choose(chores, asker, now) else return why_idle(chores, asker)
   housekeeping.assign(edit state, attendant, chores[at].room, now)
@@ -25,19 +26,6 @@ fn why_idle(chores: [Chore], asker: Asker) -> Answer {
 
   affordable = chores.filter(chore => chore.points <= asker.points_left)
   :doors_closed(affordable.map(chore => chore.opens_at).min() else return :out_of_points)
-}
-
-pub fn chores_in(state: State) -> List<Chore> {
-  state.rooms.all().to_list().filter_map(((number, room)) => {
-    :queued(opens_at, _) = room.status else return none
-    Chore {
-      room: number,
-      floor: room.layout.floor,
-      points: room.points_to_clean(),
-      opens_at,
-      demand: :nobody,
-    }
-  })
 }
 
 pub fn workload_of(shift: Shift) -> Workload {

@@ -2,6 +2,8 @@
 import json { Json }
 import server/http { Request, Response }
 import server/verbs { Verbs }
+import /src/plan/demands { Demands }
+import /src/plan/matching
 import /src/access { Attendant }
 import /src/housekeeping { Report }
 import /src/plan/dispatch
@@ -19,8 +21,13 @@ pub fn add_routes(edit router: http.Router<Text>) {
 data NextRoom is Json { answer: Text, room: RoomView? = none, ask_again_at: Moment? = none }
 
 fn next_room(attendant: Attendant, request: Request) -> Response {
+  // Matching is the slow part, so it's done where other writers don't wait for it. It only ranks
+  // the rooms. Whether one can be assigned is decided in the change.
+  now = Clock.now()
+  wanted = database.read(request, state => Demands(matching.place(state, now), now))
+
   database.write(request, attendant.by, (state, tx) => {
-    reply = match dispatch.next_room(edit state, tx.user_id, tx.now) {
+    reply = match dispatch.next_room(edit state, tx.user_id, wanted, tx.now) {
       :clean(number) => NextRoom { answer: "clean", room: rooms.view_of(state, number) }
       :doors_closed(until) => NextRoom { answer: "doors_closed", ask_again_at: until }
       :out_of_points => NextRoom { answer: "out_of_points" }

@@ -1,6 +1,6 @@
 import tasks
 import server/scenarios { wait }
-import /src/main { add_dirty_room, hire, put_on_shift, with_hotel }
+import /src/main { add_dirty_room, book, hire, make_next_ready, put_on_shift, with_hotel }
 
 with scenarios
 
@@ -92,5 +92,35 @@ test "a room goes back in the queue if its attendant goes home or is removed" {
 
     expect boss.delete("/staff/{bo.id}").status() == 204
     expect put_on_shift(boss, "cy", 9).next_room() == "101"
+  })
+}
+
+test "the queue cleans the kind of room that's short, and not one that a clean room can replace" {
+  with_hotel(boss => {
+    for number in 101..=103 { add_dirty_room(boss, number, ["king"]) }
+    ann = put_on_shift(boss, "ann", 30)
+    expect make_next_ready(boss, ann) == "101"
+
+    for number in 501..=503 { add_dirty_room(boss, number, ["twin"]) }
+    expect boss.put("/rooms/502/doors/503", "").status() == 200
+    _ = book(boss, 1h, `[["king"]]`, `["103"]`)
+    _ = book(boss, 3h, `[["twin"],["twin"]]`)
+    expect List.filled_by(5, _ => ann.clean_next_room()) == ["502", "503", "103", "102", "501"]
+  })
+}
+
+test "when the lobby's room is marked do not disturb, another of its kind is cleaned" {
+  with_hotel(boss => {
+    add_dirty_room(boss, 101, ["twin"])
+    add_dirty_room(boss, 102, ["king"])
+    add_dirty_room(boss, 901, ["twin"])
+    id = book(boss, 6h, `[["twin"]]`, `["101"]`)
+    expect boss.patch("/arrivals/{id}", `{"in_lobby":true}`).status() == 200
+
+    ann = put_on_shift(boss, "ann", 30)
+    expect ann.next_room() == "101"
+    expect ann.client.post("/rooms/101/do-not-disturb", "").status() == 200
+    expect ann.next_room() == "901"
+    expect boss.get("/swaps").text_at("swaps.0.moves.0.to.0") == "901"
   })
 }

@@ -2,6 +2,8 @@
 import json { Json }
 import server/http { Request, Response }
 import server/verbs { Verbs }
+import /src/plan/demands { Demands }
+import /src/plan/matching
 import /src/access { Inspector }
 import /src/room { Fault, RoomNumber }
 import /src/state { database }
@@ -14,9 +16,12 @@ pub fn add_routes(edit router: http.Router<Text>) {
 }
 
 fn list_cleaned(_: Inspector, request: Request) -> RoomList {
+  now = Clock.now()
   database.read(request, state => {
+    wanted = Demands(matching.place(state, now), now)
     cleaned = state.rooms.all().keys().filter(number => state.room(number).status is :cleaned(_))
-    RoomList { rooms: cleaned.map(number => rooms.view_of(state, number)) }
+    in_turn = cleaned.sorted_by(number => wanted.turn_of(number))
+    RoomList { rooms: in_turn.map(number => rooms.view_of(state, number)) }
   })
 }
 

@@ -1,5 +1,5 @@
 import server/scenarios
-import /src/main { add_dirty_room, hire, put_on_shift, with_hotel }
+import /src/main { add_dirty_room, book, hire, put_on_shift, with_hotel }
 
 with scenarios
 
@@ -29,5 +29,20 @@ test "a returned room is cleaned again for half its points, even if it had passe
     expect boss.post("/rooms/101/pass", "").text_at("error") == "not_cleaned"
     expect ann.ask().text_at("room.fault") == "no towels"
     expect boss.get("/shifts").int_at("shifts.0.points_assigned") == 3 + 2
+  })
+}
+
+test "the rooms that are wanted soonest are listed first" {
+  with_hotel(boss => {
+    ann = put_on_shift(boss, "ann", 9)
+    for number in 101..=103 {
+      add_dirty_room(boss, number, [])
+      expect ann.clean_next_room() == "{number}"
+    }
+
+    _ = book(boss, 5h, `[[]]`, `["102"]`)
+    _ = book(boss, 1h, `[[]]`, `["103"]`)
+    listed = boss.get("/inspections")
+    expect [0, 1, 2].map(i => listed.text_at("rooms.{i}.number")) == ["103", "102", "101"]
   })
 }
