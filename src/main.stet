@@ -8,6 +8,7 @@ import server/config
 import server/http
 import server/members
 import server/saved_state
+import ./routes/outlook
 import ./routes/swaps
 import ./routes/arrivals
 import ./routes/inspections
@@ -26,6 +27,7 @@ fn add_routes(edit router: http.Router<Text>) {
   inspections.add_routes(edit router)
   arrivals.add_routes(edit router)
   swaps.add_routes(edit router)
+  outlook.add_routes(edit router)
   router.health("/healthz", () => true)
 }
 

@@ -15,6 +15,8 @@ pub fn Job.expected_end(self) -> Moment { @started_at + time_to_clean(@points) }
 // What the manager decides about a shift.
 pub data Terms { starts_at: Moment, ends_at: Moment, max_points: Allowance }
 
+pub fn Terms.covers(self, time: Moment) -> Bool { @starts_at <= time < @ends_at }
+
 pub type Shift {
   pub readonly terms: Terms,
   pub readonly points_done: Allowance = 0,
@@ -30,8 +32,6 @@ pub fn Shift.new(terms: Terms) -> Shift { Shift { terms } }
 pub fn Shift.points_assigned(self) -> Int { @points_done + (@job?.points else 0) }
 
 pub fn Shift.points_left(self) -> Int { @terms.max_points - @points_assigned() }
-
-pub fn Shift.is_on(self, now: Moment) -> Bool { @terms.starts_at <= now < @terms.ends_at }
 
 pub fn Shift.amend(edit self, terms: Terms) {
   claim @points_done == old @points_done and @job == old @job

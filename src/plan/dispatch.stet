@@ -12,7 +12,7 @@ pub type Answer = clean(Text) | doors_closed(until: Moment) | out_of_points | no
 pub fn next_room(edit state: State, attendant: Str, wanted: Demands, now: Moment) -> Answer {
   shift = state.shift(attendant)
   if shift.job is some(job) { return :clean(job.room) }
-  if not shift.is_on(now) { fail Refusal.off_shift.error() }
+  if not shift.terms.covers(now) { fail Refusal.off_shift.error() }
 
   chores = wanted.chores_in(state)
   asker = Asker(shift.floor, workload_of(shift), crew_workload(state, now))
@@ -35,7 +35,7 @@ pub fn workload_of(shift: Shift) -> Workload {
 fn crew_workload(state: State, now: Moment) -> Workload {
   var total = Workload {}
   for shift in state.shifts.all().values() {
-    if shift.is_on(now) { total.add(workload_of(shift)) }
+    if shift.terms.covers(now) { total.add(workload_of(shift)) }
   }
 
   total

@@ -24,7 +24,7 @@ pub fn add_routes(edit router: http.Router<Text>) {
   })
 }
 
-data ArrivalView is Json {
+pub data ArrivalView is Json {
   id: Text,
   name: Text,
   arrives_at: Moment,
@@ -34,7 +34,7 @@ data ArrivalView is Json {
   released_at: Moment?,
 }
 
-fn view_of(id: Str, arrival: Arrival) -> ArrivalView {
+pub fn view_of(id: Str, arrival: Arrival) -> ArrivalView {
   Arrival { name, arrives_at, needs, rooms, in_lobby_since, released_at } = arrival
   in_lobby = in_lobby_since is not none
   ArrivalView { id, name, arrives_at, needs, rooms, in_lobby, released_at }

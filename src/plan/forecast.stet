@@ -1,0 +1,82 @@
+// Estimates when each room will pass, by playing out the rest of the shifts with the same choices
+// that attendants are really given.
+import /src/room { Floor, RoomNumber }
+import /src/shift { Shift, Terms, time_to_clean }
+import /src/state { State }
+import ./demands { Demands }
+import ./dispatch
+import ./priority { Asker, Chore, Workload }
+import ./supply { time_to_inspect }
+
+pub type Forecast { by_room: Map<Text, Moment> }
+
+// When the last of these rooms should pass. It's none if there are no rooms, if one's guest is
+// staying, or if no shift has the time and points to reach one.
+pub fn Forecast.ready_at(self, numbers: [RoomNumber]) -> Moment? {
+  times = numbers.filter_map(number => @by_room.get(number))
+  if times.size == numbers.size { times.max() } else { none }
+}
+
+pub fn Forecast.new(state: State, wanted: Demands, now: Moment) -> Forecast {
+  var by_room = Map<Text, Moment>()
+  for (number, room) in state.rooms.all().to_list() {
+    if room.status is :queued(_, _) { continue }
+    if supply.soonest_ready(state, room, now) is some(ready_at) { by_room[number] = ready_at }
+  }
+
+  var crew = state.shifts.all().values().map(shift => Worker(shift))
+  var chores = wanted.chores_in(state), clock = now
+  while not chores.is_empty() {
+    for chore in hand_out(edit chores, edit crew, clock) {
+      by_room[chore.room] = clock + time_to_clean(chore.points) + time_to_inspect
+    }
+
+    clock = next_event(chores, crew, clock) else break
+  }
+
+  Forecast { by_room }
+}
+
+data Worker { terms: Terms, free_at: Moment, floor: Floor?, workload: Workload }
+
+fn Worker.new(shift: Shift) -> Worker {
+  starts_at = shift.terms.starts_at
+  free_at = if shift.job is some(job) { max(job.expected_end(), starts_at) } else { starts_at }
+  Worker { terms: shift.terms, free_at, floor: shift.floor, workload: dispatch.workload_of(shift) }
+}
+
+// Has each worker who is free ask for a room, and returns the chores that they took.
+fn hand_out(edit chores: List<Chore>, edit crew: List<Worker>, clock: Moment) -> List<Chore> {
+  var total = Workload {}, taken = List<Chore>()
+  for worker in crew {
+    if worker.terms.covers(clock) { total.add(worker.workload) }
+  }
+
+  // Once someone finds nothing, those with no more points left needn't look.
+  var too_few_points = 0
+  for edit worker in crew {
+    if worker.free_at > clock or not worker.terms.covers(clock) { continue }
+
+    asker = Asker(worker.floor, worker.workload, total)
+    if asker.points_left <= too_few_points { continue }
+    at = priority.choose(chores, asker, clock) else {
+      too_few_points = asker.points_left
+      continue
+    }
+
+    chore = chores.remove(at)
+    worker.free_at = clock + time_to_clean(chore.points)
+    worker.floor = chore.floor
+    worker.workload.assigned += chore.points
+    total.assigned += chore.points
+    taken.push(chore)
+  }
+
+  taken
+}
+
+// The next time that a door opens or a worker is free.
+fn next_event(chores: [Chore], crew: [Worker], clock: Moment) -> Moment? {
+  times = chores.map(chore => chore.opens_at) + crew.map(worker => worker.free_at)
+  times.filter(time => time > clock).min()
+}

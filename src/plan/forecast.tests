@@ -1,0 +1,55 @@
+import /src/housekeeping
+import /src/state { noon, put_arrival, put_room, random_hotel }
+import ./matching
+
+test "ready times follow the queue, closed doors and the points that are left" {
+  var hotel = State {}
+  put_room(edit hotel, 101, [], :queued(noon, :departure))
+  put_room(edit hotel, 102, ["view"], :queued(noon, :departure))
+  put_room(edit hotel, 103, [], :queued(noon + 2h, :departure))
+  put_room(edit hotel, 104, [], :queued(noon + 3h, :departure))
+  put_arrival(edit hotel, "ann", 1h, [["view"]], [])
+  hotel.shifts.put("bo", Shift(Terms { starts_at: noon + 5m, ends_at: noon + 8h, max_points: 9 }))
+
+  times = Forecast(hotel, Demands(matching.place(hotel, noon), noon), noon)
+  expect times.ready_at(["102"]) == noon + 45m
+  expect times.ready_at(["101", "102"]) == noon + 75m
+  expect times.ready_at(["103"]) == noon + 160m
+  expect times.ready_at(["103", "104"]) is none
+  expect times.ready_at([]) is none
+}
+
+type Small = Int where 0 <= it <= 12
+
+test "the forecast is what happens if attendants ask as soon as they're free" (
+  seed: u64,
+  crew: [(Small, Small, Small); 3],
+) {
+  var hotel = random_hotel(seed)
+  for id, (start, length, max_points) in crew {
+    starts_at = noon + 5m * start
+    hotel.shifts.put("{id}", Shift(Terms {
+      starts_at,
+      ends_at: starts_at + 20m * length,
+      max_points,
+    }))
+  }
+
+  wanted = Demands(matching.place(hotel, noon), noon)
+  times = Forecast(hotel, wanted, noon)
+  for tick in 0..72 {
+    clock = noon + 5m * tick
+    for id in hotel.shifts.all().keys() {
+      if hotel.shift(id).job is some(job) and clock == job.started_at + 30m {
+        expect times.by_room.get(job.room) == clock + 10m
+        housekeeping.report(edit hotel, id, job.room, :cleaned, clock)
+      }
+
+      if hotel.shift(id).terms.covers(clock) {
+        _ = dispatch.next_room(edit hotel, id, wanted, clock)
+      }
+    }
+  }
+
+  expect wanted.chores_in(hotel).all(chore => not times.by_room.has(chore.room))
+}
