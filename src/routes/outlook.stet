@@ -2,6 +2,7 @@
 import json { Json }
 import server/http { Request }
 import server/verbs { Verbs }
+import /src/plan/shortages { Shortage }
 import /src/access { Desk }
 import /src/arrival { Held }
 import /src/plan/demands { Demands }
@@ -10,7 +11,10 @@ import /src/plan/matching { Placement }
 import /src/state { database }
 import ./arrivals { ArrivalView }
 
-pub fn add_routes(edit router: http.Router<Text>) { router.read("GET /arrivals", list_waiting) }
+pub fn add_routes(edit router: http.Router<Text>) {
+  router.read("GET /arrivals", list_waiting)
+  router.read("GET /shortages", list_shortages)
+}
 
 data Suggestion { rooms: Held, ready_at: Moment? }
 
@@ -36,4 +40,15 @@ fn view_of(placement: Placement, times: Forecast) -> Waiting {
     ready_at: times.ready_at(arrival.rooms),
     suggested: if rooms == arrival.rooms { none } else { suggestion },
   }
+}
+
+data ShortageList is Json { shortages: List<Shortage> }
+
+fn list_shortages(_: Desk, request: Request) -> ShortageList {
+  now = Clock.now()
+  database.read(request, state => {
+    placements = matching.place(state, now)
+    times = Forecast(state, Demands(placements, now), now)
+    ShortageList { shortages: shortages.count(state, placements, times, now) }
+  })
 }
