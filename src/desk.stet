@@ -19,7 +19,7 @@ pub fn waiting_arrival(state: State, id: Str) -> Arrival {
 
 pub fn release(edit state: State, id: Str, now: Moment) {
   var arrival = waiting_arrival(state, id)
-  if arrival.rooms.is_empty() { fail Refusal.no_rooms_held.error() }
+  if arrival.rooms.size != arrival.needs.size { fail Refusal.no_rooms_held.error() }
   if not arrival.rooms.all(number => state.rooms.get(number)?.status == :passed) {
     fail Refusal.not_passed.error()
   }
@@ -38,9 +38,19 @@ pub data Move { arrival: Text, from: Held, to: Held }
 
 // This may fail partway, and relies on the store to undo a change that fails.
 pub fn swap_rooms(edit state: State, moves: [Move]) {
+  // The store's rules prove that held rooms suit their party's needs. These two say that a swap
+  // can't get around that by changing the needs, or by leaving a party with no rooms.
+  claim every id: Text {
+    if holds_rooms(old state, id) { holds_rooms(state, id) }
+  }
+
   if Set.of(moves.map(move => move.arrival)).size < moves.size { fail Refusal.moved_twice.error() }
 
   for move in moves {
+    invariant every id: Text {
+      if holds_rooms(old state, id) { holds_rooms(state, id) }
+    }
+
     var arrival = waiting_arrival(state, move.arrival)
     if arrival.rooms != move.from { fail Refusal.stale_swap.error() }
     if not state.suits(arrival.needs, move.to) { fail Refusal.promise_broken.error() }
@@ -54,4 +64,8 @@ pub fn swap_rooms(edit state: State, moves: [Move]) {
       fail Refusal.room_held.error()
     }
   }
+}
+
+spec fn holds_rooms(state: State, id: Text) -> Bool {
+  state.arrivals.row(id) is some(party) and party.rooms.size > 0
 }

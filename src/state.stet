@@ -1,6 +1,8 @@
 // The stored data, and the rules that every change to it has to pass.
 import server/saved_state { Tx }
 import server/store
+import ./rules as rule
+import ./access
 import ./arrival { Arrival }
 import ./shift { Shift }
 import ./refusal { Refusal }
@@ -57,6 +59,18 @@ pub fn State.arrival(self, id: Str) -> Arrival {
 
 // Whether these are different rooms, each with the features of its need and a door to the next.
 pub fn State.suits(self, needs: [Features], numbers: [RoomNumber]) -> Bool {
+  claim if result {
+    every i in 0..needs.size {
+      every promised in needs[i] {
+        @rooms.row(numbers[i]) is some(given) and given.layout.features.has(promised)
+      }
+    }
+  }
+
+  claim if result {
+    every i in 0..needs.size - 1 { @doors.row((numbers[i], numbers[i + 1])) is not none }
+  }
+
   numbers.size == needs.size
     and every i in 0..numbers.size {
       @rooms.get(numbers[i]) is some(room)
@@ -84,6 +98,31 @@ pub State is saved_state.Stored {
   fn rules(before: State, after: State, edit tx: Tx) {
     // A new table won't compile until it's listed here.
     State { rooms, doors, shifts, arrivals } = after
+
+    in_order = rule.rooms_move_in_order(before, after, tx.now)
+    kept_in_order = tx.keeps_rule("a room is opened, cleaned and passed in that order", in_order)
+    proved require kept_in_order
+
+    inspected = rule.releases_are_whole_and_inspected(before, after)
+    kept_inspected =
+      tx.keeps_rule("a party's rooms are released together, once all have passed", inspected)
+    proved require kept_inspected
+
+    promises = rule.new_holds_keep_promises(before, after)
+    kept_promises = tx.keeps_rule("a party is given only rooms that suit it", promises)
+    proved require kept_promises
+
+    charged = rule.assignments_are_charged(before, after)
+    kept_charged = tx.keeps_rule("an assigned room counts toward the shift", charged)
+    proved require kept_charged
+
+    points = rule.points_last_the_shift(before, after, tx.now)
+    kept_points = tx.keeps_rule("points last until the shift is over", points)
+    proved require kept_points
+
+    by_inspector = rule.no_room_is_passed(before, after)
+      or access.may_work_as(access.role_of(tx.role), :inspector)
+    tx.guard_rule("only an inspector passes a room", by_inspector)
 
     still_suit = rooms.all_changes(before.rooms, (number, _, _) => after.suits_its_holder(number))
       and doors.all_changes(before.doors, ((number, _), _, _) => after.suits_its_holder(number))

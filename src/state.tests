@@ -1,4 +1,6 @@
 import random
+import ./housekeeping
+import ./shift { Terms }
 import ./building
 import ./arrival { Held, Needs }
 import ./room { Layout, Status }
@@ -67,4 +69,81 @@ pub fn random_hotel(seed: u64) -> State {
   }
 
   hotel
+}
+
+// The tests below break each rule on purpose. The routes never do, so nothing else would notice if
+// a rule were weakened.
+
+const day_shift = Terms { starts_at: noon, ends_at: noon + 8h, max_points: 9 }
+
+// 101 and 102 have passed, Ann has cleaned 103, 104 is dirty, and 105 isn't to be disturbed.
+fn busy_hotel() -> State {
+  var hotel = State {}
+  for number in 101..=102 { put_room(edit hotel, number, ["king"], :passed) }
+  for number in 103..=104 { put_room(edit hotel, number, [], :queued(noon, :departure)) }
+  put_room(edit hotel, 105, [], :queued(noon + 1m, :do_not_disturb))
+  building.connect(edit hotel, "101", "102")
+  put_arrival(edit hotel, "family", 1h, [["king"], []], ["101", "102"])
+  put_arrival(edit hotel, "single", 1h, [[]], ["103"])
+  housekeeping.add_shift(edit hotel, "ann", day_shift, noon)
+  housekeeping.assign(edit hotel, "ann", "103", noon)
+  housekeeping.report(edit hotel, "ann", "103", :cleaned, noon)
+  hotel
+}
+
+fn is_allowed(make_edit: fn(edit State), role: access.Role = :manager) -> Bool {
+  before = busy_hotel()
+  var after = copy before, tx = saved_state.fake_tx("someone", noon, role.rank)
+  make_edit(edit after)
+  saved_state.run_rules(before, after, edit tx)
+  tx.broken_rule is none
+}
+
+fn State.force(edit self, number: Str, status: Status) {
+  @rooms.put(number, Room { ..@room(number), status })
+}
+
+fn State.force_release(edit self, id: Str, occupied: [Str]) {
+  @arrivals.put(id, Arrival { ..@arrival(id), released_at: noon })
+  for number in occupied { @force(number, :occupied) }
+}
+
+test "a room passes only after it's cleaned, and only by an inspector" {
+  expect is_allowed(hotel => hotel.force("103", :passed), :inspector)
+  role = each(access.Role.attendant, access.Role.desk)
+  expect not is_allowed(hotel => hotel.force("103", :passed), role)
+  expect not is_allowed(hotel => hotel.force("104", :passed))
+  expect not is_allowed(hotel => hotel.force("104", :cleaned(noon)))
+}
+
+test "a release takes all of a party's rooms, and only ones that have passed" {
+  expect is_allowed(hotel => hotel.force_release("family", ["101", "102"]))
+  expect not is_allowed(hotel => hotel.force_release("family", ["101"]))
+  expect not is_allowed(hotel => hotel.force_release("single", ["103"]))
+}
+
+test "a party can't be given rooms that lack a feature or a door" {
+  expect is_allowed(hotel => put_arrival(edit hotel, "new", 1h, [[]], ["104"]))
+  expect not is_allowed(hotel => put_arrival(edit hotel, "new", 1h, [["king"]], ["104"]))
+  expect not is_allowed(hotel => put_arrival(edit hotel, "new", 1h, [[], []], ["104", "105"]))
+  expect not is_allowed(hotel => hotel.doors.put(("104", "105"), ()))
+}
+
+test "an assignment is charged, waits for the door, and isn't wiped from the shift" {
+  expect is_allowed(hotel => housekeeping.assign(edit hotel, "ann", "104", noon))
+  expect not is_allowed(hotel => housekeeping.assign(edit hotel, "ann", "105", noon + 1m))
+  expect not is_allowed(hotel => hotel.force("104", :cleaning("ann")))
+  expect not is_allowed(hotel => hotel.shifts.put("ann", Shift(day_shift)))
+}
+
+test "rooms, arrivals and shifts have quotas" {
+  over = each(0, 1)
+  expect (over == 0) == is_allowed(
+    hotel => for i in 5..3_000 + over { put_room(edit hotel, 200 + i, [], :occupied) }
+  )
+  expect (over == 0) == is_allowed(
+    hotel => for i in 2..6_000 + over { put_arrival(edit hotel, "{i}", 1h, [[]], []) }
+  )
+  expect (over == 0)
+    == is_allowed(hotel => for i in 1..1_000 + over { hotel.shifts.put("{i}", Shift(day_shift)) })
 }

@@ -25,19 +25,19 @@ const longest_trip_cost = 60
 const cost_per_point = 2
 const heaviest_room_cost = 20
 
-pub fn Asker.can_take(self, chore: Chore, now: Moment) -> Bool {
-  claim result == (chore.opens_at <= now and chore.points <= @points_left)
-
+fn Asker.can_take(self, chore: Chore, now: Moment) -> Bool {
   chore.opens_at <= now and chore.points <= @points_left
 }
 
 // Returns the position of the room that they should clean.
 pub fn choose(chores: [Chore], asker: Asker, now: Moment) -> Size? {
-  claim if result is some(at) { at < chores.size and asker.can_take(chores[at], now) }
+  claim if result is some(at) {
+    at < chores.size and chores[at].opens_at <= now and chores[at].points <= asker.points_left
+  }
 
   // Nobody stands idle while there's a room that they could clean.
   claim if result is none {
-    every chore in chores { not asker.can_take(chore, now) }
+    every chore in chores { chore.opens_at > now or chore.points > asker.points_left }
   }
 
   // Nobody is left in the lobby to save an attendant a trip.

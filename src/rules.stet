@@ -1,0 +1,65 @@
+// What every change has to respect, whichever route or job makes it. `State.rules` applies these.
+// Each looks only at the rows that changed.
+import ./room { Status }
+import ./state { State }
+
+// Whether a room may go straight from one status to another. `from` is none for a new room.
+fn is_step(from: Status?, to: Status, now: Moment) -> Bool {
+  match to {
+    :occupied | :queued(_, _) => true
+    :cleaning(_) => from is some(:queued(opens_at, _)) and opens_at <= now
+    :cleaned(_) => from is some(:cleaning(_))
+    :passed => from is some(:cleaned(_))
+  }
+}
+
+pub fn rooms_move_in_order(before: State, after: State, now: Moment) -> Bool {
+  after.rooms.all_changes(before.rooms, (_, was, is_now) => {
+    room = is_now else return true
+    was?.status == room.status or is_step(was?.status, room.status, now)
+  })
+}
+
+pub fn no_room_is_passed(before: State, after: State) -> Bool {
+  after.rooms.all_new_values(before.rooms, room => room.status, status => status is not :passed)
+}
+
+pub fn releases_are_whole_and_inspected(before: State, after: State) -> Bool {
+  after.arrivals.all_changes(before.arrivals, (_, _, is_now) => {
+    arrival = is_now else return true
+    if arrival.released_at is none { return true }
+
+    arrival.rooms.size == arrival.needs.size and arrival.rooms.all(number => {
+      before.rooms.get(number)?.status == :passed and after.rooms.get(number)?.status == :occupied
+    })
+  })
+}
+
+pub fn new_holds_keep_promises(before: State, after: State) -> Bool {
+  after.arrivals.all_changes(before.arrivals, (_, _, is_now) => {
+    arrival = is_now else return true
+    arrival.released_at is not none or after.keeps_promise_to(arrival)
+  })
+}
+
+// Shift's own claim bounds its points. This and the next rule see that they're all counted.
+pub fn assignments_are_charged(before: State, after: State) -> Bool {
+  after.rooms.all_changes(before.rooms, (number, was, is_now) => {
+    room = is_now else return true
+    :cleaning(attendant) = room.status else return true
+    if was?.status == room.status { return true }
+
+    old_shift = before.shifts.get(attendant) else return false
+    shift = after.shifts.get(attendant) else return false
+    shift.job?.room == number
+      and shift.points_assigned() == old_shift.points_assigned() + room.points_to_clean()
+  })
+}
+
+pub fn points_last_the_shift(before: State, after: State, now: Moment) -> Bool {
+  after.shifts.all_changes(before.shifts, (_, was, is_now) => {
+    old_shift = was else return true
+    shift = is_now else return true
+    old_shift.terms.ends_at <= now or old_shift.points_done <= shift.points_done
+  })
+}
