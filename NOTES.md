@@ -12,3 +12,42 @@
 4. No attendant is assigned more cleaning points than their shift allows.
 5. No room is held for two parties, and no two attendants are sent to one room.
 6. Nobody is sent to a closed door before it's time to try it, and the room isn't forgotten afterward.
+
+## Other rules
+Staff
+- One server is one hotel. A role is fixed when its account is made, and a manager can't remove another manager.
+- A manager chooses each person's first password, so can sign in as them until they change it. Someone who forgets theirs is removed and added again.
+- Only attendants clean, so nobody inspects their own work. Only the desk and managers see guests' names.
+
+Rooms
+- A new room counts as occupied until the desk posts a departure.
+- A kind of room is a feature like any other. A party may be offered a room with more than it was promised, so give ordinary rooms a feature of their own if suites mustn't stand in for them.
+- Posting a departure again moves its time, and clears a do-not-disturb or a fault. It's refused while the room is being cleaned, is cleaned or has passed. Calling one off works at any step.
+- A room marked do not disturb is offered again after 30 minutes, as often as it takes.
+- A room that's handed back can be given out again at once, even to the same attendant.
+- A returned room costs half its points, rounded up, and goes to any attendant. A passed room can be returned until it's released.
+
+Shifts
+- An attendant has one shift at a time. The next can be added once it's over, and starts from no points. A change to a shift keeps its points, and can't allow fewer than are assigned.
+- Points count from when a room is assigned, and are given back if it isn't cleaned.
+- An attendant has one room at a time, and asking again returns it. They may finish it after their shift ends.
+- An unreported room goes back in the queue an hour after both the shift and its cleaning time have ended, or when its attendant is removed.
+
+The next room
+- Rooms for parties in the lobby come first, then those for other parties, and then the rest. A party that's overdue but not in the lobby counts as due now.
+- A floor change has to gain 25 minutes of urgency, and 5 more for each further floor, up to an hour.
+- Between similar rooms, an attendant who has used more of their allowance than the crew gets the lighter one, and others get the heavier.
+- The queue, ready times and shortages assume that the desk makes the suggested swaps. A room that a swap would free is cleaned as if it were wanted tomorrow.
+
+Swaps and arrivals
+- Only the desk changes which rooms a party holds. A swap is made whole or not at all, and is refused if a party has moved since.
+- A hold has no dates: it lasts until the party is released, moved or canceled. So hold rooms on the day.
+- Rooms are sought for parties due within 24 hours, unless theirs could be ready two hours early. A move has to gain five minutes.
+- A party that gives up its rooms gets ones that could be ready no later, or in time for it, or within the hour if it isn't in the lobby. That's judged as if they were next in the queue, so check the suggested ready times when the crew is short.
+- Suggestions aren't exhaustive. A party that gives up its rooms moves only to free ones, and when hundreds compete for hundreds of rooms, the least urgent are offered only free ones.
+- A party is forgotten a day after its release. One that never comes stays until the desk cancels it.
+
+Limits
+- 3,000 rooms, 6,000 arrivals and 1,000 attendants with shifts.
+- A room has 1 to 100 points, a floor from -20 to 300, up to 32 features and up to two connecting doors. A party has up to four rooms, in a row. A shift allows up to 10,000 points.
+- Room numbers and features are 1 to 32 of a-z, 0-9, _ and -. A party's name has up to 200 bytes, and a fault up to 1,000.

@@ -41,6 +41,10 @@ pub fn swap_rooms(edit state: State, moves: [Move]) {
   // The store's rules prove that held rooms suit their party's needs. These two say that a swap
   // can't get around that by changing the needs, or by leaving a party with no rooms.
   claim every id: Text {
+    state.arrivals.row(id)?.needs == (old state).arrivals.row(id)?.needs
+  }
+
+  claim every id: Text {
     if holds_rooms(old state, id) { holds_rooms(state, id) }
   }
 

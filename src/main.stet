@@ -1,4 +1,12 @@
-// A housekeeping queue for one hotel.
+// A housekeeping queue for one hotel. routes/ has the HTTP API. plan/ proposes rooms, swaps and
+// ready times. desk.stet, housekeeping.stet and building.stet check and make the changes.
+//
+// What must never happen, and what stops it:
+// - A guest gets a room that hasn't passed, or only some of their connecting rooms. rules.stet.
+// - A swap takes away something that was promised. rules.stet, and `desk.swap_rooms`'s claims.
+// - An attendant is given more points than their shift allows. Shift's claim, and rules.stet.
+// - A room is held for two parties. The unique index `held_room` in state.stet.
+// - An attendant is sent to a closed door, or to a room that another is cleaning. rules.stet.
 
 import cores
 import settings

@@ -1,7 +1,9 @@
 // These tests run the real server on a simulated network, disk and clock. Each file in routes/ has
 // the scenes for its own routes, which use the helpers here.
 import json
-import server/scenarios { Reply, TestClient, anonymous, as_user, kill, start }
+import server/access_test { Customer }
+import server/request_search
+import server/scenarios { Reply, TestClient, anonymous, as_user }
 
 // A scene begins on 2027-03-01, just after 09:00 UTC, and is given the manager.
 pub fn with_hotel(scene: fn(TestClient)) { with_server(() => scene(log_in("boss"))) }
@@ -61,12 +63,11 @@ pub fn Hired.clean_next_room(self) -> Text {
 
 // `needs` and `held` are JSON.
 pub fn post_arrival(desk: TestClient, due_in: Duration, needs: Str, held: Str) -> Reply {
-  form = json.object()
-    .put("name", "Lee")
-    .put("arrives_at", Clock.now() + due_in)
-    .put("needs", json.decode<List<List<Text>>>(needs))
-    .put("rooms", json.decode<List<Text>>(held))
-  desk.post("/arrivals", form.finish())
+  arrives_at = json.encode(Clock.now() + due_in)
+  desk.post(
+    "/arrivals",
+    `{"name":"Lee","arrives_at":` + arrives_at + `,"needs":` + needs + `,"rooms":` + held + `}`,
+  )
 }
 
 // Returns the new arrival's id.
@@ -79,4 +80,85 @@ pub fn make_next_ready(boss: TestClient, attendant: Hired) -> Text {
   number = attendant.clean_next_room()
   expect boss.post("/rooms/{number}/pass", "").status() == 200
   number
+}
+
+// Takes a few rooms through every step, which gives the next two tests a working request for each
+// route. They call it for several teams, which all share the one hotel.
+fn set_up_team(name: Str) -> Customer {
+  boss = log_in("boss")
+  first = 101 + boss.get("/rooms").int_at("rooms.size")
+  for number in first..first + 4 { add_dirty_room(boss, number, ["king"]) }
+  expect boss.put("/rooms/{first}/doors/{first + 1}", "").status() == 200
+
+  attendant = put_on_shift(boss, "{name}-attendant", 21)
+  inspector = hire(boss, "{name}-inspector", :inspector).client
+  desk = hire(boss, "{name}-desk", :desk).client
+
+  pair: List<Text> = ["{first}", "{first + 1}"]
+  needs: List<List<Text>> = [["king"], []]
+  form = json.object()
+    .put("name", name)
+    .put("arrives_at", Clock.now())
+    .put("needs", needs)
+    .put("rooms", pair)
+    .put("in_lobby", true)
+    .finish()
+  family = desk.post("/arrivals", form).text_at("id")
+  expect desk.patch("/arrivals/{family}", form).status() == 200
+
+  move = json.object().put("arrival", family).put("from", pair).put("to", pair.reversed()).finish()
+  expect desk.post("/swaps", `{"moves":[` + move + `]}`).status() == 204
+
+  // The tests' own requests may have put other rooms ahead of these.
+  while pair.any(number => desk.get("/rooms/{number}").text_at("status") != "passed") {
+    _ = make_next_ready(inspector, attendant)
+  }
+
+  expect desk.post("/arrivals/{family}/release", "").status() == 200
+
+  _ = book(desk, 5h, `[["king"]]`, "[\"{first + 2}\"]")
+  returned = attendant.clean_next_room()
+  expect inspector.post("/rooms/{returned}/return", `{"fault":"dust"}`).status() == 200
+  _ = attendant.clean_next_room()
+  for report in ["hand-back", "do-not-disturb"] {
+    expect attendant.client.post("/rooms/{attendant.next_room()}/{report}", "").status() == 200
+  }
+
+  passwords =
+    json.object().put("old_password", "{name}-spare password").put("password", "a new password")
+  expect hire(boss, "{name}-spare", :attendant).client
+      .post("/password", passwords.finish())
+      .status()
+    == 200
+
+  Customer {
+    people: [boss, desk, inspector, attendant.client],
+    refused: [
+      (desk, "/staff/*"),
+      (desk, "/inspections"),
+      (desk, "/next-room"),
+      (desk, "POST PATCH /shifts/*"),
+      (desk, "POST PUT DELETE /rooms/* except /rooms/:number/departure"),
+      (inspector, "/* except {for_all_staff} /inspections /rooms/*"),
+      (inspector, "POST /shifts"),
+      (inspector, "POST PUT DELETE /rooms/* except /rooms/:number/pass /rooms/:number/return"),
+      (attendant.client, "/* except {for_all_staff} /next-room /rooms/*"),
+      (attendant.client, "POST /shifts"),
+      (attendant.client, "PUT DELETE /rooms/*"),
+      (attendant.client, "/rooms/:number/pass"),
+      (attendant.client, "/rooms/:number/return"),
+    ],
+  }
+}
+
+const for_all_staff = "/login /logout /password /healthz /shifts"
+
+test "each role is kept to its own routes" with scenarios {
+  set_time_limit(5m)
+  access_test.run(with_server, set_up_team, [:shared("/*")])
+}
+
+test "no sequence of requests breaks a rule or panics" (seed: request_search.Seed) with scenarios {
+  set_time_limit(5m)
+  request_search.run(with_server, seed, set_up_team)
 }

@@ -13,6 +13,11 @@ const safety_margin = 2h  // A party is content with rooms that could be ready t
 const least_gain = 5m     // A smaller one isn't worth the desk's trouble.
 const grace = 1h          // See `may_wait_until`.
 
+// Once a plan has looked at this many rows that others hold, later parties take only free rooms. It
+// keeps a huge, overbooked hotel quick, and takes about 400 parties after the same 400 rooms to
+// reach.
+const max_rows_asked_for = 150_000
+
 // The ready time of a party with no rooms, or with one whose guest is staying. It is past the year
 // 9999, so it is later than any time that can be posted.
 const no_time = Moment.from_seconds(500_000_000_000)
@@ -57,6 +62,7 @@ type Seating {
   parties: List<Party> = [],
   holders: List<Size?>,  // by slot
   free: BitSet,          // the slots that have no holder
+  rows_asked_for: Int = 0,
 }
 
 fn Seating.new(take supply: Supply, now: Moment) -> Seating {
@@ -116,7 +122,13 @@ fn Seating.improve(edit self, party: Size) {
   @seat(party, @best_free_row(party, deadline) else own)
   if @ready_at(party) <= @content_at(party) { return }
 
-  for row in @rows_to_ask_for(party) {
+  // Everyone who gives up a room needs another, so moving people around can't make up for too few.
+  if @free.count() + @parties[party].row.size < @parties[party].suitable.size { return }
+  if @rows_asked_for >= max_rows_asked_for { return }
+
+  rows = @rows_to_ask_for(party)
+  @rows_asked_for += rows.size
+  for row in rows {
     if @try_to_take(party, row) { return }
   }
 }

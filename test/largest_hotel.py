@@ -1,0 +1,125 @@
+#!/usr/bin/env python3
+"""Fills the built server to its quotas of rooms and arrivals, times the routes that plan, and checks
+that its work outlasts a kill."""
+import http.client
+import json
+import os
+import subprocess
+import threading
+import time
+from concurrent.futures import ThreadPoolExecutor
+from datetime import datetime, timedelta, timezone
+
+ROOMS, ARRIVALS, ATTENDANTS = 3000, 6000, 16
+FEATURES = [f"feature-{i:024}" for i in range(32)]  # as many, and as long, as they can be
+PASSWORD = "a long password"
+local = threading.local()
+
+
+def start():
+    env = dict(os.environ, MANAGER_NAME="boss", MANAGER_PASSWORD=PASSWORD)
+    server = subprocess.Popen(
+        [os.environ["PROGRAM"]], env=env, stdout=subprocess.PIPE, stderr=open("server.log", "a")
+    )
+    assert server.stdout.readline(), "the server didn't start"
+    local.connection = None
+    return server
+
+
+def call(token, method, path, body=None):
+    if getattr(local, "connection", None) is None:
+        local.connection = http.client.HTTPConnection("127.0.0.1", int(os.environ["PORT"]), timeout=60)
+    headers = {"content-type": "application/json"}
+    if token:
+        headers["authorization"] = f"Bearer {token}"
+    local.connection.request(method, path, None if body is None else json.dumps(body), headers)
+    reply = local.connection.getresponse()
+    text = reply.read()
+    assert reply.status < 300, (method, path, reply.status, text)
+    return json.loads(text) if text else None
+
+
+def timed(token, method, path, body=None):
+    began = time.monotonic()
+    reply = call(token, method, path, body)
+    print(f"{method} {path}: {time.monotonic() - began:.2f} s", flush=True)
+    return reply
+
+
+def in_parallel(work, items):
+    with ThreadPoolExecutor(ATTENDANTS) as pool:
+        return list(pool.map(work, items))
+
+
+def from_now(minutes):
+    return (datetime.now(timezone.utc) + timedelta(minutes=minutes)).isoformat()
+
+
+def log_in(name):
+    return call(None, "POST", "/login", {"name": name, "password": PASSWORD})["token"]
+
+
+# Nearly every room suits every party, and there are far too few. A few suit nobody and stay free, so
+# the matcher can't tell that it's no use to go on looking.
+def add_room(i):
+    features = [] if i % 60 == 2 else FEATURES
+    call(boss, "PUT", f"/rooms/{i}", {"floor": i // 50, "points": 1 + i % 5, "features": features})
+    call(boss, "PUT", f"/rooms/{i}/departure", {"at": from_now(i / 10)} if i % 2 else {})
+
+
+def add_arrival(i):
+    holds_a_room = i < ROOMS * 2 // 3
+    arrival = {
+        "name": "n" * 200,
+        "arrives_at": from_now(i * 7 % 600),
+        "needs": [FEATURES] * (1 if holds_a_room else 1 + i % 4),
+        "rooms": [str(i * 3 // 2)] if holds_a_room else [],
+        "in_lobby": i % 9 == 0,
+    }
+    return call(boss, "POST", "/arrivals", arrival)
+
+
+def add_attendant(i):
+    staff = {"name": f"attendant{i}", "password": PASSWORD, "role": "attendant"}
+    attendant = call(boss, "POST", "/staff", staff)["id"]
+    call(boss, "POST", "/shifts", {"attendant": attendant, "ends_at": from_now(10_000), "max_points": 10_000})
+    return log_in(staff["name"])
+
+
+server = start()
+try:
+    boss = log_in("boss")
+    crew = [add_attendant(i) for i in range(ATTENDANTS)]
+    in_parallel(add_room, range(ROOMS))
+    in_parallel(lambda i: call(boss, "PUT", f"/rooms/{i}/doors/{i + 1}"), range(ROOMS - 1))
+    holders = [arrival for arrival in in_parallel(add_arrival, range(ARRIVALS)) if arrival["rooms"]]
+    local.connection = None  # It may have been closed while it was idle.
+
+    assert len(timed(boss, "GET", "/rooms")["rooms"]) == ROOMS
+    assert len(timed(boss, "GET", "/arrivals")["waiting"]) == ARRIVALS
+    assert timed(boss, "GET", "/shortages")["shortages"]
+
+    rotation = [
+        {"arrival": arrival["id"], "from": arrival["rooms"], "to": holders[i - 1]["rooms"]}
+        for i, arrival in enumerate(holders)
+    ]
+    timed(boss, "POST", "/swaps", {"moves": rotation})
+    swaps = timed(boss, "GET", "/swaps")["swaps"]
+    assert swaps
+    in_parallel(lambda swap: call(boss, "POST", "/swaps", swap), swaps)
+
+    given = in_parallel(lambda token: timed(token, "POST", "/next-room")["room"]["number"], crew)
+    assert len(set(given)) == ATTENDANTS
+    call(crew[0], "POST", f"/rooms/{given[0]}/cleaned")
+    assert len(timed(boss, "GET", "/inspections")["rooms"]) == 1
+
+    saved = [call(boss, "GET", path) for path in ["/rooms", "/shifts"]]
+    server.kill()
+    server.wait()
+    server = start()
+    assert [call(boss, "GET", path) for path in ["/rooms", "/shifts"]] == saved
+
+    server.terminate()
+    assert server.wait(30) == 0, "the server didn't stop cleanly"
+finally:
+    server.kill()
