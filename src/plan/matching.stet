@@ -35,9 +35,10 @@ pub fn place(state: State, now: Moment) -> List<Placement> {
 
   var seating = Seating(Supply(state, now), now)
   for placement in placements { seating.add(placement.arrival) }
+  first_holders = copy seating.holders
   for party in 0..placements.size { seating.improve(party) }
-  for party in 0..placements.size {
-    if seating.rooms_of(party) is some(rooms) { placements[party].rooms = rooms }
+  for party in seating.worth_moving(first_holders) {
+    placements[party].rooms = seating.rooms_of(party)
   }
 
   placements
@@ -104,8 +105,26 @@ fn Seating.ready_at(self, party: Size) -> Moment {
   if @parties[party].is_seated() { @supply.ready_at(@parties[party].row) } else { no_time }
 }
 
-fn Seating.rooms_of(self, party: Size) -> Held? {
-  if not @parties[party].is_seated() { return none }
+// The parties that gain by moving, and those that make way for them. Any other stays where the desk
+// put it, such as one that found readier rooms and then had to give them up.
+fn Seating.worth_moving(self, first_holders: [Size?]) -> Set<Size> {
+  var pending = List<Size>(), moving = Set<Size>()
+  for party in 0..@parties.size {
+    if @ready_at(party) < @parties[party].held_ready_at { pending.push(party) }
+  }
+
+  while pending.pop() is some(party) {
+    if moving.add(party) {
+      pending.append(@parties[party].row.filter_map(slot => first_holders[slot]))
+    }
+  }
+
+  moving
+}
+
+fn Seating.rooms_of(self, party: Size) -> Held {
+  require @parties[party].is_seated()
+
   @parties[party].row.map(slot => @supply.number_of(slot))
 }
 

@@ -21,10 +21,7 @@ fn soonest_for(hotel: State, id: Str) -> Moment {
   times.max() else (noon + forever)
 }
 
-test "the desk accepts each suggestion, alone or with the rest, and it makes nobody late" (
-  seed: u64,
-) {
-  hotel = random_hotel(seed)
+fn check_suggestions(hotel: State) {
   var after_all = copy hotel
   for moves in swaps_for(matching.place(hotel, noon)) {
     var after = copy hotel
@@ -39,4 +36,19 @@ test "the desk accepts each suggestion, alone or with the rest, and it makes nob
 
     expect moves.any(move => soonest_for(after, move.arrival) < soonest_for(hotel, move.arrival))
   }
+}
+
+test "each suggestion is accepted, helps someone and makes nobody late" (seed: u64) {
+  check_suggestions(random_hotel(seed))
+}
+
+test "a party that finds a readier room and has to give it up stays where it was" {
+  var hotel = State {}
+  put_room(edit hotel, 101, ["king"], :passed)
+  for number in 102..=103 { put_room(edit hotel, number, [], :queued(noon, :departure)) }
+  put_arrival(edit hotel, "ann", 1h, [[]], ["103"])
+  put_arrival(edit hotel, "bo", 90m, [["king"]], [])
+  expect swaps_for(matching.place(hotel, noon)) == [[Move { arrival: "bo", from: [], to: ["101"] }]]
+
+  check_suggestions(random_hotel(31178))  // the generated hotel that first showed this
 }
