@@ -29,6 +29,7 @@ Rooms
 
 Shifts
 - An attendant has one shift at a time. The next can be added once it's over, and starts from no points. A change to a shift keeps its points, and can't allow fewer than are assigned.
+- A shift has to end after it starts. A new one has to end in the future, but a change may end one in the past. Move a shift that was put on the wrong day by changing both of its times.
 - Points count from when a room is assigned, and are given back if it isn't cleaned.
 - An attendant has one room at a time, and asking again returns it. They may finish it after their shift ends.
 - An unreported room goes back in the queue an hour after both the shift and its cleaning time have ended, or when its attendant is removed.

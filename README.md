@@ -44,7 +44,7 @@ Bodies are JSON, times are RFC 3339, and `?` marks an optional field. A manager 
 | | `PUT`, `DELETE /rooms/:number` | `floor`, cleaning `points` and `features` |
 | | `PUT`, `DELETE /rooms/:number/doors/:other` | A connecting door |
 | | `POST /shifts` | `attendant` (an id), `starts_at?`, `ends_at` and `max_points` |
-| | `PATCH /shifts/:id` | `ends_at?` and `max_points?`, by the attendant's id |
+| | `PATCH /shifts/:id` | `starts_at?`, `ends_at?` and `max_points?`, by the attendant's id |
 | Desk | `PUT`, `DELETE /rooms/:number/departure` | Posts a departure `at?` a time, or now, or calls it off |
 | | `POST /arrivals` | `name`, `arrives_at`, `needs`, `rooms?` and `in_lobby?` |
 | | `GET`, `PATCH`, `DELETE /arrivals/:id` | A patch takes any of the same fields |

@@ -7,7 +7,7 @@ pub table Refusal   | status: u16 | message: error.Sentence {
   too_many_doors    | 409         | "A room can have at most two connecting doors."
   no_such_attendant | 404         | "There's no such attendant."
   no_shift          | 404         | "That attendant has no shift."
-  empty_shift       | 400         | "A shift has to end after it starts, and in the future."
+  empty_shift       | 400         | "A shift has to end after it starts, and a new one in the future."
   shift_not_over    | 409         | "That attendant's last shift isn't over."
   still_cleaning    | 409         | "The attendant has to finish their room or hand it back first."
   over_points       | 409         | "That would be more points than the shift allows."

@@ -63,3 +63,12 @@ pub fn points_last_the_shift(before: State, after: State, now: Moment) -> Bool {
     old_shift.terms.ends_at <= now or old_shift.points_done <= shift.points_done
   })
 }
+
+// This isn't a `where` on Terms, since earlier releases could save a shift that breaks it.
+pub fn shifts_end_after_they_start(before: State, after: State) -> Bool {
+  after.shifts.all_new_values(
+    before.shifts,
+    shift => shift.terms,
+    terms => terms.starts_at < terms.ends_at,
+  )
+}

@@ -35,7 +35,12 @@ pub fn Shift.points_left(self) -> Int { @terms.max_points - @points_assigned() }
 
 pub fn Shift.amend(edit self, terms: Terms) {
   claim @points_done == old @points_done and @job == old @job
+  claim succeeds
+    == (terms.starts_at < terms.ends_at
+      and @points_done + (@job?.points else 0) <= terms.max_points)
+  claim @terms == if succeeds { terms } else { old @terms }
 
+  if terms.ends_at <= terms.starts_at { fail Refusal.empty_shift.error() }
   if terms.max_points < @points_assigned() { fail Refusal.over_points.error() }
   @terms = terms
 }

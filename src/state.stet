@@ -120,6 +120,10 @@ pub State is saved_state.Stored {
     kept_points = tx.keeps_rule("points last until the shift is over", points)
     proved require kept_points
 
+    hours = rule.shifts_end_after_they_start(before, after)
+    kept_hours = tx.keeps_rule("a shift ends after it starts", hours)
+    proved require kept_hours
+
     by_inspector = rule.no_room_is_passed(before, after)
       or access.may_work_as(access.role_of(tx.role), :inspector)
     tx.guard_rule("only an inspector passes a room", by_inspector)

@@ -136,6 +136,12 @@ test "an assignment is charged, waits for the door, and isn't wiped from the shi
   expect not is_allowed(hotel => hotel.shifts.put("ann", Shift(day_shift)))
 }
 
+test "a shift ends after it starts" {
+  length = each(-10h, 0s, 1s)
+  terms = Terms { ..day_shift, ends_at: noon + length }
+  expect is_allowed(hotel => hotel.shifts.put("bo", Shift(terms))) == (length > 0s)
+}
+
 test "rooms, arrivals and shifts have quotas" {
   over = each(0, 1)
   expect (over == 0) == is_allowed(

@@ -66,14 +66,15 @@ fn add_shift(caller: Manager, request: Request, form: NewShift) -> Response {
   })
 }
 
-data ShiftChanges is Json { ends_at: Moment?, max_points: Allowance? }
+data ShiftChanges is Json { starts_at: Moment?, ends_at: Moment?, max_points: Allowance? }
 
 fn amend_shift(caller: Manager, request: Request, id: Str, changes: ShiftChanges) -> Response {
   database.write(request, caller, (state, _) => {
     var shift = state.shift(id)
+    starts_at = changes.starts_at else shift.terms.starts_at
     ends_at = changes.ends_at else shift.terms.ends_at
     max_points = changes.max_points else shift.terms.max_points
-    shift.amend(Terms { ..shift.terms, ends_at, max_points })
+    shift.amend(Terms { starts_at, ends_at, max_points })
     state.shifts.put(id, shift)
     http.json_of(200, view_of(id, shift))
   })

@@ -31,3 +31,35 @@ test "only a manager changes a shift's points" {
     expect boss.patch("/shifts/{ann.id}", `{"max_points":3}`).int_at("max_points") == 3
   })
 }
+
+test "a shift can be cut short, but not to before its start" {
+  with_hotel(boss => {
+    ann = put_on_shift(boss, "ann", 9)
+    path = "/shifts/{ann.id}"
+    expect boss.patch(path, `{"starts_at":"2027-03-01T09:00:00Z"}`).status() == 200
+    for wrong in [
+      `{"ends_at":"2027-02-28T23:00:00Z"}`,
+      `{"ends_at":"2027-03-01T09:00:00Z"}`,
+      `{"starts_at":"2027-03-02T09:00:00Z"}`,
+    ] {
+      expect boss.patch(path, wrong).text_at("error") == "empty_shift"
+    }
+
+    wait(2h)
+    expect ann.ask().text_at("answer") == "nothing_to_clean"
+    expect boss.patch(path, `{"ends_at":"2027-03-01T10:00:00Z"}`).status() == 200
+    expect ann.ask().text_at("error") == "off_shift"
+  })
+}
+
+test "a shift that was put on the wrong day can be moved" {
+  with_hotel(boss => {
+    ann = put_on_shift(boss, "ann", 9)
+    path = "/shifts/{ann.id}"
+    next_year = `{"starts_at":"2028-03-01T09:00:00Z","ends_at":"2028-03-01T17:00:00Z"}`
+    expect boss.patch(path, next_year).status() == 200
+    expect ann.ask().text_at("error") == "off_shift"
+    expect boss.patch(path, next_year.replace("2028", "2027")).status() == 200
+    expect ann.ask().text_at("answer") == "nothing_to_clean"
+  })
+}
