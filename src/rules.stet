@@ -1,6 +1,6 @@
 // What every change has to respect, whichever route or job makes it. `State.rules` applies these.
 // Each looks only at the rows that changed.
-import ./room { Status }
+import ./room { Points, Room, Status }
 import ./state { State }
 
 // Whether a room may go straight from one status to another. `from` is none for a new room.
@@ -42,8 +42,28 @@ pub fn new_holds_keep_promises(before: State, after: State) -> Bool {
   })
 }
 
+// What a room costs, as NOTES.md has it. This mustn't call `Room.points_to_clean`, which it checks.
+fn is_price_of(points: Points, room: Room) -> Bool {
+  if room.fault is none { return points == room.layout.points }
+  2 * points == room.layout.points or 2 * points == room.layout.points + 1
+}
+
+// A fault halves a room's price, so it lasts only from a return to the next pass or departure.
+pub fn faults_follow_returns(before: State, after: State) -> Bool {
+  after.rooms.all_changes(before.rooms, (_, was, is_now) => {
+    room = is_now else return true
+    if was?.status == room.status and was?.fault == room.fault { return true }
+
+    match room.status {
+      :queued(_, :returned) => room.fault is not none and was?.status is some(:cleaned(_) | :passed)
+      :queued(_, :departure) | :passed => room.fault is none
+      else => room.fault == was?.fault
+    }
+  })
+}
+
 // Shift's own claim bounds its points. This and the next rule see that they're all counted.
-pub fn assignments_are_charged(before: State, after: State) -> Bool {
+pub fn assignments_are_charged(before: State, after: State, now: Moment) -> Bool {
   after.rooms.all_changes(before.rooms, (number, was, is_now) => {
     room = is_now else return true
     :cleaning(attendant) = room.status else return true
@@ -51,8 +71,13 @@ pub fn assignments_are_charged(before: State, after: State) -> Bool {
 
     old_shift = before.shifts.get(attendant) else return false
     shift = after.shifts.get(attendant) else return false
-    shift.job?.room == number
-      and shift.points_assigned() == old_shift.points_assigned() + room.points_to_clean()
+    job = shift.job else return false
+    old_shift.job is none
+      and job.room == number
+      and is_price_of(job.points, room)
+      and shift.points_done == old_shift.points_done
+      and shift.terms == old_shift.terms
+      and shift.terms.starts_at <= now < shift.terms.ends_at
   })
 }
 

@@ -112,7 +112,11 @@ pub State is saved_state.Stored {
     kept_promises = tx.keeps_rule("a party is given only rooms that suit it", promises)
     proved require kept_promises
 
-    charged = rule.assignments_are_charged(before, after)
+    faults = rule.faults_follow_returns(before, after)
+    kept_faults = tx.keeps_rule("only a returned room has a fault", faults)
+    proved require kept_faults
+
+    charged = rule.assignments_are_charged(before, after, tx.now)
     kept_charged = tx.keeps_rule("an assigned room counts toward the shift", charged)
     proved require kept_charged
 

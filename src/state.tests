@@ -1,9 +1,9 @@
 import random
 import ./housekeeping
-import ./shift { Terms }
+import ./shift { Job, Terms }
 import ./building
 import ./arrival { Held, Needs }
-import ./room { Layout, Status }
+import ./room { Layout, Points, Status }
 
 // These build a hotel for tests that need no server.
 pub const noon = Moment.from_seconds(1_803_902_400)  // on 2027-03-01
@@ -92,15 +92,30 @@ fn busy_hotel() -> State {
 }
 
 fn is_allowed(make_edit: fn(edit State), role: access.Role = :manager) -> Bool {
-  before = busy_hotel()
-  var after = copy before, tx = saved_state.fake_tx("someone", noon, role.rank)
+  rule_broken(busy_hotel(), make_edit, role) is none
+}
+
+// The first rule that an edit breaks, if Ann makes it at noon.
+fn rule_broken(before: State, make_edit: fn(edit State), role: access.Role = :manager) -> Text? {
+  var after = copy before, tx = saved_state.fake_tx("ann", noon, role.rank)
   make_edit(edit after)
   saved_state.run_rules(before, after, edit tx)
-  tx.broken_rule is none
+  tx.broken_rule.map(broken => copy Str(broken.text()))
 }
 
 fn State.force(edit self, number: Str, status: Status) {
   @rooms.put(number, Room { ..@room(number), status })
+}
+
+fn State.send_back(edit self, number: Str) {
+  expect @rooms.update(number, room => room.send_back("dust", noon))
+}
+
+fn State.force_job(edit self, attendant: Str, number: Str, points: Points) {
+  var shift = @shift(attendant)
+  shift.assign(Job { room: number, points, started_at: noon }, 1)
+  @shifts.put(attendant, shift)
+  @force(number, :cleaning(attendant))
 }
 
 fn State.force_release(edit self, id: Str, occupied: [Str]) {
@@ -134,6 +149,38 @@ test "an assignment is charged, waits for the door, and isn't wiped from the shi
   expect not is_allowed(hotel => housekeeping.assign(edit hotel, "ann", "105", noon + 1m))
   expect not is_allowed(hotel => hotel.force("104", :cleaning("ann")))
   expect not is_allowed(hotel => hotel.shifts.put("ann", Shift(day_shift)))
+}
+
+test "a room is charged its points, or half of them rounded up if it was returned" {
+  var before = busy_hotel()
+  before.send_back("103")
+  (number, price) = each(("104", 3), ("103", 2))
+  points = each(1, 2, 3, 4)
+  expect rule_broken(before, hotel => hotel.force_job("ann", number, points))
+    == if points == price { none } else { "an assigned room counts toward the shift" }
+}
+
+test "a room is assigned only during a shift" {
+  var before = busy_hotel()
+  terms = each(
+    Terms { ..day_shift, starts_at: noon + 1s },
+    Terms { ..day_shift, starts_at: noon - 8h, ends_at: noon },
+  )
+  before.shifts.put("ann", Shift(terms))
+  expect rule_broken(before, hotel => hotel.force_job("ann", "104", 3))
+    == "an assigned room counts toward the shift"
+}
+
+test "only a return gives a room a fault, and the next departure clears it" {
+  broken = "only a returned room has a fault"
+  var before = busy_hotel()
+  expect is_allowed(hotel => hotel.send_back("103"))
+  expect rule_broken(before, hotel => _ = hotel.rooms.update("104", room => room.fault = "dust"))
+    == broken
+  expect rule_broken(before, hotel => hotel.force("103", :queued(noon, :returned))) == broken
+
+  before.rooms.put("104", Room { ..before.room("104"), status: :occupied, fault: "dust" })
+  expect rule_broken(before, hotel => hotel.force("104", :queued(noon, :departure))) == broken
 }
 
 test "a shift ends after it starts" {
