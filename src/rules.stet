@@ -1,6 +1,7 @@
 // What every change has to respect, whichever route or job makes it. `State.rules` applies these.
 // Each looks only at the rows that changed.
 import ./room { Points, Room, Status }
+import ./shift { Shift }
 import ./state { State }
 
 // Whether a room may go straight from one status to another. `from` is none for a new room.
@@ -87,6 +88,32 @@ pub fn points_last_the_shift(before: State, after: State, now: Moment) -> Bool {
     shift = is_now else return true
     old_shift.terms.ends_at <= now or old_shift.points_done <= shift.points_done
   })
+}
+
+// `valid.jobs_match_rooms`, for the rows that changed and those that they named.
+pub fn jobs_follow_rooms(before: State, after: State) -> Bool {
+  after.rooms.all_changes(before.rooms, (number, was, is_now) => {
+    agrees_with_cleaner(after, number, was) and agrees_with_cleaner(after, number, is_now)
+  })
+    and after.shifts.all_changes(before.shifts, (attendant, was, is_now) => {
+      agrees_with_job(after, attendant, was) and agrees_with_job(after, attendant, is_now)
+    })
+}
+
+fn agrees_with_cleaner(state: State, number: Str, room: Room?) -> Bool {
+  some(:cleaning(attendant)) = room?.status else return true
+  agree(state, attendant, number)
+}
+
+fn agrees_with_job(state: State, attendant: Str, shift: Shift?) -> Bool {
+  job = shift?.job else return true
+  agree(state, attendant, job.room)
+}
+
+// Whether a shift and a room give the same answer on whether this attendant has this room.
+fn agree(state: State, attendant: Str, number: Str) -> Bool {
+  (state.shifts.get(attendant)?.job?.room == number)
+    == (state.rooms.get(number)?.status == :cleaning(attendant))
 }
 
 // This isn't a `where` on Terms, since earlier releases could save a shift that breaks it.

@@ -2,6 +2,7 @@
 import server/saved_state { Tx }
 import server/store
 import ./rules as rule
+import ./valid
 import ./access
 import ./arrival { Arrival }
 import ./shift { Shift }
@@ -128,6 +129,9 @@ pub State is saved_state.Stored {
     kept_hours = tx.keeps_rule("a shift ends after it starts", hours)
     proved require kept_hours
 
+    in_step = rule.jobs_follow_rooms(before, after)
+    tx.guard_rule("a room that's being cleaned is one attendant's job", in_step)
+
     by_inspector = rule.no_room_is_passed(before, after)
       or access.may_work_as(access.role_of(tx.role), :inspector)
     tx.guard_rule("only an inspector passes a room", by_inspector)
@@ -161,5 +165,11 @@ pub State is saved_state.Stored {
       arrivals.size() <= max_arrivals,
       message: "There are too many arrivals.",
     )
+
+    // Only tests skip proofs, as package.stet says.
+    if not tx.skips_proof {
+      proved require if valid.is_valid(before) { valid.jobs_match_rooms(after) }
+      proved require if valid.is_valid(before) { in_step }
+    }
   }
 }

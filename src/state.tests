@@ -183,6 +183,32 @@ test "only a return gives a room a fault, and the next departure clears it" {
   expect rule_broken(before, hotel => hotel.force("104", :queued(noon, :departure))) == broken
 }
 
+// Ann has been sent to 104, and Bo has a shift.
+fn hotel_at_work() -> State {
+  var hotel = busy_hotel()
+  housekeeping.assign(edit hotel, "ann", "104", noon)
+  housekeeping.add_shift(edit hotel, "bo", day_shift, noon)
+  hotel
+}
+
+fn State.change_shift(edit self, attendant: Str, change: fn(edit Shift)) {
+  expect @shifts.update(attendant, shift => change(edit shift))
+}
+
+test "a room and its attendant's job begin and end together" {
+  broken = "a room that's being cleaned is one attendant's job"
+  before = hotel_at_work()
+  job = Job { room: "104", points: 3, started_at: noon }
+  expect rule_broken(before, hotel => housekeeping.take_back_room(edit hotel, "ann", noon)) is none
+  expect rule_broken(before, hotel => hotel.change_shift("bo", shift => shift.assign(job, 1)))
+    == broken
+  expect rule_broken(before, hotel => hotel.change_shift("ann", shift => shift.drop_job()))
+    == broken
+  expect rule_broken(before, hotel => hotel.force("104", :queued(noon, :handed_back))) == broken
+  expect rule_broken(before, hotel => hotel.rooms.remove("104")) == broken
+  expect rule_broken(before, hotel => hotel.shifts.remove("ann")) == broken
+}
+
 test "a shift ends after it starts" {
   length = each(-10h, 0s, 1s)
   terms = Terms { ..day_shift, ends_at: noon + length }
