@@ -63,7 +63,7 @@ pub fn faults_follow_returns(before: State, after: State) -> Bool {
   })
 }
 
-// Shift's own claim bounds its points. This and the next rule see that they're all counted.
+// Shift's own claim bounds its points. This and the next two rules see that they're all counted.
 pub fn assignments_are_charged(before: State, after: State, now: Moment) -> Bool {
   after.rooms.all_changes(before.rooms, (number, was, is_now) => {
     room = is_now else return true
@@ -82,12 +82,35 @@ pub fn assignments_are_charged(before: State, after: State, now: Moment) -> Bool
   })
 }
 
+// A job's points are kept if its room is cleaned, and given back only if it isn't.
+pub fn cleaned_rooms_stay_counted(before: State, after: State) -> Bool {
+  after.rooms.all_changes(before.rooms, (_, was, is_now) => {
+    some(:cleaning(attendant)) = was?.status else return true
+    if is_now?.status == was?.status { return true }
+
+    old_shift = before.shifts.get(attendant) else return false
+    job = old_shift.job else return false
+    is_cleaned = is_now?.status is some(:cleaned(_))
+    shift = after.shifts.get(attendant) else return not is_cleaned
+    shift.points_done == old_shift.points_done + if is_cleaned { job.points } else { 0 }
+  })
+}
+
 pub fn points_last_the_shift(before: State, after: State, now: Moment) -> Bool {
   after.shifts.all_changes(before.shifts, (_, was, is_now) => {
     old_shift = was else return true
     shift = is_now else return true
-    old_shift.terms.ends_at <= now or old_shift.points_done <= shift.points_done
+    if old_shift.job is some(job) {
+      return (shift.job is none or shift.job == job) and old_shift.points_done <= shift.points_done
+    }
+
+    is_next_shift = old_shift.terms.ends_at <= now < shift.terms.ends_at and shift.points_done == 0
+    is_next_shift or shift.points_done == old_shift.points_done
   })
+}
+
+pub fn no_terms_change(before: State, after: State) -> Bool {
+  after.shifts.all_changes(before.shifts, (_, was, is_now) => was?.terms == is_now?.terms)
 }
 
 // `valid.jobs_match_rooms`, for the rows that changed and those that they named.

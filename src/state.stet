@@ -132,6 +132,9 @@ pub State is saved_state.Stored {
     in_step = rule.jobs_follow_rooms(before, after)
     tx.guard_rule("a room that's being cleaned is one attendant's job", in_step)
 
+    counted = rule.cleaned_rooms_stay_counted(before, after)
+    tx.guard_rule("a cleaned room's points stay counted", counted)
+
     by_inspector = rule.no_room_is_passed(before, after)
       or access.may_work_as(access.role_of(tx.role), :inspector)
     tx.guard_rule("only an inspector passes a room", by_inspector)
@@ -143,6 +146,10 @@ pub State is saved_state.Stored {
       still_suit,
       message: "A party that was promised this holds the room. Move them first.",
     )
+
+    // Otherwise points could be had by raising an allowance, or by starting a shift again.
+    by_manager = rule.no_terms_change(before, after) or tx.role == access.Role.manager.rank
+    tx.guard_rule("only a manager adds, changes or removes a shift", by_manager)
 
     two_sided =
       doors.all_changes(before.doors, ((a, b), _, _) => doors.has((a, b)) == doors.has((b, a)))
@@ -170,6 +177,7 @@ pub State is saved_state.Stored {
     if not tx.skips_proof {
       proved require if valid.is_valid(before) { valid.jobs_match_rooms(after) }
       proved require if valid.is_valid(before) { in_step }
+      proved require if valid.is_valid(before) { counted }
     }
   }
 }

@@ -209,6 +209,41 @@ test "a room and its attendant's job begin and end together" {
   expect rule_broken(before, hotel => hotel.shifts.remove("ann")) == broken
 }
 
+test "a job's points are kept if its room is cleaned, and only then" {
+  (is_cleaned, is_kept) = (each(false, true), each(false, true))
+  broken = rule_broken(hotel_at_work(), hotel => {
+    hotel.force("104", if is_cleaned { :cleaned(noon) } else { :queued(noon, :handed_back) })
+    hotel.change_shift("ann", shift => if is_kept { shift.finish_job() } else { shift.drop_job() })
+  })
+
+  expect broken == if is_cleaned == is_kept { none } else { "a cleaned room's points stay counted" }
+}
+
+test "a job isn't made cheaper once it's assigned" {
+  broken = rule_broken(hotel_at_work(), hotel => hotel.change_shift("ann", shift => {
+    shift.drop_job()
+    shift.assign(Job { room: "104", points: 1, started_at: noon }, 1)
+  }))
+
+  expect broken == "points last until the shift is over"
+}
+
+test "only a manager adds, changes or removes a shift" {
+  (role, step) = (each(access.Role.all), each(0..3))
+  broken = rule_broken(
+    busy_hotel(),
+    hotel => match step {
+      0 => hotel.shifts.put("bo", Shift(day_shift))
+      1 => hotel.change_shift("ann", shift => shift.amend(Terms { ..day_shift, max_points: 99 }))
+      else => hotel.shifts.remove("ann")
+    },
+    role,
+  )
+
+  expect broken
+    == if role is :manager { none } else { "only a manager adds, changes or removes a shift" }
+}
+
 test "a shift ends after it starts" {
   length = each(-10h, 0s, 1s)
   terms = Terms { ..day_shift, ends_at: noon + length }
