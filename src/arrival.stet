@@ -23,3 +23,7 @@ pub data Arrival {
 pub fn Arrival.due_at(self, now: Moment) -> Moment {
   if @in_lobby_since is none { max(@arrives_at, now) } else { now }
 }
+
+pub spec fn Arrival.holds(self, number: Text) -> Bool {
+  @released_at is none and any held in @rooms { held == number }
+}

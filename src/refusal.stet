@@ -5,6 +5,7 @@ pub table Refusal   | status: u16 | message: error.Sentence {
   no_such_room      | 404         | "There's no such room."
   door_to_itself    | 400         | "A room can't connect to itself."
   too_many_doors    | 409         | "A room can have at most two connecting doors."
+  conflict          | 409         | "A party that was promised this holds the room. Move them first."
   no_such_attendant | 404         | "There's no such attendant."
   no_shift          | 404         | "That attendant has no shift."
   empty_shift       | 400         | "A shift has to end after it starts, and a new one in the future."

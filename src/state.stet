@@ -23,6 +23,10 @@ pub data ArrivalIndexes { held_room: store.Index<Text>, forgotten: store.Due }
 
 pub ArrivalIndexes is store.Indexes<Text, Arrival> {
   fn add_keys(edit self, _id: Text, arrival: Arrival) {
+    claim every number: Text {
+      @held_room.has(number) == ((old @held_room).has(number) or arrival.holds(number))
+    }
+
     match arrival.released_at {
       none => for number in arrival.rooms { @held_room.add_unique(number) }
       some(released_at) => @forgotten.add(released_at + 24h)
@@ -60,6 +64,7 @@ pub fn State.arrival(self, id: Str) -> Arrival {
 
 // Whether these are different rooms, each with the features of its need and a door to the next.
 pub fn State.suits(self, needs: [Features], numbers: [RoomNumber]) -> Bool {
+  claim result == valid.is_as_promised(self, needs, numbers)
   claim if result {
     every i in 0..needs.size {
       every promised in needs[i] {
@@ -73,20 +78,31 @@ pub fn State.suits(self, needs: [Features], numbers: [RoomNumber]) -> Bool {
   }
 
   numbers.size == needs.size
-    and every i in 0..numbers.size {
-      @rooms.get(numbers[i]) is some(room)
-        and needs[i].all(feature => room.layout.features.has(feature))
-    }
+    and every i in 0..numbers.size { @has_features(numbers[i], needs[i]) }
     and every i in 1..numbers.size {
       @doors.has((numbers[i - 1], numbers[i])) and not numbers[..i].has(numbers[i])
     }
+}
+
+fn State.has_features(self, number: Str, features: Features) -> Bool {
+  claim result == valid.has_features(self, number, features)
+
+  @rooms.get(number) is some(room) and features.all(feature => room.layout.features.has(feature))
 }
 
 pub fn State.keeps_promise_to(self, arrival: Arrival) -> Bool {
   arrival.rooms.is_empty() or @suits(arrival.needs, arrival.rooms)
 }
 
-fn State.suits_its_holder(self, number: Str) -> Bool {
+pub fn State.suits_its_holder(self, number: Str) -> Bool {
+  claim if result {
+    every id: Text {
+      if @arrivals.row(id) is some(party) and party.holds(number) {
+        valid.is_as_promised(self, party.needs, party.rooms)
+      }
+    }
+  }
+
   @arrivals
     .all_with_key(it => it.held_room, number)
     .values()
@@ -141,11 +157,7 @@ pub State is saved_state.Stored {
 
     still_suit = rooms.all_changes(before.rooms, (number, _, _) => after.suits_its_holder(number))
       and doors.all_changes(before.doors, ((number, _), _, _) => after.suits_its_holder(number))
-    tx.guard_rule(
-      "a held room keeps what was promised",
-      still_suit,
-      message: "A party that was promised this holds the room. Move them first.",
-    )
+    tx.guard_rule("a held room keeps what was promised", still_suit)
 
     // Otherwise points could be had by raising an allowance, or by starting a shift again.
     by_manager = rule.no_terms_change(before, after) or tx.role == access.Role.manager.rank
@@ -178,6 +190,7 @@ pub State is saved_state.Stored {
       proved require if valid.is_valid(before) { valid.jobs_match_rooms(after) }
       proved require if valid.is_valid(before) { in_step }
       proved require if valid.is_valid(before) { counted }
+      proved require if valid.is_valid(before) { valid.holds_keep_promises(after) }
     }
   }
 }

@@ -144,6 +144,16 @@ test "a party can't be given rooms that lack a feature or a door" {
   expect not is_allowed(hotel => hotel.doors.put(("104", "105"), ()))
 }
 
+test "a held room can't lose a promised feature or door, or be removed" {
+  (before, broken) = (busy_hotel(), "a held room keeps what was promised")
+  expect is_allowed(hotel => put_room(edit hotel, 102, [], :passed))
+  expect rule_broken(before, hotel => put_room(edit hotel, 101, [], :passed)) == broken
+  expect rule_broken(before, hotel => hotel.rooms.remove("103")) == broken
+  expect rule_broken(before, hotel => {
+    for door in [("101", "102"), ("102", "101")] { hotel.doors.remove(door) }
+  }) == broken
+}
+
 test "an assignment is charged, waits for the door, and isn't wiped from the shift" {
   expect is_allowed(hotel => housekeeping.assign(edit hotel, "ann", "104", noon))
   expect not is_allowed(hotel => housekeeping.assign(edit hotel, "ann", "105", noon + 1m))

@@ -1,8 +1,11 @@
 // What's true of the whole hotel between any two changes. `State.rules` proves that every change
 // keeps it true. Nothing here runs.
+import ./room { Features, RoomNumber }
 import ./state { State }
 
-pub spec fn is_valid(state: State) -> Bool { jobs_match_rooms(state) }
+pub spec fn is_valid(state: State) -> Bool {
+  jobs_match_rooms(state) and holds_keep_promises(state)
+}
 
 pub proof fn a_new_hotel_is_valid() { claim is_valid(State {}) }
 
@@ -25,5 +28,29 @@ pub proof fn no_two_attendants_have_one_room(state: State, one: Text, other: Tex
 
   claim if state.shifts.row(one)?.job is some(job) {
     state.shifts.row(other)?.job?.room != job.room
+  }
+}
+
+// Whether these are different rooms, each with all that was promised of it and a door to the next.
+// This mustn't call `State.suits`, which it checks.
+pub spec fn is_as_promised(state: State, needs: [Features], numbers: [RoomNumber]) -> Bool {
+  numbers.size == needs.size
+    and every i in 0..numbers.size { has_features(state, numbers[i], needs[i]) }
+    and every i in 1..numbers.size { state.doors.row((numbers[i - 1], numbers[i])) is not none }
+    and every i in 0..numbers.size {
+      every j in 0..i { numbers[j] != numbers[i] }
+    }
+}
+
+pub spec fn has_features(state: State, number: Str, features: Features) -> Bool {
+  state.rooms.row(number) is some(room)
+    and every promised in features { room.layout.features.has(promised) }
+}
+
+pub spec fn holds_keep_promises(state: State) -> Bool {
+  every id: Text {
+    if state.arrivals.row(id) is some(party) and party.released_at is none {
+      party.rooms.size == 0 or is_as_promised(state, party.needs, party.rooms)
+    }
   }
 }
