@@ -18,6 +18,14 @@ pub fn waiting_arrival(state: State, id: Str) -> Arrival {
 }
 
 pub fn release(edit state: State, id: Str, now: Moment) {
+  // The store's rules say when a release is refused. This says that no other is.
+  claim if (old state).arrivals.row(id) is some(party)
+      and party.released_at is none
+      and party.rooms.size == party.needs.size
+      and every number in party.rooms { (old state).rooms.row(number)?.status == :passed } {
+    succeeds and state.arrivals.row(id)?.released_at == now
+  }
+
   var arrival = waiting_arrival(state, id)
   if arrival.rooms.size != arrival.needs.size { fail Refusal.no_rooms_held.error() }
   if not arrival.rooms.all(number => state.rooms.get(number)?.status == :passed) {

@@ -36,6 +36,20 @@ pub fn releases_are_whole_and_inspected(before: State, after: State) -> Bool {
   })
 }
 
+// A release hands over the rooms that the party held, as they were promised, and is final.
+pub fn releases_give_what_was_held(before: State, after: State) -> Bool {
+  after.arrivals.all_changes(before.arrivals, (_, was, is_now) => {
+    arrival = is_now else return true
+    if was?.released_at is not none { return false }
+    if arrival.released_at is none { return true }
+
+    held = was else return false
+    arrival.rooms == held.rooms
+      and arrival.needs == held.needs
+      and after.suits(held.needs, held.rooms)
+  })
+}
+
 pub fn new_holds_keep_promises(before: State, after: State) -> Bool {
   after.arrivals.all_changes(before.arrivals, (_, _, is_now) => {
     arrival = is_now else return true

@@ -151,6 +151,9 @@ pub State is saved_state.Stored {
     counted = rule.cleaned_rooms_stay_counted(before, after)
     tx.guard_rule("a cleaned room's points stay counted", counted)
 
+    as_held = rule.releases_give_what_was_held(before, after)
+    tx.guard_rule("a party is released to the rooms that it held", as_held)
+
     by_inspector = rule.no_room_is_passed(before, after)
       or access.may_work_as(access.role_of(tx.role), :inspector)
     tx.guard_rule("only an inspector passes a room", by_inspector)
@@ -190,6 +193,7 @@ pub State is saved_state.Stored {
       proved require if valid.is_valid(before) { valid.jobs_match_rooms(after) }
       proved require if valid.is_valid(before) { in_step }
       proved require if valid.is_valid(before) { counted }
+      proved require if valid.is_valid(before) { as_held }
       proved require if valid.is_valid(before) { valid.holds_keep_promises(after) }
     }
   }

@@ -137,6 +137,32 @@ test "a release takes all of a party's rooms, and only ones that have passed" {
   expect not is_allowed(hotel => hotel.force_release("single", ["103"]))
 }
 
+test "a release can't change a party's rooms or what it was promised, or be undone" {
+  broken = "a party is released to the rooms that it held"
+  var before = busy_hotel()
+  family = Arrival { ..before.arrival("family"), released_at: noon }
+  (id, released) = each(
+    ("family", Arrival { ..family, rooms: ["101"], needs: [[]] }),
+    ("family", Arrival { ..family, rooms: ["102", "101"] }),
+    ("family", Arrival { ..family, needs: [[], []] }),
+    ("stranger", family),
+  )
+
+  expect rule_broken(before, hotel => {
+    hotel.arrivals.put(id, released)
+    for number in released.rooms { hotel.force(number, :occupied) }
+  }) == broken
+
+  expect rule_broken(before, hotel => {
+    put_room(edit hotel, 101, [], :occupied)
+    hotel.force_release("family", ["102"])
+  }) == broken
+
+  before.force_release("family", ["101", "102"])
+  waiting = Arrival { ..family, released_at: none }
+  expect rule_broken(before, hotel => hotel.arrivals.put("family", waiting)) == broken
+}
+
 test "a party can't be given rooms that lack a feature or a door" {
   expect is_allowed(hotel => put_arrival(edit hotel, "new", 1h, [[]], ["104"]))
   expect not is_allowed(hotel => put_arrival(edit hotel, "new", 1h, [["king"]], ["104"]))

@@ -65,6 +65,7 @@ fn ArrivalForm.to_arrival(self, came_at: Moment) -> Arrival {
 fn add_arrival(caller: Desk, request: Request, form: ArrivalForm) -> Response {
   database.write(request, caller.by, (state, tx) => {
     (id, arrival) = (tx.new_id(), form.to_arrival(tx.now))
+    if state.arrivals.has(id) { panic("a new id isn't in use") }
     desk.save_arrival(edit state, id, arrival)
     http.json_of(201, view_of(id, arrival))
   })
