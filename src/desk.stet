@@ -3,11 +3,25 @@ import ./room { Room }
 import ./arrival { Arrival, Held }
 import ./refusal { Refusal }
 import ./state { State }
+import ./valid
 
 pub fn save_arrival(edit state: State, id: Str, arrival: Arrival) {
+  claim if succeeds and valid.no_room_is_held_twice(old state) {
+    valid.no_room_is_held_twice(state)
+  }
+
   if not state.keeps_promise_to(arrival) { fail Refusal.promise_broken.error() }
-  if state.arrivals.has_conflict(id, arrival) { fail Refusal.room_held.error() }
   state.arrivals.put(id, arrival)
+  check_unshared(state, id, arrival.rooms)
+}
+
+// This comes after the rooms are held, and relies on the store to undo that.
+fn check_unshared(state: State, id: Str, numbers: Held) {
+  claim succeeds == is_sole_holder(state, id, numbers)
+
+  if numbers.any(number => state.holders_of(number).any(holder => holder != id)) {
+    fail Refusal.room_held.error()
+  }
 }
 
 // An arrival that hasn't been given its rooms yet.
@@ -56,11 +70,23 @@ pub fn swap_rooms(edit state: State, moves: [Move]) {
     if holds_rooms(old state, id) { holds_rooms(state, id) }
   }
 
+  claim if succeeds and valid.no_room_is_held_twice(old state) {
+    valid.no_room_is_held_twice(state)
+  }
+
   if Set.of(moves.map(move => move.arrival)).size < moves.size { fail Refusal.moved_twice.error() }
 
-  for move in moves {
+  for done, move in moves {
     invariant every id: Text {
       if holds_rooms(old state, id) { holds_rooms(state, id) }
+    }
+
+    invariant every id: Text {
+      every number: Text {
+        if valid.is_held_by(state, id, number) {
+          valid.is_held_by(old state, id, number) or any i in 0..done { moves[i].takes(id, number) }
+        }
+      }
     }
 
     var arrival = waiting_arrival(state, move.arrival)
@@ -71,13 +97,25 @@ pub fn swap_rooms(edit state: State, moves: [Move]) {
   }
 
   // Two parties that trade rooms share one until both have moved, so this check comes last.
-  for move in moves {
-    if move.to.any(number => state.arrivals.count_by(it => it.held_room, number) > 1) {
-      fail Refusal.room_held.error()
-    }
+  for done, move in moves {
+    invariant every i in 0..done { is_sole_holder(state, moves[i].arrival, moves[i].to) }
+
+    check_unshared(state, move.arrival, move.to)
   }
 }
 
 spec fn holds_rooms(state: State, id: Text) -> Bool {
   state.arrivals.row(id) is some(party) and party.rooms.size > 0
+}
+
+spec fn is_sole_holder(state: State, id: Str, numbers: Held) -> Bool {
+  every number in numbers {
+    every holder: Text {
+      if valid.is_held_by(state, holder, number) { holder == id }
+    }
+  }
+}
+
+spec fn Move.takes(self, id: Text, number: Text) -> Bool {
+  @arrival == id and any taken in @to { taken == number }
 }

@@ -94,6 +94,13 @@ pub fn State.keeps_promise_to(self, arrival: Arrival) -> Bool {
   arrival.rooms.is_empty() or @suits(arrival.needs, arrival.rooms)
 }
 
+// The parties that hold a room. There are several only in the middle of a change.
+pub fn State.holders_of(self, number: Text) -> List<Text> {
+  claim every id: Text { result.has(id) == valid.is_held_by(self, id, number) }
+
+  @arrivals.all_with_key(it => it.held_room, number).keys()
+}
+
 pub fn State.suits_its_holder(self, number: Str) -> Bool {
   claim if result {
     every id: Text {
@@ -195,6 +202,7 @@ pub State is saved_state.Stored {
       proved require if valid.is_valid(before) { counted }
       proved require if valid.is_valid(before) { as_held }
       proved require if valid.is_valid(before) { valid.holds_keep_promises(after) }
+      proved require if valid.is_valid(before) { valid.no_room_is_held_twice(after) }
     }
   }
 }

@@ -4,7 +4,7 @@ import ./room { Features, RoomNumber }
 import ./state { State }
 
 pub spec fn is_valid(state: State) -> Bool {
-  jobs_match_rooms(state) and holds_keep_promises(state)
+  jobs_match_rooms(state) and holds_keep_promises(state) and no_room_is_held_twice(state)
 }
 
 pub proof fn a_new_hotel_is_valid() { claim is_valid(State {}) }
@@ -51,6 +51,20 @@ pub spec fn holds_keep_promises(state: State) -> Bool {
   every id: Text {
     if state.arrivals.row(id) is some(party) and party.released_at is none {
       party.rooms.size == 0 or is_as_promised(state, party.needs, party.rooms)
+    }
+  }
+}
+
+pub spec fn is_held_by(state: State, id: Text, number: Text) -> Bool {
+  state.arrivals.row(id) is some(party) and party.holds(number)
+}
+
+pub spec fn no_room_is_held_twice(state: State) -> Bool {
+  every number: Text {
+    every one: Text {
+      every other: Text {
+        if is_held_by(state, one, number) and is_held_by(state, other, number) { one == other }
+      }
     }
   }
 }
