@@ -4,6 +4,7 @@ import ./room { Status }
 import ./refusal { Refusal }
 import ./shift { Job, Shift, Terms }
 import ./state { State }
+import ./valid
 
 const revisit_after = 30m
 
@@ -38,6 +39,20 @@ pub fn assign(edit state: State, attendant: Str, number: Str, now: Moment) {
 pub type Report = cleaned | do_not_disturb | handed_back
 
 pub fn report(edit state: State, attendant: Str, number: Str, outcome: Report, now: Moment) {
+  // An attendant can always report on their own room, and never on another's.
+  claim if valid.jobs_match_rooms(old state) {
+    succeeds == ((old state).shifts.row(attendant)?.job?.room == number)
+  }
+
+  // A room that isn't cleaned goes back in the queue. The store's rules say from when.
+  claim if succeeds {
+    state.rooms.row(number) is some(room) and match outcome {
+      :cleaned => room.status is :cleaned(_)
+      :do_not_disturb => room.status is :queued(_, :do_not_disturb)
+      :handed_back => room.status is :queued(_, :handed_back)
+    }
+  }
+
   :cleaning(assigned) = state.room(number).status else fail Refusal.not_being_cleaned.error()
   if assigned != attendant { fail Refusal.not_your_room.error() }
 

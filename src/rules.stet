@@ -7,7 +7,12 @@ import ./state { State }
 // Whether a room may go straight from one status to another. `from` is none for a new room.
 fn is_step(from: Status?, to: Status, now: Moment) -> Bool {
   match to {
-    :occupied | :queued(_, _) => true
+    :occupied => true
+    :queued(_, :departure) => from is some(:occupied | :queued(_, _))
+    // This mustn't use housekeeping's `revisit_after`, which it checks.
+    :queued(opens_at, :do_not_disturb) => from is some(:cleaning(_)) and opens_at == now + 30m
+    :queued(opens_at, :handed_back) => from is some(:cleaning(_)) and opens_at == now
+    :queued(opens_at, :returned) => from is some(:cleaned(_) | :passed) and opens_at == now
     :cleaning(_) => from is some(:queued(opens_at, _)) and opens_at <= now
     :cleaned(_) => from is some(:cleaning(_))
     :passed => from is some(:cleaned(_))
@@ -18,6 +23,14 @@ pub fn rooms_move_in_order(before: State, after: State, now: Moment) -> Bool {
   after.rooms.all_changes(before.rooms, (_, was, is_now) => {
     room = is_now else return true
     was?.status == room.status or is_step(was?.status, room.status, now)
+  })
+}
+
+// These and a removal are the only ways for a queued room to skip its wait, or leave uncleaned.
+pub fn no_departure_changes(before: State, after: State) -> Bool {
+  after.rooms.all_changes(before.rooms, (_, was, is_now) => {
+    room = is_now else return false
+    was?.status == room.status or room.status is not :occupied | :queued(_, :departure)
   })
 }
 
@@ -70,7 +83,7 @@ pub fn faults_follow_returns(before: State, after: State) -> Bool {
     if was?.status == room.status and was?.fault == room.fault { return true }
 
     match room.status {
-      :queued(_, :returned) => room.fault is not none and was?.status is some(:cleaned(_) | :passed)
+      :queued(_, :returned) => room.fault is not none
       :queued(_, :departure) | :passed => room.fault is none
       else => room.fault == was?.fault
     }

@@ -169,6 +169,10 @@ pub State is saved_state.Stored {
       and doors.all_changes(before.doors, ((number, _), _, _) => after.suits_its_holder(number))
     tx.guard_rule("a held room keeps what was promised", still_suit)
 
+    by_desk =
+      rule.no_departure_changes(before, after) or access.may_work_as(access.role_of(tx.role), :desk)
+    tx.guard_rule("only the desk moves a departure or takes a room out of the queue", by_desk)
+
     // Otherwise points could be had by raising an allowance, or by starting a shift again.
     by_manager = rule.no_terms_change(before, after) or tx.role == access.Role.manager.rank
     tx.guard_rule("only a manager adds, changes or removes a shift", by_manager)

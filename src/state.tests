@@ -3,7 +3,7 @@ import ./housekeeping
 import ./shift { Job, Terms }
 import ./building
 import ./arrival { Held, Needs }
-import ./room { Layout, Points, Status }
+import ./room { Layout, Points, Reason, Status }
 
 // These build a hotel for tests that need no server.
 pub const noon = Moment.from_seconds(1_803_902_400)  // on 2027-03-01
@@ -129,6 +129,39 @@ test "a room passes only after it's cleaned, and only by an inspector" {
   expect not is_allowed(hotel => hotel.force("103", :passed), role)
   expect not is_allowed(hotel => hotel.force("104", :passed))
   expect not is_allowed(hotel => hotel.force("104", :cleaned(noon)))
+}
+
+test "a closed door is tried again after just half an hour" {
+  pause = each(0s, 30m - 1ms, 30m, 30m + 1ms, 24h)
+  broken = rule_broken(hotel_at_work(), hotel => {
+    hotel.force("104", :queued(noon + pause, :do_not_disturb))
+    hotel.change_shift("ann", shift => shift.drop_job())
+  })
+
+  expect broken
+    == if pause == 30m { none } else { "a room is opened, cleaned and passed in that order" }
+}
+
+test "a closed door's time can't be moved, except by a new departure" {
+  reason = each(Reason.do_not_disturb, Reason.handed_back, Reason.returned)
+  opens_at = noon + each(0s, 30m)
+  expect rule_broken(busy_hotel(), hotel => hotel.force("105", :queued(opens_at, reason)))
+    == "a room is opened, cleaned and passed in that order"
+}
+
+test "only the desk opens a closed door early, or takes its room out of the queue" {
+  (role, step) = (each(access.Role.all), each(0..3))
+  broken = rule_broken(
+    busy_hotel(),
+    hotel => match step {
+      0 => hotel.force("105", :queued(noon, :departure))
+      1 => hotel.force("105", :occupied)
+      else => hotel.rooms.remove("105")
+    },
+    role,
+  )
+
+  expect (broken is none) == (role is :desk | :manager)
 }
 
 test "a release takes all of a party's rooms, and only ones that have passed" {
