@@ -21,6 +21,8 @@ pub fn add_shift(edit state: State, attendant: Str, terms: Terms, now: Moment) {
 
 // The planner only proposes a room. This is what decides that the attendant may have it.
 pub fn assign(edit state: State, attendant: Str, number: Str, now: Moment) {
+  proved require state.rooms.row(number)?.status is some(:queued(opens_at, _)) and opens_at <= now
+
   var shift = state.shift(attendant), room = state.room(number)
   if not shift.terms.covers(now) { fail Refusal.off_shift.error() }
   if not (room.status is :queued(from, _) and from <= now) {

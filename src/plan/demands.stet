@@ -1,5 +1,6 @@
 // Which rooms are wanted, and how soon. This is what steers cleaning toward the rooms that are
 // short.
+import /src/room { Room }
 import /src/state { State }
 import ./matching { Placement }
 import ./priority { Chore, Demand }
@@ -38,6 +39,17 @@ pub fn Demands.turn_of(self, number: Str) -> Int { @by_room.get(number)?.turn el
 // The rooms in the queue. They're in turn, so that in a tie one party's connecting rooms are all
 // cleaned before the next party's are begun.
 pub fn Demands.chores_in(self, state: State) -> List<Chore> {
+  // The chores are just the queued rooms, whatever is wanted.
+  claim every chore in result {
+    state.rooms.row(chore.room) is some(room) and is_chore_for(chore, room)
+  }
+
+  claim every number: Text {
+    if state.rooms.row(number) is some(room) and room.status is :queued(_, _) {
+      any chore in result { chore.room == number }
+    }
+  }
+
   chores = state.rooms.all().to_list().filter_map(((number, room)) => {
     :queued(opens_at, _) = room.status else return none
     demand: Demand = @by_room.get(number)?.demand else :nobody
@@ -51,4 +63,10 @@ pub fn Demands.chores_in(self, state: State) -> List<Chore> {
   })
 
   chores.sorted_by(chore => @turn_of(chore.room))
+}
+
+spec fn is_chore_for(chore: Chore, room: Room) -> Bool {
+  room.status is :queued(opens_at, _)
+    and chore.opens_at == opens_at
+    and chore.points == room.points_to_clean()
 }

@@ -10,6 +10,33 @@ pub type Answer = clean(Text) | doors_closed(until: Moment) | out_of_points | no
 
 // Someone who already has a room is told the same one, so it's safe to ask twice.
 pub fn next_room(edit state: State, attendant: Str, wanted: Demands, now: Moment) -> Answer {
+  // An attendant who is on shift always gets an answer, and is only ever sent to their own job.
+  claim if (old state).shifts.row(attendant) is some(was)
+      and was.terms.starts_at <= now < was.terms.ends_at {
+    succeeds
+  }
+
+  claim if succeeds and result is :clean(number) {
+    state.shifts.row(attendant)?.job?.room == number
+  }
+
+  // No room in the queue is forgotten. Nobody is turned away while one that they have the points
+  // for is open, and they're told to ask again by the time that it opens.
+  claim every number: Text {
+    if succeeds
+        and (old state).rooms.row(number) is some(room)
+        and room.status is :queued(opens_at, _)
+        and (old state).shifts.row(attendant) is some(was) {
+      is_affordable = was.points_done + room.points_to_clean() <= was.terms.max_points
+      match result {
+        :clean(_) => true
+        :doors_closed(until) => now < until and (not is_affordable or until <= opens_at)
+        :out_of_points => not is_affordable
+        :nothing_to_clean => false
+      }
+    }
+  }
+
   shift = state.shift(attendant)
   if shift.job is some(job) { return :clean(job.room) }
   if not shift.terms.covers(now) { fail Refusal.off_shift.error() }
