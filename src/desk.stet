@@ -74,6 +74,15 @@ pub fn swap_rooms(edit state: State, moves: [Move]) {
     valid.no_room_is_held_twice(state)
   }
 
+  claim if can_swap(old state, moves) { succeeds }
+  claim if succeeds {
+    every move in moves { state.arrivals.row(move.arrival)?.rooms == move.to }
+  }
+
+  claim every id: Text {
+    if not is_moved(moves, id) { state.arrivals.row(id) == (old state).arrivals.row(id) }
+  }
+
   if Set.of(moves.map(move => move.arrival)).size < moves.size { fail Refusal.moved_twice.error() }
 
   for done, move in moves {
@@ -89,6 +98,12 @@ pub fn swap_rooms(edit state: State, moves: [Move]) {
       }
     }
 
+    invariant every id: Text {
+      if not is_moved(moves[..done], id) { state.arrivals.row(id) == (old state).arrivals.row(id) }
+    }
+
+    invariant every i in 0..done { state.arrivals.row(moves[i].arrival)?.rooms == moves[i].to }
+
     var arrival = waiting_arrival(state, move.arrival)
     if arrival.rooms != move.from { fail Refusal.stale_swap.error() }
     if not state.suits(arrival.needs, move.to) { fail Refusal.promise_broken.error() }
@@ -102,6 +117,38 @@ pub fn swap_rooms(edit state: State, moves: [Move]) {
 
     check_unshared(state, move.arrival, move.to)
   }
+}
+
+// Each party moves once, from the rooms that it holds to ones that suit it. Each of those goes to
+// just one party, and is free or is given up in the same swap.
+pub spec fn can_swap(state: State, moves: [Move]) -> Bool {
+  moves.all_distinct(move => move.arrival)
+    and every move in moves { is_current_and_suits(state, move) }
+    and every move in moves {
+      every number in move.to {
+        every id: Text {
+          if valid.is_held_by(state, id, number) { is_moved(moves, id) }
+        }
+      }
+    }
+    and every one in moves {
+      every other in moves {
+        every number in one.to {
+          if other.to.has(number) { one.arrival == other.arrival }
+        }
+      }
+    }
+}
+
+spec fn is_current_and_suits(state: State, move: Move) -> Bool {
+  state.arrivals.row(move.arrival) is some(party)
+    and party.released_at is none
+    and party.rooms == move.from
+    and valid.is_as_promised(state, party.needs, move.to)
+}
+
+spec fn is_moved(moves: [Move], id: Text) -> Bool {
+  any move in moves { move.arrival == id }
 }
 
 spec fn holds_rooms(state: State, id: Text) -> Bool {
