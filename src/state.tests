@@ -71,6 +71,30 @@ pub fn random_hotel(seed: u64) -> State {
   hotel
 }
 
+// The same, but rooms differ in points and some are being cleaned, and times aren't round.
+pub fn uneven_hotel(seed: u64) -> State {
+  var rng = random.new(~seed), hotel = random_hotel(seed)
+  for (number, room) in hotel.rooms.all().to_list() {
+    layout = Layout { ..room.layout, points: 1 + rng.below(6) }
+    hotel.rooms.put(number, Room { ..room, layout })
+    :queued(opens_at, reason) = room.status else continue
+    hotel.force(number, :queued(opens_at + 1m * (rng.below(40) - 20), reason))
+
+    started_at = noon - 1m * rng.below(30)
+    if rng.below(3) == 0 {
+      hotel.force(number, :queued(started_at, reason))
+      housekeeping.add_shift(edit hotel, number, Terms { ..day_shift, starts_at: started_at }, noon)
+      housekeeping.assign(edit hotel, number, number, started_at)
+    }
+  }
+
+  for (id, party) in hotel.arrivals.all().to_list() {
+    hotel.arrivals.put(id, Arrival { ..party, arrives_at: party.arrives_at + 1m * rng.below(30) })
+  }
+
+  hotel
+}
+
 // The tests below break each rule on purpose. The routes never do, so nothing else would notice if
 // a rule were weakened.
 

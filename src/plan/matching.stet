@@ -110,7 +110,7 @@ fn Seating.ready_at(self, party: Size) -> Moment {
 fn Seating.worth_moving(self, first_holders: [Size?]) -> Set<Size> {
   var pending = List<Size>(), moving = Set<Size>()
   for party in 0..@parties.size {
-    if @ready_at(party) < @parties[party].held_ready_at { pending.push(party) }
+    if @ready_at(party) <= @parties[party].held_ready_at - least_gain { pending.push(party) }
   }
 
   while pending.pop() is some(party) {

@@ -1,4 +1,4 @@
-import /src/state { noon, put_arrival, put_room, random_hotel, State }
+import /src/state { noon, put_arrival, put_room, random_hotel, State, uneven_hotel }
 import ./supply
 
 test "moves that don't depend on each other are separate swaps" {
@@ -34,12 +34,19 @@ fn check_suggestions(hotel: State) {
       expect soonest_for(after, move.arrival) <= max(soonest_for(hotel, move.arrival), in_time)
     }
 
-    expect moves.any(move => soonest_for(after, move.arrival) < soonest_for(hotel, move.arrival))
+    expect moves.any(move => {
+      soonest_for(after, move.arrival) <= soonest_for(hotel, move.arrival) - 5m
+    })
   }
 }
 
 test "each suggestion is accepted, helps someone and makes nobody late" (seed: u64) {
   check_suggestions(random_hotel(seed))
+}
+
+test "the same holds in thousands of uneven hotels" {
+  set_time_limit(120s)
+  for seed in 0..5_000 { check_suggestions(uneven_hotel(u64(seed))) }
 }
 
 test "a party that finds a readier room and has to give it up stays where it was" {
@@ -51,4 +58,16 @@ test "a party that finds a readier room and has to give it up stays where it was
   expect swaps_for(matching.place(hotel, noon)) == [[Move { arrival: "bo", from: [], to: ["101"] }]]
 
   check_suggestions(random_hotel(31178))  // the generated hotel that first showed this
+}
+
+test "nor is it moved to another room that's under five minutes readier than its own" {
+  var hotel = State {}
+  put_room(edit hotel, 101, ["king"], :passed)
+  put_room(edit hotel, 102, [], :queued(noon, :departure))
+  gain = each(5m - 1ms, 5m)
+  put_room(edit hotel, 103, [], :queued(noon + gain, :departure))
+  put_arrival(edit hotel, "ann", 1h, [[]], ["103"])
+  put_arrival(edit hotel, "bo", 90m, [["king"]], [])
+  swaps = swaps_for(matching.place(hotel, noon))
+  expect swaps.any(moves => moves.any(move => move.arrival == "ann")) == (gain == 5m)
 }
