@@ -119,6 +119,33 @@ pub fn swap_rooms(edit state: State, moves: [Move]) {
   }
 }
 
+// Tries a swap without making it.
+pub fn would_accept(state: State, moves: [Move]) -> Bool {
+  claim result == can_swap(state, moves)
+
+  moved = Set.of(moves.map(move => move.arrival))
+  moved.size == moves.size
+    and moves.all(move => {
+      party = state.arrivals.get(move.arrival) else return false
+      party.released_at is none and party.rooms == move.from and state.suits(party.needs, move.to)
+    })
+    and moves.all(move => move.to.all(number => state.holders_of(number).all(id => moved.has(id))))
+    and no_room_goes_twice(moves)
+}
+
+fn no_room_goes_twice(moves: [Move]) -> Bool {
+  claim result == every one in moves {
+    every other in moves {
+      every number in one.to {
+        if other.to.has(number) { one.arrival == other.arrival }
+      }
+    }
+  }
+
+  taker = Map.of_pairs(moves.flat_map(move => move.to.map(number => (number, move.arrival))))
+  moves.all(move => move.to.all(number => taker.get(number) == move.arrival))
+}
+
 // Each party moves once, from the rooms that it holds to ones that suit it. Each of those goes to
 // just one party, and is free or is given up in the same swap.
 pub spec fn can_swap(state: State, moves: [Move]) -> Bool {

@@ -42,6 +42,12 @@ pub data Room {
 
 // Putting a returned room right is half the work of cleaning it.
 pub fn Room.points_to_clean(self) -> Points {
+  claim if @fault is none {
+    result == @layout.points
+  } else {
+    0 <= 2 * result - @layout.points <= 1
+  }
+
   if @fault is none { @layout.points } else { @layout.points.ceil_div(2) }
 }
 

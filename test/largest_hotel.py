@@ -121,5 +121,6 @@ try:
 
     server.terminate()
     assert server.wait(30) == 0, "the server didn't stop cleanly"
+    assert "failed their check" not in open("server.log").read(), "a planned swap was withheld"
 finally:
     server.kill()

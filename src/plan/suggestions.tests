@@ -1,3 +1,4 @@
+import /src/offers { Offers }
 import /src/state { noon, put_arrival, put_room, random_hotel, State, uneven_hotel }
 import ./supply
 
@@ -22,8 +23,11 @@ fn soonest_for(hotel: State, id: Str) -> Moment {
 }
 
 fn check_suggestions(hotel: State) {
+  proposed = swaps_for(matching.place(hotel, noon))
+  expect Offers(hotel, proposed, noon).swaps == proposed
+
   var after_all = copy hotel
-  for moves in swaps_for(matching.place(hotel, noon)) {
+  for moves in proposed {
     var after = copy hotel
     desk.swap_rooms(edit after, moves)
     desk.swap_rooms(edit after_all, moves)

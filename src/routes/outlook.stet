@@ -5,9 +5,11 @@ import server/verbs { Verbs }
 import /src/plan/shortages { Shortage }
 import /src/access { Desk }
 import /src/arrival { Held }
+import /src/offers { Offers }
 import /src/plan/demands { Demands }
 import /src/plan/forecast { Forecast }
 import /src/plan/matching { Placement }
+import /src/plan/suggestions
 import /src/state { database }
 import ./arrivals { ArrivalView }
 
@@ -25,20 +27,24 @@ data WaitingList is Json { waiting: List<Waiting> }
 
 fn list_waiting(_: Desk, request: Request) -> WaitingList {
   now = Clock.now()
-  database.read(request, state => {
+  (waiting, offers) = database.read(request, state => {
     placements = matching.place(state, now)
     times = Forecast(state, Demands(placements, now), now)
-    WaitingList { waiting: placements.map(placement => view_of(placement, times)) }
+    checked = Offers(state, suggestions.swaps_for(placements), now)
+    offered = Map.of(checked.swaps.flat_map(moves => moves), move => (move.arrival, move.to))
+    (placements.map(placement => view_of(placement, offered, times)), checked)
   })
+
+  offers.log_withheld()
+  WaitingList { waiting }
 }
 
-fn view_of(placement: Placement, times: Forecast) -> Waiting {
-  Placement { id, arrival, rooms } = placement
-  suggestion = Suggestion { rooms, ready_at: times.ready_at(rooms) }
+fn view_of(placement: Placement, offered: Map<Text, Held>, times: Forecast) -> Waiting {
+  Placement { id, arrival, .. } = placement
   Waiting {
     arrival: arrivals.view_of(id, arrival),
     ready_at: times.ready_at(arrival.rooms),
-    suggested: if rooms == arrival.rooms { none } else { suggestion },
+    suggested: offered.get(id).map(rooms => Suggestion { rooms, ready_at: times.ready_at(rooms) }),
   }
 }
 

@@ -6,6 +6,7 @@ import /src/plan/matching
 import /src/plan/suggestions
 import /src/access { Desk }
 import /src/desk { Move }
+import /src/offers { Offers }
 import /src/state { database }
 
 pub fn add_routes(edit router: http.Router<Text>) {
@@ -21,11 +22,12 @@ data SwapList is Json { swaps: List<Swap> }
 
 fn suggest_swaps(_: Desk, request: Request) -> SwapList {
   now = Clock.now()
-  database.read(request, state => {
-    SwapList {
-      swaps: suggestions.swaps_for(matching.place(state, now)).map(moves => Swap { moves }),
-    }
+  offers = database.read(request, state => {
+    Offers(state, suggestions.swaps_for(matching.place(state, now)), now)
   })
+
+  offers.log_withheld()
+  SwapList { swaps: offers.swaps.map(moves => Swap { moves }) }
 }
 
 fn make_swap(caller: Desk, request: Request, form: Swap) -> Response {
