@@ -25,6 +25,7 @@ import ./routes/shifts
 import ./access { Role }
 import ./routes/accounts
 import ./routes/rooms
+import ./privacy
 import ./state { database }
 
 fn add_routes(edit router: http.Router<Text>) {

@@ -4,6 +4,7 @@ import json
 import server/access_test { Customer }
 import server/request_search
 import server/scenarios { Reply, TestClient, anonymous, as_user }
+import server/two_worlds
 
 // A scene begins on 2027-03-01, just after 09:00 UTC, and is given the manager.
 pub fn with_hotel(scene: fn(TestClient)) { with_server(() => scene(log_in("boss"))) }
@@ -161,4 +162,45 @@ test "each role is kept to its own routes" with scenarios {
 test "no sequence of requests breaks a rule or panics" (seed: request_search.Seed) with scenarios {
   set_time_limit(5m)
   request_search.run(with_server, seed, set_up_team)
+}
+
+test "attendants and inspectors learn nothing of a guest's name" with scenarios {
+  set_time_limit(5m)
+  two_worlds.run(with_server, worlds => {
+    boss = log_in("boss")
+    for number in 101..=103 { add_dirty_room(boss, number, []) }
+    (ann, ivy) = (put_on_shift(boss, "ann", 30), hire(boss, "ivy", :inspector).client)
+
+    // The other party ties with this one, and its name sorts between the two.
+    path = "/arrivals/" + book(boss, 1h, `[[]]`, `["101"]`)
+    other = boss.post(
+      "/arrivals",
+      `{"name":"Lee","needs":[[]],"rooms":["102"],"arrives_at":`
+        + boss.get(path).json_at("arrives_at")
+        + "}",
+    )
+    expect other.status() == 201
+    _ = worlds.secretly_either(
+      owner: boss,
+      outsiders: [ann.client, ivy, anonymous()],
+      () => boss.patch(path, `{"name":"Abe"}`),
+      () => boss.patch(path, `{"name":"Zsa Zsa Gabor"}`),
+    )
+
+    for _ in 0..2 { _ = ann.clean_next_room() }
+    expect ivy.get("/inspections").int_at("rooms.size") == 2
+    for number in 101..=102 {
+      expect ivy.post("/rooms/{number}/pass", "").status() == 200
+      expect ivy.post("/rooms/{number}/pass", "").status() == 409
+      expect ivy.post("/rooms/{number}/return", `{"fault":"dust"}`).status() == 200
+      expect ann.client.post("/rooms/{number}/cleaned", "").status() == 409
+    }
+
+    for outsider in [ann.client, ivy] { expect outsider.post("{path}/release", "").status() == 403 }
+
+    expect anonymous().post("{path}/release", "").status() == 401
+    for report in ["hand-back", "do-not-disturb"] {
+      expect ann.client.post("/rooms/{ann.next_room()}/{report}", "").status() == 200
+    }
+  })
 }
