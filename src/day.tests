@@ -1,0 +1,174 @@
+// Plays random days on the real server, beside a plain model written from NOTES.md. The proofs are
+// about what's saved, so this is what ties each route to its change and its reply.
+import json
+import random
+import server/scenarios { TestClient, kill, start, wait }
+import ./main { Hired, add_room, book, put_on_shift, with_hotel }
+
+type Stage = occupied | queued(opens_at: Moment) | cleaning(by: Size) | cleaned | passed
+
+data ModelRoom { points: Int, stage: Stage = :occupied, was_returned: Bool = false }
+
+fn ModelRoom.price(self) -> Int {
+  if @was_returned { (@points + 1) / 2 } else { @points }
+}
+
+data Worker { hired: Hired, allowed: Int, assigned: Int = 0 }
+
+// Room 101 is at position 0. One family at a time holds 101 and 102.
+data Day { boss: TestClient, rooms: List<ModelRoom>, crew: List<Worker>, family: Text }
+
+fn book_family(boss: TestClient) -> Text { book(boss, 1h, `[[],[]]`, `["101","102"]`) }
+
+fn Day.new(boss: TestClient) -> Day {
+  rooms: List<ModelRoom> = [1, 3, 4].map(points => ModelRoom { points })
+  for at, room in rooms {
+    form = json.object().put("floor", 1).put("points", room.points).put("features", List<Text>())
+    expect boss.put("/rooms/{101 + at}", form.finish()).status() == 200
+  }
+
+  expect boss.put("/rooms/101/doors/102", "").status() == 200
+  crew: List<Worker> = [("ann", 7), ("bo", 16)].map(((name, allowed)) => {
+    hired = put_on_shift(boss, name, allowed)
+    expect boss.patch("/shifts/{hired.id}", `{"ends_at":"2027-04-01T00:00:00Z"}`).status() == 200
+    Worker { hired, allowed }
+  })
+
+  Day { boss, rooms, crew, family: book_family(boss) }
+}
+
+fn Day.room_of(self, who: Size) -> Size? { @rooms.find_where(room => room.stage == :cleaning(who)) }
+
+fn Day.ask(edit self, who: Size) {
+  reply = @crew[who].hired.ask()
+  if @room_of(who) is some(at) {
+    expect reply.text_at("room.number") == "{101 + at}"
+    return
+  }
+
+  left = @crew[who].allowed - @crew[who].assigned
+  now = Clock.now()
+  queued = @rooms.filter(room => room.stage is :queued(_))
+  affordable = queued.filter(room => room.price() <= left)
+  if not affordable.any(room => room.stage is :queued(opens_at) and opens_at <= now) {
+    expect reply.text_at("answer")
+      == if queued.is_empty() {
+        "nothing_to_clean"
+      } else if affordable.is_empty() {
+        "out_of_points"
+      } else {
+        "doors_closed"
+      }
+
+    return
+  }
+
+  edit room = @rooms[(reply.text_at("room.number").to_int() else panic("digits")) - 101]
+  expect room.stage is :queued(opens_at) and opens_at <= now and room.price() <= left
+  room.stage = :cleaning(who)
+  @crew[who].assigned += room.price()
+}
+
+fn Day.report(edit self, who: Size, at: Size, word: Str) {
+  is_theirs = @rooms[at].stage == :cleaning(who)
+  expect (@crew[who].hired.client.post("/rooms/{101 + at}/{word}", "").status() == 200) == is_theirs
+  if not is_theirs { return }
+
+  if word != "cleaned" { @crew[who].assigned -= @rooms[at].price() }
+  @rooms[at].stage = match word {
+    "cleaned" => :cleaned
+    "do-not-disturb" => :queued(Clock.now() + 30m)
+    else => :queued(Clock.now())
+  }
+}
+
+fn Day.depart(edit self, at: Size) {
+  edit room = @rooms[at]
+  is_allowed = room.stage is :occupied | :queued(_)
+  expect (@boss.put("/rooms/{101 + at}/departure", `{}`).status() == 200) == is_allowed
+  if is_allowed {
+    room = ModelRoom { points: room.points, stage: :queued(Clock.now()) }
+  }
+}
+
+fn Day.call_off(edit self, at: Size) {
+  expect @boss.delete("/rooms/{101 + at}/departure").status() == 200
+  if @rooms[at].stage is :cleaning(who) { @crew[who].assigned -= @rooms[at].price() }
+  @rooms[at].stage = :occupied
+}
+
+fn Day.pass(edit self, at: Size) {
+  is_allowed = @rooms[at].stage is :cleaned
+  expect (@boss.post("/rooms/{101 + at}/pass", "").status() == 200) == is_allowed
+  if is_allowed { @rooms[at].stage = :passed }
+}
+
+fn Day.send_back(edit self, at: Size) {
+  edit room = @rooms[at]
+  is_allowed = room.stage is :cleaned | :passed
+  expect (@boss.post("/rooms/{101 + at}/return", `{"fault":"dust"}`).status() == 200) == is_allowed
+  if is_allowed {
+    room = ModelRoom { ..room, stage: :queued(Clock.now()), was_returned: true }
+  }
+}
+
+fn Day.release(edit self) {
+  reply = @boss.post("/arrivals/{@family}/release", "")
+  if not @rooms[..2].all(room => room.stage is :passed) {
+    expect reply.text_at("error") == "not_passed"
+    return
+  }
+
+  expect reply.json_at("rooms") == `["101","102"]`
+  for at in 0..2 { @rooms[at].stage = :occupied }
+  @family = book_family(@boss)
+}
+
+fn Day.compare(self) {
+  (rooms, shifts) = (@boss.get("/rooms"), @boss.get("/shifts"))
+  for at, room in @rooms {
+    expect rooms.text_at("rooms.{at}.status") == match room.stage {
+      :occupied => "occupied"
+      :queued(_) => "queued"
+      :cleaning(_) => "cleaning"
+      :cleaned => "cleaned"
+      :passed => "passed"
+    }
+  }
+
+  for at in 0..@crew.size {
+    id = shifts.text_at("shifts.{at}.attendant")
+    worker = @crew.first_where(worker => worker.hired.id == id) else panic("one of the crew")
+    expect shifts.int_at("shifts.{at}.points_assigned") == worker.assigned
+  }
+}
+
+test "the server agrees with a plain model of the hotel" (seed: u64) with scenarios {
+  set_time_limit(5m)
+  with_hotel(boss => {
+    var rng = random.new(seed), day = Day(boss)
+    for _ in 0..120 {
+      (who, at) = (rng.below(2), rng.below(3))
+      own = day.room_of(who) else at
+      match rng.below(40) {
+        0..=8 => day.ask(who)
+        9..=14 => day.report(who, own, "cleaned")
+        15 => day.report(who, at, "cleaned")
+        16..=17 => day.report(who, own, "do-not-disturb")
+        18 => day.report(who, own, "hand-back")
+        19..=22 => day.depart(at)
+        23 => day.call_off(at)
+        24..=31 => day.pass(at)
+        32 => day.send_back(at)
+        33..=35 => day.release()
+        36..=38 => wait(16m)  // No number of these ends just as a door opens.
+        else => {
+          kill()
+          start([])
+        }
+      }
+
+      day.compare()
+    }
+  })
+}
