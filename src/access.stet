@@ -25,6 +25,10 @@ pub table may_work_as(role: Role, job: Role) -> Bool {
   _          | _                               => false
 }
 
+claim every role: Role {
+  not (may_work_as(role, :attendant) and may_work_as(role, :inspector))
+}
+
 fn permit(caller: SignedIn<Text>, job: Role) {
   if not may_work_as(role_of(caller.role), job) { fail error.forbidden(code: "not_your_job") }
 }

@@ -34,6 +34,13 @@ pub fn no_departure_changes(before: State, after: State) -> Bool {
   })
 }
 
+pub fn cleaners_report_for_themselves(before: State, after: State, user_id: Str) -> Bool {
+  after.rooms.all_changes(before.rooms, (_, was, is_now) => {
+    some(:cleaning(attendant)) = was?.status else return true
+    is_now?.status is not some(:cleaned(_) | :queued(_, :do_not_disturb)) or attendant == user_id
+  })
+}
+
 pub fn no_room_is_passed(before: State, after: State) -> Bool {
   after.rooms.all_new_values(before.rooms, room => room.status, status => status is not :passed)
 }

@@ -127,6 +127,10 @@ pub State is saved_state.Stored {
     kept_in_order = tx.keeps_rule("a room is opened, cleaned and passed in that order", in_order)
     proved require kept_in_order
 
+    own = rule.cleaners_report_for_themselves(before, after, tx.user_id)
+    kept_own = tx.keeps_rule("only its attendant reports on a room", own)
+    proved require kept_own
+
     inspected = rule.releases_are_whole_and_inspected(before, after)
     kept_inspected =
       tx.keeps_rule("a party's rooms are released together, once all have passed", inspected)

@@ -312,6 +312,17 @@ test "a job's points are kept if its room is cleaned, and only then" {
   expect broken == if is_cleaned == is_kept { none } else { "a cleaned room's points stay counted" }
 }
 
+test "nobody else says that an attendant's room is cleaned, or its door is closed" {
+  var before = hotel_at_work()
+  before.force("105", :queued(noon, :departure))
+  housekeeping.assign(edit before, "bo", "105", noon)
+  report = each(housekeeping.Report.cleaned, housekeeping.Report.do_not_disturb)
+  expect rule_broken(before, hotel => housekeeping.report(edit hotel, "ann", "104", report, noon))
+    is none
+  expect rule_broken(before, hotel => housekeeping.report(edit hotel, "bo", "105", report, noon))
+    == "only its attendant reports on a room"
+}
+
 test "a job isn't made cheaper once it's assigned" {
   broken = rule_broken(hotel_at_work(), hotel => hotel.change_shift("ann", shift => {
     shift.drop_job()
