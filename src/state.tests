@@ -96,8 +96,9 @@ pub fn uneven_hotel(seed: u64) -> State {
 }
 
 // The tests below break each rule on purpose. The routes never do, so nothing else would notice if
-// a rule were weakened.
+// a rule were weakened. They name the rule, since rules overlap and one could hide another's loss.
 
+const out_of_order = "a room is opened, cleaned and passed in that order"
 const day_shift = Terms { starts_at: noon, ends_at: noon + 8h, max_points: 9 }
 
 // 101 and 102 have passed, Ann has cleaned 103, 104 is dirty, and 105 isn't to be disturbed.
@@ -150,9 +151,10 @@ fn State.force_release(edit self, id: Str, occupied: [Str]) {
 test "a room passes only after it's cleaned, and only by an inspector" {
   expect is_allowed(hotel => hotel.force("103", :passed), :inspector)
   role = each(access.Role.attendant, access.Role.desk)
-  expect not is_allowed(hotel => hotel.force("103", :passed), role)
-  expect not is_allowed(hotel => hotel.force("104", :passed))
-  expect not is_allowed(hotel => hotel.force("104", :cleaned(noon)))
+  expect rule_broken(busy_hotel(), hotel => hotel.force("103", :passed), role)
+    == "only an inspector passes a room"
+  expect rule_broken(busy_hotel(), hotel => hotel.force("104", :passed)) == out_of_order
+  expect rule_broken(busy_hotel(), hotel => hotel.force("104", :cleaned(noon))) == out_of_order
 }
 
 test "a closed door is tried again after just half an hour" {
@@ -162,15 +164,14 @@ test "a closed door is tried again after just half an hour" {
     hotel.change_shift("ann", shift => shift.drop_job())
   })
 
-  expect broken
-    == if pause == 30m { none } else { "a room is opened, cleaned and passed in that order" }
+  expect broken == if pause == 30m { none } else { out_of_order }
 }
 
 test "a closed door's time can't be moved, except by a new departure" {
   reason = each(Reason.do_not_disturb, Reason.handed_back, Reason.returned)
   opens_at = noon + each(0s, 30m)
   expect rule_broken(busy_hotel(), hotel => hotel.force("105", :queued(opens_at, reason)))
-    == "a room is opened, cleaned and passed in that order"
+    == out_of_order
 }
 
 test "only the desk opens a closed door early, or takes its room out of the queue" {
@@ -189,9 +190,10 @@ test "only the desk opens a closed door early, or takes its room out of the queu
 }
 
 test "a release takes all of a party's rooms, and only ones that have passed" {
+  broken = "a party's rooms are released together, once all have passed"
   expect is_allowed(hotel => hotel.force_release("family", ["101", "102"]))
-  expect not is_allowed(hotel => hotel.force_release("family", ["101"]))
-  expect not is_allowed(hotel => hotel.force_release("single", ["103"]))
+  expect rule_broken(busy_hotel(), hotel => hotel.force_release("family", ["101"])) == broken
+  expect rule_broken(busy_hotel(), hotel => hotel.force_release("single", ["103"])) == broken
 }
 
 test "a release can't change a party's rooms or what it was promised, or be undone" {
@@ -221,10 +223,16 @@ test "a release can't change a party's rooms or what it was promised, or be undo
 }
 
 test "a party can't be given rooms that lack a feature or a door" {
+  broken = "a party is given only rooms that suit it"
   expect is_allowed(hotel => put_arrival(edit hotel, "new", 1h, [[]], ["104"]))
-  expect not is_allowed(hotel => put_arrival(edit hotel, "new", 1h, [["king"]], ["104"]))
-  expect not is_allowed(hotel => put_arrival(edit hotel, "new", 1h, [[], []], ["104", "105"]))
-  expect not is_allowed(hotel => hotel.doors.put(("104", "105"), ()))
+  expect rule_broken(busy_hotel(), hotel => put_arrival(edit hotel, "new", 1h, [["king"]], ["104"]))
+    == broken
+  expect rule_broken(
+    busy_hotel(),
+    hotel => put_arrival(edit hotel, "new", 1h, [[], []], ["104", "105"]),
+  ) == broken
+  expect rule_broken(busy_hotel(), hotel => hotel.doors.put(("104", "105"), ()))
+    == "a door connects both ways"
 }
 
 test "a held room can't lose a promised feature or door, or be removed" {
@@ -239,9 +247,14 @@ test "a held room can't lose a promised feature or door, or be removed" {
 
 test "an assignment is charged, waits for the door, and isn't wiped from the shift" {
   expect is_allowed(hotel => housekeeping.assign(edit hotel, "ann", "104", noon))
-  expect not is_allowed(hotel => housekeeping.assign(edit hotel, "ann", "105", noon + 1m))
-  expect not is_allowed(hotel => hotel.force("104", :cleaning("ann")))
-  expect not is_allowed(hotel => hotel.shifts.put("ann", Shift(day_shift)))
+  expect rule_broken(
+    busy_hotel(),
+    hotel => housekeeping.assign(edit hotel, "ann", "105", noon + 1m),
+  ) == out_of_order
+  expect rule_broken(busy_hotel(), hotel => hotel.force("104", :cleaning("ann")))
+    == "an assigned room counts toward the shift"
+  expect rule_broken(busy_hotel(), hotel => hotel.shifts.put("ann", Shift(day_shift)))
+    == "points last until the shift is over"
 }
 
 test "a room is charged its points, or half of them rounded up if it was returned" {

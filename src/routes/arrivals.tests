@@ -53,6 +53,7 @@ test "a held room can't lose a promised feature or door, or be removed" {
 
     expect boss.put("/rooms/101", `{"floor":1,"points":3,"features":["view"]}`).status() == 409
     expect boss.delete("/rooms/102/doors/101").status() == 409
+    expect boss.delete("/rooms/101/doors/102").text_at("error") == "conflict"
     expect boss.delete("/rooms/102").status() == 409
     add_room(boss, 101, ["king"])
   })

@@ -1,6 +1,8 @@
 import tasks
 import server/scenarios { wait }
-import /src/main { add_dirty_room, book, hire, make_next_ready, put_on_shift, with_hotel }
+import /src/main {
+  add_dirty_room, book, hire, make_next_ready, put_on_shift, shift_form, with_hotel,
+}
 
 with scenarios
 
@@ -122,5 +124,40 @@ test "when the lobby's room is marked do not disturb, another of its kind is cle
     expect ann.client.post("/rooms/101/do-not-disturb", "").status() == 200
     expect ann.next_room() == "901"
     expect boss.get("/swaps").text_at("swaps.0.moves.0.to.0") == "901"
+  })
+}
+
+test "a room can be finished after its shift, and the next shift waits for that" {
+  with_hotel(boss => {
+    add_dirty_room(boss, 101, [])
+    ann = put_on_shift(boss, "ann", 3)
+    expect ann.next_room() == "101"
+    wait(8h + 30m)
+    expect boss.post("/shifts", shift_form(ann.id, 3)).text_at("error") == "still_cleaning"
+    expect ann.clean_next_room() == "101"
+
+    // Extending a shift that's over doesn't start its points again, but the next shift does.
+    expect boss.patch("/shifts/{ann.id}", `{"ends_at":"2027-03-01T18:00:00Z"}`)
+        .int_at("points_assigned")
+      == 3
+    wait(1h)
+    expect boss.post("/shifts", shift_form(ann.id, 3)).int_at("points_assigned") == 0
+  })
+}
+
+test "when reports on one room race, only one counts, and the points follow it" {
+  with_hotel(boss => {
+    add_dirty_room(boss, 101, [])
+    ann = put_on_shift(boss, "ann", 9)
+    expect ann.next_room() == "101"
+    reports = ["cleaned", "cleaned", "do-not-disturb"]
+    statuses = simulate(only: [], () => tasks.map_index(3, i => {
+      ann.client.post("/rooms/101/{reports[i]}", "").status()
+    }))
+
+    expect statuses.sorted() == [200, 409, 409]
+    (status, points) = if statuses[2] == 200 { ("queued", 0) } else { ("cleaned", 3) }
+    expect boss.get("/rooms/101").text_at("status") == status
+    expect boss.get("/shifts").int_at("shifts.0.points_assigned") == points
   })
 }
