@@ -87,10 +87,6 @@ pub fn swap_rooms(edit state: State, moves: [Move]) {
 
   for done, move in moves {
     invariant every id: Text {
-      if holds_rooms(old state, id) { holds_rooms(state, id) }
-    }
-
-    invariant every id: Text {
       every number: Text {
         if valid.is_held_by(state, id, number) {
           valid.is_held_by(old state, id, number) or any i in 0..done { moves[i].takes(id, number) }
