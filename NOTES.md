@@ -43,8 +43,8 @@ The next room
 Swaps and arrivals
 - Only the desk changes which rooms a party holds. A swap is made whole or not at all, and is refused if a party has moved since.
 - A hold has no dates: it lasts until the party is released, moved or canceled. So hold rooms on the day.
-- Rooms are sought for parties due within 24 hours, unless theirs could be ready two hours early. A move has to gain five minutes.
-- A party that gives up its rooms gets ones that could be ready no later, or in time for it, or within the hour if it isn't in the lobby. That's judged as if they were next in the queue, so check the suggested ready times when the crew is short.
+- Rooms are sought for parties due within 24 hours, unless theirs could be ready two hours early. A swap has to gain some party five minutes.
+- In a suggested swap, a party that gives up its rooms gets ones that could be ready no later, or in time for it, or within the hour if it isn't in the lobby. That's judged as if they were next in the queue, so check the suggested ready times when the crew is short.
 - Suggestions aren't exhaustive. A party that gives up its rooms moves only to free ones, and when hundreds compete for hundreds of rooms, the least urgent are offered only free ones.
 - A party is forgotten a day after its release. One that never comes stays until the desk cancels it.
 

@@ -63,14 +63,26 @@ NOTES.md says how rooms and swaps are chosen, and lists the limits.
 
 ## What's proved, and what isn't
 
-**Proved of every route and job,** taking the store's library on trust:
-- A party is released only when every one of its rooms has passed inspection, and they all become occupied at once. A room passes only straight after it's cleaned.
-- Rooms that are assigned to a party, by a swap or otherwise, have every feature that it was promised, and doors between them. A swap never changes what was promised, or leaves a party that had rooms with none.
-- Every room that an attendant is given is charged to their shift, and a shift's points never exceed its allowance.
-- Nobody is sent to a room before the time that it's queued from, which is its departure or its revisit. Setting that time is only tested.
+The proofs take the store's library on trust. They start from an empty hotel, so nothing has checked the rows that an earlier release saved.
 
-**Proved of the choice of a next room:** an attendant gets one whenever an open room fits their points, and a room that's wanted for the lobby goes before any other. Working out which rooms are in the queue, and who wants them, is only tested.
+**Proved of every route and job:**
+- A party is released only when every one of its rooms has passed inspection, and they all become occupied at once. They're the rooms that it held, they have all that it was promised, and the release can't be undone.
+- A room passes only straight after it's cleaned, and only its own attendant can report it cleaned or mark it do not disturb.
+- The rooms that a party holds always have every feature that it's promised, and doors between them, whatever a manager does to the rooms. No room is held for two parties.
+- An attendant is given a room only during their shift, and is charged its points, or half rounded up if it was returned. The points stay counted if the room is cleaned, and are given back if it isn't. They never exceed the allowance, and start again only once the shift is over or has been removed.
+- A shift that's added or changed ends after it starts.
+- No two attendants have one room.
+- Nobody is sent to a room before the time that it's queued from. For a room marked do not disturb, that's just 30 minutes later. It stays queued from that time until it's given out, unless its departure is posted again or called off, or the room is removed.
 
-**Checked on every change as the server runs:** no room is held for two parties, a held room isn't removed or stripped of a promised feature or door, and only an inspector or a manager passes a room.
+**Proved of the function that makes each decision.** That a route calls it with what was sent, and replies with its answer, is only tested.
+- An attendant on shift gets a room whenever an open one fits their points, so a closed door isn't forgotten. If those that fit are all closed, they're told to ask again by the time that the first opens. They can always report on their own room.
+- A room that's wanted for the lobby goes before any other. Working out who wants each room is only tested.
+- A release is accepted whenever the party holds its rooms and all have passed.
+- A swap is accepted if each party moves once, from the rooms that it holds to ones that suit it, and no room would be shared. It moves just those parties. It never changes what was promised, or leaves a party that had rooms with none.
+- A room's view and the reply to an attendant's report don't depend on any guest's name.
 
-**Only tested:** the weighing of urgency, floors and workload; that two attendants never get the same room; suggested swaps, ready times and shortages; which role may use which route; and recovery from crashes. test/largest_hotel.py runs the built server with 3,000 rooms and 6,000 arrivals.
+**Checked on every call:** a swap is suggested only if the desk could make it at that moment, without the others, and each party in it gets rooms that could be ready no later than its own, or else, if it isn't in the lobby, in time for it or within the hour. The check is proved to pass just those swaps. The search isn't proved. A swap that failed would be withheld and logged, and it's only tested that none does.
+
+**Checked on every change as the server runs:** only an inspector passes a room, only the desk moves a departure or takes a room out of the queue uncleaned, and only a manager adds, changes or removes a shift. A manager may do all three. A door connects both ways, and the quotas hold.
+
+**Only tested:** the weighing of urgency, floors and workload; that good swaps are found, and gain five minutes; ready times and shortages; that an unreported room goes back in the queue; which role may use which route; that no other reply to an attendant or an inspector gives away a guest's name; and recovery from crashes. src/day.tests plays random days against a plain model, and test/largest_hotel.py runs the built server with 3,000 rooms and 6,000 arrivals.

@@ -2,11 +2,16 @@
 // ready times. desk.stet, housekeeping.stet and building.stet check and make the changes.
 //
 // What must never happen, and what stops it:
-// - A guest gets a room that hasn't passed, or only some of their connecting rooms. rules.stet.
-// - A swap takes away something that was promised. rules.stet, and `desk.swap_rooms`'s claims.
+// - A guest gets a room that hasn't passed or wasn't held for them, or only some of their
+//   connecting rooms. rules.stet.
+// - A swap takes away something that was promised. valid.stet, and `desk.swap_rooms`'s claims.
 // - An attendant is given more points than their shift allows. Shift's claim, and rules.stet.
-// - A room is held for two parties. The unique index `held_room` in state.stet.
-// - An attendant is sent to a closed door, or to a room that another is cleaning. rules.stet.
+// - A shift ends before it starts. rules.stet.
+// - A room is held for two parties, or two attendants have one room. valid.stet.
+// - An attendant is sent to a closed door too soon. rules.stet.
+// - A closed door is forgotten. rules.stet, and `dispatch.next_room`'s claims.
+// - The desk is offered a swap that it can't make, or that keeps a party waiting. offers.stet.
+// - An attendant or an inspector learns a guest's name. privacy.stet, and a test in main.tests.
 
 import cores
 import settings
