@@ -81,7 +81,7 @@ The proofs take the store's library on trust. They start from an empty hotel, so
 - A swap is accepted if each party moves once, from the rooms that it holds to ones that suit it, and no room would be shared. It moves just those parties. It never changes what was promised, or leaves a party that had rooms with none.
 - A room's view and the reply to an attendant's report don't depend on any guest's name.
 
-**Checked on every call:** a swap is suggested only if the desk could make it at that moment, without the others, and each party in it gets rooms that could be ready no later than its own, or else, if it isn't in the lobby, in time for it or within the hour. The check is proved to pass just those swaps. The search isn't proved. A swap that failed would be withheld and logged, and it's only tested that none does.
+**Checked on every call:** a swap is suggested only if it meets those conditions for being accepted, at that moment and without the other suggestions, and each party in it gets rooms that could be ready no later than its own, or else, if it isn't in the lobby, in time for it or within the hour. The check is proved to pass just those swaps. The search isn't proved. A swap that failed would be withheld and logged, and it's only tested that none does.
 
 **Checked on every change as the server runs:** only an inspector passes a room, only the desk moves a departure or takes a room out of the queue uncleaned, and only a manager adds, changes or removes a shift. A manager may do all three. A door connects both ways, and the quotas hold.
 
