@@ -161,3 +161,17 @@ test "when reports on one room race, only one counts, and the points follow it" 
     expect boss.get("/shifts").int_at("shifts.0.points_assigned") == points
   })
 }
+
+test "an attendant's last points go to tonight's party, and not to tomorrow's on their floor" {
+  with_hotel(boss => {
+    add_dirty_room(boss, 101, [])
+    ann = put_on_shift(boss, "ann", 6)
+    expect make_next_ready(boss, ann) == "101"
+
+    add_dirty_room(boss, 102, ["twin"])
+    add_dirty_room(boss, 201, ["king"])
+    _ = book(boss, 9h, `[["king"]]`)
+    _ = book(boss, 23h, `[["twin"]]`)
+    expect ann.next_room() == "201"
+  })
+}
