@@ -47,8 +47,25 @@ pub fn choose(chores: [Chore], asker: Asker, now: Moment) -> Size? {
     }
   }
 
+  // Nor is any other party's room left for one that nobody wants, or that could wait much longer.
+  claim if result is some(at) {
+    every chore in chores {
+      if asker.can_take(chore, now) { not is_far_more_urgent(chore, chores[at], now) }
+    }
+  }
+
   cheapest(chores, asker, now, lobby_only: true)
     else cheapest(chores, asker, now, lobby_only: false)
+}
+
+// By more than the longest trip and the difference between two rooms' weights could make up for.
+spec fn is_far_more_urgent(one: Chore, other: Chore, now: Moment) -> Bool {
+  one.demand is :arriving(due_at) and match other.demand {
+    :in_lobby(_) => false
+    :arriving(other_due_at) =>
+      max(due_at - 10m * one.points, now) + 80m < other_due_at - 10m * other.points
+    :nobody => true
+  }
 }
 
 // A tie goes to the earlier chore.
