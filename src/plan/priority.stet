@@ -1,11 +1,18 @@
-// Which room an attendant should clean next. Each consideration is priced in minutes, and the
-// cheapest room wins. So a trip that costs 25 is worth making for a room that's needed more than 25
-// minutes sooner.
+// Which room an attendant should clean next. The lobby's rooms come first, then other parties', and
+// then the rest. Within each tier, each consideration is priced in minutes, and the cheapest room
+// wins. So a trip that costs 25 is worth making for a room that's needed more than 25 minutes
+// sooner.
 import /src/room { Floor, Points }
 import /src/shift { time_to_clean }
 
 // Who a room is being cleaned for.
 pub type Demand = in_lobby(since: Moment) | arriving(at: Moment) | nobody
+
+table tier_of(demand: Demand) -> Int {
+  :in_lobby(_) => 0
+  :arriving(_) => 1
+  :nobody      => 2
+}
 
 // A room in the queue.
 pub data Chore { room: Text, floor: Floor, points: Points, opens_at: Moment, demand: Demand }
@@ -17,8 +24,6 @@ pub data Asker {
   is_busier_than_crew: Bool,  // They've used more of their allowance than the crew has of its own.
 }
 
-const longest_slack = 480
-const unwanted_cost = 600  // more than any room that's wanted, however far away or heavy
 const floor_change_cost = 20
 const cost_per_floor = 5
 const longest_trip_cost = 60
@@ -54,8 +59,27 @@ pub fn choose(chores: [Chore], asker: Asker, now: Moment) -> Size? {
     }
   }
 
-  cheapest(chores, asker, now, lobby_only: true)
-    else cheapest(chores, asker, now, lobby_only: false)
+  // A tie goes to the earlier chore.
+  var best: Size? = none, best_rank = (0, 0)
+  for at, chore in chores {
+    invariant if best is some(chosen) {
+      chosen < at
+        and best_rank == asker.rank_of(chores[chosen], now)
+        and every seen in chores[..at] {
+          if asker.can_take(seen, now) { best_rank <= asker.rank_of(seen, now) }
+        }
+    }
+
+    if not asker.can_take(chore, now) { continue }
+
+    rank = asker.rank_of(chore, now)
+    if best is none or rank < best_rank {
+      best = at
+      best_rank = rank
+    }
+  }
+
+  best
 }
 
 // By more than the longest trip and the difference between two rooms' weights could make up for.
@@ -68,22 +92,10 @@ spec fn is_far_more_urgent(one: Chore, other: Chore, now: Moment) -> Bool {
   }
 }
 
-// A tie goes to the earlier chore.
-fn cheapest(chores: [Chore], asker: Asker, now: Moment, lobby_only: Bool) -> Size? {
-  var best: Size? = none, best_cost = 0
-  for at, chore in chores {
-    if not asker.can_take(chore, now) or (lobby_only and chore.demand is not :in_lobby(_)) {
-      continue
-    }
-
-    cost = slack(chore, now) + trip_cost(asker.floor, chore.floor) + load_cost(asker, chore.points)
-    if best is none or cost < best_cost {
-      best = at
-      best_cost = cost
-    }
-  }
-
-  best
+// The lowest is cleaned first.
+fn Asker.rank_of(self, chore: Chore, now: Moment) -> (Int, Int) {
+  cost = slack(chore, now) + trip_cost(@floor, chore.floor) + load_cost(self, chore.points)
+  (tier_of(chore.demand), cost)
 }
 
 // How many minutes the room can wait before it has to be started. For a party in the lobby it's
@@ -92,8 +104,8 @@ fn cheapest(chores: [Chore], asker: Asker, now: Moment, lobby_only: Bool) -> Siz
 fn slack(chore: Chore, now: Moment) -> Int {
   match chore.demand {
     :in_lobby(since) => (since - now) / 1m
-    :arriving(at) => ((at - now - time_to_clean(chore.points)) / 1m).clamp(0, longest_slack)
-    :nobody => unwanted_cost
+    :arriving(at) => max((at - now - time_to_clean(chore.points)) / 1m, 0)
+    :nobody => 0
   }
 }
 
