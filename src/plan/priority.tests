@@ -37,6 +37,13 @@ test "the heavy room goes to whoever has done less" {
   expect choose(chores, Asker(1, Workload { assigned: 10, allowed: 40 }, crew), noon) == 1
 }
 
+test "so does the heavier of two suites" {
+  chores = [chore_on(1, points: 20), chore_on(1, points: 10)]
+  fresh = Asker { ..on_first_floor, points_left: 20 }
+  expect choose(chores, Asker { ..fresh, is_busier_than_crew: true }, noon) == 1
+  expect choose(chores.reversed(), fresh, noon) == 1
+}
+
 test "a closed door or too many points rules a room out, even for the lobby" {
   urgent = chore_on(1, :in_lobby(noon))
   expect choice([Chore { ..urgent, opens_at: noon + 1s }, Chore { ..urgent, points: 11 }]) is none
