@@ -59,6 +59,19 @@ pub fn choose(chores: [Chore], asker: Asker, now: Moment) -> Size? {
     }
   }
 
+  // Where floor and urgency don't decide, workload does.
+  claim if result is some(at) {
+    every chore in chores {
+      if asker.can_take(chore, now) and is_as_near_and_urgent(chore, chores[at], now) {
+        if asker.is_busier_than_crew {
+          chores[at].points <= chore.points
+        } else {
+          chores[at].points >= chore.points
+        }
+      }
+    }
+  }
+
   // A tie goes to the earlier chore.
   var best: Size? = none, best_rank = (0, 0)
   for at, chore in chores {
@@ -86,10 +99,21 @@ pub fn choose(chores: [Chore], asker: Asker, now: Moment) -> Size? {
 spec fn is_far_more_urgent(one: Chore, other: Chore, now: Moment) -> Bool {
   one.demand is :arriving(due_at) and match other.demand {
     :in_lobby(_) => false
-    :arriving(other_due_at) =>
-      max(due_at - 10m * one.points, now) + 80m < other_due_at - 10m * other.points
+    :arriving(other_due_at) => start_by(one, due_at, now) + 80m < start_by(other, other_due_at, now)
     :nobody => true
   }
+}
+
+spec fn is_as_near_and_urgent(one: Chore, other: Chore, now: Moment) -> Bool {
+  one.floor == other.floor and match (one.demand, other.demand) {
+    (:arriving(due_at), :arriving(other_due_at)) =>
+      start_by(one, due_at, now) == start_by(other, other_due_at, now)
+    else => one.demand == other.demand
+  }
+}
+
+spec fn start_by(chore: Chore, due_at: Moment, now: Moment) -> Moment {
+  max(due_at - 10m * chore.points, now)
 }
 
 // The lowest is cleaned first.
