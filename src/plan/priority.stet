@@ -73,7 +73,7 @@ pub fn choose(chores: [Chore], asker: Asker, now: Moment) -> Size? {
   }
 
   // A tie goes to the earlier chore.
-  var best: Size? = none, best_rank = (0, 0)
+  var best: Size? = none, best_rank = (0, 0, 0)
   for at, chore in chores {
     invariant if best is some(chosen) {
       chosen < at
@@ -116,10 +116,12 @@ spec fn start_by(chore: Chore, due_at: Moment, now: Moment) -> Moment {
   max(due_at - 10m * chore.points, now)
 }
 
-// The lowest is cleaned first.
-fn Asker.rank_of(self, chore: Chore, now: Moment) -> (Int, Int) {
-  cost = slack(chore, now) + trip_cost(@floor, chore.floor) + load_cost(self, chore.points)
-  (tier_of(chore.demand), cost)
+// The lowest is cleaned first. The load's price has a cap, so the load also breaks a tie.
+fn Asker.rank_of(self, chore: Chore, now: Moment) -> (Int, Int, Int) {
+  // This steers heavy rooms to those who have done the least so far.
+  load = if @is_busier_than_crew { chore.points } else { -chore.points }
+  load_cost = (cost_per_point * load).clamp(-heaviest_room_cost, heaviest_room_cost)
+  (tier_of(chore.demand), slack(chore, now) + trip_cost(@floor, chore.floor) + load_cost, load)
 }
 
 // How many minutes the room can wait before it has to be started. For a party in the lobby it's
@@ -140,12 +142,6 @@ fn trip_cost(from: Floor?, to: Floor) -> Int {
   } else {
     min(floor_change_cost + cost_per_floor * floors, longest_trip_cost)
   }
-}
-
-// Steers heavy rooms to those who have done the least so far.
-fn load_cost(asker: Asker, points: Points) -> Int {
-  weight = min(cost_per_point * points, heaviest_room_cost)
-  if asker.is_busier_than_crew { weight } else { -weight }
 }
 
 // The points assigned and allowed, for one attendant or for all who are on shift.
