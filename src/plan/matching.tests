@@ -64,3 +64,22 @@ test "next week's parties and departures aren't matched yet" {
   put_arrival(edit hotel, "bo", 1h, [["view"]], [])
   expect planned(hotel) == "bo= ann="
 }
+
+test "the lobby isn't left overnight to keep a clean room for tomorrow's party" {
+  var hotel = State {}
+  put_room(edit hotel, 101, ["view"], :passed)
+  put_room(edit hotel, 102, [], :queued(noon + 19h, :departure))
+  put_arrival(edit hotel, "ann", 0s, [[]], each([], ["102"]))
+  put_arrival(edit hotel, "bo", 22h, [["view"]], [])
+  expect planned(hotel) == "ann=101 bo="
+}
+
+test "the only accessible room that's free today is left for today's party that needs one" {
+  var hotel = State {}
+  put_room(edit hotel, 101, ["accessible"], :passed)
+  put_room(edit hotel, 102, [], dirty)
+  put_room(edit hotel, 103, ["accessible"], :queued(noon + 19h, :departure))
+  put_arrival(edit hotel, "ann", 0s, [[]], [])
+  put_arrival(edit hotel, "bo", 6h, [["accessible"]], [])
+  expect planned(hotel) == "ann=102 bo=101"
+}
