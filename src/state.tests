@@ -95,6 +95,24 @@ pub fn uneven_hotel(seed: u64) -> State {
   hotel
 }
 
+// An uneven hotel in which some departures and arrivals are up to a day later.
+pub fn two_day_hotel(seed: u64) -> State {
+  var rng = random.new(seed +% 1), hotel = uneven_hotel(seed)
+  for (number, room) in hotel.rooms.all().to_list() {
+    :queued(opens_at, :departure) = room.status else continue
+    if rng.below(2) == 0 {
+      hotel.force(number, :queued(opens_at + 1h * rng.below(24), :departure))
+    }
+  }
+
+  for (id, party) in hotel.arrivals.all().to_list() {
+    arrives_at = party.arrives_at + 1h * rng.below(24)
+    if rng.below(2) == 0 { hotel.arrivals.put(id, Arrival { ..party, arrives_at }) }
+  }
+
+  hotel
+}
+
 // The tests below break each rule on purpose. The routes never do, so nothing else would notice if
 // a rule were weakened. They name the rule, since rules overlap and one could hide another's loss.
 

@@ -1,6 +1,6 @@
 import /src/building
-import /src/room { Status }
-import /src/state { noon, put_arrival, put_room }
+import /src/room { RoomNumber, Status }
+import /src/state { noon, put_arrival, put_room, two_day_hotel }
 
 const dirty: Status = :queued(noon, :departure)
 
@@ -82,4 +82,48 @@ test "the only accessible room that's free today is left for today's party that 
   put_arrival(edit hotel, "ann", 0s, [[]], [])
   put_arrival(edit hotel, "bo", 6h, [["accessible"]], [])
   expect planned(hotel) == "ann=102 bo=101"
+}
+
+fn could_be_ready(hotel: State, rooms: [RoomNumber], time: Moment) -> Bool {
+  not rooms.is_empty() and rooms.all(number => {
+    supply.soonest_ready(hotel, hotel.room(number), noon) is some(at) and at <= time
+  })
+}
+
+// The rooms that the desk holds for nobody, and that would do for a party of one room on its own.
+fn unheld_in_time_for(hotel: State, party: Arrival) -> List<RoomNumber> {
+  numbers = hotel.rooms.all().keys().filter_map(number => RoomNumber.of(number))
+  numbers.filter(number => {
+    hotel.holders_of(number).is_empty()
+      and hotel.suits(party.needs, [number])
+      and could_be_ready(hotel, [number], max(party.due_at(noon), noon + 1h))
+  })
+}
+
+// Only a party that's ahead in line can cost another its room, and only if it has no other choice.
+fn check_long_wait(hotel: State, placements: [Placement], turn: Size) {
+  for number in unheld_in_time_for(hotel, placements[turn].arrival) {
+    taker = placements.first_where(other => other.rooms.has(number)) else continue
+    if not taker.arrival.rooms.is_empty() { continue }
+
+    needs_ahead = placements[..turn].flat_map(other => other.arrival.needs)
+    expect needs_ahead.any(features => hotel.suits([features], [number]))
+    expect unheld_in_time_for(hotel, taker.arrival)
+      .all(spare => placements.any(other => other.rooms.has(spare)))
+  }
+}
+
+test "nobody waits over four hours for a room while theirs is offered to someone who needs it less" {
+  set_time_limit(120s)
+  for seed in 0..5_000 {
+    hotel = two_day_hotel(u64(seed))
+    placements = place(hotel, noon)
+    for turn, placement in placements {
+      // A move that gains under five minutes isn't suggested.
+      latest = placement.arrival.due_at(noon) + 4h + 5m
+      if latest < noon + 24h and not could_be_ready(hotel, placement.rooms, latest) {
+        check_long_wait(hotel, placements, turn)
+      }
+    }
+  }
 }

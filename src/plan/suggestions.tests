@@ -1,5 +1,5 @@
 import /src/offers { Offers }
-import /src/state { noon, put_arrival, put_room, random_hotel, State, uneven_hotel }
+import /src/state { noon, put_arrival, put_room, random_hotel, State, two_day_hotel, uneven_hotel }
 import ./supply
 
 test "moves that don't depend on each other are separate swaps" {
@@ -51,6 +51,11 @@ test "each suggestion is accepted, helps someone and makes nobody late" (seed: u
 test "the same holds in thousands of uneven hotels" {
   set_time_limit(120s)
   for seed in 0..5_000 { check_suggestions(uneven_hotel(u64(seed))) }
+}
+
+test "and when some departures and arrivals are tomorrow's" {
+  set_time_limit(120s)
+  for seed in 0..5_000 { check_suggestions(two_day_hotel(u64(seed))) }
 }
 
 test "a party that finds a readier room and has to give it up stays where it was" {
