@@ -12,6 +12,7 @@ pub const horizon = 24h   // Parties due later, and rooms ready later, aren't ma
 const safety_margin = 2h  // A party is content with rooms that could be ready this long before it.
 const least_gain = 5m     // A smaller one isn't worth the desk's trouble.
 const grace = 1h          // See `may_wait_until`.
+const longest_wait = 4h   // Rooms that would keep a party waiting longer are as bad as none.
 
 // Once a plan has looked at this many rows that others hold, later parties take only free rooms. It
 // keeps a huge, overbooked hotel quick, and takes about 400 parties after the same 400 rooms to
@@ -232,10 +233,10 @@ fn Seating.may_wait_until(self, holder: Size, asker: Size) -> Moment {
   // A clean room isn't kept from the lobby for a party that hasn't turned up.
   if @parties[asker].is_in_lobby and not is_in_lobby { latest = max(latest, @now + grace) }
 
-  // Rather than leave the asker with no room at all, the holder gives back what this plan gained
-  // it.
-  if not @parties[asker].is_seated() {
-    patience = max(@parties[asker].due_at, @now + grace)
+  // Rather than leave the asker stranded, the holder gives back what this plan gained it, as long
+  // as that doesn't strand the holder instead.
+  if @ready_at(asker) > @parties[asker].due_at + longest_wait {
+    patience = min(max(@parties[asker].due_at, @now + grace), due_at + longest_wait)
     latest = max(latest, max(due_at, min(held_ready_at, patience)))
   }
 
