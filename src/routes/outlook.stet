@@ -6,10 +6,9 @@ import /src/plan/shortages { Shortage }
 import /src/access { Desk }
 import /src/arrival { Held }
 import /src/offers { Offers }
-import /src/plan/demands { Demands }
 import /src/plan/forecast { Forecast }
 import /src/plan/matching { Placement }
-import /src/plan/suggestions
+import /src/plan/plan { Plan }
 import /src/state { database }
 import ./arrivals { ArrivalView }
 
@@ -28,9 +27,8 @@ data WaitingList is Json { waiting: List<Waiting> }
 fn list_waiting(_: Desk, request: Request) -> WaitingList {
   now = Clock.now()
   (waiting, offers) = database.read(request, state => {
-    placements = matching.place(state, now)
-    times = Forecast(state, Demands(placements, now), now)
-    checked = Offers(state, suggestions.swaps_for(placements), now)
+    Plan { placements, swaps, times } = Plan(state, now)
+    checked = Offers(state, swaps, now)
     offered = Map.of(checked.swaps.flat_map(moves => moves), move => (move.arrival, move.to))
     (placements.map(placement => view_of(placement, offered, times)), checked)
   })
@@ -53,8 +51,7 @@ data ShortageList is Json { shortages: List<Shortage> }
 fn list_shortages(_: Desk, request: Request) -> ShortageList {
   now = Clock.now()
   database.read(request, state => {
-    placements = matching.place(state, now)
-    times = Forecast(state, Demands(placements, now), now)
+    Plan { placements, times, .. } = Plan(state, now)
     ShortageList { shortages: shortages.count(state, placements, times, now) }
   })
 }

@@ -2,8 +2,7 @@
 import json { Json }
 import server/http { Request, Response }
 import server/verbs { Verbs }
-import /src/plan/matching
-import /src/plan/suggestions
+import /src/plan/plan { Plan }
 import /src/access { Desk }
 import /src/desk { Move }
 import /src/offers { Offers }
@@ -22,9 +21,7 @@ data SwapList is Json { swaps: List<Swap> }
 
 fn suggest_swaps(_: Desk, request: Request) -> SwapList {
   now = Clock.now()
-  offers = database.read(request, state => {
-    Offers(state, suggestions.swaps_for(matching.place(state, now)), now)
-  })
+  offers = database.read(request, state => Offers(state, Plan(state, now).swaps, now))
 
   offers.log_withheld()
   SwapList { swaps: offers.swaps.map(moves => Swap { moves }) }
