@@ -53,3 +53,22 @@ test "a suggested swap can be posted as it is, and gets the lobby a room" {
     expect boss.post("/arrivals/{early}/release", "").text_at("rooms.0") == "101"
   })
 }
+
+test "a party isn't moved from a room that's begun to one that nobody is free to clean" {
+  with_hotel(boss => {
+    add_dirty_room(boss, 101, [])
+    expect boss.put("/rooms/101", `{"floor":1,"points":6,"features":[]}`).status() == 200
+    id = book(boss, 80m, `[[]]`, `["101"]`)
+    expect put_on_shift(boss, "ann", each(6, 30)).next_room() == "101"
+    add_dirty_room(boss, 102, [])
+    expect boss.get("/swaps").int_at("swaps.size") == 0
+    expect boss.get("/shortages").int_at("shortages.0.in_time") == 1
+
+    expect boss.patch("/arrivals/{id}", `{"in_lobby":true}`).status() == 200
+    expect boss.get("/swaps").int_at("swaps.size") == 0
+    expect not boss.get("/arrivals").contains("suggested")
+
+    _ = put_on_shift(boss, "bo", 3)
+    expect boss.get("/swaps").text_at("swaps.0.moves.0.to.0") == "102"
+  })
+}
