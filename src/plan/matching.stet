@@ -8,11 +8,11 @@ import /src/arrival { Arrival, Held }
 import /src/state { State }
 import ./supply { Supply }
 
-pub const horizon = 24h   // Parties due later, and rooms ready later, aren't matched yet.
-const safety_margin = 2h  // A party is content with rooms that could be ready this long before it.
-const least_gain = 5m     // A smaller one isn't worth the desk's trouble.
-const grace = 1h          // See `may_wait_until`.
-const longest_wait = 4h   // Rooms that would keep a party waiting longer are as bad as none.
+pub const horizon = 24h    // Parties due later, and rooms ready later, aren't matched yet.
+const safety_margin = 2h   // A party is content with rooms that could be ready this long before it.
+pub const least_gain = 5m  // A smaller one isn't worth the desk's trouble.
+const grace = 1h           // See `may_wait_until`.
+const longest_wait = 4h    // Rooms that would keep a party waiting longer are as bad as none.
 
 // Once a plan has looked at this many rows that others hold, later parties take only free rooms. It
 // keeps a huge, overbooked hotel quick, and takes about 400 parties after the same 400 rooms to
@@ -21,7 +21,7 @@ const max_rows_asked_for = 150_000
 
 // The ready time of a party with no rooms, or with one whose guest is staying. It is past the year
 // 9999, so it is later than any time that can be posted.
-const no_time = Moment.from_seconds(500_000_000_000)
+pub const no_time = Moment.from_seconds(500_000_000_000)
 
 // `rooms` is empty if the party holds none, and none could be found.
 pub data Placement { id: Text, arrival: Arrival, rooms: Held }

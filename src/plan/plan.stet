@@ -9,7 +9,30 @@ import ./suggestions
 pub data Plan { placements: List<Placement>, swaps: List<List<Move>>, times: Forecast }
 
 pub fn Plan.new(state: State, now: Moment) -> Plan {
-  placements = matching.place(state, now)
+  var placements = matching.place(state, now)
+
+  // The queue still cleans toward the rooms of a swap that's dropped, so these times stay right.
   times = Forecast(state, Demands(placements, now), now)
-  Plan { swaps: suggestions.swaps_for(placements), placements, times }
+  swaps = suggestions.swaps_for(placements).filter(moves => not only_delays(moves, times))
+
+  moving = Set.of(swaps.flat_map(moves => moves.map(move => move.arrival)))
+  for edit placement in placements {
+    if not moving.has(placement.id) { placement.rooms = placement.arrival.rooms }
+  }
+
+  Plan { placements, swaps, times }
+}
+
+// The matcher judges a dirty room as if someone began it at once. If nobody is free to, a swap that
+// looked like a gain may be a loss.
+fn only_delays(moves: [Move], times: Forecast) -> Bool {
+  gains = moves.map(move => gain_from(move, times))
+  gains.any(gain => gain < 0s) and gains.all(gain => gain < matching.least_gain)
+}
+
+fn gain_from(move: Move, times: Forecast) -> Duration {
+  if move.from.is_empty() { return forever }
+
+  (times.ready_at(move.from) else matching.no_time)
+    - (times.ready_at(move.to) else matching.no_time)
 }
