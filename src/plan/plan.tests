@@ -1,6 +1,10 @@
 import random
+import tasks
+import /src/arrival { Held, Needs }
+import /src/building
+import /src/room { RoomNumber }
 import /src/shift { Shift, Terms }
-import /src/state { noon, two_day_hotel }
+import /src/state { noon, put_arrival, put_room, two_day_hotel }
 
 // Its only attendant who isn't in a room may start late, and have few points.
 fn short_staffed_hotel(seed: u64) -> State {
@@ -36,4 +40,44 @@ test "by the ready times, a suggested swap helps someone or delays nobody" {
 
     expect suggestions.swaps_for(placements) == swaps
   }
+}
+
+// A test counts CPU time in steps, so its limit is the same on any machine. The built server takes
+// far less.
+fn plan_quickly(hotel: State) -> Plan {
+  tasks.isolated(limits: tasks.Limits { cpu: :total(10s) }, () => Plan(hotel, noon))
+}
+
+// 3,000 rooms. The first 400 are in a row, have a view and have passed, and families with these
+// needs hold them all. 500 guests who are due sooner would each like one.
+fn crowded_hotel(needs: Needs, has_door: fn(Int) -> Bool) -> State {
+  var hotel = State {}
+  for number in 0..3_000 {
+    if number < 400 {
+      put_room(edit hotel, number, ["view"], :passed)
+    } else {
+      put_room(edit hotel, number, [], :queued(noon, :departure))
+    }
+
+    if number > 0 and (number < 400 or has_door(number)) {
+      building.connect(edit hotel, "{number - 1}", "{number}")
+    }
+  }
+
+  for family in 0..400 / needs.size {
+    rooms: Held = List.filled_by(needs.size, i => {
+      RoomNumber.of("{family * needs.size + i}") else panic("digits")
+    })
+
+    put_arrival(edit hotel, "family{family}", 10h, needs, rooms)
+  }
+
+  for guest in 0..500 { put_arrival(edit hotel, "guest{guest}", 1h, [[]], []) }
+
+  hotel
+}
+
+test "a plan is quick when hundreds want the rooms of families that can't move" {
+  set_time_limit(120s)
+  expect plan_quickly(crowded_hotel([[], [], [], ["view"]], _ => true)).swaps.size == 500
 }
