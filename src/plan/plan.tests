@@ -81,3 +81,27 @@ test "a plan is quick when hundreds want the rooms of families that can't move" 
   set_time_limit(120s)
   expect plan_quickly(crowded_hotel([[], [], [], ["view"]], _ => true)).swaps.size == 500
 }
+
+test "a plan is quick whatever the families need, and wherever the doors are" {
+  set_time_limit(120s)
+  needs: Needs = each([["view"]], [[], []], [["view"], []], [[], [], []], [[], [], [], []])
+  row_size = each(1, 2, 3, 3_000)
+  expect plan_quickly(crowded_hotel(needs, number => number % row_size != 0)).placements.size
+    == 500 + 400 / needs.size
+}
+
+test "a plan is quick whatever points the crew has, while it waits for doors to open" {
+  set_time_limit(120s)
+  var hotel = State {}
+  for number in 0..3_000 {
+    put_room(edit hotel, number, [], :queued(noon + 6s * number, :departure))
+  }
+
+  step = each(-1, 0, 1)
+  for at in 0..1_000 {
+    terms = Terms { starts_at: noon, ends_at: noon + 8h, max_points: 2_000 + step * at }
+    hotel.shifts.put(at.zero_pad(4), Shift(terms))
+  }
+
+  expect plan_quickly(hotel).times.ready_at(["2999"]) == noon + 6s * 2_999 + 40m
+}
