@@ -52,7 +52,7 @@ fn hand_out(edit chores: List<Chore>, edit crew: List<Worker>, clock: Moment) ->
     if worker.terms.covers(clock) { total.add(worker.workload) }
   }
 
-  // Once someone finds nothing, those with no more points left needn't look.
+  // Once someone finds nothing, only those with the points for an open room need look.
   var too_few_points = 0
   for edit worker in crew {
     if worker.free_at > clock or not worker.terms.covers(clock) { continue }
@@ -60,7 +60,9 @@ fn hand_out(edit chores: List<Chore>, edit crew: List<Worker>, clock: Moment) ->
     asker = Asker(worker.floor, worker.workload, total)
     if asker.points_left <= too_few_points { continue }
     at = priority.choose(chores, asker, clock) else {
-      too_few_points = asker.points_left
+      lightest =
+        chores.filter_map(chore => if chore.opens_at <= clock { chore.points } else { none }).min()
+      too_few_points = (lightest else break) - 1
       continue
     }
 

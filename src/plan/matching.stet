@@ -19,6 +19,10 @@ const longest_wait = 4h    // Rooms that would keep a party waiting longer are a
 // reach.
 const max_rows_asked_for = 150_000
 
+// The same goes once it has tried this many free rooms for those rows' holders, since each row
+// that's asked for may mean a search of the whole hotel.
+const max_rooms_tried = 5_000_000
+
 // The ready time of a party with no rooms, or with one whose guest is staying. It is past the year
 // 9999, so it is later than any time that can be posted.
 pub const no_time = Moment.from_seconds(500_000_000_000)
@@ -65,6 +69,7 @@ type Seating {
   holders: List<Size?>,  // by slot
   free: BitSet,          // the slots that have no holder
   rows_asked_for: Int = 0,
+  rooms_tried: Int = 0,
 }
 
 fn Seating.new(take supply: Supply, now: Moment) -> Seating {
@@ -139,17 +144,17 @@ fn Seating.improve(edit self, party: Size) {
   own = @parties[party].row
   deadline = @worthwhile_by(party)
   @seat(party, [])
-  @seat(party, @best_free_row(party, deadline) else own)
+  @seat(party, @best_free_row(party, deadline).row else own)
   if @ready_at(party) <= @content_at(party) { return }
 
   // Everyone who gives up a room needs another, so moving people around can't make up for too few.
   if @free.count() + @parties[party].row.size < @parties[party].suitable.size { return }
-  if @rows_asked_for >= max_rows_asked_for { return }
+  if @rows_asked_for >= max_rows_asked_for or @rooms_tried >= max_rooms_tried { return }
 
   rows = @rows_to_ask_for(party)
   @rows_asked_for += rows.size
   for row in rows {
-    if @try_to_take(party, row) { return }
+    if @try_to_take(party, row) or @rooms_tried >= max_rooms_tried { return }
   }
 }
 
@@ -158,13 +163,15 @@ fn Seating.worthwhile_by(self, party: Size) -> Moment {
   min(@ready_at(party) - least_gain, @now + horizon)
 }
 
+data Search { row: List<Size>?, rooms_tried: Int }
+
 // The readiest free rooms that suit a party, and of those the plainest.
-fn Seating.best_free_row(self, party: Size, deadline: Moment) -> List<Size>? {
+fn Seating.best_free_row(self, party: Size, deadline: Moment) -> Search {
   var choices = copy @parties[party].suitable
   for edit choice in choices { choice.retain_all(@free) }
 
   var best: List<Size>? = none, best_rank = (no_time, 0)
-  @supply.each_row(choices, deadline, row => {
+  rooms_tried = @supply.each_row(choices, deadline, row => {
     rank = (@supply.ready_at(row), @supply.richness(row))
     if rank < best_rank {
       best = copy row
@@ -174,7 +181,7 @@ fn Seating.best_free_row(self, party: Size, deadline: Moment) -> List<Size>? {
     best_rank.0
   })
 
-  best
+  Search { row: best, rooms_tried }
 }
 
 // The rows that would be worth moving to: the readiest first, and then those whose holders are the
@@ -213,7 +220,9 @@ fn Seating.try_to_take(edit self, party: Size, row: [Size]) -> Bool {
   for other in others { @seat(other, []) }
   @seat(party, row)
   for at, other in others {
-    new_row = @best_free_row(other, deadlines[at]) else {
+    search = @best_free_row(other, deadlines[at])
+    @rooms_tried += search.rooms_tried
+    new_row = search.row else {
       for (moved, _) in before { @seat(moved, []) }
       for (moved, old_row) in before { @seat(moved, old_row) }
       return false

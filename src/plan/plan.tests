@@ -79,7 +79,8 @@ fn crowded_hotel(needs: Needs, has_door: fn(Int) -> Bool) -> State {
 
 test "a plan is quick when hundreds want the rooms of families that can't move" {
   set_time_limit(120s)
-  expect plan_quickly(crowded_hotel([[], [], [], ["view"]], _ => true)).swaps.size == 500
+  plan = plan_quickly(crowded_hotel([[], [], [], ["view"]], _ => true))
+  expect plan.placements.count(placement => not placement.rooms.is_empty()) == 600
 }
 
 test "a plan is quick whatever the families need, and wherever the doors are" {

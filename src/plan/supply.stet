@@ -31,6 +31,7 @@ pub type Supply {
   doors: List<List<Size>>,
   slots: Map<Text, Size>,
   with_feature: Map<Text, BitSet>,
+  with_door: BitSet,
 }
 
 pub fn Supply.new(state: State, now: Moment) -> Supply {
@@ -56,7 +57,12 @@ pub fn Supply.new(state: State, now: Moment) -> Supply {
     building.neighbors(state, vacancy.number).filter_map(number => slots.get(number))
   })
 
-  Supply { vacancies, doors, slots, with_feature }
+  var with_door = BitSet()
+  for slot, neighbors in doors {
+    if not neighbors.is_empty() { with_door.add(slot) }
+  }
+
+  Supply { vacancies, doors, slots, with_feature, with_door }
 }
 
 pub fn Supply.size(self) -> Size { @vacancies.size }
@@ -67,10 +73,10 @@ pub fn Supply.slot_of(self, number: Str) -> Size? { @slots.get(number) }
 
 pub fn Supply.number_of(self, slot: Size) -> RoomNumber { @vacancies[slot].number }
 
-// For each need, the rooms that have all of its features.
+// For each need, the rooms that have all of its features, and a door if it's one of several.
 pub fn Supply.suiting(self, needs: Needs) -> List<BitSet> {
   needs.map(features => {
-    var found = @all_slots()
+    var found = if needs.size == 1 { @all_slots() } else { copy @with_door }
     for feature in features {
       found.retain_all(@with_feature.get(feature) else return BitSet())
     }
@@ -90,11 +96,20 @@ pub fn Supply.richness(self, row: [Size]) -> Int {
 }
 
 // Visits each row of connecting rooms that takes one from each of `choices`, and could be ready by
-// `deadline`. `visit` returns the deadline for the rest of the search.
-pub fn Supply.each_row(self, choices: [BitSet], deadline: Moment, visit: fn([Size]) -> Moment) {
-  var row = List<Size>(), latest = deadline
+// `deadline`. `visit` returns the deadline for the rest of the search. The result is how many rooms
+// were tried as the start of a row.
+pub fn Supply.each_row(
+  self,
+  choices: [BitSet],
+  deadline: Moment,
+  visit: fn([Size]) -> Moment,
+) -> ignorable Int {
+  if choices.any(choice => choice.is_empty()) { return 0 }
+
+  var row = List<Size>(), latest = deadline, tried = 0
   for first in choices[0].iter() {
-    if @vacancies[first].ready_at > latest { return }
+    if @vacancies[first].ready_at > latest { break }
+    tried += 1
     if choices.size == 1 {
       latest = visit([first])
       continue
@@ -106,6 +121,8 @@ pub fn Supply.each_row(self, choices: [BitSet], deadline: Moment, visit: fn([Siz
       if @extend_row(edit row, second, choices) and @ready_at(row) <= latest { latest = visit(row) }
     }
   }
+
+  tried
 }
 
 // A room has at most two doors, so once a row has a direction there's only one way to go on.
