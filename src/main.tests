@@ -118,6 +118,14 @@ fn set_up_team(name: Str) -> Customer {
   expect desk.post("/arrivals/{family}/release", "").status() == 200
 
   _ = book(desk, 5h, `[["king"]]`, "[\"{first + 2}\"]")
+  two_kinds: List<List<Text>> = [["king", "view"], ["twin", "crib"]]
+  expected = json.object()
+    .put("name", name)
+    .put("arrives_at", Clock.now())
+    .put("needs", two_kinds)
+    .put("in_lobby", false)
+  expect desk.post("/arrivals", expected.finish()).status() == 201
+
   returned = attendant.clean_next_room()
   expect inspector.post("/rooms/{returned}/return", `{"fault":"dust"}`).status() == 200
   _ = attendant.clean_next_room()
