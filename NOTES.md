@@ -1,6 +1,12 @@
 # Notes
 
 ## Open questions
+- Who should be able to remove a manager? For now nobody can, so one who has left still sees guests' names and can change anything, and one who forgets their password needs a new account. Managers could remove each other, or there could be an owner above them.
+- Should a departure name its guest? For now it names only the room. If the last guest's is posted after the room has gone to the next party, the room is cleaned and can be released again while they're in it.
+- Should the lobby take a clean room from a party that's due later, when no shift will clean that party's new one? For now that swap is suggested, and only GET /arrivals and GET /shortages show what it costs.
+- How long should a party wait so that another gets the only room that suits it? For now up to four hours. Past that the more urgent party is offered the room, even if the other was promised something like a roll-in shower.
+- Should an attendant be given a room that they've just handed back? For now they usually get it again at once, so they can only skip a room by marking it do not disturb.
+- Should holds and parties that never come expire? For now a clean room that's held for next week is kept from the lobby unless its party has somewhere else to go, and last week's no-show is offered a room before today's parties.
 - Should rooms whose guests are staying on be cleaned through this queue too? SPEC.md speaks only of departures and arrivals, so for now only a departure puts a room in the queue.
 - Should a room wait for the desk to confirm that its guest has gone? For now it joins the queue at its posted departure time, since many guests leave without telling the desk. An attendant who finds the guest still there marks it do not disturb.
 - How long does a point take? For now ten minutes, and an inspection takes ten more. Ready times rest on both.
@@ -15,8 +21,8 @@
 
 ## Other rules
 Staff
-- One server is one hotel. A role is fixed when its account is made, and a manager can't remove another manager.
-- A manager chooses each person's first password, so can sign in as them until they change it. Someone who forgets theirs is removed and added again.
+- One server is one hotel. A role is fixed when its account is made, and nobody can remove a manager.
+- A manager chooses each person's first password, so can sign in as them until they change it. Anyone but a manager who forgets theirs is removed and added again.
 - Only attendants clean, so nobody inspects their own work. Only the desk and managers see guests' names.
 
 Rooms
@@ -36,8 +42,9 @@ Shifts
 
 The next room
 - Rooms for parties in the lobby come first, then those for other parties, and then the rest. A party that's overdue but not in the lobby counts as due now.
+- A room's urgency is how soon it has to be started, so of two that are wanted at the same time, the heavier is more urgent.
 - A floor change has to gain 25 minutes of urgency, and 5 more for each further floor, up to an hour.
-- Between similar rooms, an attendant who has used more of their allowance than the crew gets the lighter one, and others get the heavier.
+- Between equally urgent rooms on one floor, an attendant who has used more of their allowance than the crew gets the lighter one, and others get the heavier. That's worth two minutes of urgency for each point, up to ten points.
 - The queue, ready times and shortages assume that the desk makes the suggested swaps. A room that a swap would free is cleaned as if it were wanted tomorrow.
 
 Swaps and arrivals
@@ -45,6 +52,8 @@ Swaps and arrivals
 - A hold has no dates: it lasts until the party is released, moved or canceled. So hold rooms on the day.
 - Rooms are sought for parties due within 24 hours, unless theirs could be ready two hours early. A swap has to gain some party five minutes.
 - In a suggested swap, a party that gives up its rooms gets ones that could be ready no later, or in time for it, or within the hour if it isn't in the lobby. That's judged as if they were next in the queue, so check the suggested ready times when the crew is short.
+- A swap isn't suggested if the ready times show that it would delay one party and gain none five minutes. The queue still cleans toward its rooms, and it's suggested once it would help.
+- A party may be offered a later room than the readiest, if another would otherwise have no room or wait over four hours. It doesn't wait over four hours itself for that.
 - Suggestions aren't exhaustive. A party that gives up its rooms moves only to free ones, and when hundreds compete for hundreds of rooms, the least urgent are offered only free ones.
 - A party is forgotten a day after its release. One that never comes stays until the desk cancels it.
 

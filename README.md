@@ -63,7 +63,7 @@ NOTES.md says how rooms and swaps are chosen, and lists the limits.
 
 ## What's proved, and what isn't
 
-The proofs take the store's library on trust. They start from an empty hotel, so nothing has checked the rows that an earlier release saved.
+The proofs take the store's library on trust. They start from an empty hotel, so nothing has checked the rows that an earlier release saved. They also take the desk's word for it that a room's guest has left.
 
 **Proved of every route and job:**
 - A party is released only when every one of its rooms has passed inspection, and they all become occupied at once. They're the rooms that it held, they have all that it was promised, and the release can't be undone.
@@ -76,13 +76,14 @@ The proofs take the store's library on trust. They start from an empty hotel, so
 
 **Proved of the function that makes each decision.** That a route calls it with what was sent, and replies with its answer, is only tested.
 - An attendant on shift gets a room whenever an open one fits their points, so a closed door isn't forgotten. If those that fit are all closed, they're told to ask again by the time that the first opens. They can always report on their own room.
-- A room that's wanted for the lobby goes before any other. Working out who wants each room is only tested.
+- Of the open rooms that fit an attendant's points, the lobby's go first, and those that nobody wants go last. Among the rest, none is left for one that could wait over 80 minutes longer. Working out who wants each room is only tested.
+- Between equally urgent rooms on one floor, an attendant who is busier than the crew gets the lightest, and others get the heaviest.
 - A release is accepted whenever the party holds its rooms and all have passed.
 - A swap is accepted if each party moves once, from the rooms that it holds to ones that suit it, and no room would be shared. It moves just those parties. It never changes what was promised, or leaves a party that had rooms with none.
 - A room's view and the reply to an attendant's report don't depend on any guest's name.
 
-**Checked on every call:** a swap is suggested only if it meets those conditions for being accepted, at that moment and without the other suggestions, and each party in it gets rooms that could be ready no later than its own, or else, if it isn't in the lobby, in time for it or within the hour. The check is proved to pass just those swaps. The search isn't proved. A swap that failed would be withheld and logged, and it's only tested that none does.
+**Checked on every call:** a swap is suggested only if it meets those conditions for being accepted, at that moment and without the other suggestions, and each party in it gets rooms that could be ready no later than its own, or else, if it isn't in the lobby, in time for it or within the hour. That's judged as if the rooms were next in the queue, and sets no time for a party that holds no rooms, or one with no departure. The check is proved to pass just those swaps. The search isn't proved. A swap that failed would be withheld and logged, and it's only tested that none does.
 
 **Checked on every change as the server runs:** only an inspector passes a room, only the desk moves a departure or takes a room out of the queue uncleaned, and only a manager adds, changes or removes a shift. A manager may do all three. A door connects both ways, and the quotas hold.
 
-**Only tested:** the weighing of urgency, floors and workload; that good swaps are found, and gain five minutes; ready times and shortages; that an unreported room goes back in the queue; which role may use which route; that no other reply to an attendant or an inspector gives away a guest's name; and recovery from crashes. src/day.tests plays random days against a plain model, and test/largest_hotel.py runs the built server with 3,000 rooms and 6,000 arrivals.
+**Only tested:** the rest of the weighing of urgency, floors and workload; that good swaps are found, gain five minutes and don't leave a party waiting overnight for another's sake; that a swap which would only delay people isn't suggested; ready times and shortages; how long a plan takes; that an unreported room goes back in the queue; which role may use which route; that no other reply to an attendant or an inspector gives away a guest's name; and recovery from crashes. src/day.tests plays random days against a plain model, and test/largest_hotel.py runs the built server with 3,000 rooms and 6,000 arrivals.

@@ -10,7 +10,9 @@
 // - A room is held for two parties, or two attendants have one room. valid.stet.
 // - An attendant is sent to a closed door too soon. rules.stet.
 // - A closed door is forgotten. rules.stet, and `dispatch.next_room`'s claims.
-// - The desk is offered a swap that it can't make, or that keeps a party waiting. offers.stet.
+// - A room is left for one that could wait much longer. `priority.choose`'s claims.
+// - The desk is offered a swap that it can't make, or that keeps a party waiting. offers.stet, and
+//   the tests of plan.stet and matching.stet.
 // - An attendant or an inspector learns a guest's name. privacy.stet, and a test in main.tests.
 
 import cores
