@@ -46,6 +46,13 @@ pub fn put_on_shift(boss: TestClient, name: Str, max_points: Int) -> Hired {
   attendant
 }
 
+pub fn departure_form(at: Moment?, arrival: Text?) -> Text {
+  var form = json.object()
+  if at is some(time) { form = form.put("at", time) }
+  if arrival is some(id) { form = form.put("arrival", id) }
+  form.finish()
+}
+
 pub fn add_dirty_room(boss: TestClient, number: Int, features: [Text]) {
   add_room(boss, number, features)
   expect boss.put("/rooms/{number}/departure", `{}`).status() == 200

@@ -1,5 +1,9 @@
-import server/scenarios { anonymous }
-import /src/main { add_room, hire, with_hotel }
+import json
+import server/scenarios { Reply, TestClient, anonymous, kill, start }
+import /src/main {
+  Hired, add_dirty_room, add_room, book, departure_form, hire, make_next_ready, put_on_shift,
+  with_hotel,
+}
 
 with scenarios
 
@@ -53,5 +57,74 @@ test "a door connects two rooms both ways, and a room has at most two" {
 
     expect boss.delete("/rooms/103").status() == 204
     expect boss.get("/rooms/102").json_at("connects_to") == `[]`
+  })
+}
+
+// Has room 101 cleaned, passed and released to a new party, and returns the party's id.
+fn move_in(boss: TestClient, attendant: Hired, name: Str) -> Text {
+  id = book(boss, 0s, `[["king"]]`, `["101"]`)
+  expect boss.patch("/arrivals/{id}", json.object().put("name", name).finish()).status() == 200
+  expect make_next_ready(boss, attendant) == "101"
+  expect boss.post("/arrivals/{id}/release", "").status() == 200
+  id
+}
+
+// The scene is given the manager, an attendant and Lee's id.
+fn with_lee_in_101(scene: fn(TestClient, Hired, Text)) {
+  with_hotel(boss => {
+    add_dirty_room(boss, 101, ["king"])
+    ann = put_on_shift(boss, "ann", 48)
+    scene(boss, ann, move_in(boss, ann, "Lee"))
+  })
+}
+
+fn expect_wrong_guest(reply: Reply, id: Str, name: Str) {
+  expect reply.status() == 409 and reply.text_at("error") == "wrong_guest"
+  expect reply.text_at("arrival") == id and reply.text_at("name") == name
+}
+
+test "the last guest's departure is refused once the room has gone to the next" {
+  with_lee_in_101((boss, _, lee) => {
+    other = book(boss, 1h, `[["king"]]`)
+    forms: List<Text> = [
+      `{}`,
+      departure_form(Clock.now() - 3h, none),
+      departure_form(Clock.now() + 5h, none),
+      departure_form(Clock.now() + 20h, other),
+    ]
+
+    for _ in 0..2 {
+      for form in forms {
+        expect_wrong_guest(boss.put("/rooms/101/departure", form), lee, "Lee")
+      }
+
+      expect boss.get("/rooms/101").text_at("status") == "occupied"
+      kill()
+      start([])
+    }
+  })
+}
+
+test "a departure is moved into a party's first six hours only by naming it" {
+  with_lee_in_101((boss, ann, lee) => {
+    posted = boss.put("/rooms/101/departure", departure_form(Clock.now() + 7h, none))
+    expect posted.status() == 200
+    expect_wrong_guest(boss.put("/rooms/101/departure", `{}`), lee, "Lee")
+    expect boss.get("/rooms/101").text_at("from") == posted.text_at("from")
+
+    expect boss.put("/rooms/101/departure", departure_form(none, lee)).status() == 200
+    expect ann.next_room() == "101"
+  })
+}
+
+test "a departure has to name the room's latest party, if it has had one" {
+  with_lee_in_101((boss, ann, lee) => {
+    expect boss.put("/rooms/101/departure", departure_form(none, lee)).status() == 200
+    kim = move_in(boss, ann, "Kim")
+    expect_wrong_guest(boss.put("/rooms/101/departure", departure_form(none, lee)), kim, "Kim")
+    expect boss.put("/rooms/101/departure", departure_form(none, kim)).status() == 200
+
+    add_room(boss, 102, ["king"])
+    expect boss.put("/rooms/102/departure", departure_form(none, lee)).status() == 200
   })
 }
