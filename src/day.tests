@@ -2,8 +2,9 @@
 // about what's saved, so this is what ties each route to its change and its reply.
 import json
 import random
+import time
 import server/scenarios { TestClient, kill, start, wait }
-import ./main { Hired, add_room, book, put_on_shift, with_hotel }
+import ./main { Hired, add_room, book, departure_form, put_on_shift, with_hotel }
 
 type Stage = occupied | queued(opens_at: Moment) | cleaning(by: Size) | cleaned | passed
 
@@ -15,8 +16,22 @@ fn ModelRoom.price(self) -> Int {
 
 data Worker { hired: Hired, allowed: Int, assigned: Int = 0 }
 
+data Stay { party: Text, released_at: Moment, is_deleted: Bool = false }
+
+fn Stay.is_remembered(self) -> Bool { not @is_deleted and Clock.now() < @released_at + 24h }
+
 // Room 101 is at position 0. One family at a time holds 101 and 102.
-data Day { boss: TestClient, rooms: List<ModelRoom>, crew: List<Worker>, family: Text }
+data Day {
+  boss: TestClient,
+  rooms: List<ModelRoom>,
+  crew: List<Worker>,
+  family: Text,
+  stays: List<Stay> = [],  // the families that were released, in that order
+}
+
+fn Day.present_in(self, at: Size) -> Stay? {
+  if at < 2 { @stays.last_where(stay => stay.is_remembered()) } else { none }
+}
 
 fn book_family(boss: TestClient) -> Text { book(boss, 1h, `[[],[]]`, `["101","102"]`) }
 
@@ -82,13 +97,24 @@ fn Day.report(edit self, who: Size, at: Size, word: Str) {
   }
 }
 
-fn Day.depart(edit self, at: Size) {
-  edit room = @rooms[at]
-  is_allowed = room.stage is :occupied | :queued(_)
-  expect (@boss.put("/rooms/{101 + at}/departure", `{}`).status() == 200) == is_allowed
-  if is_allowed {
-    room = ModelRoom { points: room.points, stage: :queued(Clock.now()) }
+fn Day.depart(edit self, at: Size, named: Text?, posted_for: Moment? = none) {
+  reply = @boss.put("/rooms/{101 + at}/departure", departure_form(posted_for, named))
+  if @rooms[at].stage is not :occupied | :queued(_) {
+    expect reply.text_at("error") == "already_vacated"
+    return
   }
+
+  leaves_at = posted_for else Clock.now()
+  if @present_in(at) is some(stay) {
+    names_another = named is not none and named != stay.party
+    if names_another or (named is none and leaves_at < stay.released_at + 6h) {
+      expect reply.text_at("error") == "wrong_guest" and reply.text_at("arrival") == stay.party
+      return
+    }
+  }
+
+  expect reply.status() == 200
+  @rooms[at] = ModelRoom { points: @rooms[at].points, stage: :queued(leaves_at) }
 }
 
 fn Day.call_off(edit self, at: Size) {
@@ -121,7 +147,29 @@ fn Day.release(edit self) {
 
   expect reply.json_at("rooms") == `["101","102"]`
   for at in 0..2 { @rooms[at].stage = :occupied }
+  released_at = time.parse(reply.text_at("released_at")) else panic("a time")
+  @stays.push(Stay { party: @family, released_at })
   @family = book_family(@boss)
+}
+
+fn Day.delete_stay(edit self, index: Size) {
+  edit stay = @stays[index]
+  expect (@boss.delete("/arrivals/{stay.party}").status() == 204) == stay.is_remembered()
+  stay.is_deleted = true
+}
+
+// Takes the family's rooms through every step, to a release.
+fn Day.turn_over(edit self) {
+  @call_off(2)
+  for at in 0..2 {
+    @call_off(at)
+    @depart(at, @present_in(at)?.party)
+    @ask(0)
+    @report(0, at, "cleaned")
+    @pass(at)
+  }
+
+  @release()
 }
 
 fn Day.compare(self) {
@@ -156,12 +204,43 @@ test "the server agrees with a plain model of the hotel" (seed: u64) with scenar
         15 => day.report(who, at, "cleaned")
         16..=17 => day.report(who, own, "do-not-disturb")
         18 => day.report(who, own, "hand-back")
-        19..=22 => day.depart(at)
+        19..=22 => day.depart(at, if rng.below(4) == 0 { none } else { day.present_in(at)?.party })
         23 => day.call_off(at)
         24..=31 => day.pass(at)
         32 => day.send_back(at)
         33..=35 => day.release()
         36..=38 => wait(16m)  // No number of these ends just as a door opens.
+        else => {
+          kill()
+          start([])
+        }
+      }
+
+      day.compare()
+    }
+  })
+}
+
+test "the server agrees with the model on whose departure it takes" (seed: u64) with scenarios {
+  set_time_limit(5m)
+  offsets = [-3h, 0s, 6h - 1ms, 6h, 20h]
+  with_hotel(boss => {
+    var rng = random.new(seed), day = Day(boss)
+    day.crew[0].allowed = 1_000
+    expect boss.patch("/shifts/{day.crew[0].hired.id}", `{"max_points":1000}`).status() == 200
+    day.turn_over()
+
+    for _ in 0..40 {
+      (at, index) = (rng.below(3), rng.below(day.stays.size))
+      names: List<Text?> = [none, none, none, day.stays[index].party, day.family, ""]
+      times: List<Moment?> = [none, day.stays[index].released_at + offsets[rng.below(offsets.size)]]
+      match rng.below(20) {
+        0..=9 => day.depart(at, names[rng.below(names.size)], times[rng.below(times.size)])
+        10..=11 => day.turn_over()
+        12 => day.delete_stay(index)
+        13 => day.ask(0)
+        14 => day.call_off(at)
+        15..=18 => wait(167m * (1 + rng.below(3)))  // None ends just as a party is forgotten.
         else => {
           kill()
           start([])

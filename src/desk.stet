@@ -1,4 +1,4 @@
-// The front desk's changes to arrivals and the rooms that are held for them.
+// The front desk's changes: arrivals, the rooms that are held for them, and departures.
 import ./room { Room }
 import ./arrival { Arrival, Held }
 import ./refusal { Refusal }
@@ -53,6 +53,35 @@ pub fn release(edit state: State, id: Str, now: Moment) {
   arrival.released_at = now
   arrival.in_lobby_since = none
   state.arrivals.put(id, arrival)
+}
+
+// `named` is the party that the desk says is leaving.
+pub fn post_departure(edit state: State, number: Str, at: Moment, named: Text?) {
+  // A room isn't queued while its party may still be in it, unless the desk names that party.
+  claim every id: Text {
+    if succeeds and is_present_party(old state, id, number) { lets_leave(old state, id, at, named) }
+  }
+
+  var room = state.room(number)
+  room.post_departure(at)
+  state.rooms.put(number, room)
+}
+
+spec fn release_time(state: State, id: Text, number: Str) -> Moment? {
+  party = try state.arrivals.row(id)
+  if any given in party.rooms { given == number } { party.released_at } else { none }
+}
+
+// Of two that were released in the same millisecond, it's the one that was posted later.
+spec fn is_present_party(state: State, id: Text, number: Str) -> Bool {
+  release_time(state, id, number) is some(latest) and every other: Text {
+    if release_time(state, other, number) is some(time) { (time, other) <= (latest, id) }
+  }
+}
+
+spec fn lets_leave(state: State, id: Text, at: Moment, named: Text?) -> Bool {
+  named == id
+    or (named is none and state.arrivals.row(id)?.released_at is some(time) and time + 6h <= at)
 }
 
 // One party's part in a swap. `from` is empty if it has no rooms yet.

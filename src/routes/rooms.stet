@@ -5,6 +5,7 @@ import server/verbs { Verbs }
 import /src/housekeeping
 import /src/access { AnyStaff, Desk, Manager }
 import /src/building
+import /src/desk
 import /src/room { Features, Floor, Layout, Points, Reason, RoomNumber }
 import /src/state { database, State }
 
@@ -108,20 +109,18 @@ fn remove_door(
   })
 }
 
-// With no time, the guest has just left.
-data Departure is Json { at: Moment? }
+// With no time, the guest has just left. `arrival` is their party's id.
+data Departure is Json { at: Moment?, arrival: Text? }
 
-fn post_departure(desk: Desk, request: Request, number: RoomNumber, form: Departure) -> Response {
-  database.write(request, desk.by, (state, tx) => {
-    var room = state.room(number)
-    room.post_departure(form.at else tx.now)
-    state.rooms.put(number, room)
+fn post_departure(caller: Desk, request: Request, number: RoomNumber, form: Departure) -> Response {
+  database.write(request, caller.by, (state, tx) => {
+    desk.post_departure(edit state, number, form.at else tx.now, form.arrival)
     room_reply(state, number)
   })
 }
 
-fn cancel_departure(desk: Desk, request: Request, number: RoomNumber) -> Response {
-  database.write(request, desk.by, (state, _) => {
+fn cancel_departure(caller: Desk, request: Request, number: RoomNumber) -> Response {
+  database.write(request, caller.by, (state, _) => {
     housekeeping.cancel_departure(edit state, number)
     room_reply(state, number)
   })
