@@ -2,7 +2,6 @@
 
 ## Open questions
 - Who should be able to remove a manager? For now nobody can, so one who has left still sees guests' names and can change anything, and one who forgets their password needs a new account. Managers could remove each other, or there could be an owner above them.
-- Should a departure name its guest? For now it names only the room. If the last guest's is posted after the room has gone to the next party, the room is cleaned and can be released again while they're in it.
 - Should the lobby take a clean room from a party that's due later, when no shift will clean that party's new one? For now that swap is suggested, and only GET /arrivals and GET /shortages show what it costs.
 - How long should a party wait so that another gets the only room that suits it? For now up to four hours. Past that the more urgent party is offered the room, even if the other was promised something like a roll-in shower.
 - Should an attendant be given a room that they've just handed back? For now they usually get it again at once, so they can only skip a room by marking it do not disturb.
@@ -18,6 +17,7 @@
 4. No attendant is assigned more cleaning points than their shift allows.
 5. No room is held for two parties, and no two attendants are sent to one room.
 6. Nobody is sent to a closed door before it's time to try it, and the room isn't forgotten afterward.
+7. No departure is accepted for a time earlier than six hours after the present party's release, unless it names that party.
 
 ## Other rules
 Staff
@@ -29,6 +29,7 @@ Rooms
 - A new room counts as occupied until the desk posts a departure.
 - A kind of room is a feature like any other. A party may be offered a room with more than it was promised, so give ordinary rooms a feature of their own if suites mustn't stand in for them.
 - Posting a departure again moves its time, and clears a do-not-disturb or a fault. It's refused while the room is being cleaned, is cleaned or has passed. Calling one off works at any step.
+- A party is still a room's present party after its departure is posted, so moving that departure is checked in the same way. If the desk deletes it, the party before it is the present one again, as long as that one is remembered.
 - A room marked do not disturb is offered again after 30 minutes, as often as it takes.
 - A room that's handed back can be given out again at once, even to the same attendant.
 - A returned room costs half its points, rounded up, and goes to any attendant. A passed room can be returned until it's released.

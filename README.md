@@ -45,7 +45,7 @@ Bodies are JSON, times are RFC 3339, and `?` marks an optional field. A manager 
 | | `PUT`, `DELETE /rooms/:number/doors/:other` | A connecting door |
 | | `POST /shifts` | `attendant` (an id), `starts_at?`, `ends_at` and `max_points` |
 | | `PATCH /shifts/:id` | `starts_at?`, `ends_at?` and `max_points?`, by the attendant's id |
-| Desk | `PUT`, `DELETE /rooms/:number/departure` | Posts a departure `at?` a time, or now, or calls it off |
+| Desk | `PUT`, `DELETE /rooms/:number/departure` | Posts a departure `at?` a time, or now, for the `arrival?` that's leaving, or calls it off |
 | | `POST /arrivals` | `name`, `arrives_at`, `needs`, `rooms?` and `in_lobby?` |
 | | `GET`, `PATCH`, `DELETE /arrivals/:id` | A patch takes any of the same fields |
 | | `GET /arrivals` | Waiting parties, most urgent first, with `ready_at` and any `suggested` rooms |
@@ -59,11 +59,13 @@ Bodies are JSON, times are RFC 3339, and `?` marks an optional field. A manager 
 
 `needs` lists the features promised for each of a party's rooms. Several rooms have to connect, so `[["king"],["twin","crib"]]` is a king room with a door to a twin room that has a crib. Post rooms that needn't connect as separate arrivals. `ready_at` is left out if a party has no rooms, a room has no departure, or no shift will reach it.
 
+A room's present party is the one most recently released to it, among those still remembered (for a day, unless the desk deletes them). If it has one, a departure is refused with 409 `wrong_guest` when it names any other `arrival`, or when it names none and its time is earlier than six hours after that release. The refusal changes nothing, and gives the present party's `arrival` and `name`, so that the desk can check and post again. `already_vacated` comes first. With no present party, `arrival` is ignored. **A later departure that names nobody is taken on the desk's word,** so name the party whenever you can.
+
 NOTES.md says how rooms and swaps are chosen, and lists the limits.
 
 ## What's proved, and what isn't
 
-The proofs take the store's library on trust. They start from an empty hotel, so nothing has checked the rows that an earlier release saved. They also take the desk's word for it that a room's guest has left.
+The proofs take the store's library on trust. They start from an empty hotel, so nothing has checked the rows that an earlier release saved. They also take the desk's word for it that a room's guest has left, once its departure is accepted, and the server's clock for which release was the latest.
 
 **Proved of every route and job:**
 - A party is released only when every one of its rooms has passed inspection, and they all become occupied at once. They're the rooms that it held, they have all that it was promised, and the release can't be undone.
@@ -78,6 +80,7 @@ The proofs take the store's library on trust. They start from an empty hotel, so
 - An attendant on shift gets a room whenever an open one fits their points, so a closed door isn't forgotten. If those that fit are all closed, they're told to ask again by the time that the first opens. They can always report on their own room.
 - Of the open rooms that fit an attendant's points, the lobby's go first, and those that nobody wants go last. Among the rest, none is left for one that could wait over 80 minutes longer. Working out who wants each room is only tested.
 - Between equally urgent rooms on one floor, an attendant who is busier than the crew gets the lightest, and others get the heaviest.
+- The departure of an occupied or queued room is accepted just when the room has no present party, or the departure names that party, or it names nobody and is for six hours or more after the release. One that's refused changes nothing. Which party the refusal names, and that parties are forgotten after a day, are only tested.
 - A release is accepted whenever the party holds its rooms and all have passed.
 - A swap is accepted if each party moves once, from the rooms that it holds to ones that suit it, and no room would be shared. It moves just those parties. It never changes what was promised, or leaves a party that had rooms with none.
 - A room's view and the reply to an attendant's report don't depend on any guest's name.

@@ -27,3 +27,7 @@ pub fn Arrival.due_at(self, now: Moment) -> Moment {
 pub spec fn Arrival.holds(self, number: Text) -> Bool {
   @released_at is none and any held in @rooms { held == number }
 }
+
+pub spec fn Arrival.was_given(self, number: Text) -> Bool {
+  @released_at is not none and any given in @rooms { given == number }
+}

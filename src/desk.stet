@@ -55,25 +55,73 @@ pub fn release(edit state: State, id: Str, now: Moment) {
   state.arrivals.put(id, arrival)
 }
 
+// A departure that's any sooner after a release may be the last guest's, posted late.
+const shortest_stay = 6h
+
+// The room's present party, which the departure had to name.
+pub data WrongGuest { arrival: Text, name: Text }
+
 // `named` is the party that the desk says is leaving.
-pub fn post_departure(edit state: State, number: Str, at: Moment, named: Text?) {
+pub fn post_departure(edit state: State, number: Text, at: Moment, named: Text?) {
   // A room isn't queued while its party may still be in it, unless the desk names that party.
   claim every id: Text {
     if succeeds and is_present_party(old state, id, number) { lets_leave(old state, id, at, named) }
   }
 
+  // No other departure is refused.
+  claim if (old state).rooms.row(number)?.status is some(:occupied | :queued(_, _))
+      and every id: Text {
+        if is_present_party(old state, id, number) { lets_leave(old state, id, at, named) }
+      } {
+    succeeds
+  }
+
+  claim if succeeds {
+    state.rooms.row(number)?.status == :queued(at, :departure)
+  } else {
+    identical(state, old state)
+  }
+
   var room = state.room(number)
   room.post_departure(at)
+  if last_release(state, number) is some((released_at, id)) {
+    may_leave = if named is none { released_at + shortest_stay <= at } else { named == id }
+    if not may_leave {
+      fail WrongGuest { arrival: id, name: state.arrival(id).name }
+    }
+  }
+
   state.rooms.put(number, room)
 }
 
-spec fn release_time(state: State, id: Text, number: Str) -> Moment? {
-  party = try state.arrivals.row(id)
-  if any given in party.rooms { given == number } { party.released_at } else { none }
+// When a room's present party was released to it, and that party's id.
+fn last_release(state: State, number: Text) -> (Moment, Text)? {
+  claim if result is some((time, id)) {
+    is_present_party(state, id, number) and release_time(state, id, number) == time
+  }
+
+  claim every id: Text {
+    if result is none { release_time(state, id, number) is none }
+  }
+
+  released = state.arrivals.all_with_key(it => it.released_room, number).to_list()
+  releases = released.filter_map(((id, party)) => (try party.released_at, copy id))
+  prove every release in releases { release_time(state, release.1, number) == release.0 }
+  prove every id: Text {
+    if release_time(state, id, number) is some(time) { releases.has((time, id)) }
+  }
+
+  releases.max()
 }
 
-// Of two that were released in the same millisecond, it's the one that was posted later.
-spec fn is_present_party(state: State, id: Text, number: Str) -> Bool {
+spec fn release_time(state: State, id: Text, number: Text) -> Moment? {
+  party = try state.arrivals.row(id)
+  if party.was_given(number) { party.released_at } else { none }
+}
+
+// The party that was most recently released to a room, of those that are still remembered. A tie
+// goes to the one that was posted later.
+spec fn is_present_party(state: State, id: Text, number: Text) -> Bool {
   release_time(state, id, number) is some(latest) and every other: Text {
     if release_time(state, other, number) is some(time) { (time, other) <= (latest, id) }
   }

@@ -4,6 +4,7 @@
 // What must never happen, and what stops it:
 // - A guest gets a room that hasn't passed or wasn't held for them, or only some of their
 //   connecting rooms. rules.stet.
+// - A late departure queues a room that its next party is in. `desk.post_departure`'s claims.
 // - A swap takes away something that was promised. valid.stet, and `desk.swap_rooms`'s claims.
 // - An attendant is given more points than their shift allows. Shift's claim, and rules.stet.
 // - A shift ends before it starts. rules.stet.

@@ -14,6 +14,7 @@ pub table Refusal   | status: u16 | message: error.Sentence {
   over_points       | 409         | "That would be more points than the shift allows."
   off_shift         | 409         | "Your shift hasn't started, or it's over."
   already_vacated   | 409         | "That room is being cleaned, or has been."
+  wrong_guest       | 409         | "That room was released to this party. Name it if it's leaving."
   not_being_cleaned | 409         | "Nobody is cleaning that room."
   not_your_room     | 403         | "Another attendant is cleaning that room."
   not_cleaned       | 409         | "That room isn't waiting for an inspection."

@@ -19,7 +19,11 @@ pub ShiftIndexes is store.Indexes<Text, Shift> {
   fn add_keys(edit self, _attendant: Text, shift: Shift) { @abandoned.add(shift.abandoned_at()) }
 }
 
-pub data ArrivalIndexes { held_room: store.Index<Text>, forgotten: store.Due }
+pub data ArrivalIndexes {
+  held_room: store.Index<Text>,
+  released_room: store.Index<Text>,
+  forgotten: store.Due,
+}
 
 pub ArrivalIndexes is store.Indexes<Text, Arrival> {
   fn add_keys(edit self, _id: Text, arrival: Arrival) {
@@ -27,9 +31,16 @@ pub ArrivalIndexes is store.Indexes<Text, Arrival> {
       @held_room.has(number) == ((old @held_room).has(number) or arrival.holds(number))
     }
 
+    claim every number: Text {
+      @released_room.has(number) == ((old @released_room).has(number) or arrival.was_given(number))
+    }
+
     match arrival.released_at {
       none => for number in arrival.rooms { @held_room.add_unique(number) }
-      some(released_at) => @forgotten.add(released_at + 24h)
+      some(released_at) => {
+        for number in arrival.rooms { @released_room.add(number) }
+        @forgotten.add(released_at + 24h)
+      }
     }
   }
 }

@@ -5,7 +5,8 @@ import server/verbs { Verbs }
 import /src/housekeeping
 import /src/access { AnyStaff, Desk, Manager }
 import /src/building
-import /src/desk
+import /src/desk { WrongGuest }
+import /src/refusal { Refusal }
 import /src/room { Features, Floor, Layout, Points, Reason, RoomNumber }
 import /src/state { database, State }
 
@@ -114,9 +115,27 @@ data Departure is Json { at: Moment?, arrival: Text? }
 
 fn post_departure(caller: Desk, request: Request, number: RoomNumber, form: Departure) -> Response {
   database.write(request, caller.by, (state, tx) => {
-    desk.post_departure(edit state, number, form.at else tx.now, form.arrival)
+    desk.post_departure(
+      edit state,
+      number,
+      form.at else tx.now,
+      form.arrival,
+    ) catch WrongGuest(present) {
+      return wrong_guest(present)
+    }
+
     room_reply(state, number)
   })
+}
+
+data WrongGuestReply is Json { error: Text, message: Text, arrival: Text, name: Text }
+
+// Like any other refusal, but it also says whose room it is.
+fn wrong_guest(present: WrongGuest) -> Response {
+  WrongGuest { arrival, name } = present
+  refusal = Refusal.wrong_guest
+  reply = WrongGuestReply { error: refusal.name, message: "{refusal.message}", arrival, name }
+  http.json(refusal.status, json.encode(reply))
 }
 
 fn cancel_departure(caller: Desk, request: Request, number: RoomNumber) -> Response {

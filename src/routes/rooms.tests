@@ -1,9 +1,12 @@
 import json
+import tasks
 import server/scenarios { Reply, TestClient, anonymous, kill, start }
 import /src/main {
   Hired, add_dirty_room, add_room, book, departure_form, hire, make_next_ready, put_on_shift,
   with_hotel,
 }
+
+import /src/access { Role }
 
 with scenarios
 
@@ -117,6 +120,17 @@ test "a departure is moved into a party's first six hours only by naming it" {
   })
 }
 
+test "a refused departure tells only the desk whose room it is, and has a message" {
+  with_lee_in_101((boss, _, _) => {
+    role = each(Role.attendant, Role.inspector, Role.desk)
+    reply = hire(boss, "dee", role).client.put("/rooms/101/departure", `{}`)
+    expect reply.contains("Lee") == (role is :desk)
+    if role is :desk {
+      expect reply.text_at("message").starts_with("That room was released")
+    }
+  })
+}
+
 test "a departure has to name the room's latest party, if it has had one" {
   with_lee_in_101((boss, ann, lee) => {
     expect boss.put("/rooms/101/departure", departure_form(none, lee)).status() == 200
@@ -126,5 +140,31 @@ test "a departure has to name the room's latest party, if it has had one" {
 
     add_room(boss, 102, ["king"])
     expect boss.put("/rooms/102/departure", departure_form(none, lee)).status() == 200
+  })
+}
+
+test "a cleaned room is refused as vacated whoever is named, and a departure can be called off" {
+  with_lee_in_101((boss, ann, lee) => {
+    expect boss.put("/rooms/101/departure", departure_form(none, lee)).status() == 200
+    expect ann.clean_next_room() == "101"
+    expect boss.put("/rooms/101/departure", departure_form(none, each(none, "other")))
+        .text_at("error")
+      == "already_vacated"
+    expect boss.delete("/rooms/101/departure").text_at("status") == "occupied"
+  })
+}
+
+test "when a late departure races with a release, the new party's room isn't queued" {
+  with_hotel(boss => {
+    add_dirty_room(boss, 101, [])
+    id = book(boss, 1h, `[[]]`, `["101"]`)
+    expect make_next_ready(boss, put_on_shift(boss, "ann", 9)) == "101"
+    statuses = simulate(only: [], () => tasks.map_index(2, i => {
+      if i == 0 { return boss.post("/arrivals/{id}/release", "").status() }
+      boss.put("/rooms/101/departure", `{}`).status()
+    }))
+
+    expect statuses == [200, 409]
+    expect boss.get("/rooms/101").text_at("status") == "occupied"
   })
 }
