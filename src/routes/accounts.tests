@@ -1,3 +1,4 @@
+import random
 import tasks
 import server/scenarios { TestClient, anonymous, kill, start }
 import /src/main { Hired, hire, with_hotel }
@@ -74,6 +75,65 @@ test "when the only two managers remove each other at once, one of them stays" {
     expect statuses.count(status => status == 204) == 1
     for i, manager in both {
       expect manager.client.get("/staff").status() == if statuses[i] == 204 { 200 } else { 401 }
+    }
+  })
+}
+
+data Person { name: Text, role: Role, hired: Hired, is_removed: Bool = false }
+
+// What a removal should get, if nothing else happens meanwhile.
+fn status_for(caller: Person, target: Person) -> Int {
+  if caller.is_removed { return 401 }
+  if caller.role is not :manager { return 403 }
+  if caller.name == target.name { return 409 }
+  if target.is_removed { 404 } else { 204 }
+}
+
+test "whoever removes whom, a manager is left and those who are removed are shut out" (seed: u64) {
+  set_time_limit(5m)
+  with_hotel(boss => {
+    var rng = random.new(seed)
+    var staff: List<Person> = [Person { name: "boss", role: :manager, hired: first_manager(boss) }]
+    for i in 0..4 {
+      role = if rng.below(2) == 0 { Role.manager } else { Role.all[rng.below(Role.all.size)] }
+      staff.push(Person { name: "person{i}", role, hired: hire(boss, "person{i}", role) })
+    }
+
+    for _ in 0..6 {
+      // These are all sent at once.
+      asked = List.filled_by(1 + rng.below(4), _ => (rng.below(staff.size), rng.below(staff.size)))
+      statuses = tasks.map_index(asked.size, i => {
+        (caller, target) = asked[i]
+        staff[caller].hired.client.delete("/staff/{staff[target].hired.id}").status()
+      })
+
+      before = copy staff
+      for i, (_, target) in asked {
+        if statuses[i] == 204 { staff[target].is_removed = true }
+      }
+
+      for i, (caller, target) in asked {
+        if statuses[i] == status_for(before[caller], before[target]) { continue }
+
+        // Another removal came first.
+        expect (staff[caller].is_removed and statuses[i] is 401 | 403)
+          or (staff[target].is_removed and statuses[i] == 404)
+      }
+
+      if rng.below(3) == 0 {
+        kill()
+        start([])
+      }
+
+      expect staff.any(person => person.role is :manager and not person.is_removed)
+      for person in staff {
+        expect person.hired.client.get("/rooms").status()
+          == if person.is_removed { 401 } else { 200 }
+      }
+    }
+
+    for person in staff {
+      expect login_status(person.name) == if person.is_removed { 401 } else { 200 }
     }
   })
 }
