@@ -1,7 +1,7 @@
 # Notes
 
 ## Open questions
-- Who should be able to remove a manager? For now nobody can, so one who has left still sees guests' names and can change anything, and one who forgets their password needs a new account. Managers could remove each other, or there could be an owner above them.
+- Should removing a manager also end the first passwords that they chose? For now it ends only their own account. They can still sign in as anyone they added who hasn't changed theirs, or to a spare account that they made, so check GET /staff afterward.
 - Should the lobby take a clean room from a party that's due later, when no shift will clean that party's new one? For now that swap is suggested, and only GET /arrivals and GET /shortages show what it costs.
 - How long should a party wait so that another gets the only room that suits it? For now up to four hours. Past that the more urgent party is offered the room, even if the other was promised something like a roll-in shower.
 - Should an attendant be given a room that they've just handed back? For now they usually get it again at once, so they can only skip a room by marking it do not disturb.
@@ -18,11 +18,13 @@
 5. No room is held for two parties, and no two attendants are sent to one room.
 6. Nobody is sent to a closed door before it's time to try it, and the room isn't forgotten afterward.
 7. No departure is accepted for a time earlier than six hours after the present party's release, unless it names that party.
+8. The hotel always has a manager, and one who has been removed can do nothing.
 
 ## Other rules
 Staff
-- One server is one hotel. A role is fixed when its account is made, and nobody can remove a manager.
-- A manager chooses each person's first password, so can sign in as them until they change it. Anyone but a manager who forgets theirs is removed and added again.
+- One server is one hotel. A role is fixed when its account is made.
+- A manager chooses each person's first password, so can sign in as them until they change it. Anyone who forgets theirs is removed and added again, which for a manager takes another manager.
+- A write that's under way when its sender is removed saves nothing, and gets 401 or 403.
 - Only attendants clean, so nobody inspects their own work. Only the desk and managers see guests' names.
 
 Rooms

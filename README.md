@@ -57,6 +57,8 @@ Bodies are JSON, times are RFC 3339, and `?` marks an optional field. A manager 
 | Inspector | `GET /inspections` | Cleaned rooms, most wanted first |
 | | `POST /rooms/:number/pass`, `/return` | A return takes a `fault` for the attendant |
 
+Any manager can remove any other, the first one included, but removing yourself gets 409 `own_account`. The removed one's tokens and password stop working at once, and a restart with the same settings doesn't bring them back.
+
 `needs` lists the features promised for each of a party's rooms. Several rooms have to connect, so `[["king"],["twin","crib"]]` is a king room with a door to a twin room that has a crib. Post rooms that needn't connect as separate arrivals. `ready_at` is left out if a party has no rooms, a room has no departure, or no shift will reach it.
 
 A room's present party is the one most recently released to it, among those still remembered (for a day, unless the desk deletes them). If it has one, a departure is refused with 409 `wrong_guest` when it names any other `arrival`, or when it names none and its time is earlier than six hours after that release. The refusal changes nothing, and gives the present party's `arrival` and `name`, so that the desk can check and post again. `already_vacated` comes first. With no present party, `arrival` is ignored. **A later departure that names nobody is taken on the desk's word,** so name the party whenever you can.
@@ -89,4 +91,4 @@ The proofs take the store's library on trust. They start from an empty hotel, so
 
 **Checked on every change as the server runs:** only an inspector passes a room, only the desk moves a departure or takes a room out of the queue uncleaned, and only a manager adds, changes or removes a shift. A manager may do all three. A door connects both ways, and the quotas hold.
 
-**Only tested:** the rest of the weighing of urgency, floors and workload; that good swaps are found, gain five minutes and don't leave a party waiting overnight for another's sake; that a swap which would only delay people isn't suggested; ready times and shortages; how long a plan takes; that an unreported room goes back in the queue; which role may use which route; that no other reply to an attendant or an inspector gives away a guest's name; and recovery from crashes. src/day.tests plays random days against a plain model, and test/largest_hotel.py runs the built server with 3,000 rooms and 6,000 arrivals.
+**Only tested:** the rest of the weighing of urgency, floors and workload; that good swaps are found, gain five minutes and don't leave a party waiting overnight for another's sake; that a swap which would only delay people isn't suggested; ready times and shortages; how long a plan takes; that an unreported room goes back in the queue; which role may use which route; that a manager is always left, and that someone who is removed is shut out; that no other reply to an attendant or an inspector gives away a guest's name; and recovery from crashes. src/day.tests plays random days against a plain model, and test/largest_hotel.py runs the built server with 3,000 rooms and 6,000 arrivals.

@@ -14,6 +14,8 @@
 // - A room is left for one that could wait much longer. `priority.choose`'s claims.
 // - The desk is offered a swap that it can't make, or that keeps a party waiting. offers.stet, and
 //   the tests of plan.stet and matching.stet.
+// - The hotel has no manager, or one who was removed still gets in. `accounts.remove_staff`, the
+//   limits in package.stet, and routes/accounts.tests.
 // - An attendant or an inspector learns a guest's name. privacy.stet, and a test in main.tests.
 
 import cores

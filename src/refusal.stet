@@ -2,6 +2,7 @@
 import error
 
 pub table Refusal   | status: u16 | message: error.Sentence {
+  own_account       | 409         | "You can't remove yourself. Ask another manager."
   no_such_room      | 404         | "There's no such room."
   door_to_itself    | 400         | "A room can't connect to itself."
   too_many_doors    | 409         | "A room can have at most two connecting doors."

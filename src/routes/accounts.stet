@@ -6,6 +6,7 @@ import server/members { Member }
 import server/verbs { Verbs }
 import /src/housekeeping
 import /src/access { Manager, Role }
+import /src/refusal { Refusal }
 import /src/state { database }
 
 pub fn add_routes(edit router: http.Router<Text>) {
@@ -64,7 +65,10 @@ fn add_staff(caller: Manager, request: Request, form: NewStaff) -> Response {
 
 fn remove_staff(caller: Manager, request: Request, id: Str) -> Response {
   database.write(request, caller, (state, tx) => {
-    members.remove_account(edit tx, id, members.as_staff(caller), database)
+    // The library refuses a change whose caller has been removed meanwhile. So the caller is still
+    // a manager after this one, and the hotel is never left without any.
+    if id == tx.user_id { fail Refusal.own_account.error() }
+    members.remove_account(edit tx, id, members.allowed_by_app(), database)
     housekeeping.remove_attendant(edit state, id, tx.now)
     http.empty(204)
   })

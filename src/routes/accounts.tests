@@ -79,6 +79,34 @@ test "when the only two managers remove each other at once, one of them stays" {
   })
 }
 
+test "a manager can't add an account once their removal has been answered" {
+  with_hotel(boss => {
+    mo = hire(boss, "mo", :manager)
+    (is_added, was_listed) = simulate(only: [], () => {
+      answers = tasks.map_index(2, i => {
+        form = `{"name":"spare","password":"spare password","role":"manager"}`
+        if i == 0 { return mo.client.post("/staff", form).status() == 201 }
+        expect boss.delete("/staff/{mo.id}").status() == 204
+        boss.get("/staff").contains("spare")
+      })
+
+      (answers[0], answers[1])
+    })
+
+    expect is_added == was_listed and boss.get("/staff").contains("spare") == was_listed
+  })
+}
+
+test "a removed manager doesn't come back when the settings named an account that they had" {
+  with_hotel(boss => {
+    mo = hire(boss, "mo", :manager)
+    start(["MANAGER_NAME=mo", "MANAGER_PASSWORD=mo password"])
+    expect boss.delete("/staff/{mo.id}").status() == 204
+    start([])
+    expect login_status("mo") == 401
+  })
+}
+
 data Person { name: Text, role: Role, hired: Hired, is_removed: Bool = false }
 
 // What a removal should get, if nothing else happens meanwhile.
