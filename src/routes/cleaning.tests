@@ -1,7 +1,8 @@
 import tasks
-import server/scenarios { wait }
+import time
+import server/scenarios { TestClient, kill, start, wait }
 import /src/main {
-  add_dirty_room, book, hire, make_next_ready, put_on_shift, shift_form, with_hotel,
+  Hired, add_dirty_room, book, hire, make_next_ready, put_on_shift, shift_form, with_hotel,
 }
 
 with scenarios
@@ -173,5 +174,76 @@ test "an attendant's last points go to tonight's party, and not to tomorrow's on
     _ = book(boss, 9h, `[["king"]]`)
     _ = book(boss, 23h, `[["twin"]]`)
     expect ann.next_room() == "201"
+  })
+}
+
+fn Hired.hand_back(self, number: Str) {
+  expect @client.post("/rooms/{number}/hand-back", "").text_at("reason") == "handed_back"
+}
+
+// 101, 102 and 103 are queued. The lobby needs 101, and Ann has just been given it.
+fn with_ann_in_101(scene: fn(TestClient, Hired)) {
+  with_hotel(boss => {
+    add_dirty_room(boss, 101, ["king", "sea_view"])
+    for number in 102..=103 { add_dirty_room(boss, number, ["king"]) }
+    id = book(boss, 0s, `[["sea_view"]]`, `["101"]`)
+    expect boss.patch("/arrivals/{id}", `{"in_lobby":true}`).status() == 200
+
+    ann = put_on_shift(boss, "ann", 48)
+    expect ann.next_room() == "101"
+    scene(boss, ann)
+  })
+}
+
+test "an attendant gets past the rooms that they hand back, and the ready time allows for it" {
+  with_ann_in_101((boss, ann) => {
+    ann.hand_back("101")
+    ready_at = time.parse(boss.get("/arrivals").text_at("waiting.0.ready_at")) else panic("a time")
+    expect 99m < ready_at - Clock.now() <= 100m
+
+    expect ann.next_room() == "102"
+    ann.hand_back("102")
+    expect List.filled_by(3, _ => ann.clean_next_room()) == ["103", "101", "102"]
+  })
+}
+
+test "another attendant is given a room that's handed back at once" {
+  with_ann_in_101((boss, ann) => {
+    bob = put_on_shift(boss, "bob", 48)
+    ann.hand_back("101")
+    expect bob.next_room() == "101"
+
+    // That ended Ann's hour.
+    bob.hand_back("101")
+    expect ann.next_room() == "101"
+  })
+}
+
+test "a hand-back is forgotten if the departure is posted again or called off" {
+  with_ann_in_101((boss, ann) => {
+    ann.hand_back("101")
+    if each(false, true) { expect boss.delete("/rooms/101/departure").status() == 200 }
+    expect boss.put("/rooms/101/departure", `{}`).status() == 200
+    expect ann.next_room() == "101"
+  })
+}
+
+test "a hand-back lasts an hour, even across a restart" {
+  with_ann_in_101((_, ann) => {
+    ann.hand_back("101")
+    kill()
+    start([])
+    (pause, number) = each((59m, "102"), (1h, "101"))
+    wait(pause)
+    expect ann.next_room() == number
+  })
+}
+
+test "a room that was never reported doesn't count as handed back" {
+  with_ann_in_101((boss, ann) => {
+    wait(9h + 1m)
+    expect boss.get("/rooms/101").text_at("reason") == "handed_back"
+    expect boss.post("/shifts", shift_form(ann.id, 48)).status() == 201
+    expect ann.next_room() == "101"
   })
 }
