@@ -8,7 +8,18 @@ import ./main { Hired, add_room, book, departure_form, put_on_shift, with_hotel 
 
 type Stage = occupied | queued(opens_at: Moment) | cleaning(by: Size) | cleaned | passed
 
-data ModelRoom { points: Int, stage: Stage = :occupied, was_returned: Bool = false }
+data HandBack { by: Size, until: Moment }
+
+data ModelRoom {
+  points: Int,
+  stage: Stage = :occupied,
+  was_returned: Bool = false,
+  hand_back: HandBack? = none,
+}
+
+fn ModelRoom.is_last_resort_for(self, who: Size, now: Moment) -> Bool {
+  @hand_back is some(HandBack { by, until }) and by == who and now < until
+}
 
 fn ModelRoom.price(self) -> Int {
   if @was_returned { (@points + 1) / 2 } else { @points }
@@ -78,9 +89,21 @@ fn Day.ask(edit self, who: Size) {
     return
   }
 
-  edit room = @rooms[(reply.text_at("room.number").to_int() else panic("digits")) - 101]
+  given = (reply.text_at("room.number").to_int() else panic("digits")) - 101
+  for at, other in @rooms {
+    if not (other.stage is :queued(opens_at) and opens_at <= now and other.price() <= left) {
+      continue
+    }
+
+    // What they've handed back comes last. Apart from that, the family's rooms come before 103.
+    expect (@rooms[given].is_last_resort_for(who, now), given == 2)
+      <= (other.is_last_resort_for(who, now), at == 2)
+  }
+
+  edit room = @rooms[given]
   expect room.stage is :queued(opens_at) and opens_at <= now and room.price() <= left
   room.stage = :cleaning(who)
+  room.hand_back = none
   @crew[who].assigned += room.price()
 }
 
@@ -90,6 +113,10 @@ fn Day.report(edit self, who: Size, at: Size, word: Str) {
   if not is_theirs { return }
 
   if word != "cleaned" { @crew[who].assigned -= @rooms[at].price() }
+  if word == "hand-back" {
+    @rooms[at].hand_back = HandBack { by: who, until: Clock.now() + 1h }
+  }
+
   @rooms[at].stage = match word {
     "cleaned" => :cleaned
     "do-not-disturb" => :queued(Clock.now() + 30m)
@@ -121,6 +148,7 @@ fn Day.call_off(edit self, at: Size) {
   expect @boss.delete("/rooms/{101 + at}/departure").status() == 200
   if @rooms[at].stage is :cleaning(who) { @crew[who].assigned -= @rooms[at].price() }
   @rooms[at].stage = :occupied
+  @rooms[at].hand_back = none
 }
 
 fn Day.pass(edit self, at: Size) {
@@ -245,6 +273,35 @@ test "the server agrees with the model on whose departure it takes" (seed: u64) 
           kill()
           start([])
         }
+      }
+
+      day.compare()
+    }
+  })
+}
+
+test "the server agrees with the model when rooms keep being handed back" (seed: u64)
+    with scenarios {
+  set_time_limit(5m)
+  with_hotel(boss => {
+    var rng = random.new(seed), day = Day(boss)
+    for at in 0..3 { day.depart(at, none) }
+    for _ in 0..40 {
+      (who, at) = (rng.below(2), rng.below(3))
+      day.ask(who)
+      own = day.room_of(who) else at
+      match rng.below(20) {
+        0 => day.report(who, own, "cleaned")
+        1 => day.report(who, own, "do-not-disturb")
+        2 => day.call_off(at)
+        else => day.report(who, own, "hand-back")
+      }
+
+      match rng.below(10) {
+        0..=1 => day.depart(at, none)
+        2 => day.send_back(at)
+        3..=5 => wait(16m * (1 + rng.below(4)))  // None ends just as an hour does.
+        else => {}
       }
 
       day.compare()
