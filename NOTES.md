@@ -2,9 +2,9 @@
 
 ## Open questions
 - Should removing a manager also end the first passwords that they chose? For now it ends only their own account. They can still sign in as anyone they added who hasn't changed theirs, or to a spare account that they made, so check GET /staff afterward.
+- Should a hand-back steer the queue to another room of the same kind? For now only the ready times allow for it. The search for swaps still counts that room as next in the queue, so a lone attendant may be sent to a kind that nobody wants while the lobby waits.
 - Should the lobby take a clean room from a party that's due later, when no shift will clean that party's new one? For now that swap is suggested, and only GET /arrivals and GET /shortages show what it costs.
 - How long should a party wait so that another gets the only room that suits it? For now up to four hours. Past that the more urgent party is offered the room, even if the other was promised something like a roll-in shower.
-- Should an attendant be given a room that they've just handed back? For now they usually get it again at once, so they can only skip a room by marking it do not disturb.
 - Should holds and parties that never come expire? For now a clean room that's held for next week is kept from the lobby unless its party has somewhere else to go, and last week's no-show is offered a room before today's parties.
 - Should rooms whose guests are staying on be cleaned through this queue too? SPEC.md speaks only of departures and arrivals, so for now only a departure puts a room in the queue.
 - Should a room wait for the desk to confirm that its guest has gone? For now it joins the queue at its posted departure time, since many guests leave without telling the desk. An attendant who finds the guest still there marks it do not disturb.
@@ -19,6 +19,7 @@
 6. Nobody is sent to a closed door before it's time to try it, and the room isn't forgotten afterward.
 7. No departure is accepted for a time earlier than six hours after the present party's release, unless it names that party.
 8. The hotel always has a manager, and one who has been removed can do nothing.
+9. An attendant on shift gets a room whenever an open one fits their points.
 
 ## Other rules
 Staff
@@ -33,7 +34,6 @@ Rooms
 - Posting a departure again moves its time, and clears a do-not-disturb or a fault. It's refused while the room is being cleaned, is cleaned or has passed. Calling one off works at any step.
 - A party is still a room's present party after its departure is posted, so moving that departure is checked in the same way. If the desk deletes it, the party before it is the present one again, as long as that one is remembered.
 - A room marked do not disturb is offered again after 30 minutes, as often as it takes.
-- A room that's handed back can be given out again at once, even to the same attendant.
 - A returned room costs half its points, rounded up, and goes to any attendant. A passed room can be returned until it's released.
 
 Shifts
@@ -45,6 +45,8 @@ Shifts
 
 The next room
 - Rooms for parties in the lobby come first, then those for other parties, and then the rest. A party that's overdue but not in the lobby counts as due now.
+- For an hour after an attendant hands a room back, it comes after every other open room that fits their points, even if the lobby wants it. Among the rooms that they've handed back, the usual order applies. Other attendants can be given it at once, and ready times allow for all this.
+- That hour ends early when the room is next given out, or its departure is posted again or called off. A room that goes back because it was never reported starts no such hour, though its `reason` is `handed_back` too.
 - A room's urgency is how soon it has to be started, so of two that are wanted at the same time, the heavier is more urgent.
 - A floor change has to gain 25 minutes of urgency, and 5 more for each further floor, up to an hour.
 - Between equally urgent rooms on one floor, an attendant who has used more of their allowance than the crew gets the lighter one, and others get the heavier. That's worth two minutes of urgency for each point, up to ten points.

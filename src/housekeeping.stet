@@ -38,7 +38,7 @@ pub fn assign(edit state: State, attendant: Str, number: Str, now: Moment) {
   state.rooms.put(number, room)
 }
 
-pub type Report = cleaned | do_not_disturb | handed_back
+pub type Report = cleaned | do_not_disturb | handed_back | abandoned
 
 pub fn report(edit state: State, attendant: Str, number: Str, outcome: Report, now: Moment) {
   // An attendant can always report on their own room, and never on another's.
@@ -51,7 +51,8 @@ pub fn report(edit state: State, attendant: Str, number: Str, outcome: Report, n
     state.rooms.row(number) is some(room) and match outcome {
       :cleaned => room.status is :cleaned(_)
       :do_not_disturb => room.status is :queued(_, :do_not_disturb)
-      :handed_back => room.status is :queued(_, :handed_back)
+      :handed_back => room.status is :queued(_, :handed_back_by(who)) and who == attendant
+      :abandoned => room.status is :queued(_, :handed_back)
     }
   }
 
@@ -61,14 +62,15 @@ pub fn report(edit state: State, attendant: Str, number: Str, outcome: Report, n
   move_on(edit state, number, match outcome {
     :cleaned => :cleaned(now)
     :do_not_disturb => :queued(now + revisit_after, :do_not_disturb)
-    :handed_back => :queued(now, :handed_back)
+    :handed_back => :queued(now, :handed_back_by(attendant))
+    :abandoned => :queued(now, :handed_back)
   })
 }
 
 // Puts whatever room an attendant has back in the queue.
 pub fn take_back_room(edit state: State, attendant: Str, now: Moment) {
   if state.shifts.get(attendant)?.job is some(job) {
-    report(edit state, attendant, job.room, :handed_back, now)
+    report(edit state, attendant, job.room, :abandoned, now)
   }
 }
 

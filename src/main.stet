@@ -12,6 +12,7 @@
 // - An attendant is sent to a closed door too soon. rules.stet.
 // - A closed door is forgotten. rules.stet, and `dispatch.next_room`'s claims.
 // - A room is left for one that could wait much longer. `priority.choose`'s claims.
+// - An attendant can't get past a room that they handed back. `dispatch.next_room`'s claims.
 // - The desk is offered a swap that it can't make, or that keeps a party waiting. offers.stet, and
 //   the tests of plan.stet and matching.stet.
 // - The hotel has no manager, or one who was removed still gets in. `accounts.remove_staff`, the

@@ -22,7 +22,12 @@ pub type Points = Int where 1 <= it <= 100
 pub data Layout { floor: Floor, points: Points, features: Features }
 
 // Why a room is in the queue.
-pub type Reason = departure | do_not_disturb | handed_back | returned
+pub type Reason =
+  | departure
+  | do_not_disturb
+  | handed_back  // for an attendant who went home or was removed
+  | returned
+  | handed_back_by(attendant: Text)
 
 pub type Status =
   | occupied

@@ -12,6 +12,7 @@ fn is_step(from: Status?, to: Status, now: Moment) -> Bool {
     // This mustn't use housekeeping's `revisit_after`, which it checks.
     :queued(opens_at, :do_not_disturb) => from is some(:cleaning(_)) and opens_at == now + 30m
     :queued(opens_at, :handed_back) => from is some(:cleaning(_)) and opens_at == now
+    :queued(opens_at, :handed_back_by(who)) => from == :cleaning(who) and opens_at == now
     :queued(opens_at, :returned) => from is some(:cleaned(_) | :passed) and opens_at == now
     :cleaning(_) => from is some(:queued(opens_at, _)) and opens_at <= now
     :cleaned(_) => from is some(:cleaning(_))
@@ -37,7 +38,8 @@ pub fn no_departure_changes(before: State, after: State) -> Bool {
 pub fn cleaners_report_for_themselves(before: State, after: State, user_id: Str) -> Bool {
   after.rooms.all_changes(before.rooms, (_, was, is_now) => {
     some(:cleaning(attendant)) = was?.status else return true
-    is_now?.status is not some(:cleaned(_) | :queued(_, :do_not_disturb)) or attendant == user_id
+    is_now?.status is not some(:cleaned(_) | :queued(_, :do_not_disturb | :handed_back_by(_)))
+      or attendant == user_id
   })
 }
 

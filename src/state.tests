@@ -1,5 +1,5 @@
 import random
-import ./housekeeping
+import ./housekeeping { Report }
 import ./shift { Job, Terms }
 import ./building
 import ./arrival { Held, Needs }
@@ -186,7 +186,8 @@ test "a closed door is tried again after just half an hour" {
 }
 
 test "a closed door's time can't be moved, except by a new departure" {
-  reason = each(Reason.do_not_disturb, Reason.handed_back, Reason.returned)
+  reason =
+    each(Reason.do_not_disturb, Reason.handed_back, Reason.returned, Reason.handed_back_by("ann"))
   opens_at = noon + each(0s, 30m)
   expect rule_broken(busy_hotel(), hotel => hotel.force("105", :queued(opens_at, reason)))
     == out_of_order
@@ -343,15 +344,25 @@ test "a job's points are kept if its room is cleaned, and only then" {
   expect broken == if is_cleaned == is_kept { none } else { "a cleaned room's points stay counted" }
 }
 
-test "nobody else says that an attendant's room is cleaned, or its door is closed" {
+test "nobody else says that an attendant's room is cleaned or handed back, or its door is closed" {
   var before = hotel_at_work()
   before.force("105", :queued(noon, :departure))
   housekeeping.assign(edit before, "bo", "105", noon)
-  report = each(housekeeping.Report.cleaned, housekeeping.Report.do_not_disturb)
+  report = each(Report.cleaned, Report.do_not_disturb, Report.handed_back)
   expect rule_broken(before, hotel => housekeeping.report(edit hotel, "ann", "104", report, noon))
     is none
   expect rule_broken(before, hotel => housekeeping.report(edit hotel, "bo", "105", report, noon))
     == "only its attendant reports on a room"
+}
+
+test "a hand-back is put down to the attendant who had the room, and dates from when it's made" {
+  (who, since) = (each("ann", "bo"), noon - each(0s, 1h))
+  broken = rule_broken(hotel_at_work(), hotel => {
+    hotel.force("104", :queued(since, :handed_back_by(who)))
+    hotel.change_shift("ann", shift => shift.drop_job())
+  })
+
+  expect broken == if who == "ann" and since == noon { none } else { out_of_order }
 }
 
 test "a job isn't made cheaper once it's assigned" {

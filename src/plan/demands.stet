@@ -51,7 +51,7 @@ pub fn Demands.chores_in(self, state: State) -> List<Chore> {
   }
 
   chores = state.rooms.all().to_list().filter_map(((number, room)) => {
-    :queued(opens_at, _) = room.status else return none
+    :queued(opens_at, reason) = room.status else return none
     demand: Demand = @by_room.get(number)?.demand else :nobody
     Chore {
       room: number,
@@ -59,6 +59,7 @@ pub fn Demands.chores_in(self, state: State) -> List<Chore> {
       points: room.points_to_clean(),
       opens_at,
       demand,
+      handed_back_by: if reason is :handed_back_by(attendant) { attendant } else { none },
     }
   })
 
@@ -66,7 +67,11 @@ pub fn Demands.chores_in(self, state: State) -> List<Chore> {
 }
 
 spec fn is_chore_for(chore: Chore, room: Room) -> Bool {
-  room.status is :queued(opens_at, _)
+  room.status is :queued(opens_at, reason)
     and chore.opens_at == opens_at
     and chore.points == room.points_to_clean()
+    and match reason {
+      :handed_back_by(attendant) => chore.handed_back_by == attendant
+      else => chore.handed_back_by is none
+    }
 }

@@ -37,15 +37,36 @@ pub fn next_room(edit state: State, attendant: Str, wanted: Demands, now: Moment
     }
   }
 
+  // Nobody is sent back to a room that they've just handed back, while there's another to clean.
+  claim every number: Text {
+    if succeeds
+        and result is :clean(given)
+        and (old state).shifts.row(attendant) is some(was)
+        and was.job is none
+        and just_handed_back(old state, attendant, given, now)
+        and (old state).rooms.row(number) is some(room)
+        and room.status is :queued(opens_at, _)
+        and opens_at <= now
+        and was.points_done + room.points_to_clean() <= was.terms.max_points {
+      just_handed_back(old state, attendant, number, now)
+    }
+  }
+
   shift = state.shift(attendant)
   if shift.job is some(job) { return :clean(job.room) }
   if not shift.terms.covers(now) { fail Refusal.off_shift.error() }
 
   chores = wanted.chores_in(state)
-  asker = Asker(shift.floor, workload_of(shift), crew_workload(state, now))
+  asker = Asker(attendant, shift.floor, workload_of(shift), crew_workload(state, now))
   at = priority.choose(chores, asker, now) else return why_idle(chores, asker)
   housekeeping.assign(edit state, attendant, chores[at].room, now)
   :clean(chores[at].room)
+}
+
+spec fn just_handed_back(state: State, attendant: Str, number: Text, now: Moment) -> Bool {
+  state.rooms.row(number)?.status is some(:queued(since, :handed_back_by(who)))
+    and who == attendant
+    and now < since + 1h
 }
 
 fn why_idle(chores: [Chore], asker: Asker) -> Answer {

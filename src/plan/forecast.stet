@@ -24,7 +24,7 @@ pub fn Forecast.new(state: State, wanted: Demands, now: Moment) -> Forecast {
     if supply.soonest_ready(state, room, now) is some(ready_at) { by_room[number] = ready_at }
   }
 
-  var crew = state.shifts.all().values().map(shift => Worker(shift))
+  var crew = state.shifts.all().to_list().map(((attendant, shift)) => Worker(attendant, shift))
   var chores = wanted.chores_in(state), clock = now
   while not chores.is_empty() {
     for chore in hand_out(edit chores, edit crew, clock) {
@@ -37,12 +37,13 @@ pub fn Forecast.new(state: State, wanted: Demands, now: Moment) -> Forecast {
   Forecast { by_room }
 }
 
-data Worker { terms: Terms, free_at: Moment, floor: Floor?, workload: Workload }
+data Worker { attendant: Text, terms: Terms, free_at: Moment, floor: Floor?, workload: Workload }
 
-fn Worker.new(shift: Shift) -> Worker {
+fn Worker.new(attendant: Str, shift: Shift) -> Worker {
   starts_at = shift.terms.starts_at
   free_at = if shift.job is some(job) { max(job.expected_end(), starts_at) } else { starts_at }
-  Worker { terms: shift.terms, free_at, floor: shift.floor, workload: dispatch.workload_of(shift) }
+  workload = dispatch.workload_of(shift)
+  Worker { attendant, terms: shift.terms, free_at, floor: shift.floor, workload }
 }
 
 // Has each worker who is free ask for a room, and returns the chores that they took.
@@ -57,7 +58,7 @@ fn hand_out(edit chores: List<Chore>, edit crew: List<Worker>, clock: Moment) ->
   for edit worker in crew {
     if worker.free_at > clock or not worker.terms.covers(clock) { continue }
 
-    asker = Asker(worker.floor, worker.workload, total)
+    asker = Asker(worker.attendant, worker.floor, worker.workload, total)
     if asker.points_left <= too_few_points { continue }
     at = priority.choose(chores, asker, clock) else {
       lightest =

@@ -1,4 +1,6 @@
+import random
 import /src/housekeeping
+import /src/room { Room, Status }
 import /src/state { noon, put_arrival, put_room, random_hotel }
 import ./matching
 
@@ -33,6 +35,14 @@ test "the forecast is what happens if attendants ask as soon as they're free" (
       ends_at: starts_at + 20m * length,
       max_points,
     }))
+  }
+
+  // Some rooms were handed back in the last hour or so.
+  var rng = random.new(~seed)
+  for (number, room) in hotel.rooms.all().to_list() {
+    if room.status != :queued(noon, :departure) or rng.below(2) == 0 { continue }
+    status: Status = :queued(noon - 5m * rng.below(14), :handed_back_by("{rng.below(3)}"))
+    hotel.rooms.put(number, Room { ..room, status })
   }
 
   wanted = Demands(matching.place(hotel, noon), noon)

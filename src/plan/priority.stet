@@ -1,7 +1,7 @@
 // Which room an attendant should clean next. The lobby's rooms come first, then other parties', and
 // then the rest. Within each tier, each consideration is priced in minutes, and the cheapest room
 // wins. So a trip that costs 25 is worth making for a room that's needed more than 25 minutes
-// sooner.
+// sooner. Rooms that the attendant has just handed back come after all others, in the same order.
 import /src/room { Floor, Points }
 import /src/shift { time_to_clean }
 
@@ -15,10 +15,18 @@ table tier_of(demand: Demand) -> Int {
 }
 
 // A room in the queue.
-pub data Chore { room: Text, floor: Floor, points: Points, opens_at: Moment, demand: Demand }
+pub data Chore {
+  room: Text,
+  floor: Floor,
+  points: Points,
+  opens_at: Moment,
+  demand: Demand,
+  handed_back_by: Text? = none,  // They did so at `opens_at`.
+}
 
 // An attendant who is asking for a room.
 pub data Asker {
+  attendant: Str,
   floor: Floor?,
   points_left: Int,
   is_busier_than_crew: Bool,  // They've used more of their allowance than the crew has of its own.
@@ -29,6 +37,7 @@ const cost_per_floor = 5
 const longest_trip_cost = 60
 const cost_per_point = 2
 const heaviest_room_cost = 20
+const hand_back_lasts = 1h
 
 fn Asker.can_take(self, chore: Chore, now: Moment) -> Bool {
   chore.opens_at <= now and chore.points <= @points_left
@@ -45,24 +54,31 @@ pub fn choose(chores: [Chore], asker: Asker, now: Moment) -> Size? {
     every chore in chores { chore.opens_at > now or chore.points > asker.points_left }
   }
 
+  // Nobody is sent back to a room that they've just handed back, while there's another to clean.
+  claim if result is some(at) and just_handed_back(asker, chores[at], now) {
+    every chore in chores {
+      if asker.can_take(chore, now) { just_handed_back(asker, chore, now) }
+    }
+  }
+
   // Nobody is left in the lobby to save an attendant a trip.
   claim if result is some(at) and chores[at].demand is not :in_lobby(_) {
     every chore in chores {
-      not (chore.demand is :in_lobby(_) and asker.can_take(chore, now))
+      not (chore.demand is :in_lobby(_) and is_rival(asker, chore, chores[at], now))
     }
   }
 
   // Nor is any other party's room left for one that nobody wants, or that could wait much longer.
   claim if result is some(at) {
     every chore in chores {
-      if asker.can_take(chore, now) { not is_far_more_urgent(chore, chores[at], now) }
+      if is_rival(asker, chore, chores[at], now) { not is_far_more_urgent(chore, chores[at], now) }
     }
   }
 
   // Where floor and urgency don't decide, workload does.
   claim if result is some(at) {
     every chore in chores {
-      if asker.can_take(chore, now) and is_as_near_and_urgent(chore, chores[at], now) {
+      if is_rival(asker, chore, chores[at], now) and is_as_near_and_urgent(chore, chores[at], now) {
         if asker.is_busier_than_crew {
           chores[at].points <= chore.points
         } else {
@@ -73,7 +89,7 @@ pub fn choose(chores: [Chore], asker: Asker, now: Moment) -> Size? {
   }
 
   // A tie goes to the earlier chore.
-  var best: Size? = none, best_rank = (0, 0, 0)
+  var best: Size? = none, best_rank = (false, 0, 0, 0)
   for at, chore in chores {
     invariant if best is some(chosen) {
       chosen < at
@@ -93,6 +109,17 @@ pub fn choose(chores: [Chore], asker: Asker, now: Moment) -> Size? {
   }
 
   best
+}
+
+// This mustn't use `hand_back_lasts`, which it checks.
+spec fn just_handed_back(asker: Asker, chore: Chore, now: Moment) -> Bool {
+  chore.handed_back_by == asker.attendant and now < chore.opens_at + 1h
+}
+
+// Whether they could have been given `other`, and no hand-back puts it behind `chosen`.
+spec fn is_rival(asker: Asker, other: Chore, chosen: Chore, now: Moment) -> Bool {
+  asker.can_take(other, now)
+    and (just_handed_back(asker, chosen, now) or not just_handed_back(asker, other, now))
 }
 
 // By more than the longest trip and the difference between two rooms' weights could make up for.
@@ -117,11 +144,14 @@ spec fn start_by(chore: Chore, due_at: Moment, now: Moment) -> Moment {
 }
 
 // The lowest is cleaned first. The load's price has a cap, so the load also breaks a tie.
-fn Asker.rank_of(self, chore: Chore, now: Moment) -> (Int, Int, Int) {
+fn Asker.rank_of(self, chore: Chore, now: Moment) -> (Bool, Int, Int, Int) {
+  is_last_resort = chore.handed_back_by == @attendant and now < chore.opens_at + hand_back_lasts
+
   // This steers heavy rooms to those who have done the least so far.
   load = if @is_busier_than_crew { chore.points } else { -chore.points }
   load_cost = (cost_per_point * load).clamp(-heaviest_room_cost, heaviest_room_cost)
-  (tier_of(chore.demand), slack(chore, now) + trip_cost(@floor, chore.floor) + load_cost, load)
+  cost = slack(chore, now) + trip_cost(@floor, chore.floor) + load_cost
+  (is_last_resort, tier_of(chore.demand), cost, load)
 }
 
 // How many minutes the room can wait before it has to be started. For a party in the lobby it's
@@ -152,9 +182,9 @@ pub fn Workload.add(edit self, other: Workload) {
   @allowed += other.allowed
 }
 
-pub fn Asker.new(floor: Floor?, own: Workload, crew: Workload) -> Asker {
+pub fn Asker.new(attendant: Str, floor: Floor?, own: Workload, crew: Workload) -> Asker {
   claim result.points_left == own.allowed - own.assigned
 
   is_busier_than_crew = own.assigned * crew.allowed > crew.assigned * own.allowed
-  Asker { floor, points_left: own.allowed - own.assigned, is_busier_than_crew }
+  Asker { attendant, floor, points_left: own.allowed - own.assigned, is_busier_than_crew }
 }

@@ -1,5 +1,11 @@
 const noon = Moment.epoch() + 12h
-const on_first_floor = Asker { floor: 1, points_left: 10, is_busier_than_crew: false }
+
+const on_first_floor = Asker {
+  attendant: "ann",
+  floor: 1,
+  points_left: 10,
+  is_busier_than_crew: false,
+}
 
 fn chore_on(floor: Floor, demand: Demand = :nobody, points: Points = 3) -> Chore {
   Chore { room: "{floor}01", floor, points, opens_at: noon, demand }
@@ -33,8 +39,8 @@ test "the lobby comes before an overdue party, and the longest wait comes first"
 test "the heavy room goes to whoever has done less" {
   chores = [chore_on(1, points: 2), chore_on(1, points: 6)]
   crew = Workload { assigned: 20, allowed: 60 }
-  expect choose(chores, Asker(1, Workload { assigned: 10, allowed: 20 }, crew), noon) == 0
-  expect choose(chores, Asker(1, Workload { assigned: 10, allowed: 40 }, crew), noon) == 1
+  expect choose(chores, Asker("ann", 1, Workload { assigned: 10, allowed: 20 }, crew), noon) == 0
+  expect choose(chores, Asker("ann", 1, Workload { assigned: 10, allowed: 40 }, crew), noon) == 1
 }
 
 test "so does the heavier of two suites" {
@@ -48,4 +54,12 @@ test "a closed door or too many points rules a room out, even for the lobby" {
   urgent = chore_on(1, :in_lobby(noon))
   expect choice([Chore { ..urgent, opens_at: noon + 1s }, Chore { ..urgent, points: 11 }]) is none
   expect choice([Chore { ..urgent, points: 10 }]) == 0
+}
+
+test "a room that they handed back comes last for just an hour, even for the lobby" {
+  (who, ago) = (each("ann", "bo"), each(0s, 1h - 1ms, 1h))
+  urgent = Chore { ..chore_on(1, :in_lobby(noon)), opens_at: noon - ago, handed_back_by: who }
+  expect choice([urgent, chore_on(9)]) == if who == "ann" and ago < 1h { 1 } else { 0 }
+  expect choice([urgent, chore_on(1, points: 11), Chore { ..chore_on(1), opens_at: noon + 1s }])
+    == 0
 }

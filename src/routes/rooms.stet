@@ -51,6 +51,12 @@ pub fn view_of(state: State, number: Str) -> RoomView {
 
   match room.status {
     :occupied => view
+    :queued(from, :handed_back_by(_)) => RoomView {
+      ..view,
+      status: "queued",
+      from,
+      reason: :handed_back,
+    }
     :queued(from, reason) => RoomView { ..view, status: "queued", from, reason }
     :cleaning(attendant) => RoomView { ..view, status: "cleaning", attendant }
     :cleaned(_) => RoomView { ..view, status: "cleaned" }
