@@ -3,12 +3,6 @@
 ## Open questions
 - Should removing a manager also end the first passwords that they chose? For now it ends only their own account. They can still sign in as anyone they added who hasn't changed theirs, or to a spare account that they made, so check GET /staff afterward.
 - Should a hand-back steer the queue to another room of the same kind? For now only the ready times allow for it. The search for swaps still counts that room as next in the queue, so a lone attendant may be sent to a kind that nobody wants while the lobby waits.
-- Should the lobby take a clean room from a party that's due later, when no shift will clean that party's new one? For now that swap is suggested, and only GET /arrivals and GET /shortages show what it costs.
-- How long should a party wait so that another gets the only room that suits it? For now up to four hours. Past that the more urgent party is offered the room, even if the other was promised something like a roll-in shower.
-- Should holds and parties that never come expire? For now a clean room that's held for next week is kept from the lobby unless its party has somewhere else to go, and last week's no-show is offered a room before today's parties.
-- Should rooms whose guests are staying on be cleaned through this queue too? SPEC.md speaks only of departures and arrivals, so for now only a departure puts a room in the queue.
-- Should a room wait for the desk to confirm that its guest has gone? For now it joins the queue at its posted departure time, since many guests leave without telling the desk. An attendant who finds the guest still there marks it do not disturb.
-- How long does a point take? For now ten minutes, and an inspection takes ten more. Ready times rest on both.
 
 ## Rules that must always hold
 1. No guest is given a room that hasn't passed inspection since it was last used.
@@ -30,6 +24,8 @@ Staff
 
 Rooms
 - A new room counts as occupied until the desk posts a departure.
+- Only a departure puts a room in the queue, so the rooms of guests who stay on aren't cleaned through it. A room joins at its posted time, unconfirmed. An attendant who finds the guest still there marks it do not disturb.
+- Ready times count ten minutes for a point, and ten for an inspection.
 - A kind of room is a feature like any other. A party may be offered a room with more than it was promised, so give ordinary rooms a feature of their own if suites mustn't stand in for them.
 - Posting a departure again moves its time, and clears a do-not-disturb or a fault. It's refused while the room is being cleaned, is cleaned or has passed. Calling one off works at any step.
 - A party is still a room's present party after its departure is posted, so moving that departure is checked in the same way. If the desk deletes it, the party before it is the present one again, as long as that one is remembered.
@@ -54,13 +50,14 @@ The next room
 
 Swaps and arrivals
 - Only the desk changes which rooms a party holds. A swap is made whole or not at all, and is refused if a party has moved since.
-- A hold has no dates: it lasts until the party is released, moved or canceled. So hold rooms on the day.
+- A hold has no dates: it lasts until the party is released, moved or canceled. So hold rooms on the day, since a clean room that's held for next week is kept from the lobby unless its party has somewhere else to go.
+- The lobby may be offered a later party's clean room, even if no shift will clean that party's new one. GET /arrivals and GET /shortages show what that costs.
 - Rooms are sought for parties due within 24 hours, unless theirs could be ready two hours early. A swap has to gain some party five minutes.
 - In a suggested swap, a party that gives up its rooms gets ones that could be ready no later, or in time for it, or within the hour if it isn't in the lobby. That's judged as if they were next in the queue, so check the suggested ready times when the crew is short.
 - A swap isn't suggested if the ready times show that it would delay one party and gain none five minutes. The queue still cleans toward its rooms, and it's suggested once it would help.
-- A party may be offered a later room than the readiest, if another would otherwise have no room or wait over four hours. It doesn't wait over four hours itself for that.
+- A party may be offered a later room than the readiest, if another would otherwise have no room or wait over four hours. It doesn't wait over four hours itself for that, even if the other was promised something that only its room has.
 - Suggestions aren't exhaustive. A party that gives up its rooms moves only to free ones, and when hundreds compete for hundreds of rooms, the least urgent are offered only free ones.
-- A party is forgotten a day after its release. One that never comes stays until the desk cancels it.
+- A party is forgotten a day after its release. One that never comes stays until the desk cancels it, and is offered a room before those that are due later.
 
 Limits
 - 3,000 rooms, 6,000 arrivals and 1,000 attendants with shifts.
