@@ -123,6 +123,9 @@ fn set_up_team(name: Str) -> Customer {
   }
 
   expect desk.post("/arrivals/{family}/release", "").status() == 200
+  departure = "/rooms/{first}/departure"
+  expect desk.put(departure, departure_form(Clock.now() + 1h, family)).status() == 200
+  expect desk.delete(departure).status() == 200
 
   _ = book(desk, 5h, `[["king"]]`, "[\"{first + 2}\"]")
   two_kinds: List<List<Text>> = [["king", "view"], ["twin", "crib"]]

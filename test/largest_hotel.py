@@ -26,7 +26,7 @@ def start():
     return server
 
 
-def call(token, method, path, body=None):
+def call(token, method, path, body=None, refusal=None):
     if getattr(local, "connection", None) is None:
         local.connection = http.client.HTTPConnection("127.0.0.1", int(os.environ["PORT"]), timeout=60)
     headers = {"content-type": "application/json"}
@@ -35,13 +35,13 @@ def call(token, method, path, body=None):
     local.connection.request(method, path, None if body is None else json.dumps(body), headers)
     reply = local.connection.getresponse()
     text = reply.read()
-    assert reply.status < 300, (method, path, reply.status, text)
+    assert reply.status == refusal if refusal else reply.status < 300, (method, path, reply.status, text)
     return json.loads(text) if text else None
 
 
-def timed(token, method, path, body=None):
+def timed(token, method, path, body=None, refusal=None):
     began = time.monotonic()
-    reply = call(token, method, path, body)
+    reply = call(token, method, path, body, refusal)
     print(f"{method} {path}: {time.monotonic() - began:.2f} s", flush=True)
     return reply
 
@@ -112,6 +112,19 @@ try:
     assert len(set(given)) == ATTENDANTS
     call(crew[0], "POST", f"/rooms/{given[0]}/cleaned")
     assert len(timed(boss, "GET", "/inspections")["rooms"]) == 1
+
+    timed(crew[1], "POST", f"/rooms/{given[1]}/hand-back")
+    assert timed(crew[1], "POST", "/next-room")["room"]["number"] not in given
+
+    call(boss, "POST", f"/rooms/{given[0]}/pass")
+    waiting = timed(boss, "GET", "/arrivals")["waiting"]
+    holder = next((it for it in waiting if given[0] in it["arrival"]["rooms"]), waiting[0])
+    party = holder["arrival"]["id"]
+    call(boss, "PATCH", f"/arrivals/{party}", {"needs": [[]], "rooms": [given[0]]})
+    call(boss, "POST", f"/arrivals/{party}/release")
+    departure = f"/rooms/{given[0]}/departure"
+    assert timed(boss, "PUT", departure, {}, refusal=409)["arrival"] == party
+    timed(boss, "PUT", departure, {"arrival": party})
 
     saved = [call(boss, "GET", path) for path in ["/rooms", "/shifts"]]
     server.kill()
