@@ -80,7 +80,7 @@ The proofs take the store's library on trust. They start from an empty hotel, so
 
 **Proved of the function that makes each decision.** That a route calls it with what was sent, and replies with its answer, is only tested.
 - An attendant on shift gets a room whenever an open one fits their points, so a closed door isn't forgotten. If those that fit are all closed, they're told to ask again by the time that the first opens. They can always report on their own room.
-- An attendant is given a room that they handed back within the last hour only if they've done the same with every open room that fits their points. That the hour ends early when it should is only tested. The next two rules order the other rooms, or these ones if there are no others.
+- For an hour after an attendant hands a room back, while it's still queued for that reason, they're given it only if every open room that fits their points is one of those too. The next two rules order the other rooms, or those ones if there are no others. That a room which was never reported doesn't count is only tested.
 - Of the open rooms that fit an attendant's points, the lobby's go first, and those that nobody wants go last. Among the rest, none is left for one that could wait over 80 minutes longer. Working out who wants each room is only tested.
 - Between equally urgent rooms on one floor, an attendant who is busier than the crew gets the lightest, and others get the heaviest.
 - The departure of an occupied or queued room is accepted just when the room has no present party, or the departure names that party, or it names nobody and is for six hours or more after the release. One that's refused changes nothing. Which party the refusal names, and that parties are forgotten after a day, are only tested.
