@@ -1,36 +1,52 @@
 # Notes
 
 ## Open questions
-- Should removing a manager also end the first passwords that they chose? For now it ends only their own account. They can still sign in as anyone they added who hasn't changed theirs, or to a spare account that they made, so check GET /staff afterward.
-- Should a hand-back steer the queue to another room of the same kind? For now only the ready times allow for it. The search for swaps still counts that room as next in the queue, so a lone attendant may be sent to a kind that nobody wants while the lobby waits.
+- Should a do-not-disturb on a service also hold back the room's departure? For now it doesn't, since a service never changes the room's own status. The departure is tried at its posted time, which may be sooner than 30 minutes after the sign was seen.
+- If a departure is posted and called off again while a service is under way, should the service still be removed when it goes back to waiting? For now it waits, since the guest is staying and it hadn't been removed yet.
 
 ## Rules that must always hold
 1. No guest is given a room that hasn't passed inspection since it was last used.
 2. A party with connecting rooms gets all of them at once, or none.
 3. A swap never takes away a feature that a guest was promised, connecting doors included.
-4. No attendant is assigned more cleaning points than their shift allows.
-5. No room is held for two parties, and no two attendants are sent to one room.
+4. No attendant is assigned more cleaning points than their shift allows, services included.
+5. No room is held for two parties, and no two attendants are sent to one room, for a service or a departure.
 6. Nobody is sent to a closed door before it's time to try it, and the room isn't forgotten afterward.
 7. No departure is accepted for a time earlier than six hours after the present party's release, unless it names that party.
 8. The hotel always has a manager, and one who has been removed can do nothing.
 9. An attendant on shift gets a room whenever an open one fits their points.
+10. A service never changes a room's own status, so it can't lead to a pass or a release.
+11. Nobody is sent to a service outside its window, or to one that was declined.
 
 ## Other rules
 Staff
 - One server is one hotel. A role is fixed when its account is made.
 - A manager chooses each person's first password, so can sign in as them until they change it. Anyone who forgets theirs is removed and added again, which for a manager takes another manager.
+- Removing a manager ends only their own account, and not the first passwords that they chose or the accounts that they made.
 - A write that's under way when its sender is removed saves nothing, and gets 401 or 403.
 - Only attendants clean, so nobody inspects their own work. Only the desk and managers see guests' names.
 
 Rooms
 - A new room counts as occupied until the desk posts a departure.
-- Only a departure puts a room in the queue, so the rooms of guests who stay on aren't cleaned through it. A room joins at its posted time, unconfirmed. An attendant who finds the guest still there marks it do not disturb.
+- A departure puts a room in the queue at its posted time, unconfirmed. An attendant who finds the guest still there marks it do not disturb.
 - Ready times count ten minutes for a point, and ten for an inspection.
 - A kind of room is a feature like any other. A party may be offered a room with more than it was promised, so give ordinary rooms a feature of their own if suites mustn't stand in for them.
 - Posting a departure again moves its time, and clears a do-not-disturb or a fault. It's refused while the room is being cleaned, is cleaned or has passed. Calling one off works at any step.
 - A party is still a room's present party after its departure is posted, so moving that departure is checked in the same way. If the desk deletes it, the party before it is the present one again, as long as that one is remembered.
 - A room marked do not disturb is offered again after 30 minutes, as often as it takes.
 - A returned room costs half its points, rounded up, and goes to any attendant. A passed room can be returned until it's released.
+
+Services
+- A service is cleaning an occupied room within a window. A room has one at most, and asking again replaces it. Its points are fixed when it's asked for: half the room's, rounded up, unless the desk gives them.
+- It's refused with `empty_window` unless `until` is after both `from` and now, then with `not_staying` unless the room is occupied or its departure is posted for `until` or later, and then with `still_cleaning` if the last one is under way.
+- Asking for every room skips those released in the last six hours to their present party, and those whose last service is under way or has an `until` still to come, whether it's waiting, done, declined or missed.
+- A service is given out from `from` and before `until`, and ranks like a room for a party due at `until`. Its attendant keeps it after `until`, and can still report it cleaned. It needs no inspection.
+- The rules for points, hand-backs, unreported rooms and do-not-disturb apply to it, and its room can't be deleted while it's under way. Only a do-not-disturb moves its `from`.
+- Handing back a service puts just that service last, and not the room's departure. Asking for it again ends the hour.
+- A waiting service is missed once `until` comes, or at once if its door won't open before then. A missed one can't be declined.
+- Its attendant can decline it, and so can the desk while it's waiting or under way. The attendant is freed, and gets the points back.
+- A departure before `until` removes a waiting service, and calling it off doesn't restore it. It also removes one that's handed back, marked do not disturb or never reported while that departure stands. One that's already done, declined or missed is shown until the room is given out for its departure, which costs the full points.
+- While a service is under way, its room's door is closed to everyone else. Its report is expected at its expected end, or in five minutes if that's later. That's its `expected_at`, and when its attendant counts as free.
+- Ready times and shortages allow for the time and points that services take.
 
 Shifts
 - An attendant has one shift at a time. The next can be added once it's over, and starts from no points. A change to a shift keeps its points, and can't allow fewer than are assigned.
@@ -43,6 +59,7 @@ The next room
 - Rooms for parties in the lobby come first, then those for other parties, and then the rest. A party that's overdue but not in the lobby counts as due now.
 - For an hour after an attendant hands a room back, it comes after every other open room that fits their points, even if the lobby wants it. Among the rooms that they've handed back, the usual order applies. Other attendants can be given it at once, and ready times allow for all this.
 - That hour ends early when the room is next given out, or its departure is posted again or called off. A room that goes back because it was never reported starts no such hour, though its `reason` is `handed_back` too.
+- The search for swaps doesn't allow for a hand-back, and still counts that room as next in the queue. So a lone attendant may be sent to a kind of room that nobody wants while the lobby waits.
 - A room's urgency is how soon it has to be started, so of two that are wanted at the same time, the heavier is more urgent.
 - A floor change has to gain 25 minutes of urgency, and 5 more for each further floor, up to an hour.
 - Between equally urgent rooms on one floor, an attendant who has used more of their allowance than the crew gets the lighter one, and others get the heavier. That's worth two minutes of urgency for each point, up to ten points.

@@ -57,7 +57,7 @@ Bodies are JSON, times are RFC 3339, and `?` marks an optional field. A manager 
 | Inspector | `GET /inspections` | Cleaned rooms, most wanted first |
 | | `POST /rooms/:number/pass`, `/return` | A return takes a `fault` for the attendant |
 
-Any manager can remove any other, the first one included, but removing yourself gets 409 `own_account`. The removed one's tokens and password stop working at once, and a restart with the same settings doesn't bring them back.
+Any manager can remove any other, the first one included, but removing yourself gets 409 `own_account`. The removed one's tokens and password stop working at once, and a restart with the same settings doesn't bring them back. **After you remove a manager, check the staff list** with `GET /staff`. They can still sign in to a spare account that they made, or as anyone they added who hasn't changed their first password, so remove the one and have the other changed.
 
 `needs` lists the features promised for each of a party's rooms. Several rooms have to connect, so `[["king"],["twin","crib"]]` is a king room with a door to a twin room that has a crib. Post rooms that needn't connect as separate arrivals. `ready_at` is left out if a party has no rooms, a room has no departure, or no shift will reach it.
 
