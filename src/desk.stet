@@ -1,5 +1,6 @@
-// The front desk's changes: arrivals, the rooms that are held for them, and departures.
-import ./room { Room }
+// The front desk's changes: arrivals, the rooms that are held for them, departures and services.
+import ./room { Points, Room }
+import ./service { Service, check_window }
 import ./arrival { Arrival, Held }
 import ./refusal { Refusal }
 import ./state { State }
@@ -62,7 +63,7 @@ const shortest_stay = 6h
 pub data WrongGuest { arrival: Text, name: Text }
 
 // `named` is the party that the desk says is leaving.
-pub fn post_departure(edit state: State, number: Text, at: Moment, named: Text?) {
+pub fn post_departure(edit state: State, number: Text, at: Moment, named: Text?, now: Moment) {
   // A room isn't queued while its party may still be in it, unless the desk names that party.
   claim every id: Text {
     if succeeds and is_present_party(old state, id, number) { lets_leave(old state, id, at, named) }
@@ -83,7 +84,7 @@ pub fn post_departure(edit state: State, number: Text, at: Moment, named: Text?)
   }
 
   var room = state.room(number)
-  room.post_departure(at)
+  room.post_departure(at, now)
   if last_release(state, number) is some((released_at, id)) {
     may_leave = if named is none { released_at + shortest_stay <= at } else { named == id }
     if not may_leave {
@@ -130,6 +131,22 @@ spec fn is_present_party(state: State, id: Text, number: Text) -> Bool {
 spec fn lets_leave(state: State, id: Text, at: Moment, named: Text?) -> Bool {
   named == id
     or (named is none and state.arrivals.row(id)?.released_at is some(time) and time + 6h <= at)
+}
+
+// This replaces the room's last service.
+pub fn ask_for_service(
+  edit state: State,
+  number: Str,
+  from: Moment,
+  until: Moment,
+  points: Points?,
+  now: Moment,
+) {
+  var room = state.room(number)
+  check_window(from, until, now)
+  if not room.has_guest_until(until) { fail Refusal.not_staying.error() }
+  room.service = Service { from, until, points: points else room.layout.points.ceil_div(2) }
+  state.rooms.put(number, room)
 }
 
 // One party's part in a swap. `from` is empty if it has no rooms yet.

@@ -2,6 +2,7 @@
 // attendant's shift in step.
 import ./room { Status }
 import ./refusal { Refusal }
+import ./service { Service }
 import ./shift { Job, Shift, Terms }
 import ./state { State }
 import ./valid
@@ -33,6 +34,7 @@ pub fn assign(edit state: State, attendant: Str, number: Str, now: Moment) {
     Job { room: number, points: room.points_to_clean(), started_at: now },
     room.layout.floor,
   )
+  room.service = none
   room.status = :cleaning(attendant)
   state.shifts.put(attendant, shift)
   state.rooms.put(number, room)
@@ -65,6 +67,15 @@ pub fn report(edit state: State, attendant: Str, number: Str, outcome: Report, n
     :handed_back => :queued(now, :handed_back_by(attendant))
     :abandoned => :queued(now, :handed_back)
   })
+}
+
+// The guest has told the desk that they don't want it.
+pub fn decline_service(edit state: State, number: Str, now: Moment) {
+  var room = state.room(number)
+  service = room.service else fail Refusal.no_service.error()
+  if not service.is_waiting(now) { fail Refusal.no_service.error() }
+  room.service = Service { ..service, stage: :declined }
+  state.rooms.put(number, room)
 }
 
 // Puts whatever room an attendant has back in the queue.

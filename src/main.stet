@@ -32,6 +32,7 @@ import ./routes/swaps
 import ./routes/arrivals
 import ./routes/inspections
 import ./routes/cleaning
+import ./routes/services
 import ./routes/shifts
 import ./access { Role }
 import ./routes/accounts
@@ -44,6 +45,7 @@ fn add_routes(edit router: http.Router<Text>) {
   rooms.add_routes(edit router)
   shifts.add_routes(edit router)
   cleaning.add_routes(edit router)
+  services.add_routes(edit router)
   inspections.add_routes(edit router)
   arrivals.add_routes(edit router)
   swaps.add_routes(edit router)

@@ -58,6 +58,25 @@ pub fn add_dirty_room(boss: TestClient, number: Int, features: [Text]) {
   expect boss.put("/rooms/{number}/departure", `{}`).status() == 200
 }
 
+// The window's ends are counted from now.
+pub fn service_form(from: Duration? = none, until: Duration = 4h, points: Int? = none) -> Text {
+  now = Clock.now()
+  var form = json.object().put("until", now + until)
+  if from is some(delay) { form = form.put("from", now + delay) }
+  if points is some(given) { form = form.put("points", given) }
+  form.finish()
+}
+
+pub fn ask_for_service(
+  desk: TestClient,
+  number: Int,
+  from: Duration? = none,
+  until: Duration = 4h,
+  points: Int? = none,
+) -> Reply {
+  desk.put("/rooms/{number}/service", service_form(from, until, points))
+}
+
 pub fn Hired.ask(self) -> Reply { @client.post("/next-room", "") }
 
 pub fn Hired.next_room(self) -> Text { @ask().text_at("room.number") }
@@ -127,6 +146,10 @@ fn set_up_team(name: Str) -> Customer {
   expect desk.put(departure, departure_form(Clock.now() + 1h, family)).status() == 200
   expect desk.delete(departure).status() == 200
 
+  expect ask_for_service(desk, first, from: 0s, points: 1).status() == 200
+  expect desk.delete("/rooms/{first}/service").status() == 200
+  expect ask_for_service(desk, first).status() == 200
+
   _ = book(desk, 5h, `[["king"]]`, "[\"{first + 2}\"]")
   two_kinds: List<List<Text>> = [["king", "view"], ["twin", "crib"]]
   expected = json.object()
@@ -157,7 +180,7 @@ fn set_up_team(name: Str) -> Customer {
       (desk, "/inspections"),
       (desk, "/next-room"),
       (desk, "POST PATCH /shifts/*"),
-      (desk, "POST PUT DELETE /rooms/* except /rooms/:number/departure"),
+      (desk, "POST PUT DELETE /rooms/* except /rooms/:number/departure /rooms/:number/service"),
       (inspector, "/* except {for_all_staff} /inspections /rooms/*"),
       (inspector, "POST /shifts"),
       (inspector, "POST PUT DELETE /rooms/* except /rooms/:number/pass /rooms/:number/return"),
@@ -214,9 +237,15 @@ test "attendants and inspectors learn nothing of a guest's name" with scenarios 
       expect ann.client.post("/rooms/{number}/cleaned", "").status() == 409
     }
 
-    for outsider in [ann.client, ivy] { expect outsider.post("{path}/release", "").status() == 403 }
+    for outsider in [ann.client, ivy] {
+      expect outsider.post("{path}/release", "").status() == 403
+      expect ask_for_service(outsider, 101).status() == 403
+      expect outsider.delete("/rooms/101/service").status() == 403
+    }
 
     expect anonymous().post("{path}/release", "").status() == 401
+    expect ask_for_service(anonymous(), 101).status() == 401
+    expect anonymous().delete("/rooms/101/service").status() == 401
     for report in ["hand-back", "do-not-disturb"] {
       expect ann.client.post("/rooms/{ann.next_room()}/{report}", "").status() == 200
     }

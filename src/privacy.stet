@@ -21,13 +21,18 @@ fn renamed(state: State, id: Str, name: PartyName) -> State {
 }
 
 // Each of their replies that shows a room is made of these views.
-pub fn rooms_hide_names(state: State, id: Str, name: PartyName, number: Str) -> ProofOnly<Bool>
-    fails nothing {
+pub fn rooms_hide_names(
+  state: State,
+  id: Str,
+  name: PartyName,
+  number: Str,
+  now: Moment,
+) -> ProofOnly<Bool> fails nothing {
   claim result
 
   other = renamed(state, id, name)
-  first = outcome(() => rooms.view_of(state, number))
-  second = outcome(() => rooms.view_of(other, number))
+  first = outcome(() => rooms.view_of(state, number, now))
+  second = outcome(() => rooms.view_of(other, number, now))
   proof_only(identical(first, second))
 }
 
@@ -56,5 +61,5 @@ fn reported(
 ) -> RoomView {
   // allow(lost-edit): only the reply matters here.
   housekeeping.report(edit state, attendant, number, report, now)
-  rooms.view_of(state, number)
+  rooms.view_of(state, number, now)
 }

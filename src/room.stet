@@ -1,5 +1,6 @@
 // A room, and the steps that take it from one guest to the next.
 import ./refusal { Refusal }
+import ./service { Service }
 
 // Room numbers and features are compared by their spelling, so each has only one: "12a" and never
 // "12A".
@@ -42,8 +43,9 @@ pub type Fault = Text where 1 <= it.size <= 1_000
 pub data Room {
   layout: Layout,
   status: Status = :occupied,
-  fault: Fault? = none,  // why an inspector returned it
-}
+  fault: Fault? = none,      // why an inspector returned it
+  service: Service? = none,  // the last that was asked for
+} where service is none or status is :occupied | :queued(_, :departure)
 
 // Putting a returned room right is half the work of cleaning it.
 pub fn Room.points_to_clean(self) -> Points {
@@ -56,14 +58,21 @@ pub fn Room.points_to_clean(self) -> Points {
   if @fault is none { @layout.points } else { @layout.points.ceil_div(2) }
 }
 
+pub fn Room.has_guest_until(self, time: Moment) -> Bool {
+  @status is :occupied or (@status is :queued(leaves_at, :departure) and time <= leaves_at)
+}
+
 // Posting a departure again moves its time, as for a late checkout.
-pub fn Room.post_departure(edit self, at: Moment) {
+pub fn Room.post_departure(edit self, at: Moment, now: Moment) {
   if @status is not :occupied and @status is not :queued(_, _) {
     fail Refusal.already_vacated.error()
   }
 
   @status = :queued(at, :departure)
   @fault = none
+  if @service is some(service) and service.is_waiting(now) and at < service.until {
+    @service = none
+  }
 }
 
 pub fn Room.pass(edit self) {

@@ -28,7 +28,7 @@ fn next_room(attendant: Attendant, request: Request) -> Response {
 
   database.write(request, attendant.by, (state, tx) => {
     reply = match dispatch.next_room(edit state, tx.user_id, wanted, tx.now) {
-      :clean(number) => NextRoom { answer: "clean", room: rooms.view_of(state, number) }
+      :clean(number) => NextRoom { answer: "clean", room: rooms.view_of(state, number, tx.now) }
       :doors_closed(until) => NextRoom { answer: "doors_closed", ask_again_at: until }
       :out_of_points => NextRoom { answer: "out_of_points" }
       :nothing_to_clean => NextRoom { answer: "nothing_to_clean" }
@@ -53,6 +53,6 @@ fn hand_back(attendant: Attendant, request: Request, number: RoomNumber) -> Resp
 fn report(attendant: Attendant, request: Request, number: Str, outcome: Report) -> Response {
   database.write(request, attendant.by, (state, tx) => {
     housekeeping.report(edit state, tx.user_id, number, outcome, tx.now)
-    rooms.room_reply(state, number)
+    rooms.room_reply(state, number, tx.now)
   })
 }

@@ -21,16 +21,16 @@ fn list_cleaned(_: Inspector, request: Request) -> RoomList {
     wanted = Demands(matching.place(state, now), now)
     cleaned = state.rooms.all().keys().filter(number => state.room(number).status is :cleaned(_))
     in_turn = cleaned.sorted_by(number => wanted.turn_of(number))
-    RoomList { rooms: in_turn.map(number => rooms.view_of(state, number)) }
+    RoomList { rooms: in_turn.map(number => rooms.view_of(state, number, now)) }
   })
 }
 
 fn pass(inspector: Inspector, request: Request, number: RoomNumber) -> Response {
-  database.write(request, inspector.by, (state, _) => {
+  database.write(request, inspector.by, (state, tx) => {
     var room = state.room(number)
     room.pass()
     state.rooms.put(number, room)
-    rooms.room_reply(state, number)
+    rooms.room_reply(state, number, tx.now)
   })
 }
 
@@ -41,6 +41,6 @@ fn send_back(inspector: Inspector, request: Request, number: RoomNumber, form: R
     var room = state.room(number)
     room.send_back(form.fault, tx.now)
     state.rooms.put(number, room)
-    rooms.room_reply(state, number)
+    rooms.room_reply(state, number, tx.now)
   })
 }

@@ -8,6 +8,7 @@ import /src/building
 import /src/desk { WrongGuest }
 import /src/refusal { Refusal }
 import /src/room { Features, Floor, Layout, Points, Reason, RoomNumber }
+import /src/service { Service }
 import /src/state { database, State }
 
 pub fn add_routes(edit router: http.Router<Text>) {
@@ -33,9 +34,22 @@ pub data RoomView is Json {
   reason: Reason? = none,
   from: Moment? = none,
   attendant: Text? = none,
+  service: ServiceView?,
 }
 
-pub fn view_of(state: State, number: Str) -> RoomView {
+pub data ServiceView is Json { status: Text, from: Moment, until: Moment, points: Int }
+
+fn view_of_service(service: Service, now: Moment) -> ServiceView {
+  Service { from, until, points, stage } = service
+  status = match stage {
+    :waiting => if service.is_waiting(now) { "waiting" } else { "missed" }
+    :declined => "declined"
+  }
+
+  ServiceView { status, from, until, points }
+}
+
+pub fn view_of(state: State, number: Str, now: Moment) -> RoomView {
   room = state.room(number)
   Layout { floor, points, features } = room.layout
   connects_to = building.neighbors(state, number)
@@ -47,6 +61,7 @@ pub fn view_of(state: State, number: Str) -> RoomView {
     connects_to,
     status: "occupied",
     fault: room.fault,
+    service: room.service.map(service => view_of_service(service, now)),
   }
 
   match room.status {
@@ -64,29 +79,31 @@ pub fn view_of(state: State, number: Str) -> RoomView {
   }
 }
 
-pub fn room_reply(state: State, number: Str) -> Response {
-  http.json_of(200, view_of(state, number))
+pub fn room_reply(state: State, number: Str, now: Moment) -> Response {
+  http.json_of(200, view_of(state, number, now))
 }
 
 pub data RoomList is Json { rooms: List<RoomView> }
 
 fn list_rooms(_: AnyStaff, request: Request) -> RoomList {
+  now = Clock.now()
   database.read(request, state => {
-    RoomList { rooms: state.rooms.all().keys().map(number => view_of(state, number)) }
+    RoomList { rooms: state.rooms.all().keys().map(number => view_of(state, number, now)) }
   })
 }
 
 fn show_room(_: AnyStaff, request: Request, number: RoomNumber) -> RoomView {
-  database.read(request, state => view_of(state, number))
+  now = Clock.now()
+  database.read(request, state => view_of(state, number, now))
 }
 
 data LayoutForm is Json { floor: Floor, points: Points, features: Features }
 
 fn put_room(caller: Manager, request: Request, number: RoomNumber, form: LayoutForm) -> Response {
   LayoutForm { floor, points, features } = form
-  database.write(request, caller, (state, _) => {
+  database.write(request, caller, (state, tx) => {
     building.set_layout(edit state, number, Layout { floor, points, features })
-    room_reply(state, number)
+    room_reply(state, number, tx.now)
   })
 }
 
@@ -98,9 +115,9 @@ fn remove_room(caller: Manager, request: Request, number: RoomNumber) -> Respons
 }
 
 fn add_door(caller: Manager, request: Request, number: RoomNumber, other: RoomNumber) -> Response {
-  database.write(request, caller, (state, _) => {
+  database.write(request, caller, (state, tx) => {
     building.connect(edit state, number, other)
-    room_reply(state, number)
+    room_reply(state, number, tx.now)
   })
 }
 
@@ -110,9 +127,9 @@ fn remove_door(
   number: RoomNumber,
   other: RoomNumber,
 ) -> Response {
-  database.write(request, caller, (state, _) => {
+  database.write(request, caller, (state, tx) => {
     building.disconnect(edit state, number, other)
-    room_reply(state, number)
+    room_reply(state, number, tx.now)
   })
 }
 
@@ -126,11 +143,12 @@ fn post_departure(caller: Desk, request: Request, number: RoomNumber, form: Depa
       number,
       form.at else tx.now,
       form.arrival,
+      tx.now,
     ) catch WrongGuest(present) {
       return wrong_guest(present)
     }
 
-    room_reply(state, number)
+    room_reply(state, number, tx.now)
   })
 }
 
@@ -145,8 +163,8 @@ fn wrong_guest(present: WrongGuest) -> Response {
 }
 
 fn cancel_departure(caller: Desk, request: Request, number: RoomNumber) -> Response {
-  database.write(request, caller.by, (state, _) => {
+  database.write(request, caller.by, (state, tx) => {
     housekeeping.cancel_departure(edit state, number)
-    room_reply(state, number)
+    room_reply(state, number, tx.now)
   })
 }
