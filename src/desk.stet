@@ -149,6 +149,26 @@ pub fn ask_for_service(
   state.rooms.put(number, room)
 }
 
+// A room that was released any more recently is still fresh.
+const fresh_for = 6h
+
+// Asks for a service of each room that's due one, and returns their numbers in order.
+pub fn ask_for_services(edit state: State, from: Moment, until: Moment, now: Moment) -> List<Text> {
+  check_window(from, until, now)
+  numbers = state.rooms.all().keys().filter(number => is_due_a_service(state, number, until, now))
+  for number in numbers { ask_for_service(edit state, number, from, until, none, now) }
+  numbers
+}
+
+fn is_due_a_service(state: State, number: Text, until: Moment, now: Moment) -> Bool {
+  room = state.room(number)
+  if not room.has_guest_until(until) { return false }
+  if room.service is some(last) and now < last.until { return false }
+
+  (released_at, _) = last_release(state, number) else return true
+  released_at + fresh_for <= now
+}
+
 // One party's part in a swap. `from` is empty if it has no rooms yet.
 pub data Move { arrival: Text, from: Held, to: Held }
 

@@ -149,6 +149,7 @@ fn set_up_team(name: Str) -> Customer {
   expect ask_for_service(desk, first, from: 0s, points: 1).status() == 200
   expect desk.delete("/rooms/{first}/service").status() == 200
   expect ask_for_service(desk, first).status() == 200
+  expect desk.post("/services", service_form(from: 0s)).status() == 200
 
   _ = book(desk, 5h, `[["king"]]`, "[\"{first + 2}\"]")
   two_kinds: List<List<Text>> = [["king", "view"], ["twin", "crib"]]
@@ -239,11 +240,13 @@ test "attendants and inspectors learn nothing of a guest's name" with scenarios 
 
     for outsider in [ann.client, ivy] {
       expect outsider.post("{path}/release", "").status() == 403
+      expect outsider.post("/services", service_form()).status() == 403
       expect ask_for_service(outsider, 101).status() == 403
       expect outsider.delete("/rooms/101/service").status() == 403
     }
 
     expect anonymous().post("{path}/release", "").status() == 401
+    expect anonymous().post("/services", service_form()).status() == 401
     expect ask_for_service(anonymous(), 101).status() == 401
     expect anonymous().delete("/rooms/101/service").status() == 401
     for report in ["hand-back", "do-not-disturb"] {

@@ -10,8 +10,19 @@ import /src/state { database }
 import ./rooms
 
 pub fn add_routes(edit router: http.Router<Text>) {
+  router.write("POST /services", ask_for_all)
   router.write("PUT /rooms/:number/service", ask_for_one)
   router.write("DELETE /rooms/:number/service", decline)
+}
+
+data WindowForm is Json { from: Moment?, until: Moment }
+data Asked is Json { rooms: List<Text> }
+
+fn ask_for_all(caller: Desk, request: Request, form: WindowForm) -> Response {
+  database.write(request, caller.by, (state, tx) => {
+    numbers = desk.ask_for_services(edit state, form.from else tx.now, form.until, tx.now)
+    http.json_of(200, Asked { rooms: numbers })
+  })
 }
 
 data ServiceForm is Json { from: Moment?, until: Moment, points: Points? }

@@ -1,6 +1,9 @@
 import json
 import server/scenarios { Reply, TestClient, wait }
-import /src/main { add_room, ask_for_service, departure_form, hire, put_on_shift, with_hotel }
+import /src/main {
+  add_room, ask_for_service, book, departure_form, hire, make_next_ready, put_on_shift,
+  service_form, with_hotel,
+}
 
 with scenarios
 
@@ -100,5 +103,55 @@ test "one that's declined or missed is shown until the room is given out for its
     expect put_on_shift(boss, "ann", 48).next_room() == "101"
     expect service_of(boss, 101) is none
     expect boss.get("/shifts").int_at("shifts.0.points_assigned") == 3
+  })
+}
+
+// Returns the rooms, as JSON.
+fn ask_for_each(desk: TestClient) -> Text {
+  desk.post("/services", service_form()).json_at("rooms")
+}
+
+test "the desk asks for every room that qualifies, and for others one at a time" {
+  with_rooms(6, boss => {
+    ann = put_on_shift(boss, "ann", 48)
+    for number in 104..=105 {
+      depart(boss, number)
+      expect make_next_ready(boss, ann) == "{number}"
+    }
+
+    expect boss.post("/arrivals/{book(boss, 0s, `[[]]`, `["105"]`)}/release", "").status() == 200
+    depart(boss, 102, 24h)
+    depart(boss, 103, 1h)
+    expect ask_for_service(boss, 106).status() == 200
+    expect boss.delete("/rooms/106/service").status() == 200
+
+    expect ask_for_each(boss) == `["101","102"]`
+    expect boss.get("/rooms/102").int_at("service.points") == 2
+    expect service_of(boss, 106) == "declined"
+    expect ask_for_each(boss) == `[]`
+    for number in 103..=104 {
+      expect_refusal(ask_for_service(boss, number), 409, "not_staying")
+    }
+
+    for number in 105..=106 { expect ask_for_service(boss, number).status() == 200 }
+
+    expect_refusal(boss.post("/services", service_form(until: -1m)), 400, "empty_window")
+    expect_refusal(ask_for_service(boss, 101, until: -1m), 400, "empty_window")
+    expect ann.client.post("/services", service_form()).status() == 403
+    expect ask_for_service(ann.client, 101).status() == 403
+  })
+}
+
+test "a room qualifies again once its last window is over, or six hours after its release" {
+  with_rooms(2, boss => {
+    depart(boss, 102)
+    expect make_next_ready(boss, put_on_shift(boss, "ann", 48)) == "102"
+    expect boss.post("/arrivals/{book(boss, 0s, `[[]]`, `["102"]`)}/release", "").status() == 200
+    expect ask_for_each(boss) == `["101"]`
+
+    for (pause, due) in [(239m, `[]`), (1m, `["101"]`), (119m, `[]`), (1m, `["102"]`)] {
+      wait(pause)
+      expect ask_for_each(boss) == due
+    }
   })
 }
