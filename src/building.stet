@@ -19,7 +19,7 @@ pub fn set_layout(edit state: State, number: Str, layout: Layout) {
 pub fn remove_room(edit state: State, number: Str) {
   claim if succeeds and valid.holds_keep_promises(old state) { valid.holds_keep_promises(state) }
 
-  if state.room(number).status is :cleaning(_) { fail Refusal.still_cleaning.error() }
+  if state.room(number).attendant() is not none { fail Refusal.still_cleaning.error() }
   for other in neighbors(state, number) { disconnect(edit state, number, other) }
   state.rooms.remove(number)
   check_holder(state, number)

@@ -145,6 +145,7 @@ pub fn ask_for_service(
   var room = state.room(number)
   check_window(from, until, now)
   if not room.has_guest_until(until) { fail Refusal.not_staying.error() }
+  if room.is_being_serviced() { fail Refusal.still_cleaning.error() }
   room.service = Service { from, until, points: points else room.layout.points.ceil_div(2) }
   state.rooms.put(number, room)
 }
@@ -162,7 +163,7 @@ pub fn ask_for_services(edit state: State, from: Moment, until: Moment, now: Mom
 
 fn is_due_a_service(state: State, number: Text, until: Moment, now: Moment) -> Bool {
   room = state.room(number)
-  if not room.has_guest_until(until) { return false }
+  if not room.has_guest_until(until) or room.is_being_serviced() { return false }
   if room.service is some(last) and now < last.until { return false }
 
   (released_at, _) = last_release(state, number) else return true

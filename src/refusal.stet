@@ -21,6 +21,7 @@ pub table Refusal   | status: u16 | message: error.Sentence {
   not_cleaned       | 409         | "That room isn't waiting for an inspection."
   empty_window      | 400         | "A service's window has to end after it starts, and after now."
   not_staying       | 409         | "That room has no guest who is staying until then."
+  not_a_service     | 409         | "Only a service can be declined, and that's a departure."
   no_service        | 409         | "That room has no service that's waiting or under way."
   no_such_arrival   | 404         | "There's no such arrival."
   promise_broken    | 409         | "Those rooms don't have all that the party was promised."

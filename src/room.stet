@@ -58,6 +58,15 @@ pub fn Room.points_to_clean(self) -> Points {
   if @fault is none { @layout.points } else { @layout.points.ceil_div(2) }
 }
 
+pub fn Room.is_being_serviced(self) -> Bool { @service?.stage is some(:under_way(_)) }
+
+// Whoever has been sent here, for its departure or for a service.
+pub fn Room.attendant(self) -> Text? {
+  if @status is :cleaning(attendant) { return attendant }
+  some(:under_way(attendant)) = @service?.stage else return none
+  attendant
+}
+
 pub fn Room.has_guest_until(self, time: Moment) -> Bool {
   @status is :occupied or (@status is :queued(leaves_at, :departure) and time <= leaves_at)
 }

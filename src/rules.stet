@@ -81,6 +81,7 @@ pub fn new_holds_keep_promises(before: State, after: State) -> Bool {
 
 // What a room costs, as NOTES.md has it. This mustn't call `Room.points_to_clean`, which it checks.
 fn is_price_of(points: Points, room: Room) -> Bool {
+  if room.service is some(service) { return points == service.points }
   if room.fault is none { return points == room.layout.points }
   2 * points == room.layout.points or 2 * points == room.layout.points + 1
 }
@@ -103,8 +104,8 @@ pub fn faults_follow_returns(before: State, after: State) -> Bool {
 pub fn assignments_are_charged(before: State, after: State, now: Moment) -> Bool {
   after.rooms.all_changes(before.rooms, (number, was, is_now) => {
     room = is_now else return true
-    :cleaning(attendant) = room.status else return true
-    if was?.status == room.status { return true }
+    attendant = room.attendant() else return true
+    if attendant_in(was) == attendant { return true }
 
     old_shift = before.shifts.get(attendant) else return false
     shift = after.shifts.get(attendant) else return false
@@ -121,12 +122,12 @@ pub fn assignments_are_charged(before: State, after: State, now: Moment) -> Bool
 // A job's points are kept if its room is cleaned, and given back only if it isn't.
 pub fn cleaned_rooms_stay_counted(before: State, after: State) -> Bool {
   after.rooms.all_changes(before.rooms, (_, was, is_now) => {
-    some(:cleaning(attendant)) = was?.status else return true
-    if is_now?.status == was?.status { return true }
+    attendant = attendant_in(was) else return true
+    if attendant_in(is_now) == attendant { return true }
 
     old_shift = before.shifts.get(attendant) else return false
     job = old_shift.job else return false
-    is_cleaned = is_now?.status is some(:cleaned(_))
+    is_cleaned = is_now?.status is some(:cleaned(_)) or is_now?.service?.stage is some(:done)
     shift = after.shifts.get(attendant) else return not is_cleaned
     shift.points_done == old_shift.points_done + if is_cleaned { job.points } else { 0 }
   })
@@ -160,7 +161,7 @@ pub fn jobs_follow_rooms(before: State, after: State) -> Bool {
 }
 
 fn agrees_with_cleaner(state: State, number: Str, room: Room?) -> Bool {
-  some(:cleaning(attendant)) = room?.status else return true
+  attendant = attendant_in(room) else return true
   agree(state, attendant, number)
 }
 
@@ -172,8 +173,10 @@ fn agrees_with_job(state: State, attendant: Str, shift: Shift?) -> Bool {
 // Whether a shift and a room give the same answer on whether this attendant has this room.
 fn agree(state: State, attendant: Str, number: Str) -> Bool {
   (state.shifts.get(attendant)?.job?.room == number)
-    == (state.rooms.get(number)?.status == :cleaning(attendant))
+    == (attendant_in(state.rooms.get(number)) == attendant)
 }
+
+fn attendant_in(room: Room?) -> Text? { (try room).attendant() }
 
 // This isn't a `where` on Terms, since earlier releases could save a shift that breaks it.
 pub fn shifts_end_after_they_start(before: State, after: State) -> Bool {

@@ -2,11 +2,15 @@
 import ./refusal { Refusal }
 import ./room { Points }
 
+pub data HandBack { attendant: Text, at: Moment }
+
 pub type Stage =
-  | waiting  // It counts as missed if there's no time left to start it.
+  | waiting(HandBack?)  // It counts as missed if there's no time left to start it.
+  | under_way(attendant: Text)
+  | done
   | declined
 
-pub data Service { from: Moment, until: Moment, points: Points, stage: Stage = :waiting }
+pub data Service { from: Moment, until: Moment, points: Points, stage: Stage = :waiting(none) }
 
 pub fn check_window(from: Moment, until: Moment, now: Moment) {
   if until <= max(from, now) { fail Refusal.empty_window.error() }
@@ -14,5 +18,9 @@ pub fn check_window(from: Moment, until: Moment, now: Moment) {
 
 // Whether it can still be given out, now or later.
 pub fn Service.is_waiting(self, now: Moment) -> Bool {
-  @stage is :waiting and max(@from, now) < @until
+  @stage is :waiting(_) and max(@from, now) < @until
+}
+
+pub fn Service.is_open(self, now: Moment) -> Bool {
+  @stage is :waiting(_) and @from <= now < @until
 }

@@ -2,6 +2,7 @@ import random
 import ./housekeeping { Report }
 import ./shift { Job, Terms }
 import ./building
+import ./service { Service }
 import ./arrival { Held, Needs }
 import ./room { Layout, Points, Reason, Status }
 
@@ -406,4 +407,68 @@ test "rooms, arrivals and shifts have quotas" {
   )
   expect (over == 0)
     == is_allowed(hotel => for i in 1..1_000 + over { hotel.shifts.put("{i}", Shift(day_shift)) })
+}
+
+// The guest in 106 is staying, and wants a service of 2 points in the next four hours.
+const four_hours = Service { from: noon, until: noon + 4h, points: 2 }
+
+fn State.force_service(edit self, service: Service?) {
+  @rooms.put("106", Room { ..@room("106"), service })
+}
+
+fn hotel_with(service: Service?) -> State {
+  var hotel = busy_hotel()
+  put_room(edit hotel, 106, [], :occupied)
+  hotel.force_service(service)
+  housekeeping.add_shift(edit hotel, "bo", day_shift, noon)
+  hotel
+}
+
+fn hotel_serviced_by(attendant: Str) -> State {
+  var hotel = hotel_with(four_hours)
+  housekeeping.assign_service(edit hotel, attendant, "106", noon)
+  hotel
+}
+
+// Sends Ann to 106's service, whatever its stage and window.
+fn State.force_service_job(edit self, points: Points) {
+  @change_shift("ann", shift => shift.assign(Job { room: "106", points, started_at: noon }, 1))
+  @force_service(@room("106").service
+    .map(service => Service { ..service, stage: :under_way("ann") }))
+}
+
+test "a service is charged its own points" {
+  (before, broken) = (hotel_with(four_hours), "an assigned room counts toward the shift")
+  points = each(1, 2, 3)
+  expect rule_broken(before, hotel => hotel.force_service_job(points))
+    == if points == 2 { none } else { broken }
+  expect rule_broken(before, hotel => hotel.force_service(Service {
+    ..four_hours,
+    stage: :under_way("ann"),
+  })) == broken
+}
+
+test "a service's points are kept if it's done, and only then" {
+  (is_done, is_kept) = (each(false, true), each(false, true))
+  broken = rule_broken(hotel_serviced_by("ann"), hotel => {
+    hotel.force_service(Service { ..four_hours, stage: if is_done { :done } else { :declined } })
+    hotel.change_shift("ann", shift => if is_kept { shift.finish_job() } else { shift.drop_job() })
+  })
+
+  expect broken == if is_done == is_kept { none } else { "a cleaned room's points stay counted" }
+}
+
+test "a service and its attendant's job begin and end together" {
+  (before, broken) =
+    (hotel_serviced_by("ann"), "a room that's being cleaned is one attendant's job")
+  job = Job { room: "106", points: 2, started_at: noon }
+  report = each(Report.all)
+  expect rule_broken(before, hotel => housekeeping.report(edit hotel, "ann", "106", report, noon))
+    is none
+  expect rule_broken(before, hotel => hotel.change_shift("bo", shift => shift.assign(job, 1)))
+    == broken
+  expect rule_broken(before, hotel => hotel.change_shift("ann", shift => shift.drop_job()))
+    == broken
+  expect rule_broken(before, hotel => hotel.force_service(four_hours)) == broken
+  expect rule_broken(before, hotel => hotel.rooms.remove("106")) == broken
 }

@@ -9,16 +9,23 @@ pub spec fn is_valid(state: State) -> Bool {
 
 pub proof fn a_new_hotel_is_valid() { claim is_valid(State {}) }
 
-// A room is being cleaned by an attendant just when it's that attendant's job.
+// A room is being cleaned or serviced by an attendant just when it's that attendant's job.
 pub spec fn jobs_match_rooms(state: State) -> Bool {
   every number: Text {
     if state.rooms.row(number)?.status is some(:cleaning(attendant)) {
       state.shifts.row(attendant)?.job?.room == number
     }
   }
+    and every number: Text {
+      if state.rooms.row(number)?.service?.stage is some(:under_way(attendant)) {
+        state.shifts.row(attendant)?.job?.room == number
+      }
+    }
     and every attendant: Text {
       if state.shifts.row(attendant)?.job is some(job) {
-        state.rooms.row(job.room)?.status is some(:cleaning(cleaner)) and cleaner == attendant
+        (state.rooms.row(job.room)?.status is some(:cleaning(cleaner)) and cleaner == attendant)
+          or (state.rooms.row(job.room)?.service?.stage is some(:under_way(who))
+            and who == attendant)
       }
     }
 }

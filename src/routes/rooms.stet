@@ -37,16 +37,30 @@ pub data RoomView is Json {
   service: ServiceView?,
 }
 
-pub data ServiceView is Json { status: Text, from: Moment, until: Moment, points: Int }
+pub data ServiceView is Json {
+  status: Text,
+  from: Moment,
+  until: Moment,
+  points: Int,
+  attendant: Text?,
+}
 
 fn view_of_service(service: Service, now: Moment) -> ServiceView {
   Service { from, until, points, stage } = service
   status = match stage {
-    :waiting => if service.is_waiting(now) { "waiting" } else { "missed" }
+    :waiting(_) => if service.is_waiting(now) { "waiting" } else { "missed" }
+    :under_way(_) => "under_way"
+    :done => "done"
     :declined => "declined"
   }
 
-  ServiceView { status, from, until, points }
+  ServiceView {
+    status,
+    from,
+    until,
+    points,
+    attendant: if stage is :under_way(who) { who } else { none },
+  }
 }
 
 pub fn view_of(state: State, number: Str, now: Moment) -> RoomView {
