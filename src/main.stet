@@ -10,6 +10,10 @@
 // - A shift ends before it starts. rules.stet.
 // - A room is held for two parties, or two attendants have one room. valid.stet.
 // - An attendant is sent to a closed door too soon. rules.stet.
+// - A service changes its room's status, and so leads to a pass or a release. rules.stet.
+// - An attendant is sent to a service outside its window, or to one that was declined. rules.stet.
+// - An attendant is sent to strip a room while another is servicing it. Room's `where`, and
+//   rules.stet.
 // - A closed door is forgotten. rules.stet, and `dispatch.next_room`'s claims.
 // - A room is left for one that could wait much longer. `priority.choose`'s claims.
 // - An attendant can't get past a room that they handed back. `dispatch.next_room`'s claims.

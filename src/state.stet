@@ -142,6 +142,18 @@ pub State is saved_state.Stored {
     kept_own = tx.keeps_rule("only its attendant reports on a room", own)
     proved require kept_own
 
+    status_alone = rule.services_leave_status_alone(before, after)
+    kept_status_alone = tx.keeps_rule("a service never changes its room's status", status_alone)
+    proved require kept_status_alone
+
+    in_window = rule.services_move_in_order(before, after, tx.now)
+    kept_in_window = tx.keeps_rule("a service moves in order, and within its window", in_window)
+    proved require kept_in_window
+
+    own_service = rule.services_are_reported_by_their_attendants(before, after, tx.user_id)
+    kept_own_service = tx.keeps_rule("only its attendant reports on a service", own_service)
+    proved require kept_own_service
+
     inspected = rule.releases_are_whole_and_inspected(before, after)
     kept_inspected =
       tx.keeps_rule("a party's rooms are released together, once all have passed", inspected)
@@ -187,6 +199,10 @@ pub State is saved_state.Stored {
     by_desk =
       rule.no_departure_changes(before, after) or access.may_work_as(access.role_of(tx.role), :desk)
     tx.guard_rule("only the desk moves a departure or takes a room out of the queue", by_desk)
+
+    asked_by_desk = rule.no_desk_work_on_services(before, after, tx.user_id)
+      or access.may_work_as(access.role_of(tx.role), :desk)
+    tx.guard_rule("only the desk asks for a service, or declines another's", asked_by_desk)
 
     // Otherwise points could be had by raising an allowance, or by starting a shift again.
     by_manager = rule.no_terms_change(before, after) or tx.role == access.Role.manager.rank

@@ -2,7 +2,7 @@ import random
 import ./housekeeping { Report }
 import ./shift { Job, Terms }
 import ./building
-import ./service { Service }
+import ./service { HandBack, Service, Stage }
 import ./arrival { Held, Needs }
 import ./room { Layout, Points, Reason, Status }
 
@@ -471,4 +471,104 @@ test "a service and its attendant's job begin and end together" {
     == broken
   expect rule_broken(before, hotel => hotel.force_service(four_hours)) == broken
   expect rule_broken(before, hotel => hotel.rooms.remove("106")) == broken
+}
+
+const service_out_of_order = "a service moves in order, and within its window"
+
+test "nobody is sent to a service outside its window, or to one that's declined or done" {
+  (service, is_open) = each(
+    (four_hours, true),
+    (Service { ..four_hours, until: noon + 1ms }, true),
+    (Service { ..four_hours, from: noon + 1ms }, false),
+    (Service { ..four_hours, from: noon - 1h, until: noon }, false),
+    (Service { ..four_hours, stage: :declined }, false),
+    (Service { ..four_hours, stage: :done }, false),
+  )
+
+  expect rule_broken(hotel_with(service), hotel => hotel.force_service_job(2))
+    == if is_open { none } else { service_out_of_order }
+}
+
+test "a service doesn't move its room, and isn't given up for a departure while it's under way" {
+  broken = "a service never changes its room's status"
+  var before = hotel_serviced_by("ann")
+  before.force("106", :queued(noon, :departure))
+  (service, status) = each<(Service?, Status)>(
+    (some(Service { ..four_hours, stage: :done }), Status.occupied),
+    (none, Status.cleaning("ann")),
+  )
+
+  expect rule_broken(before, hotel => {
+    hotel.rooms.put("106", Room { ..hotel.room("106"), status, service })
+  }) == broken
+}
+
+test "a new service has time left and a guest who stays, and replaces none that's under way" {
+  var before = hotel_with(none)
+  before.force("106", :queued(noon + 4h, :departure))
+  expect rule_broken(before, hotel => hotel.force_service(four_hours)) is none
+
+  service = each(
+    Service { ..four_hours, until: noon + 4h + 1ms },
+    Service { ..four_hours, from: noon + 4h },
+    Service { ..four_hours, from: noon - 1h, until: noon },
+    Service { ..four_hours, stage: :done },
+  )
+
+  expect rule_broken(before, hotel => hotel.force_service(service)) == service_out_of_order
+  expect rule_broken(hotel_serviced_by("ann"), hotel => hotel.force_service(Service {
+    ..four_hours,
+    until: noon + 5h,
+  })) == service_out_of_order
+}
+
+test "a waiting service isn't done, or removed while its guest stays" {
+  service = each(none, some(Service { ..four_hours, stage: :done }))
+  expect rule_broken(hotel_with(four_hours), hotel => hotel.force_service(service))
+    == service_out_of_order
+}
+
+test "a service goes back to waiting as it was or for half an hour, if its guest still stays" {
+  (from, stage, is_step) = each(
+    (noon, Stage.waiting(none), true),
+    (noon + 30m, Stage.waiting(none), true),
+    (noon + 29m, Stage.waiting(none), false),
+    (noon, Stage.waiting(HandBack { attendant: "ann", at: noon }), true),
+    (noon, Stage.waiting(HandBack { attendant: "bo", at: noon }), false),
+    (noon, Stage.waiting(HandBack { attendant: "ann", at: noon - 1h }), false),
+  )
+
+  var before = hotel_serviced_by("ann")
+  stay = each(3h, 4h)
+  before.force("106", :queued(noon + stay, :departure))
+  broken = rule_broken(before, hotel => {
+    hotel.force_service(Service { ..four_hours, from, stage })
+    hotel.change_shift("ann", shift => shift.drop_job())
+  })
+
+  expect broken == if is_step and stay == 4h { none } else { service_out_of_order }
+}
+
+test "nobody else says that an attendant's service is done or handed back, or its door is closed" {
+  report = each(Report.cleaned, Report.do_not_disturb, Report.handed_back)
+  expect rule_broken(
+    hotel_serviced_by("bo"),
+    hotel => housekeeping.report(edit hotel, "bo", "106", report, noon),
+  ) == "only its attendant reports on a service"
+}
+
+test "only the desk asks for a service, or declines one that isn't their own" {
+  role = each(access.Role.all)
+  expected: Text? = if role is :desk | :manager {
+    none
+  } else {
+    "only the desk asks for a service, or declines another's"
+  }
+
+  expect rule_broken(hotel_with(none), hotel => hotel.force_service(four_hours), role) == expected
+
+  at = each(0..3)
+  before = [hotel_with(four_hours), hotel_serviced_by("bo"), hotel_serviced_by("ann")][at]
+  expect rule_broken(before, hotel => housekeeping.decline_service(edit hotel, "106", noon), role)
+    == if at == 2 { none } else { expected }
 }
