@@ -3,6 +3,7 @@
 import ./desk { Move }
 import ./plan/supply
 import ./state { State }
+import ./valid
 
 pub type Offers { pub readonly swaps: List<List<Move>>, withheld: Int }
 
@@ -51,7 +52,8 @@ spec fn could_pass_at(state: State, number: Str, now: Moment) -> Moment? {
   room = try state.rooms.row(number)
   match room.status {
     :occupied => none
-    :queued(opens_at, _) => max(opens_at, now) + 10m * room.points_to_clean() + 10m
+    :queued(from, _) =>
+      max(valid.door_opens_at(state, room, from, now), now) + 10m * room.points_to_clean() + 10m
     :cleaning(attendant) => {
       job = try state.shifts.row(attendant)?.job
       max(job.started_at + 10m * job.points, now) + 10m

@@ -1,6 +1,6 @@
 // What's true of the whole hotel between any two changes. `State.rules` proves that every change
 // keeps it true. Nothing here runs.
-import ./room { Features, RoomNumber }
+import ./room { Features, Room, RoomNumber }
 import ./state { State }
 
 pub spec fn is_valid(state: State) -> Bool {
@@ -36,6 +36,16 @@ pub proof fn no_two_attendants_have_one_room(state: State, one: Text, other: Tex
   claim if state.shifts.row(one)?.job is some(job) {
     state.shifts.row(other)?.job?.room != job.room
   }
+}
+
+// When to try a room that's queued from `from`. If it's being serviced, that waits for the
+// service's expected end, and for five minutes at least. This mustn't call `supply.door_opens_at`,
+// which it checks.
+pub spec fn door_opens_at(state: State, room: Room, from: Moment, now: Moment) -> Moment {
+  some(:under_way(attendant)) = room.service?.stage else return from
+  soonest = max(from, now + 5m)
+  job = state.shifts.row(attendant)?.job else return soonest
+  max(job.started_at + 10m * job.points, soonest)
 }
 
 // Whether these are different rooms, each with all that was promised of it and a door to the next.

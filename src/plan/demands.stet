@@ -2,8 +2,10 @@
 // short.
 import /src/room { Room }
 import /src/state { State }
+import /src/valid
 import ./matching { Placement }
 import ./priority { Chore, Demand }
+import ./supply
 
 // `turn` is the place in line of the party that wants the room.
 data Want { turn: Int, demand: Demand }
@@ -38,10 +40,10 @@ pub fn Demands.turn_of(self, number: Str) -> Int { @by_room.get(number)?.turn el
 
 // The rooms in the queue. They're in turn, so that in a tie one party's connecting rooms are all
 // cleaned before the next party's are begun.
-pub fn Demands.chores_in(self, state: State) -> List<Chore> {
+pub fn Demands.chores_in(self, state: State, now: Moment) -> List<Chore> {
   // The chores are just the queued rooms, whatever is wanted.
   claim every chore in result {
-    state.rooms.row(chore.room) is some(room) and is_chore_for(chore, room)
+    state.rooms.row(chore.room) is some(room) and is_chore_for(state, chore, room, now)
   }
 
   claim every number: Text {
@@ -51,13 +53,13 @@ pub fn Demands.chores_in(self, state: State) -> List<Chore> {
   }
 
   chores = state.rooms.all().to_list().filter_map(((number, room)) => {
-    :queued(opens_at, reason) = room.status else return none
+    :queued(from, reason) = room.status else return none
     demand: Demand = @by_room.get(number)?.demand else :nobody
     Chore {
       room: number,
       floor: room.layout.floor,
       points: room.points_to_clean(),
-      opens_at,
+      opens_at: supply.door_opens_at(state, room, from, now),
       demand,
       handed_back_by: if reason is :handed_back_by(attendant) { attendant } else { none },
     }
@@ -66,9 +68,9 @@ pub fn Demands.chores_in(self, state: State) -> List<Chore> {
   chores.sorted_by(chore => @turn_of(chore.room))
 }
 
-spec fn is_chore_for(chore: Chore, room: Room) -> Bool {
-  room.status is :queued(opens_at, reason)
-    and chore.opens_at == opens_at
+spec fn is_chore_for(state: State, chore: Chore, room: Room, now: Moment) -> Bool {
+  room.status is :queued(from, reason)
+    and chore.opens_at == valid.door_opens_at(state, room, from, now)
     and chore.points == room.points_to_clean()
     and match reason {
       :handed_back_by(attendant) => chore.handed_back_by == attendant

@@ -4,6 +4,7 @@ import /src/housekeeping
 import /src/refusal { Refusal }
 import /src/shift { Shift }
 import /src/state { State }
+import /src/valid
 import ./priority { Asker, Chore, Workload }
 
 pub type Answer = clean(Text) | doors_closed(until: Moment) | out_of_points | nothing_to_clean
@@ -25,8 +26,9 @@ pub fn next_room(edit state: State, attendant: Str, wanted: Demands, now: Moment
   claim every number: Text {
     if succeeds
         and (old state).rooms.row(number) is some(room)
-        and room.status is :queued(opens_at, _)
+        and room.status is :queued(from, _)
         and (old state).shifts.row(attendant) is some(was) {
+      opens_at = valid.door_opens_at(old state, room, from, now)
       is_affordable = was.points_done + room.points_to_clean() <= was.terms.max_points
       match result {
         :clean(_) => true
@@ -45,8 +47,8 @@ pub fn next_room(edit state: State, attendant: Str, wanted: Demands, now: Moment
         and was.job is none
         and just_handed_back(old state, attendant, given, now)
         and (old state).rooms.row(number) is some(room)
-        and room.status is :queued(opens_at, _)
-        and opens_at <= now
+        and room.status is :queued(from, _)
+        and valid.door_opens_at(old state, room, from, now) <= now
         and was.points_done + room.points_to_clean() <= was.terms.max_points {
       just_handed_back(old state, attendant, number, now)
     }
@@ -56,7 +58,7 @@ pub fn next_room(edit state: State, attendant: Str, wanted: Demands, now: Moment
   if shift.job is some(job) { return :clean(job.room) }
   if not shift.terms.covers(now) { fail Refusal.off_shift.error() }
 
-  chores = wanted.chores_in(state)
+  chores = wanted.chores_in(state, now)
   asker = Asker(attendant, shift.floor, workload_of(shift), crew_workload(state, now))
   at = priority.choose(chores, asker, now) else return why_idle(chores, asker)
   housekeeping.assign(edit state, attendant, chores[at].room, now)

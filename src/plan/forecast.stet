@@ -24,8 +24,9 @@ pub fn Forecast.new(state: State, wanted: Demands, now: Moment) -> Forecast {
     if supply.soonest_ready(state, room, now) is some(ready_at) { by_room[number] = ready_at }
   }
 
-  var crew = state.shifts.all().to_list().map(((attendant, shift)) => Worker(attendant, shift))
-  var chores = wanted.chores_in(state), clock = now
+  var crew =
+    state.shifts.all().to_list().map(((attendant, shift)) => Worker(state, attendant, shift, now))
+  var chores = wanted.chores_in(state, now), clock = now
   while not chores.is_empty() {
     for chore in hand_out(edit chores, edit crew, clock) {
       by_room[chore.room] = clock + time_to_clean(chore.points) + time_to_inspect
@@ -39,9 +40,13 @@ pub fn Forecast.new(state: State, wanted: Demands, now: Moment) -> Forecast {
 
 data Worker { attendant: Text, terms: Terms, free_at: Moment, floor: Floor?, workload: Workload }
 
-fn Worker.new(attendant: Str, shift: Shift) -> Worker {
-  starts_at = shift.terms.starts_at
-  free_at = if shift.job is some(job) { max(job.expected_end(), starts_at) } else { starts_at }
+fn Worker.new(state: State, attendant: Str, shift: Shift, now: Moment) -> Worker {
+  var free_at = shift.terms.starts_at
+  if shift.job is some(job) {
+    report_at = supply.service_report_at(state, state.room(job.room), now) else job.expected_end()
+    free_at = max(report_at, free_at)
+  }
+
   workload = dispatch.workload_of(shift)
   Worker { attendant, terms: shift.terms, free_at, floor: shift.floor, workload }
 }

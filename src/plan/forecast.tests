@@ -1,4 +1,5 @@
 import random
+import /src/desk
 import /src/housekeeping
 import /src/room { Room, Status }
 import /src/state { noon, put_arrival, put_room, random_hotel }
@@ -19,6 +20,27 @@ test "ready times follow the queue, closed doors and the points that are left" {
   expect times.ready_at(["103"]) == noon + 160m
   expect times.ready_at(["103", "104"]) is none
   expect times.ready_at([]) is none
+}
+
+test "a door is closed until its service is reported, which is expected in five minutes at least" {
+  var hotel = State {}
+  put_room(edit hotel, 101, [], :occupied)
+  crew = each<List<Text>>(["ann"], ["ann", "bo"])
+  for id in crew {
+    hotel.shifts.put(id, Shift(Terms { starts_at: noon, ends_at: noon + 8h, max_points: 9 }))
+  }
+
+  desk.ask_for_service(edit hotel, "101", noon, noon + 4h, none, noon)
+  housekeeping.assign_service(edit hotel, "ann", "101", noon)
+  desk.post_departure(edit hotel, "101", noon, none, noon)
+
+  (now, report_at) = each((noon, noon + 20m), (noon + 16m, noon + 21m), (noon + 5h, noon + 305m))
+  wanted = Demands([], now)
+  expect Forecast(hotel, wanted, now).ready_at(["101"]) == report_at + 40m
+  expect supply.soonest_ready(hotel, hotel.room("101"), now) == report_at + 40m
+  if crew.has("bo") {
+    expect dispatch.next_room(edit hotel, "bo", wanted, now) == :doors_closed(report_at)
+  }
 }
 
 type Small = Int where 0 <= it <= 12
@@ -61,5 +83,5 @@ test "the forecast is what happens if attendants ask as soon as they're free" (
     }
   }
 
-  expect wanted.chores_in(hotel).all(chore => not times.by_room.has(chore.room))
+  expect wanted.chores_in(hotel, noon).all(chore => not times.by_room.has(chore.room))
 }

@@ -4,24 +4,41 @@ import bitset { BitSet }
 import /src/arrival { Needs }
 import /src/building
 import /src/room { Room, RoomNumber }
-import /src/shift { time_to_clean }
+import /src/shift { Job, time_to_clean }
 import /src/state { State }
+import /src/valid
 
 pub const time_to_inspect = 10m
+const soonest_report = 5m
 
 // The soonest that a room could pass if it were next in the queue, or none if its guest is staying.
 pub fn soonest_ready(state: State, room: Room, now: Moment) -> Moment? {
   match room.status {
     :occupied => none
-    :queued(from, _) => max(from, now) + time_to_clean(room.points_to_clean()) + time_to_inspect
-    :cleaning(attendant) => {
-      job = state.shifts.get(attendant)?.job
-        else panic("a room that's being cleaned is someone's job")
-      max(job.expected_end(), now) + time_to_inspect
-    }
+    :queued(from, _) => max(door_opens_at(state, room, from, now), now)
+      + time_to_clean(room.points_to_clean())
+      + time_to_inspect
+    :cleaning(attendant) => max(job_of(state, attendant).expected_end(), now) + time_to_inspect
     :cleaned(_) => now + time_to_inspect
     :passed => now
   }
+}
+
+// For a room that's queued from `from`. Its door stays closed while it's being serviced.
+pub fn door_opens_at(state: State, room: Room, from: Moment, now: Moment) -> Moment {
+  claim result == valid.door_opens_at(state, room, from, now)
+
+  max(from, service_report_at(state, room, now) else from)
+}
+
+// When to expect the report on a room's service, if that's under way.
+pub fn service_report_at(state: State, room: Room, now: Moment) -> Moment? {
+  some(:under_way(attendant)) = room.service?.stage else return none
+  max(job_of(state, attendant).expected_end(), now + soonest_report)
+}
+
+fn job_of(state: State, attendant: Str) -> Job {
+  state.shifts.get(attendant)?.job else panic("a room that's being cleaned is someone's job")
 }
 
 data Vacancy { number: RoomNumber, ready_at: Moment, feature_count: Int }
