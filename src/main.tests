@@ -109,6 +109,13 @@ pub fn make_next_ready(boss: TestClient, attendant: Hired) -> Text {
   number
 }
 
+// Declines each service that they're given, until they have a departure.
+fn Hired.skip_services(self) {
+  while @ask().text_at("task") == "service" {
+    expect @client.post("/rooms/{@next_room()}/decline", "").status() == 200
+  }
+}
+
 // Takes a few rooms through every step, which gives the next two tests a working request for each
 // route. They call it for several teams, which all share the one hotel.
 fn set_up_team(name: Str) -> Customer {
@@ -138,6 +145,7 @@ fn set_up_team(name: Str) -> Customer {
 
   // The tests' own requests may have put other rooms ahead of these.
   while pair.any(number => desk.get("/rooms/{number}").text_at("status") != "passed") {
+    attendant.skip_services()
     _ = make_next_ready(inspector, attendant)
   }
 
@@ -145,11 +153,6 @@ fn set_up_team(name: Str) -> Customer {
   departure = "/rooms/{first}/departure"
   expect desk.put(departure, departure_form(Clock.now() + 1h, family)).status() == 200
   expect desk.delete(departure).status() == 200
-
-  expect ask_for_service(desk, first, from: 0s, points: 1).status() == 200
-  expect desk.delete("/rooms/{first}/service").status() == 200
-  expect ask_for_service(desk, first).status() == 200
-  expect desk.post("/services", service_form(from: 0s)).status() == 200
 
   _ = book(desk, 5h, `[["king"]]`, "[\"{first + 2}\"]")
   two_kinds: List<List<Text>> = [["king", "view"], ["twin", "crib"]]
@@ -160,12 +163,24 @@ fn set_up_team(name: Str) -> Customer {
     .put("in_lobby", false)
   expect desk.post("/arrivals", expected.finish()).status() == 201
 
+  attendant.skip_services()
   returned = attendant.clean_next_room()
   expect inspector.post("/rooms/{returned}/return", `{"fault":"dust"}`).status() == 200
+  attendant.skip_services()
   _ = attendant.clean_next_room()
   for report in ["hand-back", "do-not-disturb"] {
     expect attendant.client.post("/rooms/{attendant.next_room()}/{report}", "").status() == 200
   }
+
+  // Nothing is more urgent than this service, but for a party in the lobby.
+  expect ask_for_service(desk, first + 1, from: 0s, until: 5m, points: 1).status() == 200
+  while attendant.ask().text_at("task") != "service" { _ = attendant.clean_next_room() }
+  expect attendant.client.post("/rooms/{attendant.next_room()}/decline", "").status() == 200
+
+  expect desk.post("/services", service_form(from: 3h)).status() == 200
+  expect ask_for_service(desk, first, from: 3h).status() == 200
+  expect desk.delete("/rooms/{first}/service").status() == 200
+  expect ask_for_service(desk, first, from: 3h).status() == 200
 
   passwords =
     json.object().put("old_password", "{name}-spare password").put("password", "a new password")
@@ -252,5 +267,12 @@ test "attendants and inspectors learn nothing of a guest's name" with scenarios 
     for report in ["hand-back", "do-not-disturb"] {
       expect ann.client.post("/rooms/{ann.next_room()}/{report}", "").status() == 200
     }
+
+    add_room(boss, 104, [])
+    expect ask_for_service(boss, 104, until: 5m).status() == 200
+    expect ann.next_room() == "104"
+    expect ann.client.post("/rooms/104/decline", "").status() == 200
+    expect ivy.post("/rooms/104/decline", "").status() == 403
+    expect anonymous().post("/rooms/104/decline", "").status() == 401
   })
 }

@@ -2,6 +2,7 @@
 import ./demands { Demands }
 import /src/housekeeping
 import /src/refusal { Refusal }
+import /src/room { Room }
 import /src/shift { Shift }
 import /src/state { State }
 import /src/valid
@@ -21,21 +22,24 @@ pub fn next_room(edit state: State, attendant: Str, wanted: Demands, now: Moment
     state.shifts.row(attendant)?.job?.room == number
   }
 
-  // No room in the queue is forgotten. Nobody is turned away while one that they have the points
-  // for is open, and they're told to ask again by the time that it opens.
+  // No room in the queue is forgotten, and nor is a service that there's still time to start.
   claim every number: Text {
     if succeeds
         and (old state).rooms.row(number) is some(room)
         and room.status is :queued(from, _)
         and (old state).shifts.row(attendant) is some(was) {
       opens_at = valid.door_opens_at(old state, room, from, now)
-      is_affordable = was.points_done + room.points_to_clean() <= was.terms.max_points
-      match result {
-        :clean(_) => true
-        :doors_closed(until) => now < until and (not is_affordable or until <= opens_at)
-        :out_of_points => not is_affordable
-        :nothing_to_clean => false
-      }
+      allows_for(result, fits(was, room.points_to_clean()), opens_at, now)
+    }
+  }
+
+  claim every number: Text {
+    if succeeds
+        and (old state).rooms.row(number)?.service is some(service)
+        and service.stage is :waiting(_)
+        and max(service.from, now) < service.until
+        and (old state).shifts.row(attendant) is some(was) {
+      allows_for(result, fits(was, service.points), service.from, now)
     }
   }
 
@@ -45,12 +49,23 @@ pub fn next_room(edit state: State, attendant: Str, wanted: Demands, now: Moment
         and result is :clean(given)
         and (old state).shifts.row(attendant) is some(was)
         and was.job is none
-        and just_handed_back(old state, attendant, given, now)
-        and (old state).rooms.row(number) is some(room)
-        and room.status is :queued(from, _)
-        and valid.door_opens_at(old state, room, from, now) <= now
-        and was.points_done + room.points_to_clean() <= was.terms.max_points {
-      just_handed_back(old state, attendant, number, now)
+        and (old state).rooms.row(given) is some(sent_to)
+        and if state.rooms.row(given)?.status is some(:cleaning(_)) {
+          just_handed_back(sent_to, attendant, now)
+        } else {
+          just_handed_back_service(sent_to, attendant, now)
+        }
+        and (old state).rooms.row(number) is some(room) {
+      (if room.status is :queued(from, _)
+          and valid.door_opens_at(old state, room, from, now) <= now
+          and fits(was, room.points_to_clean()) {
+        just_handed_back(room, attendant, now)
+      })
+        and (if room.service is some(service)
+            and service.is_open(now)
+            and fits(was, service.points) {
+              just_handed_back_service(room, attendant, now)
+            })
     }
   }
 
@@ -61,14 +76,38 @@ pub fn next_room(edit state: State, attendant: Str, wanted: Demands, now: Moment
   chores = wanted.chores_in(state, now)
   asker = Asker(attendant, shift.floor, workload_of(shift), crew_workload(state, now))
   at = priority.choose(chores, asker, now) else return why_idle(chores, asker)
-  housekeeping.assign(edit state, attendant, chores[at].room, now)
-  :clean(chores[at].room)
+  number = chores[at].room
+  match chores[at].task {
+    :departure => housekeeping.assign(edit state, attendant, number, now)
+    :service(_) => housekeeping.assign_service(edit state, attendant, number, now)
+  }
+
+  :clean(number)
 }
 
-spec fn just_handed_back(state: State, attendant: Str, number: Text, now: Moment) -> Bool {
-  state.rooms.row(number)?.status is some(:queued(since, :handed_back_by(who)))
-    and who == attendant
-    and now < since + 1h
+spec fn fits(shift: Shift, points: Int) -> Bool {
+  shift.points_done + points <= shift.terms.max_points
+}
+
+// Nobody is turned away while work that they have the points for is open, and they're told to ask
+// again by the time that it opens.
+spec fn allows_for(answer: Answer, is_affordable: Bool, opens_at: Moment, now: Moment) -> Bool {
+  match answer {
+    :clean(_) => true
+    :doors_closed(until) => now < until and (not is_affordable or until <= opens_at)
+    :out_of_points => not is_affordable
+    :nothing_to_clean => false
+  }
+}
+
+spec fn just_handed_back(room: Room, attendant: Str, now: Moment) -> Bool {
+  room.status is :queued(since, :handed_back_by(who)) and who == attendant and now < since + 1h
+}
+
+spec fn just_handed_back_service(room: Room, attendant: Str, now: Moment) -> Bool {
+  room.service?.stage is some(:waiting(some(back)))
+    and back.attendant == attendant
+    and now < back.at + 1h
 }
 
 fn why_idle(chores: [Chore], asker: Asker) -> Answer {

@@ -29,10 +29,18 @@ pub fn Forecast.new(state: State, wanted: Demands, now: Moment) -> Forecast {
   var chores = wanted.chores_in(state, now), clock = now
   while not chores.is_empty() {
     for chore in hand_out(edit chores, edit crew, clock) {
-      by_room[chore.room] = clock + time_to_clean(chore.points) + time_to_inspect
+      ends_at = clock + time_to_clean(chore.points)
+      match chore.task {
+        :departure => by_room[chore.room] = ends_at + time_to_inspect
+        :service(_) => if edit chores.first_where(other => other.room == chore.room)
+            is some(departure) {
+          departure.opens_at = max(departure.opens_at, ends_at)
+        }
+      }
     }
 
     clock = next_event(chores, crew, clock) else break
+    chores.retain(chore => not (chore.task is :service(until) and until <= clock))
   }
 
   Forecast { by_room }

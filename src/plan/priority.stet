@@ -3,6 +3,7 @@
 // wins. So a trip that costs 25 is worth making for a room that's needed more than 25 minutes
 // sooner. Rooms that the attendant has just handed back come after all others, in the same order.
 import /src/room { Floor, Points }
+import /src/service { HandBack }
 import /src/shift { time_to_clean }
 
 // Who a room is being cleaned for.
@@ -14,14 +15,18 @@ table tier_of(demand: Demand) -> Int {
   :nobody      => 2
 }
 
-// A room in the queue.
+// A service can't be started once `until` has come.
+pub type Task = departure | service(until: Moment)
+
+// A room in the queue, or a service that's waiting.
 pub data Chore {
   room: Text,
   floor: Floor,
   points: Points,
   opens_at: Moment,
   demand: Demand,
-  handed_back_by: Text? = none,  // They did so at `opens_at`.
+  task: Task = :departure,
+  hand_back: HandBack? = none,
 }
 
 // An attendant who is asking for a room.
@@ -113,7 +118,9 @@ pub fn choose(chores: [Chore], asker: Asker, now: Moment) -> Size? {
 
 // This mustn't use `hand_back_lasts`, which it checks.
 spec fn just_handed_back(asker: Asker, chore: Chore, now: Moment) -> Bool {
-  chore.handed_back_by == asker.attendant and now < chore.opens_at + 1h
+  chore.hand_back is some(HandBack { attendant, at })
+    and attendant == asker.attendant
+    and now < at + 1h
 }
 
 // Whether they could have been given `other`, and no hand-back puts it behind `chosen`.
@@ -145,7 +152,9 @@ spec fn start_by(chore: Chore, due_at: Moment, now: Moment) -> Moment {
 
 // The lowest is cleaned first. The load's price has a cap, so the load also breaks a tie.
 fn Asker.rank_of(self, chore: Chore, now: Moment) -> (Bool, Int, Int, Int) {
-  is_last_resort = chore.handed_back_by == @attendant and now < chore.opens_at + hand_back_lasts
+  is_last_resort = chore.hand_back is some(back)
+    and back.attendant == @attendant
+    and now < back.at + hand_back_lasts
 
   // This steers heavy rooms to those who have done the least so far.
   load = if @is_busier_than_crew { chore.points } else { -chore.points }

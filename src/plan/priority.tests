@@ -58,7 +58,8 @@ test "a closed door or too many points rules a room out, even for the lobby" {
 
 test "a room that they handed back comes last for just an hour, even for the lobby" {
   (who, ago) = (each("ann", "bo"), each(0s, 1h - 1ms, 1h))
-  urgent = Chore { ..chore_on(1, :in_lobby(noon)), opens_at: noon - ago, handed_back_by: who }
+  hand_back = HandBack { attendant: who, at: noon - ago }
+  urgent = Chore { ..chore_on(1, :in_lobby(noon)), opens_at: noon - ago, hand_back }
   expect choice([urgent, chore_on(9)]) == if who == "ann" and ago < 1h { 1 } else { 0 }
   expect choice([urgent, chore_on(1, points: 11), Chore { ..chore_on(1), opens_at: noon + 1s }])
     == 0

@@ -1,7 +1,8 @@
 import json
-import server/scenarios { Reply, TestClient, wait }
+import time
+import server/scenarios { Reply, TestClient, kill, start, wait }
 import /src/main {
-  add_room, ask_for_service, book, departure_form, hire, make_next_ready, put_on_shift,
+  Hired, add_room, ask_for_service, book, departure_form, hire, make_next_ready, put_on_shift,
   service_form, with_hotel,
 }
 
@@ -153,5 +154,121 @@ test "a room qualifies again once its last window is over, or six hours after it
       wait(pause)
       expect ask_for_each(boss) == due
     }
+  })
+}
+
+fn Hired.expect_given(self, number: Int, task: Str) {
+  reply = @ask()
+  expect reply.text_at("room.number") == "{number}" and reply.text_at("task") == task
+}
+
+fn Hired.report(self, number: Int, word: Str) -> Reply {
+  @client.post("/rooms/{number}/{word}", "")
+}
+
+fn Hired.points(self) -> Int {
+  shifts = @client.get("/shifts")
+  for at in 0..shifts.int_at("shifts.size") {
+    if shifts.text_at("shifts.{at}.attendant") == @id {
+      return shifts.int_at("shifts.{at}.points_assigned")
+    }
+  }
+
+  panic("they have a shift")
+}
+
+// A scene's requests take a little time.
+fn expect_about(reply: Reply, path: Str, from_now: Duration) {
+  at = time.parse(reply.text_at(path)) else panic("a time")
+  expect from_now - 10s < at - Clock.now() <= from_now
+}
+
+test "a service is given to one attendant, outlasts a restart, and leaves its room occupied" {
+  with_rooms(1, boss => {
+    (ann, bob) = (put_on_shift(boss, "ann", 48), put_on_shift(boss, "bob", 48))
+    party = book(boss, 0s, `[["king"]]`, `["101"]`)
+    expect ask_for_service(boss, 101).text_at("service.status") == "waiting"
+    ann.expect_given(101, "service")
+    expect ann.points() == 2
+    expect bob.ask().text_at("answer") == "nothing_to_clean"
+
+    kill()
+    start([])
+    room = boss.get("/rooms/101")
+    expect room.text_at("status") == "occupied" and room.text_at("service.status") == "under_way"
+    expect room.text_at("service.attendant") == ann.id
+    ann.expect_given(101, "service")
+    expect_refusal(ask_for_service(boss, 101), 409, "still_cleaning")
+    expect_refusal(boss.delete("/rooms/101"), 409, "still_cleaning")
+    expect_refusal(bob.report(101, each("cleaned", "decline")), 403, "not_your_room")
+
+    done = ann.report(101, "cleaned")
+    expect done.text_at("status") == "occupied" and done.text_at("service.status") == "done"
+    expect not done.contains(ann.id) and ann.points() == 2
+    expect boss.get("/inspections").int_at("rooms.size") == 0
+    expect_refusal(boss.post("/rooms/101/pass", ""), 409, "not_cleaned")
+    expect_refusal(boss.post("/arrivals/{party}/release", ""), 409, "not_passed")
+  })
+}
+
+test "a service waits for its window and its door, and is missed when no time is left" {
+  with_rooms(2, boss => {
+    ann = put_on_shift(boss, "ann", 48)
+    expect ask_for_service(boss, 101, from: 1h).status() == 200
+    expect_about(ann.ask(), "ask_again_at", 1h)
+
+    expect ask_for_service(boss, 101).status() == 200
+    ann.expect_given(101, "service")
+    marked = ann.report(101, "do-not-disturb")
+    expect marked.text_at("service.status") == "waiting" and ann.points() == 0
+    expect_about(marked, "service.from", 30m)
+    expect_about(ann.ask(), "ask_again_at", 30m)
+
+    expect ask_for_service(boss, 101, until: 20m).status() == 200
+    ann.expect_given(101, "service")
+    expect ann.report(101, "do-not-disturb").text_at("service.status") == "missed"
+    expect ann.ask().text_at("answer") == "nothing_to_clean"
+
+    expect ask_for_service(boss, 102, until: 2s).text_at("service.status") == "waiting"
+    wait(3s)
+    expect service_of(boss, 102) == "missed"
+    expect ann.ask().text_at("answer") == "nothing_to_clean"
+  })
+}
+
+test "a service that's declined frees its attendant, and a departure can't be declined" {
+  with_rooms(3, boss => {
+    ann = put_on_shift(boss, "ann", 48)
+    expect ask_for_service(boss, 101).status() == 200
+    ann.expect_given(101, "service")
+    expect ann.report(101, "decline").text_at("service.status") == "declined" and ann.points() == 0
+    expect ann.ask().text_at("answer") == "nothing_to_clean"
+
+    expect ask_for_service(boss, 102).status() == 200
+    ann.expect_given(102, "service")
+    expect boss.delete("/rooms/102/service").text_at("service.status") == "declined"
+    expect ann.points() == 0
+    expect_refusal(ann.report(102, "cleaned"), 409, "not_being_cleaned")
+    expect_refusal(boss.delete("/rooms/102/service"), 409, "no_service")
+
+    depart(boss, 103)
+    ann.expect_given(103, "departure")
+    expect_refusal(ann.report(103, "decline"), 409, "not_a_service")
+  })
+}
+
+test "a service that's under way goes on after a departure, with the door closed to others" {
+  with_rooms(1, boss => {
+    (ann, bob) = (put_on_shift(boss, "ann", 48), put_on_shift(boss, "bob", 48))
+    expect ask_for_service(boss, 101).status() == 200
+    ann.expect_given(101, "service")
+    depart(boss, 101)
+    expect_about(bob.ask(), "ask_again_at", 20m)
+    ann.expect_given(101, "service")
+
+    expect ann.report(101, "cleaned").text_at("status") == "queued" and ann.points() == 2
+    expect_refusal(boss.post("/rooms/101/pass", ""), 409, "not_cleaned")
+    bob.expect_given(101, "departure")
+    expect bob.points() == 3 and service_of(boss, 101) is none
   })
 }
