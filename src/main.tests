@@ -199,9 +199,11 @@ fn set_up_team(name: Str) -> Customer {
       (desk, "POST PUT DELETE /rooms/* except /rooms/:number/departure /rooms/:number/service"),
       (inspector, "/* except {for_all_staff} /inspections /rooms/*"),
       (inspector, "POST /shifts"),
+      (inspector, "POST /services"),
       (inspector, "POST PUT DELETE /rooms/* except /rooms/:number/pass /rooms/:number/return"),
       (attendant.client, "/* except {for_all_staff} /next-room /rooms/*"),
       (attendant.client, "POST /shifts"),
+      (attendant.client, "POST /services"),
       (attendant.client, "PUT DELETE /rooms/*"),
       (attendant.client, "/rooms/:number/pass"),
       (attendant.client, "/rooms/:number/return"),
@@ -209,7 +211,7 @@ fn set_up_team(name: Str) -> Customer {
   }
 }
 
-const for_all_staff = "/login /logout /password /healthz /shifts"
+const for_all_staff = "/login /logout /password /healthz /shifts /services"
 
 test "each role is kept to its own routes" with scenarios {
   set_time_limit(5m)

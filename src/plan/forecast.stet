@@ -1,5 +1,5 @@
-// Estimates when each room will pass, by playing out the rest of the shifts with the same choices
-// that attendants are really given.
+// Estimates when each room will pass and each service will end, by playing out the rest of the
+// shifts with the same choices that attendants are really given.
 import /src/room { Floor, RoomNumber }
 import /src/shift { Shift, Terms, time_to_clean }
 import /src/state { State }
@@ -8,7 +8,7 @@ import ./dispatch
 import ./priority { Asker, Chore, Workload }
 import ./supply { time_to_inspect }
 
-pub type Forecast { by_room: Map<Text, Moment> }
+pub type Forecast { by_room: Map<Text, Moment>, service_ends: Map<Text, Moment> }
 
 // When the last of these rooms should pass. It's none if there are no rooms, if one's guest is
 // staying, or if no shift has the time and points to reach one.
@@ -17,9 +17,13 @@ pub fn Forecast.ready_at(self, numbers: [RoomNumber]) -> Moment? {
   if times.size == numbers.size { times.max() } else { none }
 }
 
+// It's none unless the room's service is under way, or some shift will start it in time.
+pub fn Forecast.serviced_at(self, number: Str) -> Moment? { @service_ends.get(number) }
+
 pub fn Forecast.new(state: State, wanted: Demands, now: Moment) -> Forecast {
-  var by_room = Map<Text, Moment>()
+  var by_room = Map<Text, Moment>(), service_ends = Map<Text, Moment>()
   for (number, room) in state.rooms.all().to_list() {
+    if supply.service_report_at(state, room, now) is some(at) { service_ends[number] = at }
     if room.status is :queued(_, _) { continue }
     if supply.soonest_ready(state, room, now) is some(ready_at) { by_room[number] = ready_at }
   }
@@ -32,9 +36,9 @@ pub fn Forecast.new(state: State, wanted: Demands, now: Moment) -> Forecast {
       ends_at = clock + time_to_clean(chore.points)
       match chore.task {
         :departure => by_room[chore.room] = ends_at + time_to_inspect
-        :service(_) => if edit chores.first_where(other => other.room == chore.room)
-            is some(departure) {
-          departure.opens_at = max(departure.opens_at, ends_at)
+        :service(_) => {
+          service_ends[chore.room] = ends_at
+          keep_closed(edit chores, chore.room, ends_at)
         }
       }
     }
@@ -43,7 +47,7 @@ pub fn Forecast.new(state: State, wanted: Demands, now: Moment) -> Forecast {
     chores.retain(chore => not (chore.task is :service(until) and until <= clock))
   }
 
-  Forecast { by_room }
+  Forecast { by_room, service_ends }
 }
 
 data Worker { attendant: Text, terms: Terms, free_at: Moment, floor: Floor?, workload: Workload }
@@ -89,6 +93,12 @@ fn hand_out(edit chores: List<Chore>, edit crew: List<Worker>, clock: Moment) ->
   }
 
   taken
+}
+
+// A service may run on past its guest's departure, which then has to wait.
+fn keep_closed(edit chores: List<Chore>, number: Str, until: Moment) {
+  edit departure = chores.first_where(chore => chore.room == number) else return
+  departure.opens_at = max(departure.opens_at, until)
 }
 
 // The next time that a door opens or a worker is free.

@@ -67,21 +67,46 @@ test "the forecast is what happens if attendants ask as soon as they're free" (
     hotel.rooms.put(number, Room { ..room, status })
   }
 
+  // Most guests who are still here want a service, and some until just before they leave.
+  for (number, room) in hotel.rooms.all().to_list() {
+    until = noon + 10m * (1 + rng.below(18))
+    if not room.has_guest_until(until) or rng.below(4) == 0 { continue }
+    desk.ask_for_service(
+      edit hotel,
+      number,
+      until - 5m * (1 + rng.below(20)),
+      until,
+      1 + rng.below(3),
+      noon,
+    )
+    if rng.below(2) == 0 { desk.post_departure(edit hotel, number, until, none, noon) }
+  }
+
   wanted = Demands(matching.place(hotel, noon), noon)
   times = Forecast(hotel, wanted, noon)
+  var serviced = 0
   for tick in 0..72 {
     clock = noon + 5m * tick
     for id in hotel.shifts.all().keys() {
-      if hotel.shift(id).job is some(job) and clock == job.started_at + 30m {
+      job = hotel.shift(id).job else continue
+      if clock != job.started_at + 10m * job.points { continue }
+      if hotel.room(job.room).is_being_serviced() {
+        expect times.serviced_at(job.room) == clock
+        serviced += 1
+      } else {
         expect times.by_room.get(job.room) == clock + 10m
-        housekeeping.report(edit hotel, id, job.room, :cleaned, clock)
       }
 
+      housekeeping.report(edit hotel, id, job.room, :cleaned, clock)
+    }
+
+    for id in hotel.shifts.all().keys() {
       if hotel.shift(id).terms.covers(clock) {
         _ = dispatch.next_room(edit hotel, id, wanted, clock)
       }
     }
   }
 
-  expect wanted.chores_in(hotel, noon).all(chore => not times.by_room.has(chore.room))
+  expect wanted.chores_in(hotel, noon + 6h).all(chore => not times.by_room.has(chore.room))
+  expect times.service_ends.size == serviced
 }

@@ -45,7 +45,7 @@ pub data ServiceView is Json {
   attendant: Text?,
 }
 
-fn view_of_service(service: Service, now: Moment) -> ServiceView {
+pub fn view_of_service(service: Service, now: Moment) -> ServiceView {
   Service { from, until, points, stage } = service
   status = match stage {
     :waiting(_) => if service.is_waiting(now) { "waiting" } else { "missed" }

@@ -1,18 +1,39 @@
 // The routes for servicing the rooms of guests who stay on.
+import format { Flat }
 import json { Json }
 import server/http { Request, Response }
 import server/verbs { Verbs }
-import /src/access { Desk }
+import /src/access { AnyStaff, Desk }
 import /src/desk
 import /src/housekeeping
+import /src/plan/demands { Demands }
+import /src/plan/forecast { Forecast }
+import /src/plan/matching
 import /src/room { Points, RoomNumber }
 import /src/state { database }
-import ./rooms
+import ./rooms { ServiceView }
 
 pub fn add_routes(edit router: http.Router<Text>) {
+  router.read("GET /services", list_services)
   router.write("POST /services", ask_for_all)
   router.write("PUT /rooms/:number/service", ask_for_one)
   router.write("DELETE /rooms/:number/service", decline)
+}
+
+data Listed { room: Text, service: Flat<ServiceView>, expected_at: Moment? }
+data ServiceList is Json { services: List<Listed> }
+
+fn list_services(_: AnyStaff, request: Request) -> ServiceList {
+  now = Clock.now()
+  database.read(request, state => {
+    times = Forecast(state, Demands(matching.place(state, now), now), now)
+    services = state.rooms.all().to_list().filter_map(((number, room)) => {
+      service = rooms.view_of_service(try room.service, now)
+      Listed { room: number, service: Flat(service), expected_at: times.serviced_at(number) }
+    })
+
+    ServiceList { services }
+  })
 }
 
 data WindowForm is Json { from: Moment?, until: Moment }

@@ -272,3 +272,79 @@ test "a service that's under way goes on after a departure, with the door closed
     expect bob.points() == 3 and service_of(boss, 101) is none
   })
 }
+
+test "a service ranks like a party that's due at its end, and ready times allow for it" {
+  with_rooms(0, boss => {
+    for number in 101..=105 { add_room(boss, number, ["king", "only_{number}"]) }
+    for number in [101, 102, 104, 105] { depart(boss, number) }
+    waiting = book(boss, 0s, `[["only_101"]]`, `["101"]`)
+    expect boss.patch("/arrivals/{waiting}", `{"in_lobby":true}`).status() == 200
+    _ = book(boss, 1h, `[["only_102"]]`, `["102"]`)
+    _ = book(boss, 6h, `[["only_104"]]`, `["104"]`)
+    expect ask_for_service(boss, 103, until: 3h).status() == 200
+
+    ann = put_on_shift(boss, "ann", 48)
+    for at, ready_in in [40m, 70m, 120m] {
+      expect_about(boss.get("/arrivals"), "waiting.{at}.ready_at", ready_in)
+    }
+
+    expect_about(boss.get("/services"), "services.0.expected_at", 80m)
+    for number in 101..=105 {
+      ann.expect_given(number, if number == 103 { "service" } else { "departure" })
+      expect ann.report(number, "cleaned").status() == 200
+    }
+  })
+}
+
+test "a service is expected before a later departure, and gives way to an earlier one" {
+  with_rooms(1, boss => {
+    ann = put_on_shift(boss, "ann", 48)
+    expect ask_for_service(boss, 101).status() == 200
+    depart(boss, 101, 5h)
+    listed = ann.client.get("/services")
+    expect listed.text_at("services.0.room") == "101"
+    expect listed.text_at("services.0.status") == "waiting"
+    expect_about(listed, "services.0.expected_at", 20m)
+
+    depart(boss, 101)
+    expect boss.get("/services").json_at("services") == "[]"
+    ann.expect_given(101, "departure")
+    expect ann.points() == 3
+  })
+}
+
+test "a service that no shift has the points for has no expected time" {
+  with_rooms(3, boss => {
+    ann = put_on_shift(boss, "ann", 5)
+    expect ask_for_each(boss) == `["101","102","103"]`
+    listed = boss.get("/services")
+    for at in 0..2 {
+      expect_about(listed, "services.{at}.expected_at", 20m * (at + 1))
+    }
+
+    expect not listed.json_at("services.2").contains("expected_at")
+
+    for number in 101..=102 {
+      ann.expect_given(number, "service")
+      expect_about(boss.get("/services"), "services.{number - 101}.expected_at", 20m)
+      expect ann.report(number, "cleaned").status() == 200
+    }
+
+    expect not boss.get("/services").contains("expected_at")
+    expect ann.ask().text_at("answer") == "out_of_points"
+    expect ask_for_service(boss, 103, points: 1).status() == 200
+    ann.expect_given(103, "service")
+  })
+}
+
+test "shortages allow for the time and the points that services take" {
+  with_rooms(2, boss => {
+    (max_points, due_in) = each((48, 45m), (4, 3h))
+    _ = put_on_shift(boss, "ann", max_points)
+    depart(boss, 101)
+    _ = book(boss, due_in, `[["king"]]`, `["101"]`)
+    expect boss.get("/shortages").int_at("shortages.0.in_time") == 1
+    expect ask_for_service(boss, 102, until: 10m).status() == 200
+    expect boss.get("/shortages").int_at("shortages.0.late") == 1
+  })
+}
