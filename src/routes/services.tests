@@ -1,9 +1,10 @@
 import json
+import tasks
 import time
 import server/scenarios { Reply, TestClient, kill, start, wait }
 import /src/main {
   Hired, add_room, ask_for_service, book, departure_form, hire, make_next_ready, put_on_shift,
-  service_form, with_hotel,
+  service_form, shift_form, with_hotel,
 }
 
 with scenarios
@@ -346,5 +347,151 @@ test "shortages allow for the time and the points that services take" {
     expect boss.get("/shortages").int_at("shortages.0.in_time") == 1
     expect ask_for_service(boss, 102, until: 10m).status() == 200
     expect boss.get("/shortages").int_at("shortages.0.late") == 1
+  })
+}
+
+// Ann has just been given 101's service, which is until four hours from now. 102 has departed, and
+// nobody wants it.
+fn with_ann_at_service(scene: fn(TestClient, Hired)) {
+  with_rooms(2, boss => {
+    ann = put_on_shift(boss, "ann", 48)
+    depart(boss, 102)
+    expect ask_for_service(boss, 101).status() == 200
+    ann.expect_given(101, "service")
+    scene(boss, ann)
+  })
+}
+
+test "a service that's handed back comes last for that attendant for an hour" {
+  with_ann_at_service((boss, ann) => {
+    wait(2h)
+    from = boss.get("/rooms/101").text_at("service.from")
+    expect ann.report(101, "hand-back").text_at("service.from") == from and ann.points() == 0
+    expect_about(boss.get("/services"), "services.0.expected_at", 50m)
+    kill()
+    start([])
+
+    match each(0..4) {
+      0 => {
+        wait(59m)
+        return ann.expect_given(102, "departure")
+      }
+      1 => wait(1h)
+      2 => expect ask_for_service(boss, 101).status() == 200
+      else => return put_on_shift(boss, "bob", 48).expect_given(101, "service")
+    }
+
+    ann.expect_given(101, "service")
+  })
+}
+
+test "a service that's under way can be finished after its window, and isn't asked for again" {
+  with_ann_at_service((boss, ann) => {
+    wait(5h)
+    expect service_of(boss, 101) == "under_way" and ask_for_each(boss) == `[]`
+    expect_about(boss.get("/services"), "services.0.expected_at", 5m)
+    (word, status) = each(("cleaned", "done"), ("hand-back", "missed"), ("decline", "declined"))
+    expect ann.report(101, word).text_at("service.status") == status
+  })
+}
+
+test "a service goes back to waiting if its attendant is removed" {
+  with_ann_at_service((boss, ann) => {
+    expect boss.delete("/staff/{ann.id}").status() == 204
+    put_on_shift(boss, "bob", 48).expect_given(101, "service")
+  })
+}
+
+test "a service that's never reported goes back to waiting, and doesn't count as handed back" {
+  with_ann_at_service((boss, ann) => {
+    form = json.object().put("ends_at", Clock.now() + 30m).finish()
+    expect boss.patch("/shifts/{ann.id}", form).status() == 200
+    wait(89m)
+    expect service_of(boss, 101) == "under_way"
+    wait(2m)
+    expect service_of(boss, 101) == "waiting" and ann.points() == 0
+    expect boss.post("/shifts", shift_form(ann.id, 48)).status() == 201
+    ann.expect_given(101, "service")
+  })
+}
+
+test "a service that goes back to waiting is removed, if its guest's departure still stands" {
+  with_ann_at_service((boss, ann) => {
+    depart(boss, 101, 1h)
+    is_called_off = each(false, true)
+    if is_called_off { expect boss.delete("/rooms/101/departure").status() == 200 }
+    expect service_of(boss, 101) == "under_way" and ann.points() == 2
+
+    match each(0..3) {
+      0 => expect ann.report(101, "hand-back").status() == 200
+      1 => expect ann.report(101, "do-not-disturb").status() == 200
+      else => expect boss.delete("/staff/{ann.id}").status() == 204
+    }
+
+    expect service_of(boss, 101) == if is_called_off { "waiting" } else { none }
+    expect boss.get("/rooms/101").text_at("status")
+      == if is_called_off { "occupied" } else { "queued" }
+  })
+}
+
+test "when a report races the desk's decline, only one counts, and the points follow it" {
+  with_ann_at_service((boss, ann) => {
+    statuses = simulate(only: [], () => tasks.map_index(2, i => {
+      if i == 0 {
+        ann.report(101, "cleaned").status()
+      } else {
+        boss.delete("/rooms/101/service").status()
+      }
+    }))
+
+    expect statuses.sorted() == [200, 409]
+    (status, points) = if statuses[0] == 200 { ("done", 2) } else { ("declined", 0) }
+    expect service_of(boss, 101) == status and ann.points() == points
+  })
+}
+
+test "when attendants ask while a departure is posted, only one gets the room" {
+  with_rooms(1, boss => {
+    crew = [put_on_shift(boss, "ann", 48), put_on_shift(boss, "bob", 48)]
+    expect ask_for_service(boss, 101).status() == 200
+    replies = simulate(only: [], () => tasks.map_index(3, i => {
+      if i < 2 { crew[i].ask() } else { boss.put("/rooms/101/departure", `{}`) }
+    }))
+
+    expect replies.all(reply => reply.status() == 200)
+    given = replies[..2].filter(reply => reply.text_at("answer") == "clean")
+    expect given.size == 1
+    (status, points) = if given[0].text_at("task") == "service" {
+      ("queued", 2)
+    } else {
+      ("cleaning", 3)
+    }
+
+    expect boss.get("/rooms/101").text_at("status") == status
+    expect crew[0].points() + crew[1].points() == points
+  })
+}
+
+test "of services that are equally urgent, the one that closes first is given first" {
+  with_rooms(3, boss => {
+    for (number, until) in [(101, 15m), (102, 5m)] {
+      expect ask_for_service(boss, number, until: until, points: 3).status() == 200
+    }
+
+    depart(boss, 103)
+    _ = book(boss, 10m, `[["king"]]`, `["103"]`)
+    for (name, number) in [("ann", "102"), ("bob", "103"), ("cy", "101")] {
+      expect put_on_shift(boss, name, 48).next_room() == number
+    }
+  })
+}
+
+test "a service at the end of time doesn't break the list" {
+  with_rooms(1, boss => {
+    ann = put_on_shift(boss, "ann", 48)
+    expect boss.patch("/shifts/{ann.id}", `{"ends_at":"9999-12-31T23:59:59Z"}`).status() == 200
+    window = `{"from":"9999-12-31T23:50:00Z","until":"9999-12-31T23:59:59Z"}`
+    expect boss.put("/rooms/101/service", window).status() == 200
+    expect boss.get("/services").text_at("services.0.status") == "waiting"
   })
 }
