@@ -10,15 +10,41 @@ type Stage = occupied | queued(opens_at: Moment) | cleaning(by: Size) | cleaned 
 
 data HandBack { by: Size, until: Moment }
 
+type Progress = waiting | under_way(by: Size) | done | declined | missed
+
+data ModelService {
+  from: Moment,
+  until: Moment,
+  points: Int,
+  progress: Progress = :waiting,
+  hand_back: HandBack? = none,
+}
+
 data ModelRoom {
   points: Int,
   stage: Stage = :occupied,
   was_returned: Bool = false,
   hand_back: HandBack? = none,
+  service: ModelService? = none,
+  leaves_at: Moment? = none,  // the departure that's posted, until the room is given out for it
 }
 
-fn ModelRoom.is_last_resort_for(self, who: Size, now: Moment) -> Bool {
-  @hand_back is some(HandBack { by, until }) and by == who and now < until
+fn ModelRoom.serviced_by(self) -> Size? {
+  if @service?.progress is some(:under_way(who)) { who } else { none }
+}
+
+fn ModelRoom.is_staying(self, until: Moment) -> Bool {
+  @stage is :occupied or (@leaves_at is some(at) and at >= until)
+}
+
+// Something that an attendant could be sent to do, now or later.
+data Work { at: Size, task: Text, price: Int, is_open: Bool, hand_back: HandBack? }
+
+// What they've handed back comes last. Apart from that, services and the family's rooms come before
+// 103's departure.
+fn Work.rank_for(self, who: Size, now: Moment) -> (Bool, Bool) {
+  is_last_resort = @hand_back is some(HandBack { by, until }) and by == who and now < until
+  (is_last_resort, @at == 2 and @task == "departure")
 }
 
 fn ModelRoom.price(self) -> Int {
@@ -63,20 +89,46 @@ fn Day.new(boss: TestClient) -> Day {
   Day { boss, rooms, crew, family: book_family(boss) }
 }
 
-fn Day.room_of(self, who: Size) -> Size? { @rooms.find_where(room => room.stage == :cleaning(who)) }
+fn Day.room_of(self, who: Size) -> Size? {
+  @rooms.find_where(room => room.stage == :cleaning(who) or room.serviced_by() == who)
+}
+
+fn Day.work(self, now: Moment) -> List<Work> {
+  var work = List<Work>()
+  for at, room in @rooms {
+    if room.stage is :queued(opens_at) {
+      is_open = opens_at <= now and room.serviced_by() is none
+      work.push(Work {
+        at,
+        task: "departure",
+        price: room.price(),
+        is_open,
+        hand_back: room.hand_back,
+      })
+    }
+
+    if room.service is some(ModelService { from, points, progress: :waiting, hand_back, .. }) {
+      work.push(Work { at, task: "service", price: points, is_open: from <= now, hand_back })
+    }
+  }
+
+  work
+}
 
 fn Day.ask(edit self, who: Size) {
   reply = @crew[who].hired.ask()
   if @room_of(who) is some(at) {
     expect reply.text_at("room.number") == "{101 + at}"
+    expect (reply.text_at("task") == "service") == (@rooms[at].serviced_by() == who)
     return
   }
 
   left = @crew[who].allowed - @crew[who].assigned
   now = Clock.now()
-  queued = @rooms.filter(room => room.stage is :queued(_))
-  affordable = queued.filter(room => room.price() <= left)
-  if not affordable.any(room => room.stage is :queued(opens_at) and opens_at <= now) {
+  queued = @work(now)
+  affordable = queued.filter(work => work.price <= left)
+  open = affordable.filter(work => work.is_open)
+  if open.is_empty() {
     expect reply.text_at("answer")
       == if queued.is_empty() {
         "nothing_to_clean"
@@ -89,26 +141,25 @@ fn Day.ask(edit self, who: Size) {
     return
   }
 
-  given = (reply.text_at("room.number").to_int() else panic("digits")) - 101
-  for at, other in @rooms {
-    if not (other.stage is :queued(opens_at) and opens_at <= now and other.price() <= left) {
-      continue
-    }
+  (number, task) = (reply.text_at("room.number"), reply.text_at("task"))
+  given = open.first_where(work => "{101 + work.at}" == number and work.task == task)
+    else panic("they're given something that's open, and fits their points")
+  expect open.all(other => given.rank_for(who, now) <= other.rank_for(who, now))
 
-    // What they've handed back comes last. Apart from that, the family's rooms come before 103.
-    expect (@rooms[given].is_last_resort_for(who, now), given == 2)
-      <= (other.is_last_resort_for(who, now), at == 2)
+  @crew[who].assigned += given.price
+  edit room = @rooms[given.at]
+  if task == "departure" {
+    room = ModelRoom { points: room.points, stage: :cleaning(who), was_returned: room.was_returned }
+  } else if edit room.service is some(service) {
+    service.progress = :under_way(who)
+    service.hand_back = none
   }
-
-  edit room = @rooms[given]
-  expect room.stage is :queued(opens_at) and opens_at <= now and room.price() <= left
-  room.stage = :cleaning(who)
-  room.hand_back = none
-  @crew[who].assigned += room.price()
 }
 
 fn Day.report(edit self, who: Size, at: Size, word: Str) {
-  is_theirs = @rooms[at].stage == :cleaning(who)
+  if @rooms[at].serviced_by() == who { return @report_on_service(who, at, word) }
+
+  is_theirs = @rooms[at].stage == :cleaning(who) and word != "decline"
   expect (@crew[who].hired.client.post("/rooms/{101 + at}/{word}", "").status() == 200) == is_theirs
   if not is_theirs { return }
 
@@ -122,6 +173,86 @@ fn Day.report(edit self, who: Size, at: Size, word: Str) {
     "do-not-disturb" => :queued(Clock.now() + 30m)
     else => :queued(Clock.now())
   }
+}
+
+fn Day.report_on_service(edit self, who: Size, at: Size, word: Str) {
+  expect @crew[who].hired.client.post("/rooms/{101 + at}/{word}", "").status() == 200
+  edit service = @rooms[at].service else panic("it's under way")
+  if word != "cleaned" { @crew[who].assigned -= service.points }
+  if word == "hand-back" {
+    service.hand_back = HandBack { by: who, until: Clock.now() + 1h }
+  }
+
+  if word == "do-not-disturb" { service.from = Clock.now() + 30m }
+  service.progress = match word {
+    "cleaned" => :done
+    "decline" => :declined
+    else => :waiting
+  }
+}
+
+// Removes or misses each waiting service that can no longer be given out.
+fn Day.settle_services(edit self) {
+  for edit room in @rooms {
+    var service = room.service else continue
+    if service.progress is not :waiting { continue }
+    if Clock.now() >= service.until or service.from >= service.until { service.progress = :missed }
+    room.service = if room.is_staying(service.until) { service } else { none }
+  }
+}
+
+fn window_form(from: Moment, until: Moment, points: Int?) -> Text {
+  form = json.object().put("from", from).put("until", until)
+  if points is some(given) { form.put("points", given).finish() } else { form.finish() }
+}
+
+fn Day.ask_for_service(edit self, at: Size, from: Moment, until: Moment, points: Int?) {
+  reply = @boss.put("/rooms/{101 + at}/service", window_form(from, until, points))
+  edit room = @rooms[at]
+  if until <= from or until <= Clock.now() {
+    expect reply.text_at("error") == "empty_window"
+  } else if not room.is_staying(until) {
+    expect reply.text_at("error") == "not_staying"
+  } else if room.serviced_by() is not none {
+    expect reply.text_at("error") == "still_cleaning"
+  } else {
+    expect reply.status() == 200
+    room.service = ModelService { from, until, points: points else ((room.points + 1) / 2) }
+  }
+}
+
+fn Day.ask_for_services(edit self, from: Moment, until: Moment) {
+  reply = @boss.post("/services", window_form(from, until, none))
+  now = Clock.now()
+  if until <= from or until <= now {
+    expect reply.text_at("error") == "empty_window"
+    return
+  }
+
+  var numbers = List<Text>()
+  for at in 0..@rooms.size {
+    if @present_in(at) is some(stay) and now - stay.released_at < 6h { continue }
+    edit room = @rooms[at]
+    if not room.is_staying(until) or room.serviced_by() is not none { continue }
+    if room.service is some(last) and last.until > now { continue }
+    room.service = ModelService { from, until, points: (room.points + 1) / 2 }
+    numbers.push("{101 + at}")
+  }
+
+  expect reply.json_at("rooms") == json.encode(numbers)
+}
+
+fn Day.delete_service(edit self, at: Size) {
+  reply = @boss.delete("/rooms/{101 + at}/service")
+  if @rooms[at].service?.progress is not some(:waiting | :under_way(_)) {
+    expect reply.text_at("error") == "no_service"
+    return
+  }
+
+  expect reply.status() == 200
+  edit service = @rooms[at].service else panic("it has one")
+  if service.progress is :under_way(who) { @crew[who].assigned -= service.points }
+  service.progress = :declined
 }
 
 fn Day.depart(edit self, at: Size, named: Text?, posted_for: Moment? = none) {
@@ -141,7 +272,8 @@ fn Day.depart(edit self, at: Size, named: Text?, posted_for: Moment? = none) {
   }
 
   expect reply.status() == 200
-  @rooms[at] = ModelRoom { points: @rooms[at].points, stage: :queued(leaves_at) }
+  ModelRoom { points, service, .. } = @rooms[at]
+  @rooms[at] = ModelRoom { points, stage: :queued(leaves_at), service, leaves_at }
 }
 
 fn Day.call_off(edit self, at: Size) {
@@ -149,6 +281,7 @@ fn Day.call_off(edit self, at: Size) {
   if @rooms[at].stage is :cleaning(who) { @crew[who].assigned -= @rooms[at].price() }
   @rooms[at].stage = :occupied
   @rooms[at].hand_back = none
+  @rooms[at].leaves_at = none
 }
 
 fn Day.pass(edit self, at: Size) {
@@ -209,6 +342,14 @@ fn Day.compare(self) {
       :cleaning(_) => "cleaning"
       :cleaned => "cleaned"
       :passed => "passed"
+    }
+
+    expect rooms.json_at("rooms.{at}").contains("service") == (room.service is not none)
+    service = room.service else continue
+    expect rooms.int_at("rooms.{at}.service.points") == service.points
+    expect rooms.text_at("rooms.{at}.service.status") == match service.progress {
+      :under_way(_) => "under_way"
+      other => "{other}"
     }
   }
 
@@ -304,6 +445,40 @@ test "the server agrees with the model when rooms keep being handed back" (seed:
         else => {}
       }
 
+      day.compare()
+    }
+  })
+}
+
+test "the server agrees with the model when guests stay on" (seed: u64) with scenarios {
+  set_time_limit(5m)
+
+  // None of these comes just as a wait ends.
+  (starts, ends, departures) = ([0s, 0s, -1h, 25m], [-1m, 7m, 41m, 201m, 201m], [0s, 0s, 101m, 7h])
+  reports = ["cleaned", "cleaned", "do-not-disturb", "hand-back", "decline"]
+  with_hotel(boss => {
+    var rng = random.new(seed), day = Day(boss)
+    if rng.below(2) == 0 { day.turn_over() }
+    for _ in 0..80 {
+      (who, at, now) = (rng.below(2), rng.below(3), Clock.now())
+      (from, until) = (now + starts[rng.below(starts.size)], now + ends[rng.below(ends.size)])
+      match rng.below(40) {
+        0..=10 => day.ask(who)
+        11..=18 => day.report(who, day.room_of(who) else at, reports[rng.below(reports.size)])
+        19..=23 => day.ask_for_service(at, from, until, if who == 0 { none } else { 1 + at })
+        24..=25 => day.ask_for_services(from, until)
+        26 => day.delete_service(at)
+        27..=30 => day.depart(at, day.present_in(at)?.party, now + departures[rng.below(4)])
+        31..=33 => day.call_off(at)
+        34 => day.pass(at)
+        35..=38 => wait(16m * [1, 1, 2, 4, 12][rng.below(5)])
+        else => {
+          kill()
+          start([])
+        }
+      }
+
+      day.settle_services()
       day.compare()
     }
   })
