@@ -79,6 +79,11 @@ def add_arrival(i):
     return call(boss, "POST", "/arrivals", arrival)
 
 
+def stay_on(i):
+    call(boss, "DELETE", f"/rooms/{i}/departure")
+    call(boss, "PUT", f"/rooms/{i}/departure", {"at": from_now(6_010 + i / 10)})
+
+
 def add_attendant(i):
     staff = {"name": f"attendant{i}", "password": PASSWORD, "role": "attendant"}
     attendant = call(boss, "POST", "/staff", staff)["id"]
@@ -125,6 +130,21 @@ try:
     departure = f"/rooms/{given[0]}/departure"
     assert timed(boss, "PUT", departure, {}, refusal=409)["arrival"] == party
     timed(boss, "PUT", departure, {"arrival": party})
+
+    # Every guest stays on for now, so each room has a service to plan as well as a departure.
+    in_parallel(stay_on, range(ROOMS))
+    local.connection = None
+    assert len(timed(boss, "POST", "/services", {"until": from_now(6_000)})["rooms"]) == ROOMS - 1
+    timed(boss, "PUT", f"/rooms/{given[0]}/service", {"until": from_now(6_000), "points": 100})
+    services = timed(boss, "GET", "/services")["services"]
+    assert len(services) == ROOMS and all("expected_at" in service for service in services)
+    assert len(timed(boss, "GET", "/arrivals")["waiting"]) == ARRIVALS - 1  # One was released.
+
+    answers = in_parallel(lambda token: timed(token, "POST", "/next-room"), crew)
+    serviced = [answer["room"]["number"] for answer in answers if answer["task"] == "service"]
+    assert len(set(serviced)) == ATTENDANTS
+    timed(crew[0], "POST", f"/rooms/{serviced[0]}/decline")
+    timed(boss, "DELETE", f"/rooms/{serviced[1]}/service")
 
     saved = [call(boss, "GET", path) for path in ["/rooms", "/shifts"]]
     server.kill()

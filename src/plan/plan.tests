@@ -2,6 +2,7 @@ import random
 import tasks
 import /src/arrival { Held, Needs }
 import /src/building
+import /src/desk
 import /src/room { RoomNumber }
 import /src/shift { Shift, Terms }
 import /src/state { noon, put_arrival, put_room, two_day_hotel }
@@ -105,4 +106,22 @@ test "a plan is quick whatever points the crew has, while it waits for doors to 
   }
 
   expect plan_quickly(hotel).times.ready_at(["2999"]) == noon + 6s * 2_999 + 40m
+}
+
+test "a plan is quick when every room has a service, and a departure after it" {
+  set_time_limit(120s)
+  var hotel = State {}
+  for number in 0..3_000 {
+    until = noon + 2h + 7s * number
+    put_room(edit hotel, number, [], :queued(until, :departure))
+    desk.ask_for_service(edit hotel, "{number}", noon + 5s * number, until, none, noon)
+  }
+
+  for at in 0..each(16, 1_000) {
+    terms = Terms { starts_at: noon + 1s * at, ends_at: noon + 240h, max_points: 2_000 + at }
+    hotel.shifts.put(at.zero_pad(4), Shift(terms))
+  }
+
+  times = plan_quickly(hotel).times
+  expect times.serviced_at("0") == noon + 20m and times.ready_at(["2999"]) is not none
 }
