@@ -83,6 +83,12 @@ pub fn post_departure(edit state: State, number: Text, at: Moment, named: Text?,
     identical(state, old state)
   }
 
+  // It removes a service that's waiting and that the guest won't stay for, and no other.
+  claim if succeeds and (old state).rooms.row(number)?.service is some(service) {
+    is_moot = service.stage is :waiting(_) and max(max(service.from, now), at) < service.until
+    state.rooms.row(number)?.service == if is_moot { none } else { service }
+  }
+
   var room = state.room(number)
   room.post_departure(at, now)
   if last_release(state, number) is some((released_at, id)) {
@@ -155,6 +161,10 @@ const fresh_for = 6h
 
 // Asks for a service of each room that's due one, and returns their numbers in order.
 pub fn ask_for_services(edit state: State, from: Moment, until: Moment, now: Moment) -> List<Text> {
+  claim every number: Text {
+    state.rooms.row(number)?.status == (old state).rooms.row(number)?.status
+  }
+
   check_window(from, until, now)
   numbers = state.rooms.all().keys().filter(number => is_due_a_service(state, number, until, now))
   for number in numbers { ask_for_service(edit state, number, from, until, none, now) }

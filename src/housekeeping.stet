@@ -79,6 +79,20 @@ pub fn report(edit state: State, attendant: Str, number: Str, outcome: Report, n
     }
   }
 
+  // A service that isn't finished or declined goes back to waiting, unless it's removed.
+  claim if succeeds and is_being_serviced(old state, number) {
+    match state.rooms.row(number)?.service {
+      none => outcome is not :cleaned | :declined
+      some(service) => match outcome {
+        :cleaned => service.stage is :done
+        :declined => service.stage is :declined
+        :do_not_disturb => service.stage is :waiting(none) and service.from == now + 30m
+        :handed_back => service.stage is :waiting(some(_))
+        :abandoned => service.stage is :waiting(none)
+      }
+    }
+  }
+
   room = state.room(number)
   assigned = room.attendant() else fail Refusal.not_being_cleaned.error()
   if assigned != attendant { fail Refusal.not_your_room.error() }

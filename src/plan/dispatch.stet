@@ -43,29 +43,30 @@ pub fn next_room(edit state: State, attendant: Str, wanted: Demands, now: Moment
     }
   }
 
-  // Nobody is sent back to a room that they've just handed back, while there's another to clean.
+  // Nobody is sent back to what they've just handed back, while there's another room to clean.
   claim every number: Text {
     if succeeds
-        and result is :clean(given)
+        and is_sent_back(old state, state, attendant, now)
         and (old state).shifts.row(attendant) is some(was)
-        and was.job is none
-        and (old state).rooms.row(given) is some(sent_to)
-        and if state.rooms.row(given)?.status is some(:cleaning(_)) {
-          just_handed_back(sent_to, attendant, now)
-        } else {
-          just_handed_back_service(sent_to, attendant, now)
-        }
-        and (old state).rooms.row(number) is some(room) {
-      (if room.status is :queued(from, _)
-          and valid.door_opens_at(old state, room, from, now) <= now
-          and fits(was, room.points_to_clean()) {
-        just_handed_back(room, attendant, now)
-      })
-        and (if room.service is some(service)
-            and service.is_open(now)
-            and fits(was, service.points) {
-              just_handed_back_service(room, attendant, now)
-            })
+        and (old state).rooms.row(number) is some(room)
+        and room.status is :queued(from, _)
+        and valid.door_opens_at(old state, room, from, now) <= now
+        and fits(was, room.points_to_clean()) {
+      just_handed_back(room, attendant, now)
+    }
+  }
+
+  // Or another to service.
+  claim every number: Text {
+    if succeeds
+        and is_sent_back(old state, state, attendant, now)
+        and (old state).shifts.row(attendant) is some(was)
+        and (old state).rooms.row(number) is some(room)
+        and room.service is some(service)
+        and service.stage is :waiting(_)
+        and service.from <= now < service.until
+        and fits(was, service.points) {
+      just_handed_back_service(room, attendant, now)
     }
   }
 
@@ -97,6 +98,18 @@ spec fn allows_for(answer: Answer, is_affordable: Bool, opens_at: Moment, now: M
     :doors_closed(until) => now < until and (not is_affordable or until <= opens_at)
     :out_of_points => not is_affordable
     :nothing_to_clean => false
+  }
+}
+
+// Whether they've been given a new job, and it's one that they just handed back.
+spec fn is_sent_back(before: State, after: State, attendant: Str, now: Moment) -> Bool {
+  if before.shifts.row(attendant)?.job is not none { return false }
+  job = after.shifts.row(attendant)?.job else return false
+  room = before.rooms.row(job.room) else return false
+  if after.rooms.row(job.room)?.status is some(:cleaning(_)) {
+    just_handed_back(room, attendant, now)
+  } else {
+    just_handed_back_service(room, attendant, now)
   }
 }
 
