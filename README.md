@@ -1,6 +1,6 @@
 # The Next Room to Clean
 
-An HTTP service that runs one hotel's housekeeping queue. The front desk posts departures and arrivals, attendants ask for their next room, and inspectors pass or return it. The queue cleans toward the rooms that arriving guests need, and the desk gets ready times and suggested swaps.
+An HTTP service that runs one hotel's housekeeping queue. The front desk posts departures and arrivals, attendants ask for their next room, and inspectors pass or return it. The queue cleans toward the rooms that arriving guests need, and the desk gets ready times and suggested swaps. The rooms of guests who stay on are serviced through the same queue.
 
 ## Running it
 
@@ -39,21 +39,24 @@ Bodies are JSON, times are RFC 3339, and `?` marks an optional field. A manager 
 |-|-|-|
 | Anyone | `POST /login` | Takes `name` and `password`, and returns a bearer `token` |
 | All staff | `POST /logout`, `POST /password` | The second takes `old_password` and `password` |
-| | `GET /rooms`, `/rooms/:number`, `/shifts` | A room is `occupied`, `queued`, `cleaning`, `cleaned` or `passed` |
+| | `GET /rooms`, `/rooms/:number`, `/shifts` | A room is `occupied`, `queued`, `cleaning`, `cleaned` or `passed`, and shows its `service`, if any |
+| | `GET /services` | Each room's service, with its `room` and any `expected_at` |
 | Manager | `GET`, `POST /staff`, `DELETE /staff/:id` | `name`, `password`, and a `role` of `attendant`, `inspector`, `desk` or `manager` |
 | | `PUT`, `DELETE /rooms/:number` | `floor`, cleaning `points` and `features` |
 | | `PUT`, `DELETE /rooms/:number/doors/:other` | A connecting door |
 | | `POST /shifts` | `attendant` (an id), `starts_at?`, `ends_at` and `max_points` |
 | | `PATCH /shifts/:id` | `starts_at?`, `ends_at?` and `max_points?`, by the attendant's id |
 | Desk | `PUT`, `DELETE /rooms/:number/departure` | Posts a departure `at?` a time, or now, for the `arrival?` that's leaving, or calls it off |
+| | `PUT`, `DELETE /rooms/:number/service` | Asks for a service, with `from?`, `until` and `points?`, or declines it |
+| | `POST /services` | Takes `from?` and `until`, asks for every room that qualifies, and returns those `rooms` |
 | | `POST /arrivals` | `name`, `arrives_at`, `needs`, `rooms?` and `in_lobby?` |
 | | `GET`, `PATCH`, `DELETE /arrivals/:id` | A patch takes any of the same fields |
 | | `GET /arrivals` | Waiting parties, most urgent first, with `ready_at` and any `suggested` rooms |
 | | `GET /shortages` | For each need that's short, how many parties are `ready`, `in_time`, `late` or have `no_room` |
 | | `GET`, `POST /swaps` | Suggests swaps, or makes one. Each suggestion can be posted as it is, without the others |
 | | `POST /arrivals/:id/release` | Gives the party all of its rooms |
-| Attendant | `POST /next-room` | The `answer` is `clean` with a `room`, `doors_closed` with `ask_again_at`, `out_of_points` or `nothing_to_clean` |
-| | `POST /rooms/:number/cleaned`, `/do-not-disturb`, `/hand-back` | Reports on the room that they were given |
+| Attendant | `POST /next-room` | The `answer` is `clean` with a `room` and a `task` of `service` or `departure`, `doors_closed` with `ask_again_at`, `out_of_points` or `nothing_to_clean` |
+| | `POST /rooms/:number/cleaned`, `/do-not-disturb`, `/hand-back`, `/decline` | Reports on the room that they were given. Only a service can be declined |
 | Inspector | `GET /inspections` | Cleaned rooms, most wanted first |
 | | `POST /rooms/:number/pass`, `/return` | A return takes a `fault` for the attendant |
 
@@ -63,7 +66,9 @@ Any manager can remove any other, the first one included, but removing yourself 
 
 A room's present party is the one most recently released to it, among those still remembered (for a day, unless the desk deletes them). If it has one, a departure is refused with 409 `wrong_guest` when it names any other `arrival`, or when it names none and its time is earlier than six hours after that release. The refusal changes nothing, and gives the present party's `arrival` and `name`, so that the desk can check and post again. `already_vacated` comes first. With no present party, `arrival` is ignored. **A later departure that names nobody is taken on the desk's word,** so name the party whenever you can.
 
-NOTES.md says how rooms and swaps are chosen, and lists the limits.
+A service is cleaning an occupied room within a window. It's `waiting`, `under_way`, `done`, `declined` or `missed`, and shows its `from`, `until` and `points`, and its `attendant` while it's under way. After a do-not-disturb, `from` is when to try again. In `GET /services`, one that's waiting or under way has `expected_at`, when it should be finished. A waiting one without it won't be started in time by any shift, so the crew is short. **Attendants should check the `task`,** since a service's guest is still using the room.
+
+NOTES.md has the rules for services, says how rooms and swaps are chosen, and lists the limits.
 
 ## What's proved, and what isn't
 
@@ -73,15 +78,19 @@ The proofs take the store's library on trust. They start from an empty hotel, so
 - A party is released only when every one of its rooms has passed inspection, and they all become occupied at once. They're the rooms that it held, they have all that it was promised, and the release can't be undone.
 - A room passes only straight after it's cleaned, and only its own attendant can report it cleaned, mark it do not disturb or be recorded as having handed it back.
 - The rooms that a party holds always have every feature that it's promised, and doors between them, whatever a manager does to the rooms. No room is held for two parties.
-- An attendant is given a room only during their shift, and is charged its points, or half rounded up if it was returned. The points stay counted if the room is cleaned, and are given back if it isn't. They never exceed the allowance, and start again only once the shift is over or has been removed.
+- An attendant is given a room only during their shift, and is charged its points, or half rounded up if it was returned, or the service's own points for a service. The points stay counted if the room is cleaned or the service is done, and are given back if not. They never exceed the allowance, and start again only once the shift is over or has been removed.
 - A shift that's added or changed ends after it starts.
-- No two attendants have one room.
-- Nobody is sent to a room before the time that it's queued from. For a room marked do not disturb, that's just 30 minutes later. It stays queued from that time until it's given out, unless its departure is posted again or called off, or the room is removed.
+- No two attendants have one room, for a departure or a service. So nobody is sent to a room while another is servicing it.
+- Asking for a service, giving it out, reporting on it and declining it never change the room's own status. A room that's being cleaned for its departure, is cleaned or has passed has no service.
+- A service is given out only while it's waiting, from its `from` and before its `until`. One that's declined or done stays so until it's replaced or forgotten. Only its own attendant can make it done, move its `from` or be recorded as having handed it back.
+- A new service has time left in its window, and a guest who is staying until its end. It never replaces one that's under way. A service is removed only for a departure before its `until`, when its room is given out for a departure, or with the room.
+- Nobody is sent to a room for its departure before the time that it's queued from. For a room marked do not disturb, that's just 30 minutes later. It stays queued from that time until it's given out, unless its departure is posted again or called off, or the room is removed.
 
 **Proved of the function that makes each decision.** That a route calls it with what was sent, and replies with its answer, is only tested.
-- An attendant on shift gets a room whenever an open one fits their points, so a closed door isn't forgotten. If those that fit are all closed, they're told to ask again by the time that the first opens. They can always report on their own room.
-- For an hour after an attendant hands a room back, while it's still queued for that reason, they're given it only if every open room that fits their points is one of those too. The next two rules order the other rooms, or those ones if there are no others. That a room which was never reported doesn't count is only tested.
-- Of the open rooms that fit an attendant's points, the lobby's go first, and those that nobody wants go last. Among the rest, none is left for one that could wait over 80 minutes longer. Working out who wants each room is only tested.
+- An attendant on shift gets a room whenever an open one or an open service fits their points, so a closed door isn't forgotten. If those that fit are all closed, they're told to ask again by the time that the first opens, which for a room that's being serviced is when the report is expected. They can always report on their own room, but can decline only a service.
+- A service that its attendant reports cleaned is done, and one that they decline is declined. After a do-not-disturb it waits from just 30 minutes later, unless it's removed. A departure before `until` removes a service that's waiting, and posting one changes no other service.
+- For an hour after an attendant hands a room or a service back, while it's still waiting for that reason, they're given it only if every open room and service that fits their points is one of those too. The next two rules order the other rooms, or those ones if there are no others. That a room which was never reported doesn't count is only tested.
+- Of the open rooms that fit an attendant's points, the lobby's go first, and those that nobody wants go last. Among the rest, none is left for one that could wait over 80 minutes longer. A service counts as a room for a party that's due at its `until`. Working out who wants each room is only tested.
 - Between equally urgent rooms on one floor, an attendant who is busier than the crew gets the lightest, and others get the heaviest.
 - The departure of an occupied or queued room is accepted just when the room has no present party, or the departure names that party, or it names nobody and is for six hours or more after the release. One that's refused changes nothing. Which party the refusal names, and that parties are forgotten after a day, are only tested.
 - A release is accepted whenever the party holds its rooms and all have passed.
@@ -90,6 +99,6 @@ The proofs take the store's library on trust. They start from an empty hotel, so
 
 **Checked on every call:** a swap is suggested only if it meets those conditions for being accepted, at that moment and without the other suggestions, and each party in it gets rooms that could be ready no later than its own, or else, if it isn't in the lobby, in time for it or within the hour. That's judged as if the rooms were next in the queue, and sets no time for a party that holds no rooms, or one with no departure. The check is proved to pass just those swaps. The search isn't proved. A swap that failed would be withheld and logged, and it's only tested that none does.
 
-**Checked on every change as the server runs:** only an inspector passes a room, only the desk moves a departure or takes a room out of the queue uncleaned, and only a manager adds, changes or removes a shift. A manager may do all three. A door connects both ways, and the quotas hold.
+**Checked on every change as the server runs:** only an inspector passes a room, only the desk moves a departure or takes a room out of the queue uncleaned, only the desk asks for a service or declines one that isn't their own, and only a manager adds, changes or removes a shift. A manager may do all of these. A door connects both ways, and the quotas hold.
 
-**Only tested:** the rest of the weighing of urgency, floors and workload; that good swaps are found, gain five minutes and don't leave a party waiting overnight for another's sake; that a swap which would only delay people isn't suggested; ready times and shortages; how long a plan takes; that an unreported room goes back in the queue; which role may use which route; that a manager is always left, and that someone who is removed is shut out; that no other reply to an attendant or an inspector gives away a guest's name; and recovery from crashes. src/day.tests plays random days against a plain model, and test/largest_hotel.py runs the built server with 3,000 rooms and 6,000 arrivals.
+**Only tested:** the rest of the weighing of urgency, floors and workload; that good swaps are found, gain five minutes and don't leave a party waiting overnight for another's sake; that a swap which would only delay people isn't suggested; ready times, shortages and `expected_at`; which rooms `POST /services` picks, a service's default points, the desk's declining of one, and which refusal a request for one gets; that a service shows as missed, and that `task` is right; how long a plan takes; that an unreported room goes back in the queue; which role may use which route; that a manager is always left, and that someone who is removed is shut out; that no other reply to an attendant or an inspector gives away a guest's name; and recovery from crashes. src/day.tests plays random days against a plain model, and test/largest_hotel.py runs the built server with 3,000 rooms, 3,000 services and 6,000 arrivals.
