@@ -1,13 +1,13 @@
 # Notes
 
 ## Open questions
-- Should a do-not-disturb on a service also hold back the room's departure? For now it doesn't, since a service never changes the room's own status. The departure is tried at its posted time, which may be sooner than 30 minutes after the sign was seen.
-- If a departure is posted and called off again while a service is under way, should the service still be removed when it goes back to waiting? For now it waits, since the guest is staying and it hadn't been removed yet.
+- Should a party be moved if one of its old rooms can't be queued, because it's being cleaned or has been, has gone to another party, or was removed? For now the move is refused, as that departure would be, since the party seems to have left and another guest may be in the room.
+- Should a party still be the present party of a room that it has moved out of? For now it isn't, since that's no longer one of its `rooms`. As when a party is deleted, the one before it is the present one again if it's still remembered.
 
 ## Rules that must always hold
-1. No guest is given a room that hasn't passed inspection since it was last used.
+1. No guest is given a room, by a release or a move, that hasn't passed inspection since it was last used.
 2. A party with connecting rooms gets all of them at once, or none.
-3. A swap never takes away a feature that a guest was promised, connecting doors included.
+3. A swap or a move never takes away a feature that a guest was promised, connecting doors included.
 4. No attendant is assigned more cleaning points than their shift allows, services included.
 5. No room is held for two parties, and no two attendants are sent to one room, for a service or a departure.
 6. Nobody is sent to a closed door before it's time to try it, and the room isn't forgotten afterward.
@@ -16,6 +16,8 @@
 9. An attendant on shift gets a room whenever an open one fits their points.
 10. A service never changes a room's own status, so it can't lead to a pass or a release.
 11. Nobody is sent to a service outside its window, or to one that was declined.
+12. A move is made whole or not at all. One that's refused changes nothing.
+13. Every room that a party moves out of goes into the queue, so none is forgotten.
 
 ## Other rules
 Staff
@@ -41,10 +43,11 @@ Services
 - Asking for every room skips those released in the last six hours to their present party, and those whose last service is under way or has an `until` still to come, whether it's waiting, done, declined or missed.
 - A service is given out from `from` and before `until`, and ranks like a room for a party due at `until`. Its attendant keeps it after `until`, and can still report it cleaned. It needs no inspection.
 - The rules for points, hand-backs, unreported rooms and do-not-disturb apply to it, and its room can't be deleted while it's under way. Only a do-not-disturb moves its `from`.
+- A do-not-disturb on a service doesn't hold back the room's departure. That's tried at its posted time, which may be sooner than 30 minutes after the sign was seen.
 - Handing back a service puts just that service last, and not the room's departure. Asking for it again ends the hour.
 - A waiting service is missed once `until` comes, or at once if its door won't open before then. A missed one can't be declined.
 - Its attendant can decline it, and so can the desk while it's waiting or under way. The attendant is freed, and gets the points back.
-- A departure before `until` removes a waiting service, and calling it off doesn't restore it. It also removes one that's handed back, marked do not disturb or never reported while that departure stands. One that's already done, declined or missed is shown until the room is given out for its departure, which costs the full points.
+- A departure before `until` removes a waiting service, and calling it off doesn't restore it. It also removes one that's handed back, marked do not disturb or never reported while that departure stands, but not if it was called off while the service was under way. One that's already done, declined or missed is shown until the room is given out for its departure, which costs the full points.
 - While a service is under way, its room's door is closed to everyone else. Its report is expected at its expected end, or in five minutes if that's later. That's its `expected_at`, and when its attendant counts as free.
 - Ready times and shortages allow for the time and points that services take.
 
@@ -74,7 +77,14 @@ Swaps and arrivals
 - A swap isn't suggested if the ready times show that it would delay one party and gain none five minutes. The queue still cleans toward its rooms, and it's suggested once it would help.
 - A party may be offered a later room than the readiest, if another would otherwise have no room or wait over four hours. It doesn't wait over four hours itself for that, even if the other was promised something that only its room has.
 - Suggestions aren't exhaustive. A party that gives up its rooms moves only to free ones, and when hundreds compete for hundreds of rooms, the least urgent are offered only free ones.
-- A party is forgotten a day after its release. One that never comes stays until the desk cancels it, and is offered a room before those that are due later.
+- A party is forgotten a day after its release or its last move. One that never comes stays until the desk cancels it, and is offered a room before those that are due later.
+
+Moves
+- A move gives a released party a new room for each that it has, in the same order. It counts as a release to those rooms, so the six hours for departures and services start again.
+- Each room that it leaves is queued from now, as by a departure that names the party. Services there are treated as for any departure, and don't follow the guest.
+- If a room that it leaves had a departure still to come, the matching new room gets it. That departure counts as naming the party, so it may be within six hours of the move. One that's already due isn't carried over, and nor is a do-not-disturb.
+- It's refused with `no_such_arrival`, `not_released`, `wrong_count`, `no_such_room` and `room_occupied`, in that order. Then come `promise_broken`, `room_held` and `not_passed` for the new rooms, and last whatever the departure of an old room would get: `no_such_room`, `already_vacated` or `wrong_guest`.
+- `room_occupied` goes by a room's status, so one whose guest has a departure posted gets `not_passed`. A party can't keep one of its rooms and change the others.
 
 Limits
 - 3,000 rooms, 6,000 arrivals and 1,000 attendants with shifts.
