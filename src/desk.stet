@@ -1,7 +1,8 @@
-// The front desk's changes: arrivals, the rooms that are held for them, departures and services.
-import ./room { Points, Room }
+// The front desk's changes: arrivals, the rooms that are held for them, departures, moves and
+// services.
+import ./room { Points, Room, RoomNumber }
 import ./service { Service, check_window }
-import ./arrival { Arrival, Held }
+import ./arrival { Arrival, Held, Needs }
 import ./refusal { Refusal }
 import ./state { State }
 import ./valid
@@ -89,6 +90,11 @@ pub fn post_departure(edit state: State, number: Text, at: Moment, named: Text?,
     state.rooms.row(number)?.service == if is_moot { none } else { service }
   }
 
+  state.rooms.put(number, with_departure(state, number, at, named, now))
+}
+
+// The room as a departure would leave it. This fails if the departure is refused.
+fn with_departure(state: State, number: Text, at: Moment, named: Text?, now: Moment) -> Room {
   var room = state.room(number)
   room.post_departure(at, now)
   if last_release(state, number) is some((released_at, id)) {
@@ -98,7 +104,7 @@ pub fn post_departure(edit state: State, number: Text, at: Moment, named: Text?,
     }
   }
 
-  state.rooms.put(number, room)
+  room
 }
 
 // When a room's present party was released to it, and that party's id.
@@ -137,6 +143,32 @@ spec fn is_present_party(state: State, id: Text, number: Text) -> Bool {
 spec fn lets_leave(state: State, id: Text, at: Moment, named: Text?) -> Bool {
   named == id
     or (named is none and state.arrivals.row(id)?.released_at is some(time) and time + 6h <= at)
+}
+
+// Moves a released party to other rooms. Every refusal comes before the first edit.
+pub fn move_party(edit state: State, id: Text, to: List<RoomNumber>, now: Moment) {
+  party = state.arrival(id)
+  if party.released_at is none { fail Refusal.not_released.error() }
+  if to.size != party.rooms.size { fail Refusal.wrong_count.error() }
+  check_available(state, id, party.needs, to)
+
+  left = party.rooms.map(number => with_departure(state, number, now, id, now))
+  entered = to.map(number => Room { ..state.room(number), status: :occupied })
+  for i in 0..to.size {
+    state.rooms.put(party.rooms[i], left[i])
+    state.rooms.put(to[i], entered[i])
+  }
+
+  state.arrivals.put(id, Arrival { ..party, rooms: to, released_at: now })
+}
+
+// A move is a hold and a release in one, so its rooms have to be fit for both.
+fn check_available(state: State, id: Str, needs: Needs, numbers: Held) {
+  statuses = numbers.map(number => state.room(number).status)
+  if statuses.has(:occupied) { fail Refusal.room_occupied.error() }
+  if not state.suits(needs, numbers) { fail Refusal.promise_broken.error() }
+  check_unshared(state, id, numbers)
+  if not statuses.all(status => status is :passed) { fail Refusal.not_passed.error() }
 }
 
 // This replaces the room's last service.

@@ -102,6 +102,10 @@ pub fn book(desk: TestClient, due_in: Duration, needs: Str, held: Str = "[]") ->
   post_arrival(desk, due_in, needs, held).text_at("id")
 }
 
+pub fn move_party(desk: TestClient, id: Str, to: [Int]) -> Reply {
+  desk.post("/arrivals/{id}/move", json.object().put("to", to.map(number => "{number}")).finish())
+}
+
 // Has the attendant clean their next room, passes it and returns its number.
 pub fn make_next_ready(boss: TestClient, attendant: Hired) -> Text {
   number = attendant.clean_next_room()
@@ -116,6 +120,14 @@ fn Hired.skip_services(self) {
   }
 }
 
+// The tests' own requests may have put other rooms ahead of these.
+fn make_ready(inspector: TestClient, attendant: Hired, numbers: [Text]) {
+  while numbers.any(number => inspector.get("/rooms/{number}").text_at("status") != "passed") {
+    attendant.skip_services()
+    _ = make_next_ready(inspector, attendant)
+  }
+}
+
 // Takes a few rooms through every step, which gives the next two tests a working request for each
 // route. They call it for several teams, which all share the one hotel.
 fn set_up_team(name: Str) -> Customer {
@@ -124,7 +136,7 @@ fn set_up_team(name: Str) -> Customer {
   for number in first..first + 4 { add_dirty_room(boss, number, ["king"]) }
   expect boss.put("/rooms/{first}/doors/{first + 1}", "").status() == 200
 
-  attendant = put_on_shift(boss, "{name}-attendant", 21)
+  attendant = put_on_shift(boss, "{name}-attendant", 27)
   inspector = hire(boss, "{name}-inspector", :inspector).client
   desk = hire(boss, "{name}-desk", :desk).client
 
@@ -143,16 +155,17 @@ fn set_up_team(name: Str) -> Customer {
   move = json.object().put("arrival", family).put("from", pair).put("to", pair.reversed()).finish()
   expect desk.post("/swaps", `{"moves":[` + move + `]}`).status() == 204
 
-  // The tests' own requests may have put other rooms ahead of these.
-  while pair.any(number => desk.get("/rooms/{number}").text_at("status") != "passed") {
-    attendant.skip_services()
-    _ = make_next_ready(inspector, attendant)
-  }
-
+  make_ready(inspector, attendant, pair)
   expect desk.post("/arrivals/{family}/release", "").status() == 200
   departure = "/rooms/{first}/departure"
   expect desk.put(departure, departure_form(Clock.now() + 1h, family)).status() == 200
   expect desk.delete(departure).status() == 200
+
+  make_ready(inspector, attendant, ["{first + 2}", "{first + 3}"])
+  guest = book(desk, 0s, `[["king"]]`, "[\"{first + 2}\"]")
+  expect desk.post("/arrivals/{guest}/release", "").status() == 200
+  expect move_party(desk, guest, [first + 3]).status() == 200
+  expect desk.put("/rooms/{first + 3}/departure", departure_form(none, guest)).status() == 200
 
   _ = book(desk, 5h, `[["king"]]`, "[\"{first + 2}\"]")
   two_kinds: List<List<Text>> = [["king", "view"], ["twin", "crib"]]
@@ -257,12 +270,14 @@ test "attendants and inspectors learn nothing of a guest's name" with scenarios 
 
     for outsider in [ann.client, ivy] {
       expect outsider.post("{path}/release", "").status() == 403
+      expect outsider.post("{path}/move", `{"to":["103"]}`).status() == 403
       expect outsider.post("/services", service_form()).status() == 403
       expect ask_for_service(outsider, 101).status() == 403
       expect outsider.delete("/rooms/101/service").status() == 403
     }
 
     expect anonymous().post("{path}/release", "").status() == 401
+    expect anonymous().post("{path}/move", `{"to":["103"]}`).status() == 401
     expect anonymous().post("/services", service_form()).status() == 401
     expect ask_for_service(anonymous(), 101).status() == 401
     expect anonymous().delete("/rooms/101/service").status() == 401

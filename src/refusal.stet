@@ -29,6 +29,9 @@ pub table Refusal   | status: u16 | message: error.Sentence {
   no_rooms_held     | 409         | "No rooms are held for that party yet."
   not_passed        | 409         | "Not all of the party's rooms have passed inspection."
   already_released  | 409         | "That party already has its rooms."
+  not_released      | 409         | "That party is still waiting. Swap its rooms instead."
+  wrong_count       | 400         | "A move needs one new room for each that the party has."
+  room_occupied     | 409         | "One of those rooms is occupied."
   moved_twice       | 400         | "A swap can move each party only once."
   stale_swap        | 409         | "A party no longer holds the rooms that this swap moves it from."
 }

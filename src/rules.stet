@@ -1,5 +1,6 @@
 // What every change has to respect, whichever route or job makes it. `State.rules` applies these.
 // Each looks only at the rows that changed.
+import ./arrival { Arrival }
 import ./room { Points, Room, Status }
 import ./service { HandBack, Service }
 import ./shift { Shift }
@@ -146,17 +147,33 @@ pub fn releases_are_whole_and_inspected(before: State, after: State) -> Bool {
   })
 }
 
-// A release hands over the rooms that the party held, as they were promised, and is final.
+// A release hands over the rooms that the party held, as they were promised, and can't be undone.
 pub fn releases_give_what_was_held(before: State, after: State) -> Bool {
   after.arrivals.all_changes(before.arrivals, (_, was, is_now) => {
     arrival = is_now else return true
-    if was?.released_at is not none { return false }
+    if was?.released_at is not none { return arrival.released_at is not none }
     if arrival.released_at is none { return true }
 
     held = was else return false
     arrival.rooms == held.rooms
       and arrival.needs == held.needs
       and after.suits(held.needs, held.rooms)
+  })
+}
+
+// A released party changes only by a move, to rooms that suit it and that nobody holds.
+// `releases_are_whole_and_inspected` sees that those had passed.
+pub fn moves_are_whole(before: State, after: State, now: Moment) -> Bool {
+  after.arrivals.all_changes(before.arrivals, (_, was, is_now) => {
+    party = was else return true
+    moved = is_now else return true
+    if party.released_at is none { return true }
+
+    moved == Arrival { ..party, rooms: moved.rooms, released_at: now }
+      and moved.rooms.size == party.rooms.size
+      and after.suits(party.needs, moved.rooms)
+      and moved.rooms.all(number => before.holders_of(number).is_empty())
+      and party.rooms.all(number => after.rooms.get(number)?.status == :queued(now, :departure))
   })
 }
 

@@ -188,6 +188,11 @@ pub State is saved_state.Stored {
     as_held = rule.releases_give_what_was_held(before, after)
     tx.guard_rule("a party is released to the rooms that it held", as_held)
 
+    whole = rule.moves_are_whole(before, after, tx.now)
+    kept_whole =
+      tx.keeps_rule("a party moves whole, and the rooms that it leaves are queued", whole)
+    proved require kept_whole
+
     by_inspector = rule.no_room_is_passed(before, after)
       or access.may_work_as(access.role_of(tx.role), :inspector)
     tx.guard_rule("only an inspector passes a room", by_inspector)

@@ -5,8 +5,10 @@ import server/jobs
 import server/verbs { Verbs }
 import /src/access { Desk }
 import /src/arrival { Arrival, Held, Needs, PartyName }
-import /src/desk
+import /src/desk { WrongGuest }
+import /src/room { RoomNumber }
 import /src/state { database }
+import ./rooms { wrong_guest }
 
 pub fn add_routes(edit router: http.Router<Text>) {
   router.read("GET /arrivals/:id", show_arrival)
@@ -14,6 +16,7 @@ pub fn add_routes(edit router: http.Router<Text>) {
   router.write("PATCH /arrivals/:id", change_arrival)
   router.write("DELETE /arrivals/:id", cancel_arrival)
   router.write("POST /arrivals/:id/release", release)
+  router.write("POST /arrivals/:id/move", move_party)
 
   router.background(() => {
     jobs.when_due(
@@ -96,6 +99,19 @@ fn cancel_arrival(caller: Desk, request: Request, id: Str) -> Response {
 fn release(caller: Desk, request: Request, id: Str) -> Response {
   database.write(request, caller.by, (state, tx) => {
     desk.release(edit state, id, tx.now)
+    http.json_of(200, view_of(id, state.arrival(id)))
+  })
+}
+
+// `to` isn't a Held, so that a list of any wrong length gets `wrong_count`.
+data MoveForm is Json { to: List<RoomNumber> }
+
+fn move_party(caller: Desk, request: Request, id: Str, form: MoveForm) -> Response {
+  database.write(request, caller.by, (state, tx) => {
+    desk.move_party(edit state, id, form.to, tx.now) catch WrongGuest(present) {
+      return wrong_guest(present)
+    }
+
     http.json_of(200, view_of(id, state.arrival(id)))
   })
 }

@@ -169,7 +169,7 @@ fn post_departure(caller: Desk, request: Request, number: RoomNumber, form: Depa
 data WrongGuestReply is Json { error: Text, message: Text, arrival: Text, name: Text }
 
 // Like any other refusal, but it also says whose room it is.
-fn wrong_guest(present: WrongGuest) -> Response {
+pub fn wrong_guest(present: WrongGuest) -> Response {
   WrongGuest { arrival, name } = present
   refusal = Refusal.wrong_guest
   reply = WrongGuestReply { error: refusal.name, message: "{refusal.message}", arrival, name }

@@ -1,0 +1,183 @@
+import json
+import time
+import server/scenarios { Reply, TestClient, kill, start, wait }
+import /src/main {
+  Hired, add_dirty_room, add_room, ask_for_service, book, departure_form, hire, make_next_ready,
+  move_party, put_on_shift, service_form, with_hotel,
+}
+
+with scenarios
+
+// `cleaner` makes rooms ready for a scene, so that its own attendants start with no points used.
+data Hotel { boss: TestClient, desk: TestClient, cleaner: Hired }
+
+// These are kings, each with a door to the next.
+fn Hotel.add_passed(self, numbers: [Int]) {
+  for i, number in numbers {
+    add_dirty_room(@boss, number, ["king"])
+    if i > 0 {
+      expect @boss.put("/rooms/{number}/doors/{numbers[i - 1]}", "").status() == 200
+    }
+
+    expect make_next_ready(@boss, @cleaner) == "{number}"
+  }
+}
+
+// Releases these rooms to a new party that was promised kings, and returns its id.
+fn Hotel.check_in(self, numbers: [Int]) -> Text {
+  needs = "[" + numbers.map(_ => `["king"]`).join(",") + "]"
+  id = book(@desk, 0s, needs, json.encode(numbers.map(number => "{number}")))
+  expect @desk.post("/arrivals/{id}/release", "").status() == 200
+  id
+}
+
+fn Hotel.depart(self, number: Int, party: Text?, after: Duration = 0s) -> Reply {
+  @desk.put("/rooms/{number}/departure", departure_form(Clock.now() + after, party))
+}
+
+fn Hotel.status_of(self, number: Int) -> Text { @desk.get("/rooms/{number}").text_at("status") }
+
+fn Hotel.expect_queued(self, number: Int, from: Str) {
+  room = @desk.get("/rooms/{number}")
+  expect room.text_at("status") == "queued" and room.text_at("reason") == "departure"
+  expect room.text_at("from") == from
+}
+
+// Returns the time of the move.
+fn Hotel.move(self, party: Str, to: [Int]) -> Text {
+  reply = move_party(@desk, party, to)
+  expect reply.status() == 200
+  reply.text_at("released_at")
+}
+
+// The move has to leave the party and every room as they were.
+fn Hotel.expect_refused(self, party: Str, to: [Int], status: Int, code: Str) {
+  paths: List<Text> = ["/rooms", "/arrivals/{party}"]
+  before = paths.map(path => @desk.get(path).body)
+  reply = move_party(@desk, party, to)
+  expect reply.status() == status and reply.text_at("error") == code
+  expect paths.map(path => @desk.get(path).body) == before
+}
+
+// Lee has just been released to 101, and 102 has passed. The scene is given Lee's id.
+fn with_lee(scene: fn(Hotel, Text)) {
+  with_hotel(boss => {
+    desk = hire(boss, "dee", :desk).client
+    hotel = Hotel { boss, desk, cleaner: put_on_shift(boss, "cy", 48) }
+    for number in 101..=102 { hotel.add_passed([number]) }
+    scene(hotel, hotel.check_in([101]))
+  })
+}
+
+// As well, a family has 201 and 202, and 301 and 302 have passed. The scene is given its id.
+fn with_family(scene: fn(Hotel, Text)) {
+  with_lee((hotel, _) => {
+    for first in [201, 301] { hotel.add_passed([first, first + 1]) }
+    scene(hotel, hotel.check_in([201, 202]))
+  })
+}
+
+fn time_at(reply: Reply, field: Str) -> Moment {
+  time.parse(reply.text_at(field)) else panic("a time")
+}
+
+fn Hired.expect_given(self, number: Int, task: Str) {
+  reply = @ask()
+  expect reply.text_at("room.number") == "{number}" and reply.text_at("task") == task
+}
+
+fn Hired.points(self) -> Int {
+  shifts = @client.get("/shifts")
+  for at in 0..shifts.int_at("shifts.size") {
+    if shifts.text_at("shifts.{at}.attendant") == @id {
+      return shifts.int_at("shifts.{at}.points_assigned")
+    }
+  }
+
+  panic("they have a shift")
+}
+
+test "a move occupies the new room, and queues the old one from now" {
+  with_lee((hotel, lee) => {
+    wait(10m)
+    asked_at = Clock.now()
+    moved = move_party(hotel.desk, lee, [102])
+    expect moved.status() == 200 and moved.json_at("rooms") == `["102"]`
+    expect asked_at - 1ms <= time_at(moved, "released_at") <= Clock.now()
+    expect hotel.status_of(102) == "occupied"
+    hotel.expect_queued(101, moved.text_at("released_at"))
+
+    kill()
+    start([])
+    expect hotel.desk.get("/arrivals/{lee}").body == moved.body
+
+    ann = put_on_shift(hotel.boss, "ann", 48)
+    ann.expect_given(101, "departure")
+    expect ann.points() == 3
+  })
+}
+
+test "a family moves to as many rooms as it has" {
+  with_family((hotel, family) => {
+    wrong: List<List<Int>> = [[], [301], [301, 302, 102], [301, 302, 102, 101, 999]]
+    for to in wrong { hotel.expect_refused(family, to, 400, "wrong_count") }
+
+    moved_at = hotel.move(family, [301, 302])
+    for number in 301..=302 { expect hotel.status_of(number) == "occupied" }
+    for number in 201..=202 { hotel.expect_queued(number, moved_at) }
+  })
+}
+
+test "only the desk moves a party, once it's released, and to a room that isn't occupied" {
+  with_lee((hotel, lee) => {
+    kim = book(hotel.desk, 1h, `[["king"]]`)
+    add_room(hotel.boss, 103, ["king"])
+    hotel.expect_refused(kim, [102], 409, "not_released")
+    hotel.expect_refused("nobody", [102], 404, "no_such_arrival")
+    hotel.expect_refused(lee, [999], 404, "no_such_room")
+    for number in [103, 101] { hotel.expect_refused(lee, [number], 409, "room_occupied") }
+    for other in [hotel.cleaner, hire(hotel.boss, "ivy", :inspector)] {
+      expect move_party(other.client, lee, [102]).status() == 403
+    }
+
+    expect hotel.desk.get("/arrivals/{lee}").json_at("rooms") == `["101"]`
+    expect hotel.status_of(101) == "occupied" and hotel.status_of(102) == "passed"
+  })
+}
+
+test "a waiting service is removed by a move, and doesn't follow the guest" {
+  with_lee((hotel, lee) => {
+    expect ask_for_service(hotel.desk, 101).status() == 200
+    _ = hotel.move(lee, [102])
+    expect not hotel.desk.get("/rooms").contains(`"service"`)
+    expect hotel.desk.post("/services", service_form()).json_at("rooms") == `[]`
+  })
+}
+
+test "a service that's under way is finished before the room that was left is given out" {
+  with_lee((hotel, lee) => {
+    (ann, bob) = (put_on_shift(hotel.boss, "ann", 48), put_on_shift(hotel.boss, "bob", 48))
+    expect ask_for_service(hotel.desk, 101).status() == 200
+    ann.expect_given(101, "service")
+    _ = hotel.move(lee, [102])
+
+    closed = bob.ask()
+    expect closed.text_at("answer") == "doors_closed"
+    expect 19m < time_at(closed, "ask_again_at") - Clock.now() <= 20m
+    expect ann.client.post("/rooms/101/cleaned", "").status() == 200
+    expect ann.points() == 2
+    bob.expect_given(101, "departure")
+  })
+}
+
+test "a party can be moved again, and is the present party of its last room" {
+  with_lee((hotel, lee) => {
+    hotel.add_passed([103])
+    (first, second) = (hotel.move(lee, [102]), hotel.move(lee, [103]))
+    hotel.expect_queued(101, first)
+    hotel.expect_queued(102, second)
+    expect hotel.status_of(103) == "occupied"
+    expect hotel.depart(103, none).text_at("arrival") == lee
+    expect hotel.depart(103, lee).status() == 200
+  })
+}
