@@ -572,3 +572,74 @@ test "only the desk asks for a service, or declines one that isn't their own" {
   expect rule_broken(before, hotel => housekeeping.decline_service(edit hotel, "106", noon), role)
     == if at == 2 { none } else { expected }
 }
+
+const not_whole = "a party moves whole, and the rooms that it leaves are queued"
+
+// The family was released to 101 and 102 an hour ago, and the connecting 201 and 202 have passed.
+fn hotel_before_move() -> State {
+  var hotel = busy_hotel()
+  hotel.force_release("family", ["101", "102"])
+  expect hotel.arrivals.update("family", family => family.released_at = noon - 1h)
+  for number in 201..=202 { put_room(edit hotel, number, ["king"], :passed) }
+  building.connect(edit hotel, "201", "202")
+  hotel
+}
+
+fn State.force_move(edit self) {
+  @arrivals.put("family", Arrival {
+    ..@arrival("family"),
+    rooms: ["201", "202"],
+    released_at: noon,
+  })
+
+  for number in ["101", "102"] { @force(number, :queued(noon, :departure)) }
+  for number in ["201", "202"] { @force(number, :occupied) }
+}
+
+test "only the desk moves a party" {
+  role = each(access.Role.all)
+  expect (rule_broken(hotel_before_move(), hotel => hotel.force_move(), role) is none)
+    == (role is :desk | :manager)
+}
+
+test "a move queues every room that's left from now" {
+  (number, status) =
+    (each("101", "102"), each(Status.occupied, Status.queued(noon + 1h, :departure)))
+  expect rule_broken(hotel_before_move(), hotel => {
+    hotel.force_move()
+    hotel.force(number, status)
+  }) == not_whole
+}
+
+test "a move takes all of its new rooms, and only ones that have passed" {
+  broken = "a party's rooms are released together, once all have passed"
+  var before = hotel_before_move()
+  expect rule_broken(before, hotel => {
+    hotel.force_move()
+    hotel.force("202", :passed)
+  }) == broken
+
+  before.force("202", each(Status.cleaned(noon), Status.occupied))
+  expect rule_broken(before, hotel => hotel.force_move()) == broken
+}
+
+test "a move's rooms suit the party, and are held for nobody" {
+  var before = hotel_before_move()
+  match each(0..3) {
+    0 => put_room(edit before, 201, [], :passed)
+    1 => building.disconnect(edit before, "201", "202")
+    else => put_arrival(edit before, "other", 1h, [[]], ["202"])
+  }
+
+  expect rule_broken(before, hotel => hotel.force_move()) == not_whole
+}
+
+test "a move dates from when it's made, and doesn't change what was promised" {
+  step = each(0..2)
+  expect rule_broken(hotel_before_move(), hotel => {
+    hotel.force_move()
+    expect hotel.arrivals.update("family", family => {
+      if step == 0 { family.released_at = noon - 1h } else { family.needs = [[], []] }
+    })
+  }) == not_whole
+}

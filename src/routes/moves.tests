@@ -181,3 +181,106 @@ test "a party can be moved again, and is the present party of its last room" {
     expect hotel.depart(103, lee).status() == 200
   })
 }
+
+test "a party is moved only to a room that has passed" {
+  with_lee((hotel, lee) => {
+    add_dirty_room(hotel.boss, 103, ["king"])
+    hotel.expect_refused(lee, [103], 409, "not_passed")
+    hotel.cleaner.expect_given(103, "departure")
+    hotel.expect_refused(lee, [103], 409, "not_passed")
+    expect hotel.cleaner.clean_next_room() == "103"
+    hotel.expect_refused(lee, [103], 409, "not_passed")
+
+    expect hotel.boss.post("/rooms/102/return", `{"fault":"dust"}`).status() == 200
+    hotel.expect_refused(lee, [102], 409, "not_passed")
+    expect hotel.depart(101, lee, 20h).status() == 200
+    hotel.expect_refused(lee, [101], 409, "not_passed")
+  })
+}
+
+test "a move keeps every feature and door that was promised" {
+  with_family((hotel, family) => {
+    for to in [[301, 102], [301, 301]] { hotel.expect_refused(family, to, 409, "promise_broken") }
+    add_room(hotel.boss, 302, ["twin"])
+    hotel.expect_refused(family, [301, 302], 409, "promise_broken")
+  })
+}
+
+test "a move doesn't take a room that's held for another party, but may leave one" {
+  with_lee((hotel, lee) => {
+    kim = book(hotel.desk, 48h, `[["king"]]`, `["102"]`)
+    hotel.expect_refused(lee, [102], 409, "room_held")
+    expect hotel.desk.patch("/arrivals/{kim}", `{"rooms":["101"]}`).status() == 200
+    _ = hotel.move(lee, [102])
+    expect hotel.desk.post("/arrivals/{kim}/release", "").text_at("error") == "not_passed"
+  })
+}
+
+test "a party isn't moved once its room is being turned over, or has gone to another" {
+  with_lee((hotel, lee) => {
+    expect hotel.depart(101, lee).status() == 200
+    hotel.cleaner.expect_given(101, "departure")
+    hotel.expect_refused(lee, [102], 409, "already_vacated")
+    expect make_next_ready(hotel.boss, hotel.cleaner) == "101"
+    for number in 101..=102 { hotel.expect_refused(lee, [number], 409, "already_vacated") }
+
+    kim = hotel.check_in([101])
+    hotel.expect_refused(lee, [102], 409, "wrong_guest")
+    expect move_party(hotel.desk, lee, [102]).text_at("arrival") == kim
+  })
+}
+
+test "a family isn't moved if just its second room, old or new, stands in the way" {
+  with_family((hotel, family) => {
+    match each(0..4) {
+      0 => {
+        expect hotel.boss.post("/rooms/302/return", `{"fault":"dust"}`).status() == 200
+        hotel.expect_refused(family, [301, 302], 409, "not_passed")
+      }
+      1 => {
+        _ = book(hotel.desk, 1h, `[[]]`, `["302"]`)
+        hotel.expect_refused(family, [301, 302], 409, "room_held")
+      }
+      2 => {
+        expect hotel.depart(202, family).status() == 200
+        hotel.cleaner.expect_given(202, "departure")
+        hotel.expect_refused(family, [301, 302], 409, "already_vacated")
+      }
+      else => {
+        expect hotel.boss.delete("/rooms/202").status() == 204
+        hotel.expect_refused(family, [301, 302], 404, "no_such_room")
+      }
+    }
+  })
+}
+
+test "a move with several faults gets the first refusal" {
+  with_family((hotel, family) => {
+    kim = book(hotel.desk, 1h, `[[]]`, `["302"]`)
+    hotel.expect_refused("nobody", [1, 2, 3, 4, 5], 404, "no_such_arrival")
+    hotel.expect_refused(kim, [1, 2, 3, 4, 5], 409, "not_released")
+    hotel.expect_refused(family, [999], 400, "wrong_count")
+    hotel.expect_refused(family, [101, 999], 404, "no_such_room")
+
+    expect hotel.boss.post("/rooms/302/return", `{"fault":"dust"}`).status() == 200
+    hotel.expect_refused(family, [302, 101], 409, "room_occupied")
+    hotel.expect_refused(family, [302, 102], 409, "promise_broken")
+    hotel.expect_refused(family, [302, 301], 409, "room_held")
+  })
+}
+
+test "a party is remembered for a day after its last move" {
+  with_lee((hotel, lee) => {
+    hotel.add_passed([103])
+    wait(23h)
+    _ = hotel.move(lee, [102])
+    wait(23h)
+    expect hotel.depart(102, "another").text_at("arrival") == lee
+    wait(2h)
+    hotel.expect_refused(lee, [103], 404, "no_such_arrival")
+
+    // This is what README.md tells the desk to do.
+    _ = hotel.check_in([103])
+    expect hotel.depart(102, none).status() == 200
+  })
+}
