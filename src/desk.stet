@@ -153,13 +153,21 @@ pub fn move_party(edit state: State, id: Text, to: List<RoomNumber>, now: Moment
   check_available(state, id, party.needs, to)
 
   left = party.rooms.map(number => with_departure(state, number, now, id, now))
-  entered = to.map(number => Room { ..state.room(number), status: :occupied })
+  entered =
+    List.filled_by(to.size, i => moved_into(state.room(to[i]), state.room(party.rooms[i]), now))
   for i in 0..to.size {
     state.rooms.put(party.rooms[i], left[i])
     state.rooms.put(to[i], entered[i])
   }
 
   state.arrivals.put(id, Arrival { ..party, rooms: to, released_at: now })
+}
+
+// A guest's checkout goes with them, if it's still to come.
+fn moved_into(room: Room, left: Room, now: Moment) -> Room {
+  var entered = Room { ..room, status: :occupied }
+  if left.status is :queued(at, :departure) and now < at { entered.post_departure(at, now) }
+  entered
 }
 
 // A move is a hold and a release in one, so its rooms have to be fit for both.

@@ -23,10 +23,24 @@ fn is_step(from: Status?, to: Status, now: Moment) -> Bool {
 }
 
 pub fn rooms_move_in_order(before: State, after: State, now: Moment) -> Bool {
-  after.rooms.all_changes(before.rooms, (_, was, is_now) => {
+  after.rooms.all_changes(before.rooms, (number, was, is_now) => {
     room = is_now else return true
-    was?.status == room.status or is_step(was?.status, room.status, now)
+    if was?.status == room.status or is_step(was?.status, room.status, now) { return true }
+
+    // A move takes two steps at once, if the guest brings a departure with them.
+    was?.status == :passed and is_due_out(room.status, now) and is_just_given(after, number, now)
   })
+}
+
+fn is_due_out(status: Status, now: Moment) -> Bool {
+  status is :queued(at, :departure) and now < at
+}
+
+fn is_just_given(state: State, number: Text, now: Moment) -> Bool {
+  state.arrivals
+    .all_with_key(it => it.released_room, number)
+    .values()
+    .any(party => party.released_at == now)
 }
 
 // These and a removal are the only ways for a queued room to skip its wait, or leave uncleaned.
@@ -136,13 +150,17 @@ pub fn no_room_is_passed(before: State, after: State) -> Bool {
   after.rooms.all_new_values(before.rooms, room => room.status, status => status is not :passed)
 }
 
+// This covers moves too, whose rooms may be given a departure at once.
 pub fn releases_are_whole_and_inspected(before: State, after: State) -> Bool {
-  after.arrivals.all_changes(before.arrivals, (_, _, is_now) => {
+  after.arrivals.all_changes(before.arrivals, (_, was, is_now) => {
     arrival = is_now else return true
     if arrival.released_at is none { return true }
 
+    is_move = was?.released_at is not none
     arrival.rooms.size == arrival.needs.size and arrival.rooms.all(number => {
-      before.rooms.get(number)?.status == :passed and after.rooms.get(number)?.status == :occupied
+      status = after.rooms.get(number)?.status
+      before.rooms.get(number)?.status == :passed
+        and (status == :occupied or (is_move and status is some(:queued(_, :departure))))
     })
   })
 }
@@ -173,8 +191,17 @@ pub fn moves_are_whole(before: State, after: State, now: Moment) -> Bool {
       and moved.rooms.size == party.rooms.size
       and after.suits(party.needs, moved.rooms)
       and moved.rooms.all(number => before.holders_of(number).is_empty())
-      and party.rooms.all(number => after.rooms.get(number)?.status == :queued(now, :departure))
+      and every i in 0..party.rooms.size {
+        is_room_change(before, after, party.rooms[i], moved.rooms[i], now)
+      }
   })
+}
+
+// The room that's left is queued from now, and the new one gets any departure that was to come.
+fn is_room_change(before: State, after: State, from: Str, to: Str, now: Moment) -> Bool {
+  status = before.rooms.get(from)?.status else return false
+  after.rooms.get(from)?.status == :queued(now, :departure)
+    and after.rooms.get(to)?.status == if is_due_out(status, now) { status } else { :occupied }
 }
 
 pub fn new_holds_keep_promises(before: State, after: State) -> Bool {

@@ -643,3 +643,27 @@ test "a move dates from when it's made, and doesn't change what was promised" {
     })
   }) == not_whole
 }
+
+test "a move takes a departure that's still to come to the matching room, and makes up none" {
+  var before = hotel_before_move()
+  (leaves_in, number) = (each(0s, 1ms, 20h), each("201", "202"))
+  before.force("102", :queued(noon + leaves_in, :departure))
+  expect rule_broken(before, hotel => hotel.force_move())
+    == if leaves_in == 0s { none } else { not_whole }
+
+  broken = rule_broken(before, hotel => {
+    hotel.force_move()
+    hotel.force(number, :queued(noon + 20h, :departure))
+  })
+
+  expect broken == if leaves_in == 20h and number == "202" { none } else { not_whole }
+}
+
+test "only a move gives a passed room a departure" {
+  checkout = Status.queued(noon + 20h, :departure)
+  expect rule_broken(busy_hotel(), hotel => hotel.force("101", checkout)) == out_of_order
+  expect rule_broken(busy_hotel(), hotel => {
+    hotel.force_release("family", ["102"])
+    hotel.force("101", checkout)
+  }) == "a party's rooms are released together, once all have passed"
+}

@@ -284,3 +284,42 @@ test "a party is remembered for a day after its last move" {
     expect hotel.depart(102, none).status() == 200
   })
 }
+
+test "a checkout that's still to come goes with the guest" {
+  with_lee((hotel, lee) => {
+    checkout = hotel.depart(101, none, 20h).text_at("from")
+    hotel.expect_queued(101, hotel.move(lee, [102]))
+    hotel.expect_queued(102, checkout)
+
+    ann = put_on_shift(hotel.boss, "ann", 48)
+    expect ann.clean_next_room() == "101"
+    expect ann.ask().text_at("answer") == "doors_closed"
+  })
+}
+
+test "each room's checkout goes to the matching new room, however soon it is" {
+  with_family((hotel, family) => {
+    hotel.add_passed([401, 402])
+    checkout = hotel.depart(201, family, each(1m, 20h)).text_at("from")
+    _ = hotel.move(family, [302, 301])
+    hotel.expect_queued(302, checkout)
+    expect hotel.status_of(301) == "occupied"
+
+    _ = hotel.move(family, [401, 402])
+    hotel.expect_queued(401, checkout)
+    expect hotel.status_of(402) == "occupied"
+  })
+}
+
+test "a departure that's already due doesn't go with the guest, and nor does a do-not-disturb" {
+  with_lee((hotel, lee) => {
+    expect hotel.depart(101, lee).status() == 200
+    if each(false, true) {
+      hotel.cleaner.expect_given(101, "departure")
+      expect hotel.cleaner.client.post("/rooms/101/do-not-disturb", "").status() == 200
+    }
+
+    hotel.expect_queued(101, hotel.move(lee, [102]))
+    expect hotel.status_of(102) == "occupied"
+  })
+}
