@@ -4,7 +4,7 @@ import json
 import random
 import time
 import server/scenarios { TestClient, kill, start, wait }
-import ./main { Hired, add_room, book, departure_form, put_on_shift, with_hotel }
+import ./main { Hired, add_room, book, departure_form, move_party, put_on_shift, with_hotel }
 
 type Stage = occupied | queued(opens_at: Moment) | cleaning(by: Size) | cleaned | passed
 
@@ -40,11 +40,11 @@ fn ModelRoom.is_staying(self, until: Moment) -> Bool {
 // Something that an attendant could be sent to do, now or later.
 data Work { at: Size, task: Text, price: Int, is_open: Bool, hand_back: HandBack? }
 
-// What they've handed back comes last. Apart from that, services and the family's rooms come before
-// 103's departure.
-fn Work.rank_for(self, who: Size, now: Moment) -> (Bool, Bool) {
+// What they've handed back comes last. Apart from that, services and the rooms that a family is
+// waiting for come before other departures.
+fn Work.rank_for(self, who: Size, wanted: [Size], now: Moment) -> (Bool, Bool) {
   is_last_resort = @hand_back is some(HandBack { by, until }) and by == who and now < until
-  (is_last_resort, @at == 2 and @task == "departure")
+  (is_last_resort, not wanted.has(@at) and @task == "departure")
 }
 
 fn ModelRoom.price(self) -> Int {
@@ -53,7 +53,7 @@ fn ModelRoom.price(self) -> Int {
 
 data Worker { hired: Hired, allowed: Int, assigned: Int = 0 }
 
-data Stay { party: Text, released_at: Moment, is_deleted: Bool = false }
+data Stay { party: Text, rooms: List<Size>, released_at: Moment, is_deleted: Bool = false }
 
 fn Stay.is_remembered(self) -> Bool { not @is_deleted and Clock.now() < @released_at + 24h }
 
@@ -63,11 +63,12 @@ data Day {
   rooms: List<ModelRoom>,
   crew: List<Worker>,
   family: Text,
-  stays: List<Stay> = [],  // the families that were released, in that order
+  wanted: List<Size> = [0, 1],
+  stays: List<Stay> = [],  // the parties that were released or moved, in that order
 }
 
 fn Day.present_in(self, at: Size) -> Stay? {
-  if at < 2 { @stays.last_where(stay => stay.is_remembered()) } else { none }
+  @stays.last_where(stay => stay.is_remembered() and stay.rooms.has(at))
 }
 
 fn book_family(boss: TestClient) -> Text { book(boss, 1h, `[[],[]]`, `["101","102"]`) }
@@ -144,7 +145,7 @@ fn Day.ask(edit self, who: Size) {
   (number, task) = (reply.text_at("room.number"), reply.text_at("task"))
   given = open.first_where(work => "{101 + work.at}" == number and work.task == task)
     else panic("they're given something that's open, and fits their points")
-  expect open.all(other => given.rank_for(who, now) <= other.rank_for(who, now))
+  expect open.all(other => given.rank_for(who, @wanted, now) <= other.rank_for(who, @wanted, now))
 
   @crew[who].assigned += given.price
   edit room = @rooms[given.at]
@@ -309,8 +310,68 @@ fn Day.release(edit self) {
   expect reply.json_at("rooms") == `["101","102"]`
   for at in 0..2 { @rooms[at].stage = :occupied }
   released_at = time.parse(reply.text_at("released_at")) else panic("a time")
-  @stays.push(Stay { party: @family, released_at })
+  @stays.push(Stay { party: @family, rooms: [0, 1], released_at })
   @family = book_family(@boss)
+}
+
+// Books a party that was promised only doors, and returns its id.
+fn Day.hold(self, rooms: [Size]) -> Text {
+  needs = "[" + rooms.map(_ => "[]").join(",") + "]"
+  book(@boss, 0s, needs, json.encode(rooms.map(at => "{101 + at}")))
+}
+
+fn Day.check_in(edit self, rooms: [Size]) {
+  if not rooms.all(at => @rooms[at].stage is :passed) { return }
+
+  party = @hold(rooms)
+  reply = @boss.post("/arrivals/{party}/release", "")
+  released_at = time.parse(reply.text_at("released_at")) else panic("a time")
+  for at in rooms { @rooms[at].stage = :occupied }
+  @stays.push(Stay { party, rooms, released_at })
+}
+
+// There are doors between 101 and 102, 103 and 104, and 105 and 106.
+fn Day.refusal_of_move(self, stay: Stay, to: [Size], held: Size?) -> Text? {
+  if not stay.is_remembered() { return "no_such_arrival" }
+  if to.size != stay.rooms.size { return "wrong_count" }
+  if to.any(at => at >= @rooms.size) { return "no_such_room" }
+  if to.any(at => @rooms[at].stage is :occupied) { return "room_occupied" }
+  if to is [one, other] and (one == other or one / 2 != other / 2) { return "promise_broken" }
+  if to.any(at => at == held) { return "room_held" }
+  if to.any(at => @rooms[at].stage is not :passed) { return "not_passed" }
+
+  for at in stay.rooms {
+    if @rooms[at].stage is not :occupied | :queued(_) { return "already_vacated" }
+    if @present_in(at)?.party != stay.party { return "wrong_guest" }
+  }
+
+  none
+}
+
+// `held` is a room that another party holds meanwhile.
+fn Day.move(edit self, index: Size, to: [Size], held: Size?) {
+  stay = copy @stays[index]
+  holder = held.map(at => @hold([at]))
+  reply = move_party(@boss, stay.party, to.map(at => 101 + at))
+  if holder is some(id) { expect @boss.delete("/arrivals/{id}").status() == 204 }
+  if @refusal_of_move(stay, to, held) is some(code) {
+    expect reply.text_at("error") == code
+    return
+  }
+
+  expect reply.json_at("rooms") == json.encode(to.map(at => "{101 + at}"))
+  now = time.parse(reply.text_at("released_at")) else panic("a time")
+  for i, from in stay.rooms {
+    ModelRoom { points, service, leaves_at, .. } = copy @rooms[from]
+    @rooms[from] = ModelRoom { points, stage: :queued(now), service, leaves_at: now }
+    @rooms[to[i]].stage = :occupied
+    if leaves_at is some(at) and at > now {
+      @rooms[to[i]] = ModelRoom { points: @rooms[to[i]].points, stage: :queued(at), leaves_at }
+    }
+  }
+
+  _ = @stays.remove(index)
+  @stays.push(Stay { party: stay.party, rooms: to, released_at: now })
 }
 
 fn Day.delete_stay(edit self, index: Size) {
@@ -342,6 +403,10 @@ fn Day.compare(self) {
       :cleaning(_) => "cleaning"
       :cleaned => "cleaned"
       :passed => "passed"
+    }
+
+    if room.leaves_at is some(leaves_at) and leaves_at > Clock.now() {
+      expect rooms.json_at("rooms.{at}.from") == json.encode(leaves_at)
     }
 
     expect rooms.json_at("rooms.{at}").contains("service") == (room.service is not none)
@@ -472,6 +537,74 @@ test "the server agrees with the model when guests stay on" (seed: u64) with sce
         31..=33 => day.call_off(at)
         34 => day.pass(at)
         35..=38 => wait(16m * [1, 1, 2, 4, 12][rng.below(5)])
+        else => {
+          kill()
+          start([])
+        }
+      }
+
+      day.settle_services()
+      day.compare()
+    }
+  })
+}
+
+// Nobody is waiting for rooms. Six have passed, and a family and a single guest then check in.
+fn day_of_moves(boss: TestClient) -> Day {
+  var day = Day(boss)
+  expect boss.delete("/arrivals/{day.family}").status() == 204
+  day.wanted = []
+  day.crew[0].allowed = 1_000
+  expect boss.patch("/shifts/{day.crew[0].hired.id}", `{"max_points":1000}`).status() == 200
+
+  for number in 104..=106 {
+    add_room(boss, number, [])
+    day.rooms.push(ModelRoom { points: 3 })
+  }
+
+  for number in [103, 105] {
+    expect boss.put("/rooms/{number}/doors/{number + 1}", "").status() == 200
+  }
+
+  for at in 0..6 {
+    day.depart(at, none)
+    day.clean_and_pass()
+  }
+
+  day.check_in([0, 1])
+  day.check_in([2])
+  day
+}
+
+fn Day.clean_and_pass(edit self) {
+  @ask(0)
+  at = @room_of(0) else return
+  @report(0, at, "cleaned")
+  @pass(at)
+}
+
+test "the server agrees with the model when guests move" (seed: u64) with scenarios {
+  set_time_limit(5m)
+  departures = [0s, 0s, 101m, 20h]  // None of these comes just as a wait ends.
+  reports = ["cleaned", "do-not-disturb", "hand-back"]
+  with_hotel(boss => {
+    var rng = random.new(seed), day = day_of_moves(boss)
+    for _ in 0..60 {
+      (at, index, now) = (rng.below(6), rng.below(day.stays.size), Clock.now())
+      rows: List<List<Size>> = [[at], [at, at ^ 1], [at, rng.below(7)]]
+      row = rows[day.stays[index].rooms.size - 1]
+      match rng.below(40) {
+        0..=13 => day.move(index, row, if rng.below(8) == 0 { at } else { none })
+        14..=16 => day.move(index, rows[rng.below(3)], none)
+        17..=24 => day.clean_and_pass()
+        25 => day.ask(1)
+        26 => day.report(1, day.room_of(1) else at, reports[rng.below(reports.size)])
+        27..=30 => day.depart(at, day.present_in(at)?.party, now + departures[rng.below(4)])
+        31 => day.call_off(at)
+        32..=33 => day.check_in(row)
+        34..=36 => day.ask_for_service(at, now, now + 41m, none)
+        37 => day.ask_for_services(now, now + 201m)
+        38 => wait(16m * [1, 12, 47][rng.below(3)])
         else => {
           kill()
           start([])
