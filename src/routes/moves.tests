@@ -1,4 +1,5 @@
 import json
+import tasks
 import time
 import server/scenarios { Reply, TestClient, kill, start, wait }
 import /src/main {
@@ -321,5 +322,69 @@ test "a departure that's already due doesn't go with the guest, and nor does a d
 
     hotel.expect_queued(101, hotel.move(lee, [102]))
     expect hotel.status_of(102) == "occupied"
+  })
+}
+
+test "whatever fails, a family is moved whole or not at all" {
+  set_time_limit(5m)
+  with_family((hotel, family) => {
+    checkout = hotel.depart(202, family, 20h).text_at("from")
+    before = hotel.desk.get("/rooms").body
+    reply = simulate(() => hotel.desk.post("/arrivals/{family}/move", `{"to":["301","302"]}`))
+
+    party = hotel.desk.get("/arrivals/{family}")
+    if party.json_at("rooms") == `["201","202"]` {
+      expect reply.end is not :status(200) and hotel.desk.get("/rooms").body == before
+      return
+    }
+
+    expect party.json_at("rooms") == `["301","302"]` and hotel.status_of(301) == "occupied"
+    hotel.expect_queued(302, checkout)
+    for number in 201..=202 { hotel.expect_queued(number, party.text_at("released_at")) }
+  })
+}
+
+test "when two moves, a hold and a return race for one room, no party shares it or gets it dirty" {
+  with_lee((hotel, lee) => {
+    hotel.add_passed([103])
+    parties = [lee, hotel.check_in([103])]
+    (kim, rival) = (book(hotel.desk, 1h, `[[]]`), each("hold", "return"))
+    statuses = simulate(only: [], () => tasks.map_index(3, i => {
+      if i < 2 { return move_party(hotel.desk, parties[i], [102]).status() }
+      if rival == "hold" {
+        return hotel.desk.patch("/arrivals/{kim}", `{"rooms":["102"]}`).status()
+      }
+
+      hotel.boss.post("/rooms/102/return", `{"fault":"a leak"}`).status()
+    }))
+
+    // An occupied room can be held for its next party, so a hold that comes second succeeds too.
+    if rival == "return" {
+      expect statuses.sorted() == [200, 409, 409]
+    } else {
+      expect statuses[2] == 200 and statuses[..2].sorted() is [200 | 409, 409]
+    }
+
+    for i, number in [101, 103] {
+      (rooms, status) = if statuses[i] == 200 {
+        ("102", "queued")
+      } else {
+        ("{number}", "occupied")
+      }
+
+      expect hotel.desk.get("/arrivals/{parties[i]}").text_at("rooms.0") == rooms
+      expect hotel.status_of(number) == status
+    }
+  })
+}
+
+test "when one party is moved twice at once, the room in between is queued too" {
+  with_lee((hotel, lee) => {
+    hotel.add_passed([103])
+    _ = simulate(only: [], () => tasks.map_index(2, i => hotel.move(lee, [102 + i])))
+    last = hotel.desk.get("/arrivals/{lee}").text_at("rooms.0")
+    for number in 101..=103 {
+      expect hotel.status_of(number) == if "{number}" == last { "occupied" } else { "queued" }
+    }
   })
 }
