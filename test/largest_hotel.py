@@ -146,11 +146,34 @@ try:
     timed(crew[0], "POST", f"/rooms/{serviced[0]}/decline")
     timed(boss, "DELETE", f"/rooms/{serviced[1]}/service")
 
-    saved = [call(boss, "GET", path) for path in ["/rooms", "/shifts"]]
+    # The largest party moves along a corridor, and its last room's checkout goes with it.
+    rows = ([str(i) for i in range(first, first + 8)] for first in range(3, ROOMS, 60))
+    row = next(row for row in rows if not set(row) & {given[0], *serviced})
+    waiting = [it["arrival"] for it in call(boss, "GET", "/arrivals")["waiting"]]
+    for arrival in waiting:
+        if set(arrival["rooms"]) & set(row):
+            call(boss, "PATCH", f"/arrivals/{arrival['id']}", {"rooms": []})
+    for number in row:
+        call(boss, "PUT", f"/rooms/{number}/departure", {})
+    for _ in row:
+        number = call(crew[0], "POST", "/next-room")["room"]["number"]
+        call(crew[0], "POST", f"/rooms/{number}/cleaned")
+        call(boss, "POST", f"/rooms/{number}/pass")
+
+    family = f"/arrivals/{waiting[0]['id']}"
+    call(boss, "PATCH", family, {"needs": [FEATURES] * 4, "rooms": row[:4]})
+    call(boss, "POST", f"{family}/release")
+    checkout = call(boss, "PUT", f"/rooms/{row[3]}/departure", {"at": from_now(1_200)})["from"]
+    assert timed(boss, "POST", f"{family}/move", {"to": ["1"] * 13_000}, refusal=400)["error"] == "wrong_count"
+    moved_at = timed(boss, "POST", f"{family}/move", {"to": row[4:]})["released_at"]
+    queued_from = [call(boss, "GET", f"/rooms/{number}").get("from") for number in row]
+    assert queued_from == [moved_at] * 4 + [None] * 3 + [checkout]
+
+    saved = [call(boss, "GET", path) for path in ["/rooms", "/shifts", family]]
     server.kill()
     server.wait()
     server = start()
-    assert [call(boss, "GET", path) for path in ["/rooms", "/shifts"]] == saved
+    assert [call(boss, "GET", path) for path in ["/rooms", "/shifts", family]] == saved
 
     server.terminate()
     assert server.wait(30) == 0, "the server didn't stop cleanly"
