@@ -95,6 +95,15 @@ pub fn post_departure(edit state: State, number: Text, at: Moment, named: Text?,
 
 // The room as a departure would leave it. This fails if the departure is refused.
 fn with_departure(state: State, number: Text, at: Moment, named: Text?, now: Moment) -> Room {
+  claim succeeds
+    == (state.rooms.row(number)?.status is some(:occupied | :queued(_, _)) and every id: Text {
+      if is_present_party(state, id, number) { lets_leave(state, id, at, named) }
+    })
+
+  claim if succeeds {
+    state.rooms.row(number) is some(room) and is_departure(room, result, at, now)
+  }
+
   var room = state.room(number)
   room.post_departure(at, now)
   if last_release(state, number) is some((released_at, id)) {
@@ -105,6 +114,17 @@ fn with_departure(state: State, number: Text, at: Moment, named: Text?, now: Mom
   }
 
   room
+}
+
+// The room is queued, and loses its fault and any waiting service that the guest won't stay for.
+spec fn is_departure(was: Room, room: Room, at: Moment, now: Moment) -> Bool {
+  is_moot = was.service is some(service)
+    and service.stage is :waiting(_)
+    and max(max(service.from, now), at) < service.until
+  room.layout == was.layout
+    and room.status == :queued(at, :departure)
+    and room.fault is none
+    and room.service == if is_moot { none } else { was.service }
 }
 
 // When a room's present party was released to it, and that party's id.
@@ -147,20 +167,121 @@ spec fn lets_leave(state: State, id: Text, at: Moment, named: Text?) -> Bool {
 
 // Moves a released party to other rooms. Every refusal comes before the first edit.
 pub fn move_party(edit state: State, id: Text, to: List<RoomNumber>, now: Moment) {
+  claim succeeds == can_move(old state, id, to)
+  claim if fails { identical(state, old state) }
+  claim if succeeds and (old state).arrivals.row(id) is some(party) {
+    state.arrivals.row(id) == Arrival { ..party, rooms: to, released_at: now }
+      and every i in 0..to.size {
+        is_vacated(old state, state, party.rooms[i], now)
+          and is_entered(old state, state, party.rooms[i], to[i], now)
+      }
+  }
+
+  // It's the present party of its new rooms, so long as the clock has moved on since any other
+  // release to them.
+  claim every number in to {
+    if succeeds and is_after_releases(old state, number, now) {
+      is_present_party(state, id, number)
+    }
+  }
+
+  // No other party is changed, and no room that another party may be in is queued or given away.
+  claim every other: Text {
+    if other != id { state.arrivals.row(other) == (old state).arrivals.row(other) }
+  }
+
+  claim every number: Text {
+    state.rooms.row(number) == (old state).rooms.row(number)
+      or ((old state).rooms.row(number)?.status == :passed and is_among(to, number))
+      or is_present_party(old state, id, number)
+  }
+
   party = state.arrival(id)
   if party.released_at is none { fail Refusal.not_released.error() }
   if to.size != party.rooms.size { fail Refusal.wrong_count.error() }
   check_available(state, id, party.needs, to)
 
-  left = party.rooms.map(number => with_departure(state, number, now, id, now))
+  left = vacated(state, id, party.rooms, now)
   entered =
     List.filled_by(to.size, i => moved_into(state.room(to[i]), state.room(party.rooms[i]), now))
+  prove every i in 0..to.size {
+    every j in 0..to.size { to[i] != party.rooms[j] and (i == j or to[i] != to[j]) }
+  }
+
   for i in 0..to.size {
+    invariant every j in 0..i { is_vacated(old state, state, party.rooms[j], now) }
+    invariant every j in 0..i { state.rooms.row(to[j]) == entered[j] }
+
+    invariant every number: Text {
+      state.rooms.row(number) == (old state).rooms.row(number)
+        or is_among(to, number)
+        or is_among(party.rooms, number)
+    }
+
     state.rooms.put(party.rooms[i], left[i])
     state.rooms.put(to[i], entered[i])
   }
 
   state.arrivals.put(id, Arrival { ..party, rooms: to, released_at: now })
+}
+
+// The party is still in its rooms, and the new ones suit it, have passed and are held for nobody.
+spec fn can_move(state: State, id: Text, to: [RoomNumber]) -> Bool {
+  state.arrivals.row(id) is some(party)
+    and party.released_at is not none
+    and to.size == party.rooms.size
+    and valid.is_as_promised(state, party.needs, to)
+    and every number in to {
+      state.rooms.row(number)?.status == :passed
+        and every holder: Text { not valid.is_held_by(state, holder, number) }
+    }
+    and every number in party.rooms { is_still_in(state, id, number) }
+}
+
+spec fn is_still_in(state: State, id: Text, number: Text) -> Bool {
+  state.rooms.row(number)?.status is some(:occupied | :queued(_, _)) and every other: Text {
+    if is_present_party(state, other, number) { other == id }
+  }
+}
+
+spec fn is_after_releases(state: State, number: Text, now: Moment) -> Bool {
+  every id: Text {
+    if release_time(state, id, number) is some(time) { time < now }
+  }
+}
+
+spec fn is_vacated(before: State, after: State, number: Text, now: Moment) -> Bool {
+  before.rooms.row(number) is some(was)
+    and after.rooms.row(number) is some(room)
+    and is_departure(was, room, now, now)
+}
+
+spec fn is_entered(before: State, after: State, from: Text, to: Text, now: Moment) -> Bool {
+  before.rooms.row(to) is some(was)
+    and after.rooms.row(to) is some(room)
+    and room.layout == was.layout
+    and room.service is none
+    and if before.rooms.row(from)?.status is some(:queued(at, :departure)) and now < at {
+      room.status == :queued(at, :departure) and room.fault is none
+    } else {
+      room.status is :occupied and room.fault == was.fault
+    }
+}
+
+spec fn is_among(numbers: [RoomNumber], number: Text) -> Bool {
+  any one in numbers { one == number }
+}
+
+// A party's rooms, as its departure now would leave them.
+fn vacated(state: State, id: Text, numbers: Held, now: Moment) -> List<Room> {
+  claim succeeds == every number in numbers { is_still_in(state, id, number) }
+  claim if succeeds {
+    result.size == numbers.size and every i in 0..numbers.size {
+      state.rooms.row(numbers[i]) is some(room) and is_departure(room, result[i], now, now)
+    }
+  }
+
+  numbers.map(number => with_departure(state, number, now, id, now))
 }
 
 // A guest's checkout goes with them, if it's still to come.
@@ -172,6 +293,11 @@ fn moved_into(room: Room, left: Room, now: Moment) -> Room {
 
 // A move is a hold and a release in one, so its rooms have to be fit for both.
 fn check_available(state: State, id: Str, needs: Needs, numbers: Held) {
+  claim succeeds
+    == (valid.is_as_promised(state, needs, numbers)
+      and is_sole_holder(state, id, numbers)
+      and every number in numbers { state.rooms.row(number)?.status == :passed })
+
   statuses = numbers.map(number => state.room(number).status)
   if statuses.has(:occupied) { fail Refusal.room_occupied.error() }
   if not state.suits(needs, numbers) { fail Refusal.promise_broken.error() }
@@ -246,6 +372,12 @@ pub fn swap_rooms(edit state: State, moves: [Move]) {
 
   claim every id: Text {
     if not is_moved(moves, id) { state.arrivals.row(id) == (old state).arrivals.row(id) }
+  }
+
+  claim every id: Text {
+    if (old state).arrivals.row(id)?.released_at is not none {
+      state.arrivals.row(id) == (old state).arrivals.row(id)
+    }
   }
 
   if Set.of(moves.map(move => move.arrival)).size < moves.size { fail Refusal.moved_twice.error() }

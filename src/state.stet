@@ -108,6 +108,7 @@ pub fn State.keeps_promise_to(self, arrival: Arrival) -> Bool {
 // The parties that hold a room. There are several only in the middle of a change.
 pub fn State.holders_of(self, number: Text) -> List<Text> {
   claim every id: Text { result.has(id) == valid.is_held_by(self, id, number) }
+  claim if result.size > 0 { valid.is_held_by(self, result[0], number) }
 
   @arrivals.all_with_key(it => it.held_room, number).keys()
 }
