@@ -204,6 +204,8 @@ pub fn move_party(edit state: State, id: Text, to: List<RoomNumber>, now: Moment
   left = vacated(state, id, party.rooms, now)
   entered =
     List.filled_by(to.size, i => moved_into(state.room(to[i]), state.room(party.rooms[i]), now))
+
+  // The new rooms have passed and the old ones haven't, so no edit below undoes a new room's.
   prove every i in 0..to.size {
     every j in 0..to.size { to[i] != party.rooms[j] and (i == j or to[i] != to[j]) }
   }
@@ -406,6 +408,7 @@ pub fn swap_rooms(edit state: State, moves: [Move]) {
 
   // Two parties that trade rooms share one until both have moved, so this check comes last.
   for done, move in moves {
+    // Each party that's been checked has its new rooms to itself.
     invariant every i in 0..done { is_sole_holder(state, moves[i].arrival, moves[i].to) }
 
     check_unshared(state, move.arrival, move.to)
