@@ -2,7 +2,7 @@
 
 ## Open questions
 - Should a party be moved if one of its old rooms can't be queued, because it's being cleaned or has been, has gone to another party, or was removed? For now the move is refused, as that departure would be, since the party seems to have left and another guest may be in the room.
-- Should a party still be the present party of a room that it has moved out of? For now it isn't, since that's no longer one of its `rooms`. As when a party is deleted, the one before it is the present one again if it's still remembered.
+- Should a party still be the present party of a room that it has moved out of? For now it isn't, since that's no longer one of its `rooms`. As when a party is deleted, the one before it is the present one again if it's still remembered, so changing that room's departure then can't name the party that moved.
 
 ## Rules that must always hold
 1. No guest is given a room, by a release or a move, that hasn't passed inspection since it was last used.

@@ -55,6 +55,7 @@ Bodies are JSON, times are RFC 3339, and `?` marks an optional field. A manager 
 | | `GET /shortages` | For each need that's short, how many parties are `ready`, `in_time`, `late` or have `no_room` |
 | | `GET`, `POST /swaps` | Suggests swaps, or makes one. Each suggestion can be posted as it is, without the others |
 | | `POST /arrivals/:id/release` | Gives the party all of its rooms |
+| | `POST /arrivals/:id/move` | Moves a released party `to` other rooms, one for each that it has and in the same order |
 | Attendant | `POST /next-room` | The `answer` is `clean` with a `room` and a `task` of `service` or `departure`, `doors_closed` with `ask_again_at`, `out_of_points` or `nothing_to_clean` |
 | | `POST /rooms/:number/cleaned`, `/do-not-disturb`, `/hand-back`, `/decline` | Reports on the room that they were given. Only a service can be declined |
 | Inspector | `GET /inspections` | Cleaned rooms, most wanted first |
@@ -64,18 +65,26 @@ Any manager can remove any other, the first one included, but removing yourself 
 
 `needs` lists the features promised for each of a party's rooms. Several rooms have to connect, so `[["king"],["twin","crib"]]` is a king room with a door to a twin room that has a crib. Post rooms that needn't connect as separate arrivals. `ready_at` is left out if a party has no rooms, a room has no departure, or no shift will reach it.
 
-A room's present party is the one most recently released to it, among those still remembered (for a day, unless the desk deletes them). If it has one, a departure is refused with 409 `wrong_guest` when it names any other `arrival`, or when it names none and its time is earlier than six hours after that release. The refusal changes nothing, and gives the present party's `arrival` and `name`, so that the desk can check and post again. `already_vacated` comes first. With no present party, `arrival` is ignored. **A later departure that names nobody is taken on the desk's word,** so name the party whenever you can.
+A room's present party is the one most recently released or moved to it, among those that haven't moved on and are still remembered (for a day, unless the desk deletes them). If it has one, a departure is refused with 409 `wrong_guest` when it names any other `arrival`, or when it names none and its time is earlier than six hours after that release or move. The refusal changes nothing, and gives the present party's `arrival` and `name`, so that the desk can check and post again. `already_vacated` comes first. With no present party, `arrival` is ignored. **A later departure that names nobody is taken on the desk's word,** so name the party whenever you can.
+
+A move occupies the new rooms, queues the old ones from now, and sets `released_at` to its own time. A departure that's still to come goes to the matching new room, which then shows as `queued` from that time. Services don't follow the guest. The new rooms have to have passed (`not_passed`), have all that the party was promised (`promise_broken`) and be held for nobody (`room_held`). If an old room's departure would be refused, as with `already_vacated` or `wrong_guest`, so is the move. NOTES.md lists every refusal in order.
+
+**To move a guest who's no longer remembered,** which gets 404 `no_such_arrival` from a day after their release or last move, do it by hand:
+1. Post them as a new arrival, with their `needs` and the new `rooms`, and release it.
+2. If an old room shows a departure that's still to come, post that time for the new room, naming the new arrival.
+3. Post each old room's departure for now, so that it's queued.
 
 A service is cleaning an occupied room within a window. It's `waiting`, `under_way`, `done`, `declined` or `missed`, and shows its `from`, `until` and `points`, and its `attendant` while it's under way. After a do-not-disturb, `from` is when to try again. In `GET /services`, one that's waiting or under way has `expected_at`, when it should be finished. A waiting one without it won't be started in time by any shift, so the crew is short. **Attendants should check the `task`,** since a service's guest is still using the room.
 
-NOTES.md has the rules for services, says how rooms and swaps are chosen, and lists the limits.
+NOTES.md has the rules for services and moves, says how rooms and swaps are chosen, and lists the limits.
 
 ## What's proved, and what isn't
 
-The proofs take the store's library on trust. They start from an empty hotel, so nothing has checked the rows that an earlier release saved. They also take the desk's word for it that a room's guest has left, once its departure is accepted, and the server's clock for which release was the latest.
+The proofs take the store's library on trust. They start from an empty hotel, so nothing has checked the rows that an earlier release saved. They also take the desk's word for it that a room's guest has left, once its departure is accepted, and the server's clock for which release or move was the latest.
 
 **Proved of every route and job:**
 - A party is released only when every one of its rooms has passed inspection, and they all become occupied at once. They're the rooms that it held, they have all that it was promised, and the release can't be undone.
+- After that, a party changes only by a move, until it's deleted or forgotten. A move is made whole. It gives the party as many rooms as it had, which have all passed, have all that it was promised and are held for nobody. Every room that it leaves is queued from that moment. Each new room gets the old one's departure if that's still to come, and is occupied if not.
 - A room passes only straight after it's cleaned, and only its own attendant can report it cleaned, mark it do not disturb or be recorded as having handed it back.
 - The rooms that a party holds always have every feature that it's promised, and doors between them, whatever a manager does to the rooms. No room is held for two parties.
 - An attendant is given a room only during their shift, and is charged its points, or half rounded up if it was returned, or the service's own points for a service. The points stay counted if the room is cleaned or the service is done, and are given back if not. They never exceed the allowance, and start again only once the shift is over or has been removed.
@@ -84,7 +93,7 @@ The proofs take the store's library on trust. They start from an empty hotel, so
 - Asking for a service, giving it out, reporting on it and declining it never change the room's own status. A room that's being cleaned for its departure, is cleaned or has passed has no service.
 - A service is given out only while it's waiting, from its `from` and before its `until`. One that's declined or done stays so until it's replaced or forgotten. Only its own attendant can make it done, move its `from` or be recorded as having handed it back.
 - A new service has time left in its window, and a guest who is staying until its end. It never replaces one that's under way. A service is removed only for a departure before its `until`, when its room is given out for a departure, or with the room.
-- Nobody is sent to a room for its departure before the time that it's queued from. For a room marked do not disturb, that's just 30 minutes later. It stays queued from that time until it's given out, unless its departure is posted again or called off, or the room is removed.
+- Nobody is sent to a room for its departure before the time that it's queued from. For a room marked do not disturb, that's just 30 minutes later. It stays queued from that time until it's given out, unless its departure is posted again (as a move does) or called off, or the room is removed.
 
 **Proved of the function that makes each decision.** That a route calls it with what was sent, and replies with its answer, is only tested.
 - An attendant on shift gets a room whenever an open one or an open service fits their points, so a closed door isn't forgotten. If those that fit are all closed, they're told to ask again by the time that the first opens, which for a room that's being serviced is when the report is expected. They can always report on their own room, but can decline only a service.
@@ -94,11 +103,12 @@ The proofs take the store's library on trust. They start from an empty hotel, so
 - Between equally urgent rooms on one floor, an attendant who is busier than the crew gets the lightest, and others get the heaviest.
 - The departure of an occupied or queued room is accepted just when the room has no present party, or the departure names that party, or it names nobody and is for six hours or more after the release. One that's refused changes nothing. Which party the refusal names, and that parties are forgotten after a day, are only tested.
 - A release is accepted whenever the party holds its rooms and all have passed.
+- A move is accepted just when the party has been released, its new rooms are as above, and each of its old ones is occupied or queued and has no other present party. The party gets just the rooms that were asked for, and becomes their present party. The old rooms' services are treated as for a departure, and the new rooms have none. No other party or room changes, and a move that's refused changes nothing. Which refusal it gets is only tested.
 - A swap is accepted if each party moves once, from the rooms that it holds to ones that suit it, and no room would be shared. It moves just those parties. It never changes what was promised, or leaves a party that had rooms with none.
 - A room's view and the reply to an attendant's report don't depend on any guest's name.
 
 **Checked on every call:** a swap is suggested only if it meets those conditions for being accepted, at that moment and without the other suggestions, and each party in it gets rooms that could be ready no later than its own, or else, if it isn't in the lobby, in time for it or within the hour. That's judged as if the rooms were next in the queue, and sets no time for a party that holds no rooms, or one with no departure. The check is proved to pass just those swaps. The search isn't proved. A swap that failed would be withheld and logged, and it's only tested that none does.
 
-**Checked on every change as the server runs:** only an inspector passes a room, only the desk moves a departure or takes a room out of the queue uncleaned, only the desk asks for a service or declines one that isn't their own, and only a manager adds, changes or removes a shift. A manager may do all of these. A door connects both ways, and the quotas hold.
+**Checked on every change as the server runs:** only an inspector passes a room, only the desk moves a party or a departure, or takes a room out of the queue uncleaned, only the desk asks for a service or declines one that isn't their own, and only a manager adds, changes or removes a shift. A manager may do all of these. A door connects both ways, and the quotas hold.
 
 **Only tested:** the rest of the weighing of urgency, floors and workload; that good swaps are found, gain five minutes and don't leave a party waiting overnight for another's sake; that a swap which would only delay people isn't suggested; ready times, shortages and `expected_at`; which rooms `POST /services` picks, a service's default points, the desk's declining of one, and which refusal a request for one gets; that a service shows as missed, and that `task` is right; how long a plan takes; that an unreported room goes back in the queue; which role may use which route; that a manager is always left, and that someone who is removed is shut out; that no other reply to an attendant or an inspector gives away a guest's name; and recovery from crashes. src/day.tests plays random days against a plain model, and test/largest_hotel.py runs the built server with 3,000 rooms, 3,000 services and 6,000 arrivals.

@@ -2,8 +2,8 @@
 // ready times. desk.stet, housekeeping.stet and building.stet check and make the changes.
 //
 // What must never happen, and what stops it:
-// - A guest gets a room that hasn't passed or wasn't held for them, or only some of their
-//   connecting rooms. rules.stet.
+// - A guest is released to a room that hasn't passed or wasn't held for them, or to only some of
+//   their connecting rooms. rules.stet.
 // - A late departure queues a room that its next party is in. `desk.post_departure`'s claims.
 // - A move is half made, leaves a room out of the queue, or gives a room that hasn't passed, is
 //   held or lacks what was promised. rules.stet.

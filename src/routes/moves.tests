@@ -388,3 +388,13 @@ test "when one party is moved twice at once, the room in between is queued too" 
     }
   })
 }
+
+test "once a party has moved out, the room's present party is the one before it" {
+  with_lee((hotel, lee) => {
+    expect hotel.depart(101, lee).status() == 200
+    expect make_next_ready(hotel.boss, hotel.cleaner) == "101"
+    kim = hotel.check_in([101])
+    _ = hotel.move(kim, [102])
+    expect hotel.depart(101, kim).text_at("arrival") == lee
+  })
+}
