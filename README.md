@@ -82,6 +82,8 @@ NOTES.md has the rules for services and moves, says how rooms and swaps are chos
 
 The proofs take the store's library on trust. They start from an empty hotel, so nothing has checked the rows that an earlier release saved. They also take the desk's word for it that a room's guest has left, once its departure is accepted, and the server's clock for which release or move was the latest.
 
+What a party was "promised" means its `needs` as they stand, which the desk can change until the release. The rules about a room's present party protect only a guest who is still remembered, so they don't cover one whose arrival was deleted.
+
 **Proved of every route and job:**
 - A party is released only when every one of its rooms has passed inspection, and they all become occupied at once. They're the rooms that it held, they have all that it was promised, and the release can't be undone.
 - After that, a party changes only by a move, until it's deleted or forgotten. A move is made whole. It gives the party as many rooms as it had, which have all passed, have all that it was promised and are held for nobody. Every room that it leaves is queued from that moment. Each new room gets the old one's departure if that's still to come, and is occupied if not.
@@ -93,22 +95,40 @@ The proofs take the store's library on trust. They start from an empty hotel, so
 - Asking for a service, giving it out, reporting on it and declining it never change the room's own status. A room that's being cleaned for its departure, is cleaned or has passed has no service.
 - A service is given out only while it's waiting, from its `from` and before its `until`. One that's declined or done stays so until it's replaced or forgotten. Only its own attendant can make it done, move its `from` or be recorded as having handed it back.
 - A new service has time left in its window, and a guest who is staying until its end. It never replaces one that's under way. A service is removed only for a departure before its `until`, when its room is given out for a departure, or with the room.
-- Nobody is sent to a room for its departure before the time that it's queued from. For a room marked do not disturb, that's just 30 minutes later. It stays queued from that time until it's given out, unless its departure is posted again (as a move does) or called off, or the room is removed.
+- Nobody is sent to a room for its departure before the time that it's queued from. For a room marked do not disturb, that's 30 minutes after the mark. It stays queued from that time until it's given out, unless its departure is posted again (as a move does) or called off, or the room is removed.
 
 **Proved of the function that makes each decision.** That a route calls it with what was sent, and replies with its answer, is only tested.
 - An attendant on shift gets a room whenever an open one or an open service fits their points, so a closed door isn't forgotten. If those that fit are all closed, they're told to ask again by the time that the first opens, which for a room that's being serviced is when the report is expected. They can always report on their own room, but can decline only a service.
-- A service that its attendant reports cleaned is done, and one that they decline is declined. After a do-not-disturb it waits from just 30 minutes later, unless it's removed. A departure before `until` removes a service that's waiting, and posting one changes no other service.
-- For an hour after an attendant hands a room or a service back, while it's still waiting for that reason, they're given it only if every open room and service that fits their points is one of those too. The next two rules order the other rooms, or those ones if there are no others. That a room which was never reported doesn't count is only tested.
-- Of the open rooms that fit an attendant's points, the lobby's go first, and those that nobody wants go last. Among the rest, none is left for one that could wait over 80 minutes longer. A service counts as a room for a party that's due at its `until`. Working out who wants each room is only tested.
-- Between equally urgent rooms on one floor, an attendant who is busier than the crew gets the lightest, and others get the heaviest.
+- A service that its attendant reports cleaned is done, and one that they decline is declined. After a do-not-disturb it opens again in 30 minutes, unless it's removed. A departure before `until` removes a service that's waiting, and posting one changes no other service.
+- An attendant who hands back a room or a service isn't given it again for an hour, unless they've also just handed back everything else that's open and fits their points. The hour ends early if it's given out, or is posted or asked for again. That a room which was never reported doesn't count as handed back is only tested.
 - The departure of an occupied or queued room is accepted just when the room has no present party, or the departure names that party, or it names nobody and is for six hours or more after the release. One that's refused changes nothing. Which party the refusal names, and that parties are forgotten after a day, are only tested.
 - A release is accepted whenever the party holds its rooms and all have passed.
 - A move is accepted just when the party has been released, its new rooms are as above, and each of its old ones is occupied or queued and has no other present party. The party gets just the rooms that were asked for, and becomes their present party. The old rooms' services are treated as for a departure, and the new rooms have none. No other party or room changes, and a move that's refused changes nothing. Which refusal it gets is only tested.
-- A swap is accepted if each party moves once, from the rooms that it holds to ones that suit it, and no room would be shared. It moves just those parties. It never changes what was promised, or leaves a party that had rooms with none.
+- A swap is accepted if each party moves once, from the rooms that it holds to ones that suit it, and no room would be shared. It moves just those parties. It never changes what was promised, or leaves a party that had rooms with none. That a swap is refused if a party has moved since it was suggested is only tested.
 - A room's view and the reply to an attendant's report don't depend on any guest's name.
 
-**Checked on every call:** a swap is suggested only if it meets those conditions for being accepted, at that moment and without the other suggestions, and each party in it gets rooms that could be ready no later than its own, or else, if it isn't in the lobby, in time for it or within the hour. That's judged as if the rooms were next in the queue, and sets no time for a party that holds no rooms, or one with no departure. The check is proved to pass just those swaps. The search isn't proved. A swap that failed would be withheld and logged, and it's only tested that none does.
+**Proved of the ranking that picks the next room.** Working out who wants each room, which floor it's on and who is busier than the crew is only tested. So is that the attendant is sent to the room that ranks first.
+- Of the open rooms that fit an attendant's points, the lobby's go first, then other parties', and then those that nobody wants. A service counts as a room for a party that's due at its `until`.
+- Among those other parties' rooms, none is passed over for one that could wait over 80 minutes longer.
+- Between equally urgent rooms on one floor, an attendant who is busier than the crew gets the lightest, and others get the heaviest.
+- Rooms that the attendant has just handed back come after all others, in the same order.
 
-**Checked on every change as the server runs:** only an inspector passes a room, only the desk moves a party or a departure, or takes a room out of the queue uncleaned, only the desk asks for a service or declines one that isn't their own, and only a manager adds, changes or removes a shift. A manager may do all of these. A door connects both ways, and the quotas hold.
+**Checked on every call, before a swap is suggested:**
+- It would be accepted at that moment, without the other suggestions.
+- Each party's new rooms could be ready no later than its own. For a party that isn't in the lobby, it's enough that they could be ready in time for it, or within the hour. Each room is judged as if it were next in the queue.
 
-**Only tested:** the rest of the weighing of urgency, floors and workload; that good swaps are found, gain five minutes and don't leave a party waiting overnight for another's sake; that a swap which would only delay people isn't suggested; ready times, shortages and `expected_at`; which rooms `POST /services` picks, a service's default points, the desk's declining of one, and which refusal a request for one gets; that a service shows as missed, and that `task` is right; how long a plan takes; that an unreported room goes back in the queue; which role may use which route; that a manager is always left, and that someone who is removed is shut out; that no other reply to an attendant or an inspector gives away a guest's name; and recovery from crashes. src/day.tests plays random days against a plain model, and test/largest_hotel.py runs the built server with 3,000 rooms, 3,000 services and 6,000 arrivals.
+The second check sets no limit on the wait of a party that holds no rooms, or holds an occupied room with no departure posted. The checks are proved to pass exactly the swaps described, but the search for swaps isn't proved. A swap that failed them would be withheld and logged, and it's only tested that none does.
+
+**Checked on every change as the server runs:** only an inspector passes a room, only the desk moves a released party or a departure, or takes a room out of the queue uncleaned, only the desk asks for a service or declines one that isn't their own, and only a manager adds, changes or removes a shift. A manager may do all of these. A door connects both ways, and the quotas hold.
+
+**Also only tested:**
+- The rest of the weighing of urgency, floors and workload, and how long a plan takes.
+- That good swaps are found and gain five minutes, that one which would only delay people isn't suggested, and that no party waits overnight for another's sake. The four-hour limit in NOTES.md can be exceeded for a party in the lobby, as REVIEWS.md shows.
+- Ready times, shortages and `expected_at`.
+- Which rooms `POST /services` picks, a service's default points, the desk's declining of one, which refusal a request for one gets, that it shows as missed, and that `task` is right.
+- That an unreported room goes back in the queue.
+- Which role may use which route, that a manager is always left, and that someone who is removed is shut out.
+- That no other reply to an attendant or an inspector gives away a guest's name.
+- Recovery from crashes.
+
+src/day.tests plays random days against a plain model, and test/largest_hotel.py runs the built server with 3,000 rooms, 3,000 services and 6,000 arrivals.
