@@ -40,3 +40,52 @@ These were put to the owner before and settled, and still happen:
 - After a hand-back, a lone attendant was sent to a twin that nobody wanted, while the lobby waited for a king and another king was in the queue.
 - The only clean room stayed held for next week's party, with nothing for the lobby. A no-show from three days ago was offered a room ahead of a party due in ten minutes.
 - The lobby was offered the clean room of a party due in an hour, whose new room no shift would reach.
+
+## 2027-01-09, second review, at 9280f95
+
+Two more bugs, both in which rooms are suggested and cleaned. I saw no lost data or panic, and none of the rules that must always hold was broken. The code hasn't changed since the review above, so its bug is still open.
+
+That review asked whether suggestions can be posted, so this one asked whether they're good. I used the built server, and uncommitted scenes on the simulated clock:
+- About 18,000 small random hotels, comparing each party's suggestion with every row of rooms that it could have had. Then the same hotel with and without a spare row of rooms, or a later party.
+- Accounts: old tokens after a change of password, odd names and passwords, a removed manager's name used again, restarts with another `MANAGER_NAME`, and a list of 301 staff.
+- One idempotency key used by two people, after a refusal and across a kill. Times with offsets, a data folder behind a link, and a restart after three days with work unreported.
+- 300 races among a family's release, a return, a swap and the removal of its door.
+- 300 attendants asking at once in a hotel of 3,000 rooms and 6,000 arrivals. All were answered within 8 seconds.
+
+### Bugs
+
+**1. A family whose rooms are nearly ready is steered to rooms that are all dirty, and waits longer or gets none.**
+
+Input, at 09:00, with only Ann on shift, who has points to spare:
+- 201 to 204 are kings of 3 points, connected in a row. 201, 202 and 203 have passed, and 204 is queued from now.
+- A family in the lobby needs four kings, and holds 201 to 204. `GET /arrivals` gives it a `ready_at` of 09:40.
+- The desk posts departures for now for 301 to 304, another row of kings, of 2 points each. Nobody holds or wants them.
+
+Right answer: no swap, and Ann is given 204, so the family is still ready at 09:40. SPEC.md has the queue clean toward what arriving guests need, and NOTES.md says "A swap has to gain some party five minutes". This one costs the only party 50 minutes.
+
+What it did: it suggested 301 to 304, ready at 10:30, and changed the `ready_at` of the family's own rooms to 11:00. So a desk that checks the ready times, as NOTES.md advises for a short crew, sees a gain of 30 minutes. Ignoring the swap was worse: Ann was still given 301, 302, 303 and 304, and didn't get 204 until 10:20.
+
+I also saw it with two rooms:
+- The family holds 201 (passed) and 202 (queued, 3 points), 301 and 302 are queued at 2 points each, and Ann has 3 points left, which is just enough for 202. She was given 301, and then `out_of_points`. The family's `ready_at` went from 40 minutes off to none.
+- Every room has 3 points, and the family needs `[["king"],["twin"]]` and holds nothing. Of two such pairs, 101 and 102 are both queued, while 201 is queued and the twin 202 has passed. It suggested 101 and 102, in 70 minutes, and sent Ann to 101. Without that pair, it suggested 201 and 202, in 40.
+
+**2. A swap frees the only room that suits a guest in the lobby, and gives it to tomorrow's party.**
+
+Input, with rooms of 3 points and Ann on shift:
+- 101 (`king`, `accessible`) is queued from now, 102 (`king`) has passed, and 103 (`king`) departs in an hour.
+- Lee is in the lobby, needs `[["accessible"]]` and holds nothing.
+- Kim is due in 30 minutes and holds 101. Pat is due in six hours and holds 102. Both need `[["king"]]`.
+- Bo is due in 20 hours, needs `[["accessible"]]` and holds nothing.
+
+Right answer: if Kim moves out of 101, it goes to Lee, who is first in line and needs just what Bo does. NOTES.md says that a party "doesn't wait over four hours itself" so that another can have a room, and README.md that "no party waits overnight for another's sake". NOTES.md lets the search miss a swap, but here it found the swap and gave the room to the wrong party.
+
+What it did: it suggested one swap, of Kim to 102, Pat to 103 and Bo to 101, and nothing for Lee. After that was posted and 101 had passed, Lee still had no suggestion and counted as `no_room`, while the clean room was held for Bo. Without Bo, following the suggestions got Lee 101.
+
+### For the owner to decide
+
+README.md or NOTES.md allows each of these, and I saw each happen.
+
+1. **No points are kept for an arrival whose room isn't vacant yet.** Ann has 6 points left. Lee is due in five hours and holds 101, which departs in two. Ann is given two rooms that nobody wants, and then gets `out_of_points`, so Lee's room isn't cleaned. Rule 9 requires this.
+2. **Asking for tomorrow's services leaves out guests who will need one.** `POST /services` for a window that starts in 18 hours skipped a guest who had just checked in, and a room whose service today was done but whose `until` was an hour off. The reply lists only the rooms that it picked.
+3. **A service can be missed to save a trip, though there's time for everything.** Ann is on floor 1. The service of 901 has to start within 28 minutes, and 102 is wanted in 90. She's given 102, the service is missed, and then she has nothing to clean. README.md tells the desk that its lack of an `expected_at` means that the crew is short.
+4. **Two attendants can end up in one room.** The desk calls off 101's departure while Ann is cleaning it, and posts it again. Bob is given 101 at once. Nothing tells Ann until she reports it cleaned, which gets `not_your_room`.
