@@ -1,4 +1,5 @@
-import server/scenarios
+import json
+import server/scenarios { TestClient }
 import /src/main { add_dirty_room, add_room, book, make_next_ready, put_on_shift, with_hotel }
 
 with scenarios
@@ -31,5 +32,98 @@ test "shortages are counted by need, and leave out a need that's met" {
     for due_in in [2h, 3h, 48h] { _ = book(boss, due_in, `[["twin","view"]]`) }
     expect boss.get("/shortages").json_at("shortages")
       == `[{"needs":[["twin","view"]],"ready":0,"in_time":1,"late":1,"no_room":1}]`
+  })
+}
+
+// These are kings that are queued from now, each with a door to the next.
+fn add_row(boss: TestClient, numbers: [Int], points: Int = 3) {
+  for i, number in numbers {
+    layout = json.object().put("floor", number / 100).put("points", points)
+    kings: List<Text> = ["king"]
+    expect boss.put("/rooms/{number}", layout.put("features", kings).finish()).status() == 200
+    expect boss.put("/rooms/{number}/departure", `{}`).status() == 200
+    if i > 0 { connect(boss, numbers[i - 1], number) }
+  }
+}
+
+fn connect(boss: TestClient, one: Int, other: Int) {
+  expect boss.put("/rooms/{one}/doors/{other}", "").status() == 200
+}
+
+// They're cleaned by someone who then leaves, so they have to be the next in the queue.
+fn make_passed(boss: TestClient, numbers: [Int]) {
+  cleaner = put_on_shift(boss, "cy", 48)
+  for number in numbers { expect make_next_ready(boss, cleaner) == "{number}" }
+  expect boss.delete("/staff/{cleaner.id}").status() == 204
+}
+
+fn come_in(desk: TestClient, needs: Str, held: Str = "[]") -> Text {
+  id = book(desk, 0s, needs, held)
+  expect desk.patch("/arrivals/{id}", `{"in_lobby":true}`).status() == 200
+  id
+}
+
+// The first in line is offered `rooms`, which is JSON, for a `time` such as "09:40".
+fn expect_offered(desk: TestClient, rooms: Str, time: Str) {
+  listed = desk.get("/arrivals")
+  expect listed.json_at("waiting.0.suggested.rooms") == rooms
+  expect listed.text_at("waiting.0.suggested.ready_at").starts_with("2027-03-01T{time}:")
+  expect desk.get("/swaps").json_at("swaps.0.moves.0.to") == rooms
+}
+
+fn expect_kept(desk: TestClient, time: Str) {
+  expect desk.get("/swaps").int_at("swaps.size") == 0
+  expect desk.get("/arrivals").text_at("waiting.0.ready_at").starts_with("2027-03-01T{time}:")
+}
+
+test "a family with one room left to clean isn't steered to four lighter ones" {
+  with_hotel(boss => {
+    add_row(boss, [201, 202, 203, 204])
+    make_passed(boss, [201, 202, 203])
+    add_row(boss, [301, 302, 303, 304], points: 2)
+    _ = come_in(boss, `[["king"],["king"],["king"],["king"]]`, `["201","202","203","204"]`)
+    ann = put_on_shift(boss, "ann", 48)
+    expect_kept(boss, "09:40")
+    expect ann.next_room() == "204"
+  })
+}
+
+test "an attendant's last points go on the room that completes a family's pair" {
+  with_hotel(boss => {
+    add_row(boss, [201, 202])
+    make_passed(boss, [201])
+    add_row(boss, [301, 302], points: 2)
+    _ = come_in(boss, `[["king"],["king"]]`, `["201","202"]`)
+    ann = put_on_shift(boss, "ann", 3)
+    expect_kept(boss, "09:40")
+    expect ann.next_room() == "202"
+  })
+}
+
+test "a family with no rooms is offered the pair that has less cleaning left" {
+  with_hotel(boss => {
+    add_dirty_room(boss, 202, ["twin"])
+    make_passed(boss, [202])
+    add_dirty_room(boss, 102, ["twin"])
+    for king in [101, 201] {
+      add_dirty_room(boss, king, ["king"])
+      connect(boss, king, king + 1)
+    }
+
+    _ = come_in(boss, `[["king"],["twin"]]`)
+    ann = put_on_shift(boss, "ann", 48)
+    expect_offered(boss, `["201","202"]`, "09:40")
+    expect ann.next_room() == "201"
+  })
+}
+
+test "a family is still offered a pair that has less cleaning left than its own" {
+  with_hotel(boss => {
+    add_row(boss, [301, 302], points: 2)
+    make_passed(boss, [301])
+    add_row(boss, [201, 202])
+    _ = come_in(boss, `[["king"],["king"]]`, `["201","202"]`)
+    _ = put_on_shift(boss, "ann", 48)
+    expect_offered(boss, `["301","302"]`, "09:30")
   })
 }
