@@ -114,6 +114,47 @@ pub fn two_day_hotel(seed: u64) -> State {
   hotel
 }
 
+// One corridor of uneven rooms, most of them clean or open, and families that hold some of them.
+pub fn family_hotel(seed: u64, families: Size) -> State {
+  var rng = random.new(seed), hotel = State {}
+  for number in 101..=112 {
+    (points, status) = (1 + rng.below(6), Status.queued(noon - 1h, :departure))
+    hotel.rooms.put("{number}", Room { layout: Layout { floor: 1, points, features: [] }, status })
+    if number > 101 and rng.below(8) > 0 {
+      building.connect(edit hotel, "{number - 1}", "{number}")
+    }
+
+    match rng.below(12) {
+      0..=3 => hotel.force("{number}", :passed)
+      4 => hotel.force("{number}", :cleaned(noon))
+      5 => {
+        hotel.force("{number}", :passed)
+        hotel.send_back("{number}")
+      }
+      6 => {
+        hotel.shifts.put("{number}", Shift(Terms { ..day_shift, starts_at: noon - 1h }))
+        housekeeping.assign(edit hotel, "{number}", "{number}", noon - 1m * rng.below(40))
+      }
+      7 => hotel.force("{number}", :queued(noon + 1m * rng.below(90), :departure))
+      else => {}
+    }
+  }
+
+  for family in 0..families {
+    size = 2 + rng.below(3)
+    needs: Needs = List.filled_by(size, _ => [])
+    row: Held = List.filled_by(size, i => {
+      RoomNumber.of("{101 + 4 * family + i}") else panic("digits")
+    })
+
+    is_held = hotel.suits(needs, row) and rng.below(5) > 0
+    due_in = [0s, 0s, 40m, 3h][rng.below(4)]
+    put_arrival(edit hotel, "family{family}", due_in, needs, if is_held { row } else { [] })
+  }
+
+  hotel
+}
+
 // The tests below break each rule on purpose. The routes never do, so nothing else would notice if
 // a rule were weakened. They name the rule, since rules overlap and one could hide another's loss.
 

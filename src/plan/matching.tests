@@ -1,6 +1,6 @@
 import /src/building
 import /src/room { RoomNumber, Status }
-import /src/state { noon, put_arrival, put_room, two_day_hotel }
+import /src/state { family_hotel, noon, put_arrival, put_room, two_day_hotel }
 
 const dirty: Status = :queued(noon, :departure)
 
@@ -125,5 +125,75 @@ test "nobody waits over four hours for a room while theirs is offered to someone
         check_long_wait(hotel, placements, turn)
       }
     }
+  }
+}
+
+fn cleaning_left(hotel: State, number: Str) -> Duration {
+  room = hotel.room(number)
+  if room.status is :queued(_, _) { return 10m * room.points_to_clean() }
+  :cleaning(attendant) = room.status else return 0s
+  job = hotel.shift(attendant).job else panic("it's their job")
+  max(job.started_at + 10m * job.points - noon, 0s)
+}
+
+fn is_clean_or_open(hotel: State, number: Str) -> Bool {
+  status = hotel.room(number).status
+  status is not :occupied and not (status is :queued(opens_at, _) and noon < opens_at)
+}
+
+// Attendants are sent to the rooms of a placement even if its swap isn't suggested or made.
+test "a party whose rooms are clean or open isn't steered to more cleaning for its own sake" {
+  set_time_limit(120s)
+  for seed in 0..2_000 {
+    for hotel in [family_hotel(u64(seed), 1 + seed % 3), two_day_hotel(u64(seed))] {
+      placements = place(hotel, noon)
+      for Placement { id, arrival, rooms } in placements {
+        own = arrival.rooms
+        if own.is_empty() or not own.all(number => is_clean_or_open(hotel, number)) { continue }
+        if placements.any(other => other.id != id and other.rooms.any(it => own.has(it))) {
+          continue
+        }
+
+        expect rooms.sum(it => cleaning_left(hotel, it)) <= own.sum(it => cleaning_left(hotel, it))
+      }
+    }
+  }
+}
+
+// When these rooms would have passed, if one attendant began at `start` and took them in the best
+// order. It tries every order.
+fn passed_at(hotel: State, rooms: [RoomNumber], start: Moment) -> Moment {
+  times = rooms.map(first => {
+    status = hotel.room(first).status
+    if status is :occupied { return no_time }
+    opens_at = if status is :queued(from, _) { from } else { start }
+    cleaned_at = max(opens_at, start) + cleaning_left(hotel, first)
+    rest_at = passed_at(hotel, rooms.filter(other => other != first), cleaned_at)
+    if status is :passed { rest_at } else { max(cleaned_at + 10m, rest_at) }
+  })
+
+  times.min() else start
+}
+
+pub fn soonest_for(hotel: State, rooms: [RoomNumber]) -> Moment {
+  if rooms.is_empty() { no_time } else { passed_at(hotel, rooms, noon) }
+}
+
+test "a family alone in the lobby gets the rooms that one attendant would finish first" {
+  set_time_limit(120s)
+  for seed in 0..1_000 {
+    hotel = family_hotel(u64(seed), 1)
+    Placement { arrival, rooms, .. } = place(hotel, noon)[0]
+    if arrival.in_lobby_since is none { continue }
+
+    numbers = hotel.rooms.all().keys().filter_map(number => RoomNumber.of(number))
+    own_at = soonest_for(hotel, arrival.rooms)
+    var best_at = no_time
+    for first in 0..=numbers.size - arrival.needs.size {
+      row = numbers[first..first + arrival.needs.size]
+      if hotel.suits(arrival.needs, row) { best_at = min(best_at, soonest_for(hotel, row)) }
+    }
+
+    expect soonest_for(hotel, rooms) == if best_at <= own_at - 5m { best_at } else { own_at }
   }
 }
