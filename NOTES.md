@@ -18,6 +18,7 @@
 11. Nobody is sent to a service outside its window, or to one that was declined.
 12. A move is made whole or not at all. One that's refused changes nothing.
 13. Every room that a party moves out of goes into the queue, so none is forgotten.
+14. A party whose rooms are all clean or open for cleaning is never steered, for its own sake, to rooms with more cleaning left in all.
 
 ## Other rules
 Staff
@@ -73,7 +74,7 @@ Swaps and arrivals
 - A hold has no dates: it lasts until the party is released, moved or canceled. So hold rooms on the day, since a clean room that's held for next week is kept from the lobby unless its party has somewhere else to go.
 - The lobby may be offered a later party's clean room, even if no shift will clean that party's new one. GET /arrivals and GET /shortages show what that costs.
 - Rooms are sought for parties due within 24 hours, unless theirs could be ready two hours early. A swap has to gain some party five minutes.
-- In a suggested swap, a party that gives up its rooms gets ones that could be ready no later, or in time for it, or within the hour if it isn't in the lobby. That's judged as if they were next in the queue, so check the suggested ready times when the crew is short.
+- In a suggested swap, a party that gives up its rooms gets ones that could be ready no later, or in time for it, or within the hour if it isn't in the lobby. That's judged as if they were next in the queue, with one attendant doing connecting rooms in turn, so check the suggested ready times when the crew is short.
 - A swap isn't suggested if the ready times show that it would delay one party and gain none five minutes. The queue still cleans toward its rooms, and it's suggested once it would help.
 - A party may be offered a later room than the readiest, if another would otherwise have no room or wait over four hours. It doesn't wait over four hours itself for that, even if the other was promised something that only its room has.
 - Suggestions aren't exhaustive. A party that gives up its rooms moves only to free ones, and when hundreds compete for hundreds of rooms, the least urgent are offered only free ones.

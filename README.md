@@ -65,6 +65,8 @@ Any manager can remove any other, the first one included, but removing yourself 
 
 `needs` lists the features promised for each of a party's rooms. Several rooms have to connect, so `[["king"],["twin","crib"]]` is a king room with a door to a twin room that has a crib. Post rooms that needn't connect as separate arrivals. `ready_at` is left out if a party has no rooms, a room has no departure, or no shift will reach it.
 
+In choosing connecting rooms, the planner counts all the cleaning that they still need, as if one attendant began now and did them in turn, as their doors open. A room that's being cleaned counts for the time that it has left. **That estimate ignores the size of the crew.** So when several attendants are free, a family may be left with, or offered, one heavy room where they'd have finished several light ones sooner. The `ready_at` that's shown does allow for the whole crew.
+
 A room's present party is the one most recently released or moved to it, among those that haven't moved on and are still remembered (for a day, unless the desk deletes them). If it has one, a departure is refused with 409 `wrong_guest` when it names any other `arrival`, or when it names none and its time is earlier than six hours after that release or move. The refusal changes nothing, and gives the present party's `arrival` and `name`, so that the desk can check and post again. `already_vacated` comes first. With no present party, `arrival` is ignored. **A later departure that names nobody is taken on the desk's word,** so name the party whenever you can.
 
 A move occupies the new rooms, queues the old ones from now, and sets `released_at` to its own time. A departure that's still to come goes to the matching new room, which then shows as `queued` from that time. Services don't follow the guest. The new rooms have to have passed (`not_passed`), have all that the party was promised (`promise_broken`) and be held for nobody (`room_held`). If an old room's departure would be refused, as with `already_vacated` or `wrong_guest`, so is the move. NOTES.md lists every refusal in order.
@@ -115,7 +117,7 @@ What a party was "promised" means its `needs` as they stand, which the desk can 
 
 **Checked on every call, before a swap is suggested:**
 - It would be accepted at that moment, without the other suggestions.
-- Each party's new rooms could be ready no later than its own. For a party that isn't in the lobby, it's enough that they could be ready in time for it, or within the hour. Each room is judged as if it were next in the queue.
+- Each party's new rooms could be ready no later than its own. For a party that isn't in the lobby, it's enough that they could be ready in time for it, or within the hour. They're judged as if they were next in the queue, and one attendant did them in turn.
 
 The second check sets no limit on the wait of a party that holds no rooms, or holds an occupied room with no departure posted. The checks are proved to pass exactly the swaps described, but the search for swaps isn't proved. A swap that failed them would be withheld and logged, and it's only tested that none does.
 
@@ -124,6 +126,7 @@ The second check sets no limit on the wait of a party that holds no rooms, or ho
 **Also only tested:**
 - The rest of the weighing of urgency, floors and workload, and how long a plan takes.
 - That good swaps are found and gain five minutes, that one which would only delay people isn't suggested, and that no party waits overnight for another's sake. The four-hour limit in NOTES.md can be exceeded for a party in the lobby, as REVIEWS.md shows.
+- That a party whose rooms are clean or open isn't steered to more cleaning for its own sake.
 - Ready times, shortages and `expected_at`.
 - Which rooms `POST /services` picks, a service's default points, the desk's declining of one, which refusal a request for one gets, that it shows as missed, and that `task` is right.
 - That an unreported room goes back in the queue.

@@ -1,3 +1,5 @@
+import ./arrival { Held }
+import ./building
 import ./state { noon, put_arrival, put_room }
 
 // Ann is in the lobby, and her room could be ready at 12:40. Bo is due at `bo_due_in`, and his has
@@ -44,4 +46,20 @@ test "a swap that would keep a party waiting is withheld" {
   // One that's overdue may wait for up to an hour, but one in the lobby may not.
   expect is_offered(hotel_with(-3h), [ann_up, bo_down])
   expect not is_offered(hotel_with(0s), [ann_up, bo_down])
+}
+
+test "connecting rooms are judged by all the cleaning that they still need" {
+  var hotel = State {}
+  for number in [101, 201, 202] { put_room(edit hotel, number, [], :queued(noon, :departure)) }
+  put_room(edit hotel, 102, [], :passed)
+  for first in [101, 201] { building.connect(edit hotel, "{first}", "{first + 1}") }
+
+  (nearer, further): (Held, Held) = (["101", "102"], ["201", "202"])
+  put_arrival(edit hotel, "family", 0s, [[], []], further)
+  expect is_offered(hotel, [Move { arrival: "family", from: further, to: nearer }])
+
+  due_in = each(0s, 69m, 70m)
+  put_arrival(edit hotel, "family", due_in, [[], []], nearer)
+  expect is_offered(hotel, [Move { arrival: "family", from: nearer, to: further }])
+    == (due_in == 70m)
 }

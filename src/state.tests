@@ -143,9 +143,8 @@ pub fn family_hotel(seed: u64, families: Size) -> State {
   for family in 0..families {
     size = 2 + rng.below(3)
     needs: Needs = List.filled_by(size, _ => [])
-    row: Held = List.filled_by(size, i => {
-      RoomNumber.of("{101 + 4 * family + i}") else panic("digits")
-    })
+    row: Held =
+      List.filled_by(size, i => { RoomNumber.of("{101 + 4 * family + i}") else panic("digits") })
 
     is_held = hotel.suits(needs, row) and rng.below(5) > 0
     due_in = [0s, 0s, 40m, 3h][rng.below(4)]

@@ -171,8 +171,8 @@ fn Seating.best_free_row(self, party: Size, deadline: Moment) -> Search {
   for edit choice in choices { choice.retain_all(@free) }
 
   var best: List<Size>? = none, best_rank = (no_time, 0)
-  rooms_tried = @supply.each_row(choices, deadline, row => {
-    rank = (@supply.ready_at(row), @supply.richness(row))
+  rooms_tried = @supply.each_row(choices, deadline, (row, ready_at) => {
+    rank = (ready_at, @supply.richness(row))
     if rank < best_rank {
       best = copy row
       best_rank = rank
@@ -189,9 +189,9 @@ fn Seating.best_free_row(self, party: Size, deadline: Moment) -> Search {
 fn Seating.rows_to_ask_for(self, party: Size) -> List<List<Size>> {
   deadline = @worthwhile_by(party)
   var ranked = List<((Moment, Int), List<Size>)>()
-  @supply.each_row(@parties[party].suitable, deadline, row => {
+  @supply.each_row(@parties[party].suitable, deadline, (row, ready_at) => {
     first_holder = @others_in(row, party).first() else party
-    ranked.push(((max(@supply.ready_at(row), @content_at(party)), -first_holder), copy row))
+    ranked.push(((max(ready_at, @content_at(party)), -first_holder), copy row))
     deadline
   })
 

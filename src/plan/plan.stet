@@ -23,8 +23,8 @@ pub fn Plan.new(state: State, now: Moment) -> Plan {
   Plan { placements, swaps, times }
 }
 
-// The matcher judges a dirty room as if someone began it at once. If nobody is free to, a swap that
-// looked like a gain may be a loss.
+// The matcher judges a party's rooms as if one attendant began them at once. With the real crew, a
+// swap that looked like a gain may be a loss.
 fn only_delays(moves: [Move], times: Forecast) -> Bool {
   gains = moves.map(move => gain_from(move, times))
   gains.any(gain => gain < 0s) and gains.all(gain => gain < matching.least_gain)

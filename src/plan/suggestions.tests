@@ -1,6 +1,7 @@
 import /src/offers { Offers }
-import /src/state { noon, put_arrival, put_room, random_hotel, State, two_day_hotel, uneven_hotel }
-import ./supply
+import /src/state {
+  family_hotel, noon, put_arrival, put_room, random_hotel, State, two_day_hotel, uneven_hotel,
+}
 
 test "moves that don't depend on each other are separate swaps" {
   var hotel = State {}
@@ -15,11 +16,7 @@ test "moves that don't depend on each other are separate swaps" {
 }
 
 fn soonest_for(hotel: State, id: Str) -> Moment {
-  times = hotel.arrival(id).rooms.map(number => {
-    supply.soonest_ready(hotel, hotel.room(number), noon) else (noon + forever)
-  })
-
-  times.max() else (noon + forever)
+  matching.soonest_for(hotel, hotel.arrival(id).rooms)
 }
 
 fn check_suggestions(hotel: State) {
@@ -56,6 +53,11 @@ test "the same holds in thousands of uneven hotels" {
 test "and when some departures and arrivals are tomorrow's" {
   set_time_limit(120s)
   for seed in 0..5_000 { check_suggestions(two_day_hotel(u64(seed))) }
+}
+
+test "and when families compete for rows" {
+  set_time_limit(120s)
+  for seed in 0..2_000 { check_suggestions(family_hotel(u64(seed), 3)) }
 }
 
 test "a party that finds a readier room and has to give it up stays where it was" {

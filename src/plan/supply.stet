@@ -11,17 +11,42 @@ import /src/valid
 pub const time_to_inspect = 10m
 const soonest_report = 5m
 
-// The soonest that a room could pass if it were next in the queue, or none if its guest is staying.
-pub fn soonest_ready(state: State, room: Room, now: Moment) -> Moment? {
+// What a room still needs before it can pass. Its cleaning can begin, or go on, at `from`.
+pub data Work { from: Moment, cleaning: Duration = 0s, inspection: Duration = time_to_inspect }
+
+// It's none if the room's guest is staying.
+pub fn work_left(state: State, room: Room, now: Moment) -> Work? {
   match room.status {
     :occupied => none
-    :queued(from, _) => max(door_opens_at(state, room, from, now), now)
-      + time_to_clean(room.points_to_clean())
-      + time_to_inspect
-    :cleaning(attendant) => max(job_of(state, attendant).expected_end(), now) + time_to_inspect
-    :cleaned(_) => now + time_to_inspect
-    :passed => now
+    :queued(from, _) => Work {
+      from: max(door_opens_at(state, room, from, now), now),
+      cleaning: time_to_clean(room.points_to_clean()),
+    }
+    :cleaning(attendant) => Work {
+      from: now,
+      cleaning: max(job_of(state, attendant).expected_end(), now) - now,
+    }
+    :cleaned(_) => Work { from: now }
+    :passed => Work { from: now, inspection: 0s }
   }
+}
+
+fn Work.ends_at(self) -> Moment { @from + @cleaning + @inspection }
+
+// The soonest that a room could pass if it were next in the queue, or none if its guest is staying.
+pub fn soonest_ready(state: State, room: Room, now: Moment) -> Moment? {
+  work_left(state, room, now).map(work => work.ends_at())
+}
+
+// When one attendant could have a room ready, if they also had to clean each of the others in its
+// row that opens no sooner. The latest of a row's times is when they'd finish its rooms in turn.
+pub fn Work.ends_in_turn<T>(self, row: [T], work_of: fn(T) -> Work) -> Moment {
+  cleaning = row.sum(room => {
+    other = work_of(room)
+    if other.from < @from { 0s } else { other.cleaning }
+  })
+
+  @from + cleaning + @inspection
 }
 
 // For a room that's queued from `from`. Its door stays closed while it's being serviced.
@@ -41,7 +66,7 @@ fn job_of(state: State, attendant: Str) -> Job {
   state.shifts.get(attendant)?.job else panic("a room that's being cleaned is someone's job")
 }
 
-data Vacancy { number: RoomNumber, ready_at: Moment, feature_count: Int }
+data Vacancy { number: RoomNumber, work: Work, ready_at: Moment, feature_count: Int }
 
 pub type Supply {
   vacancies: List<Vacancy>,  // the readiest first
@@ -53,11 +78,8 @@ pub type Supply {
 
 pub fn Supply.new(state: State, now: Moment) -> Supply {
   var vacancies = state.rooms.all().to_list().filter_map(((number, room)) => {
-    Vacancy {
-      number,
-      ready_at: try soonest_ready(state, room, now),
-      feature_count: room.layout.features.size,
-    }
+    work = try work_left(state, room, now)
+    Vacancy { number, work, ready_at: work.ends_at(), feature_count: room.layout.features.size }
   })
 
   vacancies.sort_by(vacancy => vacancy.ready_at)
@@ -102,9 +124,14 @@ pub fn Supply.suiting(self, needs: Needs) -> List<BitSet> {
   })
 }
 
-// When the last of these rooms could be ready.
+// When all of these rooms could be ready, if one attendant did them next and in turn.
 pub fn Supply.ready_at(self, row: [Size]) -> Moment {
-  @vacancies[row.max() else panic("a row has a room")].ready_at
+  var latest = @vacancies[row[0]].ready_at
+  for slot in row {
+    latest = max(latest, @vacancies[slot].work.ends_in_turn(row, other => @vacancies[other].work))
+  }
+
+  latest
 }
 
 // How much these rooms have that some other party might need.
@@ -113,13 +140,13 @@ pub fn Supply.richness(self, row: [Size]) -> Int {
 }
 
 // Visits each row of connecting rooms that takes one from each of `choices`, and could be ready by
-// `deadline`. `visit` returns the deadline for the rest of the search. The result is how many rooms
-// were tried as the start of a row.
+// `deadline`. `visit` is also told when, and returns the deadline for the rest of the search. The
+// result is how many rooms were tried as the start of a row.
 pub fn Supply.each_row(
   self,
   choices: [BitSet],
   deadline: Moment,
-  visit: fn([Size]) -> Moment,
+  visit: fn([Size], Moment) -> Moment,
 ) -> ignorable Int {
   if choices.any(choice => choice.is_empty()) { return 0 }
 
@@ -128,14 +155,16 @@ pub fn Supply.each_row(
     if @vacancies[first].ready_at > latest { break }
     tried += 1
     if choices.size == 1 {
-      latest = visit([first])
+      latest = visit([first], @vacancies[first].ready_at)
       continue
     }
 
     for second in @doors[first] {
       row.clear()
       row.push(first)
-      if @extend_row(edit row, second, choices) and @ready_at(row) <= latest { latest = visit(row) }
+      if not @extend_row(edit row, second, choices) { continue }
+      ready_at = @ready_at(row)
+      if ready_at <= latest { latest = visit(row, ready_at) }
     }
   }
 

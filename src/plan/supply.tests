@@ -3,7 +3,7 @@ import /src/state { noon, put_room }
 fn rows_for(hotel: State, needs: Needs, deadline: Moment) -> List<Text> {
   supply = Supply(hotel, noon)
   var found = List<Text>()
-  supply.each_row(supply.suiting(needs), deadline, row => {
+  supply.each_row(supply.suiting(needs), deadline, (row, _) => {
     found.push(row.map(slot => "{supply.number_of(slot)}").join("+"))
     deadline
   })
