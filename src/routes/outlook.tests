@@ -1,6 +1,8 @@
 import json
-import server/scenarios { TestClient }
-import /src/main { add_dirty_room, add_room, book, make_next_ready, put_on_shift, with_hotel }
+import server/scenarios { TestClient, wait }
+import /src/main {
+  add_dirty_room, add_room, book, departure_form, make_next_ready, put_on_shift, with_hotel,
+}
 
 with scenarios
 
@@ -125,5 +127,59 @@ test "a family is still offered a pair that has less cleaning left than its own"
     _ = come_in(boss, `[["king"],["king"]]`, `["201","202"]`)
     _ = put_on_shift(boss, "ann", 48)
     expect_offered(boss, `["301","302"]`, "09:30")
+  })
+}
+
+fn add_departing_room(boss: TestClient, number: Int, features: [Text], leaves_in: Duration) {
+  add_room(boss, number, features)
+  form = departure_form(Clock.now() + leaves_in, none)
+  expect boss.put("/rooms/{number}/departure", form).status() == 200
+}
+
+test "a party gives way to tomorrow's only if its whole wait in the lobby is under four hours" {
+  with_hotel(boss => {
+    is_late = each(true, false)
+    add_departing_room(boss, 101, ["king", "view"], 2h)
+    add_departing_room(boss, 102, ["king"], if is_late { 330m } else { 3h })
+    _ = come_in(boss, `[["king"]]`)
+    _ = book(boss, 23h, `[["view"]]`)
+    ann = put_on_shift(boss, "ann", 48)
+
+    wait(2h)
+    expect ann.next_room() == "101"
+    wait(30m)
+    expect make_next_ready(boss, ann) == "101"
+
+    (listed, swaps) = (boss.get("/arrivals"), boss.get("/swaps"))
+    if is_late {
+      expect_offered(boss, `["101"]`, "11:30")
+      expect not listed.json_at("waiting.1").contains("suggested")
+      expect swaps.int_at("swaps.size") == 1 and swaps.int_at("swaps.0.moves.size") == 1
+    } else {
+      expect_offered(boss, `["102"]`, "12:40")
+      expect listed.json_at("waiting.1.suggested.rooms") == `["101"]`
+      expect swaps.json_at("swaps.1.moves.0.to") == `["101"]`
+    }
+  })
+}
+
+test "the only accessible room goes to the lobby when a swap frees it, and not to tomorrow's party" {
+  with_hotel(boss => {
+    add_dirty_room(boss, 102, ["king"])
+    make_passed(boss, [102])
+    add_dirty_room(boss, 101, ["king", "accessible"])
+    add_departing_room(boss, 103, ["king"], 1h)
+    _ = put_on_shift(boss, "ann", 48)
+    (lee, bo) = (come_in(boss, `[["accessible"]]`), book(boss, 20h, `[["accessible"]]`))
+    (kim, pat) = (book(boss, 30m, `[["king"]]`, `["101"]`), book(boss, 6h, `[["king"]]`, `["102"]`))
+
+    while boss.get("/swaps").int_at("swaps.size") > 0 {
+      swaps = boss.get("/swaps")
+      expect not swaps.contains(bo)
+      expect boss.post("/swaps", swaps.json_at("swaps.0")).status() == 204
+    }
+
+    held = [lee, kim, pat, bo].map(id => boss.get("/arrivals/{id}").json_at("rooms"))
+    expect held.join(" ") == `["101"] ["102"] ["103"] []`
   })
 }
