@@ -114,6 +114,23 @@ pub fn two_day_hotel(seed: u64) -> State {
   hotel
 }
 
+// A hotel with more parties than rooms for them. Those in the lobby came up to six hours ago.
+pub fn overbooked_hotel(seed: u64) -> State {
+  kinds: List<Features> = [[], ["king"], ["view"], ["king", "view"]]
+  var rng = random.new(seed +% 2), hotel = two_day_hotel(seed)
+  for extra in 0..1 + rng.below(5) {
+    needs: Needs = List.filled_by([1, 1, 1, 2, 3][rng.below(5)], _ => kinds[rng.below(kinds.size)])
+    put_arrival(edit hotel, "extra{extra}", [0s, 0s, 3h, 20h][rng.below(4)], needs, [])
+  }
+
+  for (id, party) in hotel.arrivals.all().to_list() {
+    if party.in_lobby_since is none { continue }
+    hotel.arrivals.put(id, Arrival { ..party, in_lobby_since: noon - 10m * rng.below(37) })
+  }
+
+  hotel
+}
+
 // One corridor of uneven rooms, most of them clean or open, and families that hold some of them.
 pub fn family_hotel(seed: u64, families: Size) -> State {
   var rng = random.new(seed), hotel = State {}

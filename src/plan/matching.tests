@@ -1,6 +1,7 @@
+import /src/arrival { Needs }
 import /src/building
 import /src/room { RoomNumber, Status }
-import /src/state { family_hotel, noon, put_arrival, put_room, two_day_hotel }
+import /src/state { family_hotel, noon, overbooked_hotel, put_arrival, put_room, two_day_hotel }
 
 const dirty: Status = :queued(noon, :departure)
 
@@ -196,4 +197,67 @@ test "a family alone in the lobby gets the rooms that one attendant would finish
 
     expect soonest_for(hotel, rooms) == if best_at <= own_at - 5m { best_at } else { own_at }
   }
+}
+
+// Each way to give a party some of these rooms.
+fn rows_among(hotel: State, needs: Needs, numbers: [RoomNumber]) -> List<List<RoomNumber>> {
+  var rows: List<List<RoomNumber>> = [[]]
+  for size in 1..=needs.size {
+    longer = rows.flat_map(row => numbers.map(number => row + [number]))
+    rows = longer.filter(row => hotel.suits(needs[..size], row))
+  }
+
+  rows
+}
+
+// The rooms that are offered to parties that hold none, and are behind this turn.
+fn offered_behind(placements: [Placement], turn: Size) -> List<RoomNumber> {
+  placements[turn + 1..]
+    .filter(other => other.arrival.rooms.is_empty())
+    .flat_map(other => other.rooms)
+}
+
+test "a party with no rooms isn't offered any that would suit one ahead of it in the lobby" {
+  set_time_limit(120s)
+  for seed in 0..5_000 {
+    hotel = overbooked_hotel(u64(seed))
+    placements = place(hotel, noon)
+    for turn, Placement { arrival, rooms, .. } in placements {
+      if arrival.in_lobby_since is none or not rooms.is_empty() { continue }
+      expect rows_among(hotel, arrival.needs, offered_behind(placements, turn)).is_empty()
+    }
+  }
+}
+
+test "nobody's whole wait in the lobby is over four hours for a later party that holds no rooms" {
+  set_time_limit(120s)
+  for seed in 0..5_000 {
+    hotel = overbooked_hotel(u64(seed))
+    placements = place(hotel, noon)
+    for turn, Placement { arrival, rooms, .. } in placements {
+      ready_at = soonest_for(hotel, rooms)
+
+      // A gain of under five minutes isn't sought, and one that shrinks to that isn't suggested.
+      if ready_at <= (arrival.in_lobby_since else continue) + 4h + 5m { continue }
+      for row in rows_among(hotel, arrival.needs, offered_behind(placements, turn)) {
+        expect soonest_for(hotel, row) > ready_at - 10m
+      }
+    }
+  }
+}
+
+test "a freed room goes to the lobby, whatever it and the later party hold meanwhile" {
+  var hotel = State {}
+  put_room(edit hotel, 101, ["king", "accessible"], dirty)
+  put_room(edit hotel, 102, ["king"], :passed)
+  put_room(edit hotel, 103, ["king"], :queued(noon + 1h, :departure))
+  for number in 104..=105 {
+    put_room(edit hotel, number, ["accessible"], each(:occupied, :queued(noon + 22h, :departure)))
+  }
+
+  put_arrival(edit hotel, "lee", 0s, [["accessible"]], each([], ["104"]))
+  put_arrival(edit hotel, "kim", 30m, [["king"]], ["101"])
+  put_arrival(edit hotel, "pat", 6h, [["king"]], ["102"])
+  put_arrival(edit hotel, "bo", 20h, [["accessible"]], each([], ["105"]))
+  expect planned(hotel).starts_with("lee=101 kim=102 pat=103 bo=")
 }

@@ -1,6 +1,7 @@
 import /src/offers { Offers }
 import /src/state {
-  family_hotel, noon, put_arrival, put_room, random_hotel, State, two_day_hotel, uneven_hotel,
+  family_hotel, noon, overbooked_hotel, put_arrival, put_room, random_hotel, State, two_day_hotel,
+  uneven_hotel,
 }
 
 test "moves that don't depend on each other are separate swaps" {
@@ -58,6 +59,11 @@ test "and when some departures and arrivals are tomorrow's" {
 test "and when families compete for rows" {
   set_time_limit(120s)
   for seed in 0..2_000 { check_suggestions(family_hotel(u64(seed), 3)) }
+}
+
+test "and when there are too few rooms, and the lobby has waited for hours" {
+  set_time_limit(120s)
+  for seed in 0..5_000 { check_suggestions(overbooked_hotel(u64(seed))) }
 }
 
 test "a party that finds a readier room and has to give it up stays where it was" {
