@@ -19,6 +19,7 @@
 12. A move is made whole or not at all. One that's refused changes nothing.
 13. Every room that a party moves out of goes into the queue, so none is forgotten.
 14. A party whose rooms are all clean or open for cleaning is never steered, for its own sake, to rooms with more cleaning left in all.
+15. A party that holds no rooms is never offered ones that would suit a party ahead of it in the lobby that holds none and is offered none.
 
 ## Other rules
 Staff
@@ -76,7 +77,8 @@ Swaps and arrivals
 - Rooms are sought for parties due within 24 hours, unless theirs could be ready two hours early. A swap has to gain some party five minutes.
 - In a suggested swap, a party that gives up its rooms gets ones that could be ready no later, or in time for it, or within the hour if it isn't in the lobby. That's judged as if they were next in the queue, with one attendant doing connecting rooms in turn, so check the suggested ready times when the crew is short.
 - A swap isn't suggested if the ready times show that it would delay one party and gain none five minutes. The queue still cleans toward its rooms, and it's suggested once it would help.
-- A party may be offered a later room than the readiest, if another would otherwise have no room or wait over four hours. It doesn't wait over four hours itself for that, even if the other was promised something that only its room has.
+- A party may be offered a later room than the readiest, if another would otherwise have no room or wait over four hours. It doesn't wait over four hours itself for that, even if the other was promised something that only its room has. The four hours count from when a party came into the lobby, if it has.
+- A party in the lobby that would have no room, or wait over four hours, has first call on rooms that the suggested swaps free or give to a later party. The later party goes back to what the desk holds for it, or is offered others, so this doesn't apply if its own rooms would go to someone else.
 - Suggestions aren't exhaustive. A party that gives up its rooms moves only to free ones, and when hundreds compete for hundreds of rooms, the least urgent are offered only free ones.
 - A party is forgotten a day after its release or its last move. One that never comes stays until the desk cancels it, and is offered a room before those that are due later.
 

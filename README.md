@@ -125,7 +125,8 @@ The second check sets no limit on the wait of a party that holds no rooms, or ho
 
 **Also only tested:**
 - The rest of the weighing of urgency, floors and workload, and how long a plan takes.
-- That good swaps are found and gain five minutes, that one which would only delay people isn't suggested, and that no party waits overnight for another's sake. The four-hour limit in NOTES.md can be exceeded for a party in the lobby, as REVIEWS.md shows.
+- That good swaps are found and gain five minutes, that one which would only delay people isn't suggested, and that no party waits overnight for another's sake.
+- That a party with no rooms isn't offered any that would suit one ahead of it in the lobby that has none, or whose whole wait would be over four hours.
 - That a party whose rooms are clean or open isn't steered to more cleaning for its own sake.
 - Ready times, shortages and `expected_at`.
 - Which rooms `POST /services` picks, a service's default points, the desk's declining of one, which refusal a request for one gets, that it shows as missed, and that `task` is right.

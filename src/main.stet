@@ -23,6 +23,7 @@
 // - The desk is offered a swap that it can't make, or that keeps a party waiting. offers.stet, and
 //   the tests of plan.stet and matching.stet.
 // - A family is steered to rooms with more cleaning left. offers.stet, and matching.tests.
+// - The lobby is passed over for a later party. matching.tests.
 // - The hotel has no manager, or one who was removed still gets in. `accounts.remove_staff`, the
 //   limits in package.stet, and routes/accounts.tests.
 // - An attendant or an inspector learns a guest's name. privacy.stet, and a test in main.tests.

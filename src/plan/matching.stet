@@ -2,7 +2,8 @@
 //
 // Parties take turns, the lobby first and then by time. One that would wait looks for readier
 // rooms, and may take another party's if that party can move to free ones. Longer chains aren't
-// searched.
+// searched. Last, any that's stranded in the lobby gets first call on what later turns freed or
+// gave out.
 import bitset { BitSet }
 import /src/arrival { Arrival, Held }
 import /src/state { State }
@@ -42,6 +43,7 @@ pub fn place(state: State, now: Moment) -> List<Placement> {
   for placement in placements { seating.add(placement.arrival) }
   first_holders = copy seating.holders
   for party in 0..placements.size { seating.improve(party) }
+  seating.revisit_lobby()
   for party in seating.worth_moving(first_holders) {
     placements[party].rooms = seating.rooms_of(party)
   }
@@ -55,10 +57,12 @@ fn turn_of(arrival: Arrival) -> (Bool, Moment) {
 
 data Party {
   due_at: Moment,
+  waits_from: Moment,  // when it came into the lobby, or else when it's due
   is_in_lobby: Bool,
   suitable: List<BitSet>,
-  held_ready_at: Moment = no_time,  // for the rooms that the desk holds
-  row: List<Size> = [],             // It leaves out any room that's occupied.
+  held: List<Size>,  // the rooms that the desk holds, but for any that's occupied
+  held_ready_at: Moment = no_time,
+  row: List<Size> = [],  // This starts as `held`.
 }
 
 // Who has which rooms so far. A party goes by its turn, so a lower number is more urgent.
@@ -79,14 +83,16 @@ fn Seating.new(take supply: Supply, now: Moment) -> Seating {
 
 fn Seating.add(edit self, arrival: Arrival) {
   party = @parties.size
-  is_in_lobby = arrival.in_lobby_since is not none
+  due_at = arrival.due_at(@now)
   @parties.push(Party {
-    due_at: arrival.due_at(@now),
-    is_in_lobby,
+    due_at,
+    waits_from: arrival.in_lobby_since else due_at,
+    is_in_lobby: arrival.in_lobby_since is not none,
     suitable: @supply.suiting(arrival.needs),
+    held: arrival.rooms.filter_map(number => @supply.slot_of(number)),
   })
 
-  @seat(party, arrival.rooms.filter_map(number => @supply.slot_of(number)))
+  @seat(party, @parties[party].held)
   @parties[party].held_ready_at = @ready_at(party)
 }
 
@@ -109,6 +115,10 @@ fn Party.is_seated(self) -> Bool { @row.size == @suitable.size }
 
 fn Seating.ready_at(self, party: Size) -> Moment {
   if @parties[party].is_seated() { @supply.ready_at(@parties[party].row) } else { no_time }
+}
+
+fn Seating.is_stranded(self, party: Size) -> Bool {
+  @ready_at(party) > @parties[party].waits_from + longest_wait
 }
 
 // The parties that gain by moving, and those that make way for them. Any other stays where the desk
@@ -165,20 +175,30 @@ fn Seating.worthwhile_by(self, party: Size) -> Moment {
 
 data Search { row: List<Size>?, rooms_tried: Int }
 
-// The readiest free rooms that suit a party, and of those the plainest.
 fn Seating.best_free_row(self, party: Size, deadline: Moment) -> Search {
+  @best_row(party, @free, deadline, _ => true)
+}
+
+// The readiest of these rooms that suit a party and are allowed, and of those the plainest.
+fn Seating.best_row(
+  self,
+  party: Size,
+  among: BitSet,
+  deadline: Moment,
+  is_allowed: fn([Size]) -> Bool,
+) -> Search {
   var choices = copy @parties[party].suitable
-  for edit choice in choices { choice.retain_all(@free) }
+  for edit choice in choices { choice.retain_all(among) }
 
   var best: List<Size>? = none, best_rank = (no_time, 0)
   rooms_tried = @supply.each_row(choices, deadline, (row, ready_at) => {
     rank = (ready_at, @supply.richness(row))
-    if rank < best_rank {
+    if rank < best_rank and is_allowed(row) {
       best = copy row
       best_rank = rank
     }
 
-    best_rank.0
+    min(best_rank.0, deadline)
   })
 
   Search { row: best, rooms_tried }
@@ -236,7 +256,7 @@ fn Seating.try_to_take(edit self, party: Size, row: [Size]) -> Bool {
 
 // How late `holder`'s new rooms may be ready, if it gives up its own to `asker`.
 fn Seating.may_wait_until(self, holder: Size, asker: Size) -> Moment {
-  Party { due_at, is_in_lobby, held_ready_at, .. } = @parties[holder]
+  Party { due_at, waits_from, is_in_lobby, held_ready_at, .. } = @parties[holder]
   var latest = max(@ready_at(holder), if asker < holder { due_at } else { @content_at(holder) })
 
   // A clean room isn't kept from the lobby for a party that hasn't turned up.
@@ -244,10 +264,57 @@ fn Seating.may_wait_until(self, holder: Size, asker: Size) -> Moment {
 
   // Rather than leave the asker stranded, the holder gives back what this plan gained it, as long
   // as that doesn't strand the holder instead.
-  if @ready_at(asker) > @parties[asker].due_at + longest_wait {
-    patience = min(max(@parties[asker].due_at, @now + grace), due_at + longest_wait)
+  if @is_stranded(asker) {
+    patience = min(max(@parties[asker].due_at, @now + grace), waits_from + longest_wait)
     latest = max(latest, max(due_at, min(held_ready_at, patience)))
   }
 
   latest
+}
+
+// A room may come free after a party's turn, or its holder may make way only for a later party. So
+// those who are stranded in the lobby look again, until none of them gains. That ends, since a gain
+// never adds to the time over four hours that anyone ahead of it waits.
+fn Seating.revisit_lobby(edit self) {
+  loop {
+    // The rooms that are free, or that this plan gave to a party that's still to be visited.
+    var in_play = copy @free, has_gained = false
+    for party in @parties {
+      if party.row != party.held {
+        for slot in party.row { in_play.add(slot) }
+      }
+    }
+
+    for party in 0..@parties.size {
+      if not @parties[party].is_in_lobby { break }
+      if @is_stranded(party) {
+        for slot in @parties[party].row { in_play.add(slot) }
+        if @try_to_reclaim(party, in_play) { has_gained = true }
+      }
+
+      for slot in @parties[party].row { in_play.remove(slot) }
+    }
+
+    if not has_gained { return }
+  }
+}
+
+// Moves a party to readier rooms among these. Any later party that had one goes back to what the
+// desk holds for it, which may be nothing, and takes its turn again.
+fn Seating.try_to_reclaim(edit self, party: Size, among: BitSet) -> Bool {
+  search = @best_row(party, among, @worthwhile_by(party), row => {
+    @others_in(row, party).all(other => party < other and @can_go_back(other, row))
+  })
+
+  row = search.row else return false
+  others = @others_in(row, party)
+  for other in others { @seat(other, @parties[other].held) }
+  @seat(party, row)
+  for other in others { @improve(other) }
+  true
+}
+
+// Whether a party could have the rooms that the desk holds for it, if these went to another.
+fn Seating.can_go_back(self, party: Size, taken: [Size]) -> Bool {
+  @parties[party].held.all(slot => not taken.has(slot) and (@holders[slot] else party) == party)
 }

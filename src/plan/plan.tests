@@ -92,6 +92,23 @@ test "a plan is quick whatever the families need, and wherever the doors are" {
     == 500 + 400 / needs.size
 }
 
+test "a plan is quick when thousands are stranded in the lobby, and a swap frees a room for one" {
+  set_time_limit(120s)
+  var hotel = State {}
+  for number in 0..2_997 { put_room(edit hotel, number, [], :passed) }
+  put_room(edit hotel, 2_997, ["king", "accessible"], :queued(noon, :departure))
+  put_room(edit hotel, 2_998, ["king"], :passed)
+  put_room(edit hotel, 2_999, ["king"], :queued(noon + 1h, :departure))
+  put_arrival(edit hotel, "kim", 30m, [["king"]], ["2997"])
+  put_arrival(edit hotel, "pat", 6h, [["king"]], ["2998"])
+  for guest in 0..5_998 {
+    due_in = if guest < 3_000 { 0s } else { 20h }
+    put_arrival(edit hotel, guest.zero_pad(4), due_in, [["accessible"]], [])
+  }
+
+  expect plan_quickly(hotel).placements[0].rooms == ["2997"]
+}
+
 test "a plan is quick whatever points the crew has, while it waits for doors to open" {
   set_time_limit(120s)
   var hotel = State {}
