@@ -389,12 +389,85 @@ test "when one party is moved twice at once, the room in between is queued too" 
   })
 }
 
-test "once a party has moved out, the room's present party is the one before it" {
+// The party leaves this room, which is cleaned, passed and released to a new one. Returns that
+// one's id.
+fn Hotel.turn_over(self, number: Int, party: Str) -> Text {
+  expect @depart(number, party).status() == 200
+  expect make_next_ready(@boss, @cleaner) == "{number}"
+  @check_in([number])
+}
+
+test "once a later party has moved out of a room, it has no present party" {
+  with_lee((hotel, lee) => {
+    hotel.add_passed([103])
+    kim = hotel.turn_over(101, lee)
+    _ = hotel.move(kim, [102])
+    for named in [some(kim), none] { expect hotel.depart(101, named, 15m).status() == 200 }
+    hotel.expect_refused(lee, [103], 409, "already_vacated")
+    expect hotel.status_of(103) == "passed"
+  })
+}
+
+test "a party that has left can't be moved once the next is deleted, even after a restart" {
+  with_lee((hotel, pat) => {
+    sam = hotel.turn_over(101, pat)
+    checkout = hotel.depart(101, none, 20h).text_at("from")
+    hotel.expect_refused(pat, [102], 409, "wrong_guest")
+
+    expect hotel.desk.delete("/arrivals/{sam}").status() == 204
+    hotel.expect_refused(pat, [102], 409, "already_vacated")
+    kill()
+    start([])
+    hotel.expect_refused(pat, [102], 409, "already_vacated")
+
+    hotel.expect_queued(101, checkout)
+    expect hotel.status_of(102) == "passed"
+    expect put_on_shift(hotel.boss, "ann", 48).ask().text_at("answer") == "doors_closed"
+  })
+}
+
+test "nor once its room has been removed and added again" {
+  with_lee((hotel, lee) => {
+    kim = hotel.turn_over(101, lee)
+    expect hotel.boss.delete("/rooms/101").status() == 204
+    add_room(hotel.boss, 101, ["king"])
+    expect hotel.desk.delete("/arrivals/{kim}").status() == 204
+    hotel.expect_refused(lee, [102], 409, "already_vacated")
+  })
+}
+
+test "a family that has left one room is still in the other, and `wrong_guest` comes first" {
+  with_family((hotel, family) => {
+    expect hotel.desk.delete("/arrivals/{hotel.turn_over(201, family)}").status() == 204
+    hotel.expect_refused(family, [301, 302], 409, "already_vacated")
+    expect hotel.depart(202, none).text_at("arrival") == family
+
+    sam = hotel.turn_over(202, family)
+    hotel.expect_refused(family, [301, 302], 409, "wrong_guest")
+    expect move_party(hotel.desk, family, [301, 302]).text_at("arrival") == sam
+  })
+}
+
+test "a party that's given a room anew is its present party again" {
+  with_lee((hotel, lee) => {
+    _ = hotel.move(lee, [102])
+    expect make_next_ready(hotel.boss, hotel.cleaner) == "101"
+    expect hotel.depart(101, hotel.check_in([101])).status() == 200
+    expect make_next_ready(hotel.boss, hotel.cleaner) == "101"
+
+    _ = hotel.move(lee, [101])
+    expect hotel.depart(101, none).text_at("arrival") == lee
+    expect make_next_ready(hotel.boss, hotel.cleaner) == "102"
+    _ = hotel.move(lee, [102])
+  })
+}
+
+test "a party isn't moved while its old room has a fault" {
   with_lee((hotel, lee) => {
     expect hotel.depart(101, lee).status() == 200
-    expect make_next_ready(hotel.boss, hotel.cleaner) == "101"
-    kim = hotel.check_in([101])
-    _ = hotel.move(kim, [102])
-    expect hotel.depart(101, kim).text_at("arrival") == lee
+    expect hotel.cleaner.clean_next_room() == "101"
+    expect hotel.boss.post("/rooms/101/return", `{"fault":"dust"}`).status() == 200
+    hotel.expect_refused(lee, [102], 409, "already_vacated")
+    expect hotel.desk.get("/rooms/101").text_at("fault") == "dust"
   })
 }
