@@ -53,7 +53,13 @@ fn ModelRoom.price(self) -> Int {
 
 data Worker { hired: Hired, allowed: Int, assigned: Int = 0 }
 
-data Stay { party: Text, rooms: List<Size>, released_at: Moment, is_deleted: Bool = false }
+data Stay {
+  party: Text,
+  rooms: List<Size>,
+  released_at: Moment,
+  left_for_good: List<Size> = [],  // the rooms that have gone to a later party
+  is_deleted: Bool = false,
+}
 
 fn Stay.is_remembered(self) -> Bool { not @is_deleted and Clock.now() < @released_at + 24h }
 
@@ -68,7 +74,14 @@ data Day {
 }
 
 fn Day.present_in(self, at: Size) -> Stay? {
-  @stays.last_where(stay => stay.is_remembered() and stay.rooms.has(at))
+  @stays.first_where(stay => {
+    stay.is_remembered() and stay.rooms.has(at) and not stay.left_for_good.has(at)
+  })
+}
+
+fn Day.begin_stay(edit self, party: Str, rooms: [Size], released_at: Moment) {
+  for edit earlier in @stays { earlier.left_for_good.extend(rooms) }
+  @stays.push(Stay { party, rooms, released_at })
 }
 
 fn book_family(boss: TestClient) -> Text { book(boss, 1h, `[[],[]]`, `["101","102"]`) }
@@ -288,7 +301,10 @@ fn Day.call_off(edit self, at: Size) {
 fn Day.pass(edit self, at: Size) {
   is_allowed = @rooms[at].stage is :cleaned
   expect (@boss.post("/rooms/{101 + at}/pass", "").status() == 200) == is_allowed
-  if is_allowed { @rooms[at].stage = :passed }
+  if is_allowed {
+    @rooms[at].stage = :passed
+    @rooms[at].was_returned = false
+  }
 }
 
 fn Day.send_back(edit self, at: Size) {
@@ -310,7 +326,7 @@ fn Day.release(edit self) {
   expect reply.json_at("rooms") == `["101","102"]`
   for at in 0..2 { @rooms[at].stage = :occupied }
   released_at = time.parse(reply.text_at("released_at")) else panic("a time")
-  @stays.push(Stay { party: @family, rooms: [0, 1], released_at })
+  @begin_stay(@family, [0, 1], released_at)
   @family = book_family(@boss)
 }
 
@@ -327,7 +343,7 @@ fn Day.check_in(edit self, rooms: [Size]) {
   reply = @boss.post("/arrivals/{party}/release", "")
   released_at = time.parse(reply.text_at("released_at")) else panic("a time")
   for at in rooms { @rooms[at].stage = :occupied }
-  @stays.push(Stay { party, rooms, released_at })
+  @begin_stay(party, rooms, released_at)
 }
 
 // There are doors between 101 and 102, 103 and 104, and 105 and 106.
@@ -339,13 +355,14 @@ fn Day.refusal_of_move(self, stay: Stay, to: [Size], held: Size?) -> Text? {
   if to is [one, other] and (one == other or one / 2 != other / 2) { return "promise_broken" }
   if to.any(at => at == held) { return "room_held" }
   if to.any(at => @rooms[at].stage is not :passed) { return "not_passed" }
+  if stay.rooms.any(at => @rooms[at].was_returned) { return "already_vacated" }
 
   for at in stay.rooms {
     if @rooms[at].stage is not :occupied | :queued(_) { return "already_vacated" }
-    if @present_in(at)?.party != stay.party { return "wrong_guest" }
+    if @present_in(at) is some(other) and other.party != stay.party { return "wrong_guest" }
   }
 
-  none
+  if stay.rooms.any(at => stay.left_for_good.has(at)) { "already_vacated" } else { none }
 }
 
 // `held` is a room that another party holds meanwhile.
@@ -371,7 +388,7 @@ fn Day.move(edit self, index: Size, to: [Size], held: Size?) {
   }
 
   _ = @stays.remove(index)
-  @stays.push(Stay { party: stay.party, rooms: to, released_at: now })
+  @begin_stay(stay.party, to, now)
 }
 
 fn Day.delete_stay(edit self, index: Size) {
@@ -612,6 +629,37 @@ test "the server agrees with the model when guests move" (seed: u64) with scenar
       }
 
       day.settle_services()
+      day.compare()
+    }
+  })
+}
+
+test "the server agrees with the model when rooms go from party to party" (seed: u64)
+    with scenarios {
+  set_time_limit(5m)
+  with_hotel(boss => {
+    var rng = random.new(seed), day = day_of_moves(boss)
+    for _ in 0..50 {
+      (at, index) = (rng.below(6), rng.below(day.stays.size))
+      Stay { party, rooms, .. } = copy day.stays[index]
+      own = rooms[rng.below(rooms.size)]
+      match rng.below(20) {
+        0..=5 => day.move(index, if rooms.size == 1 { [at] } else { [at, at ^ 1] }, none)
+        6..=11 => {
+          day.depart(own, day.present_in(own)?.party)
+          day.clean_and_pass()
+          if rng.below(3) == 0 { day.send_back(own) } else { day.check_in([own]) }
+        }
+        12..=13 => day.delete_stay(day.stays.size - 1)
+        14..=15 => day.depart(own, if rng.below(2) == 0 { party } else { none }, Clock.now() + 15m)
+        16 => day.call_off(own)
+        17..=18 => day.clean_and_pass()
+        else => {
+          kill()
+          start([])
+        }
+      }
+
       day.compare()
     }
   })
