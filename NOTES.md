@@ -2,7 +2,6 @@
 
 ## Open questions
 - Should a party be moved if one of its old rooms can't be queued, because it's being cleaned or has been, has gone to another party, or was removed? For now the move is refused, as that departure would be, since the party seems to have left and another guest may be in the room.
-- Should a party still be the present party of a room that it has moved out of? For now it isn't, since that's no longer one of its `rooms`. As when a party is deleted, the one before it is the present one again if it's still remembered, so changing that room's departure then can't name the party that moved.
 
 ## Rules that must always hold
 1. No guest is given a room, by a release or a move, that hasn't passed inspection since it was last used.
@@ -20,6 +19,7 @@
 13. Every room that a party moves out of goes into the queue, so none is forgotten.
 14. A party whose rooms are all clean or open for cleaning is never steered, for its own sake, to rooms with more cleaning left in all.
 15. A party that holds no rooms is never offered ones that would suit a party ahead of it in the lobby that holds none and is offered none.
+16. Once a room has gone to a later party, an earlier one can't be moved out of it, and isn't its present party again unless it's given the room anew.
 
 ## Other rules
 Staff
@@ -35,7 +35,9 @@ Rooms
 - Ready times count ten minutes for a point, and ten for an inspection.
 - A kind of room is a feature like any other. A party may be offered a room with more than it was promised, so give ordinary rooms a feature of their own if suites mustn't stand in for them.
 - Posting a departure again moves its time, and clears a do-not-disturb or a fault. It's refused while the room is being cleaned, is cleaned or has passed. Calling one off works at any step.
-- A party is still a room's present party after its departure is posted, so moving that departure is checked in the same way. If the desk deletes it, the party before it is the present one again, as long as that one is remembered.
+- A party is still a room's present party after its departure is posted, so moving that departure is checked in the same way. If it's deleted or moves out, the room has none.
+- An earlier party has left a room for good even if the room is removed and added again. A family that has left one of its rooms is still the present party of the others.
+- If a room's last release or move was saved by an earlier version of this program, its present party is the latest of those that are remembered and haven't moved on, until the room is next given to a party.
 - A room marked do not disturb is offered again after 30 minutes, as often as it takes.
 - A returned room costs half its points, rounded up, and goes to any attendant. A passed room can be returned until it's released.
 
@@ -86,7 +88,7 @@ Moves
 - A move gives a released party a new room for each that it has, in the same order. It counts as a release to those rooms, so the six hours for departures and services start again.
 - Each room that it leaves is queued from now, as by a departure that names the party. Services there are treated as for any departure, and don't follow the guest.
 - If a room that it leaves had a departure still to come, the matching new room gets it. That departure counts as naming the party, so it may be within six hours of the move. One that's already due isn't carried over, and nor is a do-not-disturb.
-- It's refused with `no_such_arrival`, `not_released`, `wrong_count`, `no_such_room` and `room_occupied`, in that order. Then come `promise_broken`, `room_held` and `not_passed` for the new rooms, and last whatever the departure of an old room would get: `no_such_room`, `already_vacated` or `wrong_guest`.
+- It's refused with `no_such_arrival`, `not_released`, `wrong_count`, `no_such_room` and `room_occupied`, in that order. Then come `promise_broken`, `room_held` and `not_passed` for the new rooms, and `already_vacated` if an old room has a fault. Next is whatever the departure of an old room would get: `no_such_room`, `already_vacated` or `wrong_guest`. Last is `already_vacated` if an old room has gone to a later party that's no longer its present one.
 - `room_occupied` goes by a room's status, so one whose guest has a departure posted gets `not_passed`. A party can't keep one of its rooms and change the others.
 
 Limits

@@ -67,9 +67,9 @@ Any manager can remove any other, the first one included, but removing yourself 
 
 In choosing connecting rooms, the planner counts all the cleaning that they still need, as if one attendant began now and did them in turn, as their doors open. A room that's being cleaned counts for the time that it has left. **That estimate ignores the size of the crew.** So when several attendants are free, a family may be left with, or offered, one heavy room where they'd have finished several light ones sooner. The `ready_at` that's shown does allow for the whole crew.
 
-A room's present party is the one most recently released or moved to it, among those that haven't moved on and are still remembered (for a day, unless the desk deletes them). If it has one, a departure is refused with 409 `wrong_guest` when it names any other `arrival`, or when it names none and its time is earlier than six hours after that release or move. The refusal changes nothing, and gives the present party's `arrival` and `name`, so that the desk can check and post again. `already_vacated` comes first. With no present party, `arrival` is ignored. **A later departure that names nobody is taken on the desk's word,** so name the party whenever you can.
+A room's present party is the one most recently released or moved to it, so long as that one hasn't moved on and is still remembered (for a day, unless the desk deletes it). Every earlier party has left for good. If it has one, a departure is refused with 409 `wrong_guest` when it names any other `arrival`, or when it names none and its time is earlier than six hours after that release or move. The refusal changes nothing, and gives the present party's `arrival` and `name`, so that the desk can check and post again. `already_vacated` comes first. With no present party, `arrival` is ignored. **A later departure that names nobody is taken on the desk's word,** so name the party whenever you can.
 
-A move occupies the new rooms, queues the old ones from now, and sets `released_at` to its own time. A departure that's still to come goes to the matching new room, which then shows as `queued` from that time. Services don't follow the guest. The new rooms have to have passed (`not_passed`), have all that the party was promised (`promise_broken`) and be held for nobody (`room_held`). If an old room's departure would be refused, as with `already_vacated` or `wrong_guest`, so is the move. NOTES.md lists every refusal in order.
+A move occupies the new rooms, queues the old ones from now, and sets `released_at` to its own time. A departure that's still to come goes to the matching new room, which then shows as `queued` from that time. Services don't follow the guest. The new rooms have to have passed (`not_passed`), have all that the party was promised (`promise_broken`) and be held for nobody (`room_held`). If an old room's departure would be refused, as with `already_vacated` or `wrong_guest`, so is the move. It also gets `already_vacated` while an old room has a fault, or once one has gone to a later party. NOTES.md lists every refusal in order.
 
 **To move a guest who's no longer remembered,** which gets 404 `no_such_arrival` from a day after their release or last move, do it by hand:
 1. Post them as a new arrival, with their `needs` and the new `rooms`, and release it.
@@ -82,13 +82,14 @@ NOTES.md has the rules for services and moves, says how rooms and swaps are chos
 
 ## What's proved, and what isn't
 
-The proofs take the store's library on trust. They start from an empty hotel, so nothing has checked the rows that an earlier release saved. They also take the desk's word for it that a room's guest has left, once its departure is accepted, and the server's clock for which release or move was the latest.
+The proofs take the store's library on trust. They start from an empty hotel, so nothing has checked the rows that an earlier release saved. They also take the desk's word for it that a room's guest has left, once its departure is accepted. For a room that was last given out by an earlier release, they take the server's clock for which party was the latest.
 
 What a party was "promised" means its `needs` as they stand, which the desk can change until the release. The rules about a room's present party protect only a guest who is still remembered, so they don't cover one whose arrival was deleted.
 
 **Proved of every route and job:**
 - A party is released only when every one of its rooms has passed inspection, and they all become occupied at once. They're the rooms that it held, they have all that it was promised, and the release can't be undone.
 - After that, a party changes only by a move, until it's deleted or forgotten. A move is made whole. It gives the party as many rooms as it had, which have all passed, have all that it was promised and are held for nobody. Every room that it leaves is queued from that moment. Each new room gets the old one's departure if that's still to come, and is occupied if not.
+- A party isn't moved out of a room that has a fault, or that has since been released or moved to another party.
 - A room passes only straight after it's cleaned, and only its own attendant can report it cleaned, mark it do not disturb or be recorded as having handed it back.
 - The rooms that a party holds always have every feature that it's promised, and doors between them, whatever a manager does to the rooms. No room is held for two parties.
 - An attendant is given a room only during their shift, and is charged its points, or half rounded up if it was returned, or the service's own points for a service. The points stay counted if the room is cleaned or the service is done, and are given back if not. They never exceed the allowance, and start again only once the shift is over or has been removed.
@@ -104,8 +105,8 @@ What a party was "promised" means its `needs` as they stand, which the desk can 
 - A service that its attendant reports cleaned is done, and one that they decline is declined. After a do-not-disturb it opens again in 30 minutes, unless it's removed. A departure before `until` removes a service that's waiting, and posting one changes no other service.
 - An attendant who hands back a room or a service isn't given it again for an hour, unless they've also just handed back everything else that's open and fits their points. The hour ends early if it's given out, or is posted or asked for again. That a room which was never reported doesn't count as handed back is only tested.
 - The departure of an occupied or queued room is accepted just when the room has no present party, or the departure names that party, or it names nobody and is for six hours or more after the release. One that's refused changes nothing. Which party the refusal names, and that parties are forgotten after a day, are only tested.
-- A release is accepted whenever the party holds its rooms and all have passed.
-- A move is accepted just when the party has been released, its new rooms are as above, and each of its old ones is occupied or queued and has no other present party. The party gets just the rooms that were asked for, and becomes their present party. The old rooms' services are treated as for a departure, and the new rooms have none. No other party or room changes, and a move that's refused changes nothing. Which refusal it gets is only tested.
+- A release is accepted whenever the party holds its rooms and all have passed, and it becomes their present party.
+- A move is accepted just when the party has been released, its new rooms are as above, and each of its old ones is occupied or queued, has no fault and hasn't gone to a later party. The party gets just the rooms that were asked for, and becomes their present party. The old rooms' services are treated as for a departure, and the new rooms have none. No other party or room changes, and a move that's refused changes nothing. Which refusal it gets is only tested.
 - A swap is accepted if each party moves once, from the rooms that it holds to ones that suit it, and no room would be shared. It moves just those parties. It never changes what was promised, or leaves a party that had rooms with none. That a swap is refused if a party has moved since it was suggested is only tested.
 - A room's view and the reply to an attendant's report don't depend on any guest's name.
 

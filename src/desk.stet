@@ -42,6 +42,10 @@ pub fn release(edit state: State, id: Str, now: Moment) {
     succeeds and state.arrivals.row(id)?.released_at == now
   }
 
+  claim if succeeds and state.arrivals.row(id) is some(party) {
+    every number in party.rooms { is_present_party(state, id, number) }
+  }
+
   var arrival = waiting_arrival(state, id)
   if arrival.rooms.size != arrival.needs.size { fail Refusal.no_rooms_held.error() }
   if not arrival.rooms.all(number => state.rooms.get(number)?.status == :passed) {
@@ -50,6 +54,7 @@ pub fn release(edit state: State, id: Str, now: Moment) {
 
   for number in arrival.rooms {
     state.rooms.put(number, Room { ..state.room(number), status: :occupied })
+    state.last_given_to.put(number, id)
   }
 
   arrival.released_at = now
@@ -138,7 +143,10 @@ fn last_release(state: State, number: Text) -> (Moment, Text)? {
   }
 
   released = state.arrivals.all_with_key(it => it.released_room, number).to_list()
-  releases = released.filter_map(((id, party)) => (try party.released_at, copy id))
+  releases = released.filter_map(((id, party)) => {
+    if has_gone_to_another(state, id, number) { none } else { (try party.released_at, copy id) }
+  })
+
   prove every release in releases { release_time(state, release.1, number) == release.0 }
   prove every id: Text {
     if release_time(state, id, number) is some(time) { releases.has((time, id)) }
@@ -147,13 +155,19 @@ fn last_release(state: State, number: Text) -> (Moment, Text)? {
   releases.max()
 }
 
-spec fn release_time(state: State, id: Text, number: Text) -> Moment? {
-  party = try state.arrivals.row(id)
-  if party.was_given(number) { party.released_at } else { none }
+fn has_gone_to_another(state: State, id: Text, number: Text) -> Bool {
+  state.last_given_to.get(number) is some(last) and last != id
 }
 
-// The party that was most recently released to a room, of those that are still remembered. A tie
-// goes to the one that was posted later.
+// When a party was given a room, unless it has moved on or a later party has been given it.
+spec fn release_time(state: State, id: Text, number: Text) -> Moment? {
+  party = try state.arrivals.row(id)
+  is_last = (state.last_given_to.row(number) else id) == id
+  if party.was_given(number) and is_last { party.released_at } else { none }
+}
+
+// The party that was last given a room, if it's remembered and hasn't moved on. Where an earlier
+// release didn't record which that was, it's the latest that's left, or in a tie the later posted.
 spec fn is_present_party(state: State, id: Text, number: Text) -> Bool {
   release_time(state, id, number) is some(latest) and every other: Text {
     if release_time(state, other, number) is some(time) { (time, other) <= (latest, id) }
@@ -177,12 +191,8 @@ pub fn move_party(edit state: State, id: Text, to: List<RoomNumber>, now: Moment
       }
   }
 
-  // It's the present party of its new rooms, so long as the clock has moved on since any other
-  // release to them.
   claim every number in to {
-    if succeeds and is_after_releases(old state, number, now) {
-      is_present_party(state, id, number)
-    }
+    if succeeds { is_present_party(state, id, number) }
   }
 
   // No other party is changed, and no room that another party may be in is queued or given away.
@@ -222,6 +232,7 @@ pub fn move_party(edit state: State, id: Text, to: List<RoomNumber>, now: Moment
 
     state.rooms.put(party.rooms[i], left[i])
     state.rooms.put(to[i], entered[i])
+    state.last_given_to.put(to[i], id)
   }
 
   state.arrivals.put(id, Arrival { ..party, rooms: to, released_at: now })
@@ -241,15 +252,13 @@ spec fn can_move(state: State, id: Text, to: [RoomNumber]) -> Bool {
 }
 
 spec fn is_still_in(state: State, id: Text, number: Text) -> Bool {
-  state.rooms.row(number)?.status is some(:occupied | :queued(_, _)) and every other: Text {
-    if is_present_party(state, other, number) { other == id }
-  }
-}
-
-spec fn is_after_releases(state: State, number: Text, now: Moment) -> Bool {
-  every id: Text {
-    if release_time(state, id, number) is some(time) { time < now }
-  }
+  state.rooms.row(number) is some(room)
+    and room.status is :occupied | :queued(_, _)
+    and room.fault is none
+    and (state.last_given_to.row(number) else id) == id
+    and every other: Text {
+      if is_present_party(state, other, number) { other == id }
+    }
 }
 
 spec fn is_vacated(before: State, after: State, number: Text, now: Moment) -> Bool {
@@ -283,7 +292,19 @@ fn vacated(state: State, id: Text, numbers: Held, now: Moment) -> List<Room> {
     }
   }
 
-  numbers.map(number => with_departure(state, number, now, id, now))
+  // A room with a fault has been cleaned since, and a departure would erase the fault.
+  if numbers.any(number => state.rooms.get(number)?.fault is not none) {
+    fail Refusal.already_vacated.error()
+  }
+
+  left = numbers.map(number => with_departure(state, number, now, id, now))
+
+  // This comes last, so that `wrong_guest` names any party that's in one of them now.
+  if numbers.any(number => has_gone_to_another(state, id, number)) {
+    fail Refusal.already_vacated.error()
+  }
+
+  left
 }
 
 // A guest's checkout goes with them, if it's still to come.

@@ -7,7 +7,9 @@
 // - A late departure queues a room that its next party is in. `desk.post_departure`'s claims.
 // - A move is half made, leaves a room out of the queue, or gives a room that hasn't passed, is
 //   held or lacks what was promised. rules.stet.
-// - A move queues a room that has gone to another party. `desk.move_party`'s claims.
+// - A move queues a room that has gone to another party, or erases a fault. rules.stet, and
+//   `desk.move_party`'s claims.
+// - A guest who has left counts as being in the room again. rules.stet.
 // - A swap takes away something that was promised. valid.stet, and `desk.swap_rooms`'s claims.
 // - An attendant is given more points than their shift allows. Shift's claim, and rules.stet.
 // - A shift ends before it starts. rules.stet.

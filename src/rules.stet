@@ -204,6 +204,29 @@ fn is_room_change(before: State, after: State, from: Str, to: Str, now: Moment) 
     and after.rooms.get(to)?.status == if is_due_out(status, now) { status } else { :occupied }
 }
 
+// Each release and move is recorded for its rooms, and nothing else changes the record.
+pub fn last_parties_are_recorded(before: State, after: State) -> Bool {
+  after.arrivals.all_changes(before.arrivals, (id, _, is_now) => {
+    party = is_now else return true
+    party.released_at is none or party.rooms.all(number => after.last_given_to.get(number) == id)
+  })
+    and after.last_given_to.all_changes(before.last_given_to, (number, _, is_now) => {
+      id = is_now else return false
+      party = after.arrivals.get(id) else return false
+      party.released_at is not none and party.rooms.has(number) and before.arrivals.get(id) != party
+    })
+}
+
+// A party has left a room that has since gone to another, or been cleaned and returned.
+pub fn nobody_moves_after_leaving(before: State, after: State) -> Bool {
+  after.arrivals.all_changes(before.arrivals, (id, was, is_now) => {
+    party = was else return true
+    party.released_at is none or is_now is none or party.rooms.all(number => {
+      (before.last_given_to.get(number) else id) == id and before.rooms.get(number)?.fault is none
+    })
+  })
+}
+
 pub fn new_holds_keep_promises(before: State, after: State) -> Bool {
   after.arrivals.all_changes(before.arrivals, (_, _, is_now) => {
     arrival = is_now else return true

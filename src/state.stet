@@ -55,6 +55,11 @@ pub type State {
   pub shifts: store.Table<Text, Shift, store.InMemory, ShiftIndexes> = store.Table(),
 
   pub arrivals: store.Table<Text, Arrival, store.InMemory, ArrivalIndexes> = store.Table(),
+
+  // The id of the party that was last released or moved to each room, by the room's number. A row
+  // outlasts both the party and the room, so that no earlier party counts as being there again. An
+  // earlier release of this program didn't record it.
+  pub last_given_to: store.Table<Text, Text> = store.Table(),
 }
 
 pub State is store.Tables
@@ -133,7 +138,7 @@ pub State is saved_state.Stored {
 
   fn rules(before: State, after: State, edit tx: Tx) {
     // A new table won't compile until it's listed here.
-    State { rooms, doors, shifts, arrivals } = after
+    State { rooms, doors, shifts, arrivals, last_given_to: _ } = after
 
     in_order = rule.rooms_move_in_order(before, after, tx.now)
     kept_in_order = tx.keeps_rule("a room is opened, cleaned and passed in that order", in_order)
@@ -193,6 +198,14 @@ pub State is saved_state.Stored {
     kept_whole =
       tx.keeps_rule("a party moves whole, and the rooms that it leaves are queued", whole)
     proved require kept_whole
+
+    recorded = rule.last_parties_are_recorded(before, after)
+    kept_recorded = tx.keeps_rule("a room's last party is the last that was given it", recorded)
+    proved require kept_recorded
+
+    still_in = rule.nobody_moves_after_leaving(before, after)
+    kept_still_in = tx.keeps_rule("a party isn't moved out of a room that it has left", still_in)
+    proved require kept_still_in
 
     by_inspector = rule.no_room_is_passed(before, after)
       or access.may_work_as(access.role_of(tx.role), :inspector)

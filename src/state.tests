@@ -2,6 +2,7 @@ import random
 import ./housekeeping { Report }
 import ./shift { Job, Terms }
 import ./building
+import ./desk
 import ./service { HandBack, Service, Stage }
 import ./arrival { Held, Needs }
 import ./room { Layout, Points, Reason, Status }
@@ -222,6 +223,7 @@ fn State.force_job(edit self, attendant: Str, number: Str, points: Points) {
 fn State.force_release(edit self, id: Str, occupied: [Str]) {
   @arrivals.put(id, Arrival { ..@arrival(id), released_at: noon })
   for number in occupied { @force(number, :occupied) }
+  for number in @arrival(id).rooms { @last_given_to.put(number, id) }
 }
 
 test "a room passes only after it's cleaned, and only by an inspector" {
@@ -650,7 +652,10 @@ fn State.force_move(edit self) {
   })
 
   for number in ["101", "102"] { @force(number, :queued(noon, :departure)) }
-  for number in ["201", "202"] { @force(number, :occupied) }
+  for number in ["201", "202"] {
+    @force(number, :occupied)
+    @last_given_to.put(number, "family")
+  }
 }
 
 test "only the desk moves a party" {
@@ -723,4 +728,49 @@ test "only a move gives a passed room a departure" {
     hotel.force_release("family", ["102"])
     hotel.force("101", checkout)
   }) == "a party's rooms are released together, once all have passed"
+}
+
+test "a room's last party is recorded by each release and move, and by nothing else" {
+  broken = "a room's last party is the last that was given it"
+  expect rule_broken(busy_hotel(), hotel => {
+    hotel.force_release("family", ["101", "102"])
+    hotel.last_given_to.remove("102")
+  }) == broken
+
+  var before = hotel_before_move()
+  before.last_given_to.put("102", "later")
+  expect rule_broken(before, hotel => hotel.last_given_to.put("102", "family")) == broken
+  expect rule_broken(before, hotel => hotel.last_given_to.remove("102")) == broken
+  expect rule_broken(hotel_before_move(), hotel => {
+    hotel.force_move()
+    hotel.last_given_to.put("202", "single")
+  }) == broken
+}
+
+test "a party isn't moved out of a room that has gone to another, or been returned" {
+  var before = hotel_before_move()
+  if each(true, false) {
+    before.last_given_to.put("102", "later")
+  } else {
+    before.force("102", :cleaned(noon))
+    before.send_back("102")
+  }
+
+  expect rule_broken(before, hotel => {
+    hotel.force_move()
+    expect hotel.rooms.update("102", room => room.fault = none)
+  }) == "a party isn't moved out of a room that it has left"
+}
+
+test "where an earlier release didn't record a room's last party, it's the latest that's left" {
+  var hotel = hotel_before_move()
+  for number in ["101", "102"] { hotel.last_given_to.remove(number) }
+  hotel.arrivals.put("earlier", Arrival { ..hotel.arrival("family"), released_at: noon - 9h })
+  expect desk.move_party(edit hotel, "earlier", ["201", "202"], noon) fails desk.WrongGuest {
+    arrival: "family",
+    ..,
+  }
+
+  expect rule_broken(hotel, after => desk.move_party(edit after, "family", ["201", "202"], noon))
+    is none
 }
