@@ -471,3 +471,18 @@ test "a party isn't moved while its old room has a fault" {
     expect hotel.desk.get("/rooms/101").text_at("fault") == "dust"
   })
 }
+
+test "calling off a returned room's departure clears its fault, and lets its guest move" {
+  with_lee((hotel, lee) => {
+    expect hotel.depart(101, lee).status() == 200
+    expect hotel.cleaner.clean_next_room() == "101"
+    expect hotel.boss.post("/rooms/101/return", `{"fault":"dust"}`).status() == 200
+
+    called_off = hotel.desk.delete("/rooms/101/departure")
+    expect called_off.text_at("status") == "occupied" and not called_off.contains("fault")
+    expect ask_for_service(hotel.desk, 101).status() == 200
+    hotel.cleaner.expect_given(101, "service")
+    expect not hotel.cleaner.ask().contains("fault")
+    _ = hotel.move(lee, [102])
+  })
+}
