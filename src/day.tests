@@ -294,6 +294,7 @@ fn Day.call_off(edit self, at: Size) {
   expect @boss.delete("/rooms/{101 + at}/departure").status() == 200
   if @rooms[at].stage is :cleaning(who) { @crew[who].assigned -= @rooms[at].price() }
   @rooms[at].stage = :occupied
+  @rooms[at].was_returned = false
   @rooms[at].hand_back = none
   @rooms[at].leaves_at = none
 }
@@ -426,6 +427,7 @@ fn Day.compare(self) {
       expect rooms.json_at("rooms.{at}.from") == json.encode(leaves_at)
     }
 
+    expect rooms.json_at("rooms.{at}").contains("fault") == room.was_returned
     expect rooms.json_at("rooms.{at}").contains("service") == (room.service is not none)
     service = room.service else continue
     expect rooms.int_at("rooms.{at}.service.points") == service.points

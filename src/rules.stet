@@ -241,7 +241,8 @@ fn is_price_of(points: Points, room: Room) -> Bool {
   2 * points == room.layout.points or 2 * points == room.layout.points + 1
 }
 
-// A fault halves a room's price, so it lasts only from a return to the next pass or departure.
+// A fault halves a room's price, so it lasts only from a return until the room passes, is occupied or
+// has its departure posted again.
 pub fn faults_follow_returns(before: State, after: State) -> Bool {
   after.rooms.all_changes(before.rooms, (_, was, is_now) => {
     room = is_now else return true
@@ -249,7 +250,7 @@ pub fn faults_follow_returns(before: State, after: State) -> Bool {
 
     match room.status {
       :queued(_, :returned) => room.fault is not none
-      :queued(_, :departure) | :passed => room.fault is none
+      :occupied | :queued(_, :departure) | :passed => room.fault is none
       else => room.fault == was?.fault
     }
   })

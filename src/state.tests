@@ -368,6 +368,13 @@ test "only a return gives a room a fault, and the next departure clears it" {
   expect rule_broken(before, hotel => hotel.force("104", :queued(noon, :departure))) == broken
 }
 
+test "a room doesn't keep its fault once it's occupied" {
+  var before = busy_hotel()
+  before.send_back("103")
+  expect rule_broken(before, hotel => hotel.force("103", :occupied))
+    == "only a returned room has a fault"
+}
+
 // Ann has been sent to 104, and Bo has a shift.
 fn hotel_at_work() -> State {
   var hotel = busy_hotel()
