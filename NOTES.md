@@ -34,7 +34,7 @@ Rooms
 - A departure puts a room in the queue at its posted time, unconfirmed. An attendant who finds the guest still there marks it do not disturb.
 - Ready times count ten minutes for a point, and ten for an inspection.
 - A kind of room is a feature like any other. A party may be offered a room with more than it was promised, so give ordinary rooms a feature of their own if suites mustn't stand in for them.
-- Posting a departure again moves its time, and clears a do-not-disturb or a fault. It's refused while the room is being cleaned, is cleaned or has passed. Calling one off works at any step.
+- Posting a departure again moves its time, and clears a do-not-disturb or a fault. It's refused while the room is being cleaned, is cleaned or has passed. Calling one off works at any step, and clears a fault. If an earlier version left one on an occupied room, call the departure off again.
 - A party is still a room's present party after its departure is posted, so moving that departure is checked in the same way. If it's deleted or moves out, the room has none.
 - An earlier party has left a room for good even if the room is removed and added again. A family that has left one of its rooms is still the present party of the others.
 - If a room's last release or move was saved by an earlier version of this program, its present party is the latest of those that are remembered and haven't moved on, until the room is next given to a party.

@@ -90,6 +90,7 @@ What a party was "promised" means its `needs` as they stand, which the desk can 
 - A party is released only when every one of its rooms has passed inspection, and they all become occupied at once. They're the rooms that it held, they have all that it was promised, and the release can't be undone.
 - After that, a party changes only by a move, until it's deleted or forgotten. A move is made whole. It gives the party as many rooms as it had, which have all passed, have all that it was promised and are held for nobody. Every room that it leaves is queued from that moment. Each new room gets the old one's departure if that's still to come, and is occupied if not.
 - A party isn't moved out of a room that has a fault, or that has since been released or moved to another party.
+- A room gets a fault only when it's returned, and loses it when it passes, becomes occupied or has its departure posted again.
 - A room passes only straight after it's cleaned, and only its own attendant can report it cleaned, mark it do not disturb or be recorded as having handed it back.
 - The rooms that a party holds always have every feature that it's promised, and doors between them, whatever a manager does to the rooms. No room is held for two parties.
 - An attendant is given a room only during their shift, and is charged its points, or half rounded up if it was returned, or the service's own points for a service. The points stay counted if the room is cleaned or the service is done, and are given back if not. They never exceed the allowance, and start again only once the shift is over or has been removed.

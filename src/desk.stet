@@ -53,7 +53,9 @@ pub fn release(edit state: State, id: Str, now: Moment) {
   }
 
   for number in arrival.rooms {
-    state.rooms.put(number, Room { ..state.room(number), status: :occupied })
+    var room = state.room(number)
+    room.occupy()
+    state.rooms.put(number, room)
     state.last_given_to.put(number, id)
   }
 
@@ -272,10 +274,11 @@ spec fn is_entered(before: State, after: State, from: Text, to: Text, now: Momen
     and after.rooms.row(to) is some(room)
     and room.layout == was.layout
     and room.service is none
+    and room.fault is none
     and if before.rooms.row(from)?.status is some(:queued(at, :departure)) and now < at {
-      room.status == :queued(at, :departure) and room.fault is none
+      room.status == :queued(at, :departure)
     } else {
-      room.status is :occupied and room.fault == was.fault
+      room.status is :occupied
     }
 }
 
@@ -309,7 +312,8 @@ fn vacated(state: State, id: Text, numbers: Held, now: Moment) -> List<Room> {
 
 // A guest's checkout goes with them, if it's still to come.
 fn moved_into(room: Room, left: Room, now: Moment) -> Room {
-  var entered = Room { ..room, status: :occupied }
+  var entered = copy room
+  entered.occupy()
   if left.status is :queued(at, :departure) and now < at { entered.post_departure(at, now) }
   entered
 }

@@ -165,7 +165,7 @@ fn move_on(edit state: State, number: Str, status: Status) {
     end_job(edit state, attendant, is_cleaned: status is :cleaned(_))
   }
 
-  room.status = status
+  if status is :occupied { room.occupy() } else { room.status = status }
   state.rooms.put(number, room)
 }
 

@@ -10,6 +10,7 @@
 // - A move queues a room that has gone to another party, or erases a fault. rules.stet, and
 //   `desk.move_party`'s claims.
 // - A guest who has left counts as being in the room again. rules.stet.
+// - An occupied room shows an old fault. rules.stet.
 // - A swap takes away something that was promised. valid.stet, and `desk.swap_rooms`'s claims.
 // - An attendant is given more points than their shift allows. Shift's claim, and rules.stet.
 // - A shift ends before it starts. rules.stet.

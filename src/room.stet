@@ -71,6 +71,12 @@ pub fn Room.has_guest_until(self, time: Moment) -> Bool {
   @status is :occupied or (@status is :queued(leaves_at, :departure) and time <= leaves_at)
 }
 
+// An inspector's fault is about a vacant room, so it ends here.
+pub fn Room.occupy(edit self) {
+  @status = :occupied
+  @fault = none
+}
+
 // Posting a departure again moves its time, as for a late checkout.
 pub fn Room.post_departure(edit self, at: Moment, now: Moment) {
   if @status is not :occupied and @status is not :queued(_, _) {

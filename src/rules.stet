@@ -241,8 +241,8 @@ fn is_price_of(points: Points, room: Room) -> Bool {
   2 * points == room.layout.points or 2 * points == room.layout.points + 1
 }
 
-// A fault halves a room's price, so it lasts only from a return until the room passes, is occupied or
-// has its departure posted again.
+// A fault halves a room's price, so it lasts only from a return until the room passes, is occupied
+// or has its departure posted again.
 pub fn faults_follow_returns(before: State, after: State) -> Bool {
   after.rooms.all_changes(before.rooms, (_, was, is_now) => {
     room = is_now else return true
