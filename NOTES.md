@@ -94,4 +94,5 @@ Moves
 Limits
 - 3,000 rooms, 6,000 arrivals and 1,000 attendants with shifts.
 - A room has 1 to 100 points, a floor from -20 to 300, up to 32 features and up to two connecting doors. A party has up to four rooms, in a row. A shift allows up to 10,000 points.
+- A time outside the years 0000 to 9999 that an earlier version saved is shown as it was, until it's changed.
 - Room numbers and features are 1 to 32 of a-z, 0-9, _ and -. A party's name has up to 200 bytes, and a fault up to 1,000.

@@ -63,7 +63,7 @@ Bodies are JSON, times are RFC 3339, and `?` marks an optional field. A manager 
 
 Any manager can remove any other, the first one included, but removing yourself gets 409 `own_account`. The removed one's tokens and password stop working at once, and a restart with the same settings doesn't bring them back. **After you remove a manager, check the staff list** with `GET /staff`. They can still sign in to a spare account that they made, or as anyone they added who hasn't changed their first password, so remove the one and have the other changed.
 
-`needs` lists the features promised for each of a party's rooms. Several rooms have to connect, so `[["king"],["twin","crib"]]` is a king room with a door to a twin room that has a crib. Post rooms that needn't connect as separate arrivals. `ready_at` is left out if a party has no rooms, a room has no departure, or no shift will reach it.
+`needs` lists the features promised for each of a party's rooms. Several rooms have to connect, so `[["king"],["twin","crib"]]` is a king room with a door to a twin room that has a crib. Post rooms that needn't connect as separate arrivals. `ready_at` is left out if a party has no rooms, a room has no departure, or no shift will reach it. A `ready_at` or an `expected_at` is also left out if it would fall after the year 9999, and a posted time that's outside the years 0000 to 9999 in UTC gets 400.
 
 In choosing connecting rooms, the planner counts all the cleaning that they still need, as if one attendant began now and did them in turn, as their doors open. A room that's being cleaned counts for the time that it has left. **That estimate ignores the size of the crew.** So when several attendants are free, a family may be left with, or offered, one heavy room where they'd have finished several light ones sooner. The `ready_at` that's shown does allow for the whole crew.
 
@@ -130,7 +130,7 @@ The second check sets no limit on the wait of a party that holds no rooms, or ho
 - That good swaps are found and gain five minutes, that one which would only delay people isn't suggested, and that no party waits overnight for another's sake.
 - That a party with no rooms isn't offered any that would suit one ahead of it in the lobby that has none, or whose whole wait would be over four hours.
 - That a party whose rooms are clean or open isn't steered to more cleaning for its own sake.
-- Ready times, shortages and `expected_at`.
+- Ready times, shortages and `expected_at`, and that times are kept to the years 0000 to 9999.
 - Which rooms `POST /services` picks, a service's default points, the desk's declining of one, which refusal a request for one gets, that it shows as missed, and that `task` is right.
 - That an unreported room goes back in the queue.
 - Which role may use which route, that a manager is always left, and that someone who is removed is shut out.

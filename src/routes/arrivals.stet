@@ -1,4 +1,5 @@
 // The front desk's routes for arriving parties.
+import error
 import json { Json }
 import server/http { Request, Response }
 import server/jobs
@@ -9,6 +10,7 @@ import /src/desk { WrongGuest }
 import /src/room { RoomNumber }
 import /src/state { database }
 import ./rooms { wrong_guest }
+import ./times { Time }
 
 pub fn add_routes(edit router: http.Router<Text>) {
   router.read("GET /arrivals/:id", show_arrival)
@@ -65,7 +67,14 @@ fn ArrivalForm.to_arrival(self, came_at: Moment) -> Arrival {
   Arrival { name, arrives_at, needs, rooms, in_lobby_since: if in_lobby { came_at } else { none } }
 }
 
+// The form's field isn't a Time, since a patch starts from the saved one, which an earlier release
+// may not have checked.
+fn check_arrives_at(time: Moment) {
+  _ = error.check_field("arrives_at", Time.of(time), "must be in the years 0000 to 9999 in UTC")
+}
+
 fn add_arrival(caller: Desk, request: Request, form: ArrivalForm) -> Response {
+  check_arrives_at(form.arrives_at)
   database.write(request, caller.by, (state, tx) => {
     (id, arrival) = (tx.new_id(), form.to_arrival(tx.now))
     if state.arrivals.has(id) { panic("a new id isn't in use") }
@@ -83,6 +92,7 @@ fn change_arrival(
   database.write(request, caller.by, (state, tx) => {
     current = desk.waiting_arrival(state, id)
     changed = patch.applied_to(form_of(current)).to_arrival(current.in_lobby_since else tx.now)
+    if changed.arrives_at != current.arrives_at { check_arrives_at(changed.arrives_at) }
     desk.save_arrival(edit state, id, changed)
     http.json_of(200, view_of(id, changed))
   })

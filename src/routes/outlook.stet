@@ -11,16 +11,17 @@ import /src/plan/matching { Placement }
 import /src/plan/plan { Plan }
 import /src/state { database }
 import ./arrivals { ArrivalView }
+import ./times { Time, if_writable }
 
 pub fn add_routes(edit router: http.Router<Text>) {
   router.read("GET /arrivals", list_waiting)
   router.read("GET /shortages", list_shortages)
 }
 
-data Suggestion { rooms: Held, ready_at: Moment? }
+data Suggestion { rooms: Held, ready_at: Time? }
 
 // `ready_at` is for the rooms that the party holds now.
-data Waiting { arrival: ArrivalView, ready_at: Moment?, suggested: Suggestion? }
+data Waiting { arrival: ArrivalView, ready_at: Time?, suggested: Suggestion? }
 
 data WaitingList is Json { waiting: List<Waiting> }
 
@@ -41,8 +42,9 @@ fn view_of(placement: Placement, offered: Map<Text, Held>, times: Forecast) -> W
   Placement { id, arrival, .. } = placement
   Waiting {
     arrival: arrivals.view_of(id, arrival),
-    ready_at: times.ready_at(arrival.rooms),
-    suggested: offered.get(id).map(rooms => Suggestion { rooms, ready_at: times.ready_at(rooms) }),
+    ready_at: if_writable(times.ready_at(arrival.rooms)),
+    suggested: offered.get(id)
+      .map(rooms => Suggestion { rooms, ready_at: if_writable(times.ready_at(rooms)) }),
   }
 }
 

@@ -10,6 +10,7 @@ import /src/refusal { Refusal }
 import /src/room { Features, Floor, Layout, Points, Reason, RoomNumber }
 import /src/service { Service }
 import /src/state { database, State }
+import ./times { Time }
 
 pub fn add_routes(edit router: http.Router<Text>) {
   router.read("GET /rooms", list_rooms)
@@ -148,7 +149,7 @@ fn remove_door(
 }
 
 // With no time, the guest has just left. `arrival` is their party's id.
-data Departure is Json { at: Moment?, arrival: Text? }
+data Departure is Json { at: Time?, arrival: Text? }
 
 fn post_departure(caller: Desk, request: Request, number: RoomNumber, form: Departure) -> Response {
   database.write(request, caller.by, (state, tx) => {

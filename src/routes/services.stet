@@ -12,6 +12,7 @@ import /src/plan/matching
 import /src/room { Points, RoomNumber }
 import /src/state { database }
 import ./rooms { ServiceView }
+import ./times { Time, if_writable }
 
 pub fn add_routes(edit router: http.Router<Text>) {
   router.read("GET /services", list_services)
@@ -20,7 +21,7 @@ pub fn add_routes(edit router: http.Router<Text>) {
   router.write("DELETE /rooms/:number/service", decline)
 }
 
-data Listed { room: Text, service: Flat<ServiceView>, expected_at: Moment? }
+data Listed { room: Text, service: Flat<ServiceView>, expected_at: Time? }
 data ServiceList is Json { services: List<Listed> }
 
 fn list_services(_: AnyStaff, request: Request) -> ServiceList {
@@ -29,14 +30,15 @@ fn list_services(_: AnyStaff, request: Request) -> ServiceList {
     times = Forecast(state, Demands(matching.place(state, now), now), now)
     services = state.rooms.all().to_list().filter_map(((number, room)) => {
       service = rooms.view_of_service(try room.service, now)
-      Listed { room: number, service: Flat(service), expected_at: times.serviced_at(number) }
+      expected_at = if_writable(times.serviced_at(number))
+      Listed { room: number, service: Flat(service), expected_at }
     })
 
     ServiceList { services }
   })
 }
 
-data WindowForm is Json { from: Moment?, until: Moment }
+data WindowForm is Json { from: Time?, until: Time }
 data Asked is Json { rooms: List<Text> }
 
 fn ask_for_all(caller: Desk, request: Request, form: WindowForm) -> Response {
@@ -46,7 +48,7 @@ fn ask_for_all(caller: Desk, request: Request, form: WindowForm) -> Response {
   })
 }
 
-data ServiceForm is Json { from: Moment?, until: Moment, points: Points? }
+data ServiceForm is Json { from: Time?, until: Time, points: Points? }
 
 fn ask_for_one(caller: Desk, request: Request, number: RoomNumber, form: ServiceForm) -> Response {
   ServiceForm { from, until, points } = form

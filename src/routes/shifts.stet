@@ -8,6 +8,7 @@ import /src/housekeeping
 import /src/refusal { Refusal }
 import /src/shift { Allowance, Shift, Terms }
 import /src/state { database }
+import ./times { Time }
 
 pub fn add_routes(edit router: http.Router<Text>) {
   router.read("GET /shifts", list_shifts)
@@ -46,12 +47,7 @@ fn list_shifts(_: AnyStaff, request: Request) -> ShiftList {
   })
 }
 
-data NewShift is Json {
-  attendant: Text,
-  starts_at: Moment?,
-  ends_at: Moment,
-  max_points: Allowance,
-}
+data NewShift is Json { attendant: Text, starts_at: Time?, ends_at: Time, max_points: Allowance }
 
 fn add_shift(caller: Manager, request: Request, form: NewShift) -> Response {
   NewShift { attendant, starts_at, ends_at, max_points } = form
@@ -66,7 +62,7 @@ fn add_shift(caller: Manager, request: Request, form: NewShift) -> Response {
   })
 }
 
-data ShiftChanges is Json { starts_at: Moment?, ends_at: Moment?, max_points: Allowance? }
+data ShiftChanges is Json { starts_at: Time?, ends_at: Time?, max_points: Allowance? }
 
 fn amend_shift(caller: Manager, request: Request, id: Str, changes: ShiftChanges) -> Response {
   database.write(request, caller, (state, _) => {

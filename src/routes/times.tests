@@ -1,4 +1,3 @@
-// Times at the ends of what RFC 3339 can write.
 import time
 import server/scenarios { Reply, TestClient }
 import /src/main { add_room, book, hire, put_on_shift, with_hotel }
