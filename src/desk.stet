@@ -197,6 +197,11 @@ pub fn move_party(edit state: State, id: Text, to: List<RoomNumber>, now: Moment
     if succeeds { is_present_party(state, id, number) }
   }
 
+  claim every number: Text {
+    state.last_given_to.row(number)
+      == if succeeds and is_among(to, number) { id } else { (old state).last_given_to.row(number) }
+  }
+
   // No other party is changed, and no room that another party may be in is queued or given away.
   claim every other: Text {
     if other != id { state.arrivals.row(other) == (old state).arrivals.row(other) }
@@ -225,6 +230,7 @@ pub fn move_party(edit state: State, id: Text, to: List<RoomNumber>, now: Moment
   for i in 0..to.size {
     invariant every j in 0..i { is_vacated(old state, state, party.rooms[j], now) }
     invariant every j in 0..i { state.rooms.row(to[j]) == entered[j] }
+    invariant every j in 0..i { state.last_given_to.row(to[j]) == id }
 
     invariant every number: Text {
       state.rooms.row(number) == (old state).rooms.row(number)

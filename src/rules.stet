@@ -213,7 +213,9 @@ pub fn last_parties_are_recorded(before: State, after: State) -> Bool {
     and after.last_given_to.all_changes(before.last_given_to, (number, _, is_now) => {
       id = is_now else return false
       party = after.arrivals.get(id) else return false
-      party.released_at is not none and party.rooms.has(number) and before.arrivals.get(id) != party
+      party.released_at is not none
+        and party.rooms.any(given => given == number)
+        and before.arrivals.get(id) != party
     })
 }
 
