@@ -67,7 +67,7 @@ Any manager can remove any other, the first one included, but removing yourself 
 
 In choosing connecting rooms, the planner counts all the cleaning that they still need, as if one attendant began now and did them in turn, as their doors open. A room that's being cleaned counts for the time that it has left. **That estimate ignores the size of the crew.** So when several attendants are free, a family may be left with, or offered, one heavy room where they'd have finished several light ones sooner. The `ready_at` that's shown does allow for the whole crew.
 
-A room's present party is the one most recently released or moved to it, so long as that one hasn't moved on and is still remembered (for a day, unless the desk deletes it). Every earlier party has left for good. If it has one, a departure is refused with 409 `wrong_guest` when it names any other `arrival`, or when it names none and its time is earlier than six hours after that release or move. The refusal changes nothing, and gives the present party's `arrival` and `name`, so that the desk can check and post again. `already_vacated` comes first. With no present party, `arrival` is ignored. **A later departure that names nobody is taken on the desk's word,** so name the party whenever you can.
+A room's present party is the one most recently released or moved to it, so long as that one hasn't moved on and is still remembered (for a day, unless the desk deletes it). Every earlier party has left for good. If a room has a present party, a departure is refused with 409 `wrong_guest` when it names any other `arrival`, or when it names none and its time is earlier than six hours after that release or move. The refusal changes nothing, and gives the present party's `arrival` and `name`, so that the desk can check and post again. `already_vacated` comes first. With no present party, `arrival` is ignored. **A later departure that names nobody is taken on the desk's word,** so name the party whenever you can.
 
 A move occupies the new rooms, queues the old ones from now, and sets `released_at` to its own time. A departure that's still to come goes to the matching new room, which then shows as `queued` from that time. Services don't follow the guest. The new rooms have to have passed (`not_passed`), have all that the party was promised (`promise_broken`) and be held for nobody (`room_held`). If an old room's departure would be refused, as with `already_vacated` or `wrong_guest`, so is the move. It also gets `already_vacated` while an old room has a fault, or once one has gone to a later party. NOTES.md lists every refusal in order.
 
@@ -82,7 +82,7 @@ NOTES.md has the rules for services and moves, says how rooms and swaps are chos
 
 ## What's proved, and what isn't
 
-The proofs take the store's library on trust. They start from an empty hotel, so nothing has checked the rows that an earlier release saved. They also take the desk's word for it that a room's guest has left, once its departure is accepted. For a room that was last given out by an earlier release, they take the server's clock for which party was the latest.
+The proofs take the store's library on trust. They start from an empty hotel, so nothing has checked the rows that an earlier release saved. They also take the desk's word for it that a room's guest has left, once its departure is accepted. For a room whose last party was saved by an earlier version, they take the server's clock for which party was the latest.
 
 What a party was "promised" means its `needs` as they stand, which the desk can change until the release. The rules about a room's present party protect only a guest who is still remembered, so they don't cover one whose arrival was deleted.
 
@@ -128,7 +128,7 @@ The second check sets no limit on the wait of a party that holds no rooms, or ho
 **Also only tested:**
 - The rest of the weighing of urgency, floors and workload, and how long a plan takes.
 - That good swaps are found and gain five minutes, that one which would only delay people isn't suggested, and that no party waits overnight for another's sake.
-- That a party with no rooms isn't offered any that would suit one ahead of it in the lobby that has none, or whose whole wait would be over four hours.
+- That a party with no rooms isn't offered any that would suit one ahead of it in the lobby that gets none, or that would shorten such a party's wait of over four hours.
 - That a party whose rooms are clean or open isn't steered to more cleaning for its own sake.
 - Ready times, shortages and `expected_at`, and that times are kept to the years 0000 to 9999.
 - Which rooms `POST /services` picks, a service's default points, the desk's declining of one, which refusal a request for one gets, that it shows as missed, and that `task` is right.

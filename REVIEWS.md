@@ -1,5 +1,7 @@
 # Reviews
 
+All three bugs below have since been fixed. So have the first review's gap 1, the returned room in its gap 2, and the earlier guest in its gap 3. The other gaps stand.
+
 ## 2027-01-09, at 2d1dd12
 
 One bug, in what the desk is advised. I saw no lost data or panic, and none of the rules that must always hold was broken.
