@@ -1,8 +1,5 @@
 # Notes
 
-## Open questions
-- Should a party be moved if one of its old rooms can't be queued, because it's being cleaned or has been, has gone to another party, or was removed? For now the move is refused, as that departure would be, since the party seems to have left and another guest may be in the room.
-
 ## Rules that must always hold
 1. No guest is given a room, by a release or a move, that hasn't passed inspection since it was last used.
 2. A party with connecting rooms gets all of them at once, or none.
@@ -88,6 +85,7 @@ Moves
 - A move gives a released party a new room for each that it has, in the same order. It counts as a release to those rooms, so the six hours for departures and services start again.
 - Each room that it leaves is queued from now, as by a departure that names the party. Services there are treated as for any departure, and don't follow the guest.
 - If a room that it leaves had a departure still to come, the matching new room gets it. That departure counts as naming the party, so it may be within six hours of the move. One that's already due isn't carried over, and nor is a do-not-disturb.
+- A move is refused if one of its old rooms can't be queued, since the party seems to have left and another guest may be there.
 - It's refused with `no_such_arrival`, `not_released`, `wrong_count`, `no_such_room` and `room_occupied`, in that order. Then come `promise_broken`, `room_held` and `not_passed` for the new rooms, and `already_vacated` if an old room has a fault. Next is whatever the departure of an old room would get: `no_such_room`, `already_vacated` or `wrong_guest`. Last is `already_vacated` if an old room has gone to a later party that's no longer its present one.
 - `room_occupied` goes by a room's status, so one whose guest has a departure posted gets `not_passed`. A party can't keep one of its rooms and change the others.
 
