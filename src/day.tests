@@ -4,7 +4,9 @@ import json
 import random
 import time
 import server/scenarios { TestClient, kill, start, wait }
-import ./main { Hired, add_room, book, departure_form, move_party, put_on_shift, with_hotel }
+import ./main {
+  Hired, add_room, book, departure_form, move_party, put_on_shift, service_form, with_hotel,
+}
 
 type Stage = occupied | queued(opens_at: Moment) | cleaning(by: Size) | cleaned | passed
 
@@ -215,13 +217,8 @@ fn Day.settle_services(edit self) {
   }
 }
 
-fn window_form(from: Moment, until: Moment, points: Int?) -> Text {
-  form = json.object().put("from", from).put("until", until)
-  if points is some(given) { form.put("points", given).finish() } else { form.finish() }
-}
-
 fn Day.ask_for_service(edit self, at: Size, from: Moment, until: Moment, points: Int?) {
-  reply = @boss.put("/rooms/{101 + at}/service", window_form(from, until, points))
+  reply = @boss.put("/rooms/{101 + at}/service", service_form(from, until, points))
   edit room = @rooms[at]
   if until <= from or until <= Clock.now() {
     expect reply.text_at("error") == "empty_window"
@@ -236,7 +233,7 @@ fn Day.ask_for_service(edit self, at: Size, from: Moment, until: Moment, points:
 }
 
 fn Day.ask_for_services(edit self, from: Moment, until: Moment) {
-  reply = @boss.post("/services", window_form(from, until, none))
+  reply = @boss.post("/services", service_form(from, until))
   now = Clock.now()
   if until <= from or until <= now {
     expect reply.text_at("error") == "empty_window"

@@ -25,9 +25,9 @@ pub fn hire(boss: TestClient, name: Str, role: Role) -> Hired {
   Hired { id: boss.post("/staff", form.finish()).text_at("id"), client: log_in(name) }
 }
 
-// Adds a room of 3 points. Its floor is its number's hundreds.
-pub fn add_room(boss: TestClient, number: Int, features: [Text]) {
-  form = json.object().put("floor", number / 100).put("points", 3).put("features", features)
+// Its floor is its number's hundreds.
+pub fn add_room(boss: TestClient, number: Int, features: [Text], points: Int = 3) {
+  form = json.object().put("floor", number / 100).put("points", points).put("features", features)
   expect boss.put("/rooms/{number}", form.finish()).status() == 200
 }
 
@@ -53,20 +53,41 @@ pub fn departure_form(at: Moment?, arrival: Text?) -> Text {
   form.finish()
 }
 
-pub fn add_dirty_room(boss: TestClient, number: Int, features: [Text]) {
-  add_room(boss, number, features)
+// `party` is the one that the desk says is leaving.
+pub fn post_departure(desk: TestClient, number: Int, party: Text?, after: Duration = 0s) -> Reply {
+  desk.put("/rooms/{number}/departure", departure_form(Clock.now() + after, party))
+}
+
+// Posts a departure that names nobody, and has to be accepted.
+pub fn depart(desk: TestClient, number: Int, after: Duration = 0s) {
+  expect post_departure(desk, number, none, after).status() == 200
+}
+
+pub fn add_dirty_room(boss: TestClient, number: Int, features: [Text], points: Int = 3) {
+  add_room(boss, number, features, points)
   expect boss.put("/rooms/{number}/departure", `{}`).status() == 200
 }
 
-// The window's ends are counted from now.
-pub fn service_form(from: Duration? = none, until: Duration = 4h, points: Int? = none) -> Text {
-  now = Clock.now()
-  var form = json.object().put("until", now + until)
-  if from is some(delay) { form = form.put("from", now + delay) }
+pub fn connect(boss: TestClient, one: Int, other: Int) {
+  expect boss.put("/rooms/{one}/doors/{other}", "").status() == 200
+}
+
+// These are kings that are queued from now, each with a door to the next.
+pub fn add_row(boss: TestClient, numbers: [Int], points: Int = 3) {
+  for i, number in numbers {
+    add_dirty_room(boss, number, ["king"], points)
+    if i > 0 { connect(boss, numbers[i - 1], number) }
+  }
+}
+
+pub fn service_form(from: Moment?, until: Moment, points: Int? = none) -> Text {
+  var form = json.object().put("until", until)
+  if from is some(time) { form = form.put("from", time) }
   if points is some(given) { form = form.put("points", given) }
   form.finish()
 }
 
+// The window's ends are counted from now, here and in `ask_for_services`.
 pub fn ask_for_service(
   desk: TestClient,
   number: Int,
@@ -74,18 +95,44 @@ pub fn ask_for_service(
   until: Duration = 4h,
   points: Int? = none,
 ) -> Reply {
-  desk.put("/rooms/{number}/service", service_form(from, until, points))
+  now = Clock.now()
+  desk.put("/rooms/{number}/service", service_form(from.map(it => now + it), now + until, points))
+}
+
+pub fn ask_for_services(desk: TestClient, from: Duration? = none, until: Duration = 4h) -> Reply {
+  now = Clock.now()
+  desk.post("/services", service_form(from.map(it => now + it), now + until))
 }
 
 pub fn Hired.ask(self) -> Reply { @client.post("/next-room", "") }
 
 pub fn Hired.next_room(self) -> Text { @ask().text_at("room.number") }
 
+pub fn Hired.expect_given(self, number: Int, task: Str) {
+  reply = @ask()
+  expect reply.text_at("room.number") == "{number}" and reply.text_at("task") == task
+}
+
+pub fn Hired.report(self, number: Int, word: Str) -> Reply {
+  @client.post("/rooms/{number}/{word}", "")
+}
+
 // Returns the room that they were given.
 pub fn Hired.clean_next_room(self) -> Text {
   number = @next_room()
   expect @client.post("/rooms/{number}/cleaned", "").text_at("status") == "cleaned"
   number
+}
+
+pub fn Hired.points(self) -> Int {
+  shifts = @client.get("/shifts")
+  for at in 0..shifts.int_at("shifts.size") {
+    if shifts.text_at("shifts.{at}.attendant") == @id {
+      return shifts.int_at("shifts.{at}.points_assigned")
+    }
+  }
+
+  panic("they have a shift")
 }
 
 // `needs` and `held` are JSON.
@@ -111,6 +158,11 @@ pub fn make_next_ready(boss: TestClient, attendant: Hired) -> Text {
   number = attendant.clean_next_room()
   expect boss.post("/rooms/{number}/pass", "").status() == 200
   number
+}
+
+// These rooms have to be the next that the attendant is given.
+pub fn make_passed(boss: TestClient, attendant: Hired, numbers: [Int]) {
+  for number in numbers { expect make_next_ready(boss, attendant) == "{number}" }
 }
 
 // Declines each service that they're given, until they have a departure.
@@ -190,7 +242,7 @@ fn set_up_team(name: Str) -> Customer {
   while attendant.ask().text_at("task") != "service" { _ = attendant.clean_next_room() }
   expect attendant.client.post("/rooms/{attendant.next_room()}/decline", "").status() == 200
 
-  expect desk.post("/services", service_form(from: 3h)).status() == 200
+  expect ask_for_services(desk, from: 3h).status() == 200
   expect ask_for_service(desk, first, from: 3h).status() == 200
   expect desk.delete("/rooms/{first}/service").status() == 200
   expect ask_for_service(desk, first, from: 3h).status() == 200
@@ -271,14 +323,14 @@ test "attendants and inspectors learn nothing of a guest's name" with scenarios 
     for outsider in [ann.client, ivy] {
       expect outsider.post("{path}/release", "").status() == 403
       expect outsider.post("{path}/move", `{"to":["103"]}`).status() == 403
-      expect outsider.post("/services", service_form()).status() == 403
+      expect ask_for_services(outsider).status() == 403
       expect ask_for_service(outsider, 101).status() == 403
       expect outsider.delete("/rooms/101/service").status() == 403
     }
 
     expect anonymous().post("{path}/release", "").status() == 401
     expect anonymous().post("{path}/move", `{"to":["103"]}`).status() == 401
-    expect anonymous().post("/services", service_form()).status() == 401
+    expect ask_for_services(anonymous()).status() == 401
     expect ask_for_service(anonymous(), 101).status() == 401
     expect anonymous().delete("/rooms/101/service").status() == 401
     for report in ["hand-back", "do-not-disturb"] {

@@ -3,8 +3,8 @@ import tasks
 import time
 import server/scenarios { Reply, TestClient, kill, start, wait }
 import /src/main {
-  Hired, add_dirty_room, add_room, ask_for_service, book, departure_form, hire, make_next_ready,
-  move_party, put_on_shift, service_form, with_hotel,
+  Hired, add_dirty_room, add_room, add_row, ask_for_service, ask_for_services, book, hire,
+  make_next_ready, make_passed, move_party, post_departure, put_on_shift, with_hotel,
 }
 
 with scenarios
@@ -12,16 +12,9 @@ with scenarios
 // `cleaner` makes rooms ready for a scene, so that its own attendants start with no points used.
 data Hotel { boss: TestClient, desk: TestClient, cleaner: Hired }
 
-// These are kings, each with a door to the next.
 fn Hotel.add_passed(self, numbers: [Int]) {
-  for i, number in numbers {
-    add_dirty_room(@boss, number, ["king"])
-    if i > 0 {
-      expect @boss.put("/rooms/{number}/doors/{numbers[i - 1]}", "").status() == 200
-    }
-
-    expect make_next_ready(@boss, @cleaner) == "{number}"
-  }
+  add_row(@boss, numbers)
+  make_passed(@boss, @cleaner, numbers)
 }
 
 // Releases these rooms to a new party that was promised kings, and returns its id.
@@ -30,10 +23,6 @@ fn Hotel.check_in(self, numbers: [Int]) -> Text {
   id = book(@desk, 0s, needs, json.encode(numbers.map(number => "{number}")))
   expect @desk.post("/arrivals/{id}/release", "").status() == 200
   id
-}
-
-fn Hotel.depart(self, number: Int, party: Text?, after: Duration = 0s) -> Reply {
-  @desk.put("/rooms/{number}/departure", departure_form(Clock.now() + after, party))
 }
 
 fn Hotel.status_of(self, number: Int) -> Text { @desk.get("/rooms/{number}").text_at("status") }
@@ -80,22 +69,6 @@ fn with_family(scene: fn(Hotel, Text)) {
 
 fn time_at(reply: Reply, field: Str) -> Moment {
   time.parse(reply.text_at(field)) else panic("a time")
-}
-
-fn Hired.expect_given(self, number: Int, task: Str) {
-  reply = @ask()
-  expect reply.text_at("room.number") == "{number}" and reply.text_at("task") == task
-}
-
-fn Hired.points(self) -> Int {
-  shifts = @client.get("/shifts")
-  for at in 0..shifts.int_at("shifts.size") {
-    if shifts.text_at("shifts.{at}.attendant") == @id {
-      return shifts.int_at("shifts.{at}.points_assigned")
-    }
-  }
-
-  panic("they have a shift")
 }
 
 test "a move occupies the new room, and queues the old one from now" {
@@ -151,7 +124,7 @@ test "a waiting service is removed by a move, and doesn't follow the guest" {
     expect ask_for_service(hotel.desk, 101).status() == 200
     _ = hotel.move(lee, [102])
     expect not hotel.desk.get("/rooms").contains(`"service"`)
-    expect hotel.desk.post("/services", service_form()).json_at("rooms") == `[]`
+    expect ask_for_services(hotel.desk).json_at("rooms") == `[]`
   })
 }
 
@@ -178,8 +151,8 @@ test "a party can be moved again, and is the present party of its last room" {
     hotel.expect_queued(101, first)
     hotel.expect_queued(102, second)
     expect hotel.status_of(103) == "occupied"
-    expect hotel.depart(103, none).text_at("arrival") == lee
-    expect hotel.depart(103, lee).status() == 200
+    expect post_departure(hotel.desk, 103, none).text_at("arrival") == lee
+    expect post_departure(hotel.desk, 103, lee).status() == 200
   })
 }
 
@@ -194,7 +167,7 @@ test "a party is moved only to a room that has passed" {
 
     expect hotel.boss.post("/rooms/102/return", `{"fault":"dust"}`).status() == 200
     hotel.expect_refused(lee, [102], 409, "not_passed")
-    expect hotel.depart(101, lee, 20h).status() == 200
+    expect post_departure(hotel.desk, 101, lee, 20h).status() == 200
     hotel.expect_refused(lee, [101], 409, "not_passed")
   })
 }
@@ -219,7 +192,7 @@ test "a move doesn't take a room that's held for another party, but may leave on
 
 test "a party isn't moved once its room is being turned over, or has gone to another" {
   with_lee((hotel, lee) => {
-    expect hotel.depart(101, lee).status() == 200
+    expect post_departure(hotel.desk, 101, lee).status() == 200
     hotel.cleaner.expect_given(101, "departure")
     hotel.expect_refused(lee, [102], 409, "already_vacated")
     expect make_next_ready(hotel.boss, hotel.cleaner) == "101"
@@ -243,7 +216,7 @@ test "a family isn't moved if just its second room, old or new, stands in the wa
         hotel.expect_refused(family, [301, 302], 409, "room_held")
       }
       2 => {
-        expect hotel.depart(202, family).status() == 200
+        expect post_departure(hotel.desk, 202, family).status() == 200
         hotel.cleaner.expect_given(202, "departure")
         hotel.expect_refused(family, [301, 302], 409, "already_vacated")
       }
@@ -276,19 +249,19 @@ test "a party is remembered for a day after its last move" {
     wait(23h)
     _ = hotel.move(lee, [102])
     wait(23h)
-    expect hotel.depart(102, "another").text_at("arrival") == lee
+    expect post_departure(hotel.desk, 102, "another").text_at("arrival") == lee
     wait(2h)
     hotel.expect_refused(lee, [103], 404, "no_such_arrival")
 
     // This is what README.md tells the desk to do.
     _ = hotel.check_in([103])
-    expect hotel.depart(102, none).status() == 200
+    expect post_departure(hotel.desk, 102, none).status() == 200
   })
 }
 
 test "a checkout that's still to come goes with the guest" {
   with_lee((hotel, lee) => {
-    checkout = hotel.depart(101, none, 20h).text_at("from")
+    checkout = post_departure(hotel.desk, 101, none, 20h).text_at("from")
     hotel.expect_queued(101, hotel.move(lee, [102]))
     hotel.expect_queued(102, checkout)
 
@@ -301,7 +274,7 @@ test "a checkout that's still to come goes with the guest" {
 test "each room's checkout goes to the matching new room, however soon it is" {
   with_family((hotel, family) => {
     hotel.add_passed([401, 402])
-    checkout = hotel.depart(201, family, each(1m, 20h)).text_at("from")
+    checkout = post_departure(hotel.desk, 201, family, each(1m, 20h)).text_at("from")
     _ = hotel.move(family, [302, 301])
     hotel.expect_queued(302, checkout)
     expect hotel.status_of(301) == "occupied"
@@ -314,7 +287,7 @@ test "each room's checkout goes to the matching new room, however soon it is" {
 
 test "a departure that's already due doesn't go with the guest, and nor does a do-not-disturb" {
   with_lee((hotel, lee) => {
-    expect hotel.depart(101, lee).status() == 200
+    expect post_departure(hotel.desk, 101, lee).status() == 200
     if each(false, true) {
       hotel.cleaner.expect_given(101, "departure")
       expect hotel.cleaner.client.post("/rooms/101/do-not-disturb", "").status() == 200
@@ -328,7 +301,7 @@ test "a departure that's already due doesn't go with the guest, and nor does a d
 test "whatever fails, a family is moved whole or not at all" {
   set_time_limit(5m)
   with_family((hotel, family) => {
-    checkout = hotel.depart(202, family, 20h).text_at("from")
+    checkout = post_departure(hotel.desk, 202, family, 20h).text_at("from")
     before = hotel.desk.get("/rooms").body
     reply = simulate(() => hotel.desk.post("/arrivals/{family}/move", `{"to":["301","302"]}`))
 
@@ -392,7 +365,7 @@ test "when one party is moved twice at once, the room in between is queued too" 
 // The party leaves this room, which is cleaned, passed and released to a new one. Returns that
 // one's id.
 fn Hotel.turn_over(self, number: Int, party: Str) -> Text {
-  expect @depart(number, party).status() == 200
+  expect post_departure(@desk, number, party).status() == 200
   expect make_next_ready(@boss, @cleaner) == "{number}"
   @check_in([number])
 }
@@ -402,7 +375,10 @@ test "once a later party has moved out of a room, it has no present party" {
     hotel.add_passed([103])
     kim = hotel.turn_over(101, lee)
     _ = hotel.move(kim, [102])
-    for named in [some(kim), none] { expect hotel.depart(101, named, 15m).status() == 200 }
+    for named in [some(kim), none] {
+      expect post_departure(hotel.desk, 101, named, 15m).status() == 200
+    }
+
     hotel.expect_refused(lee, [103], 409, "already_vacated")
     expect hotel.status_of(103) == "passed"
   })
@@ -411,7 +387,7 @@ test "once a later party has moved out of a room, it has no present party" {
 test "a party that has left can't be moved once the next is deleted, even after a restart" {
   with_lee((hotel, pat) => {
     sam = hotel.turn_over(101, pat)
-    checkout = hotel.depart(101, none, 20h).text_at("from")
+    checkout = post_departure(hotel.desk, 101, none, 20h).text_at("from")
     hotel.expect_refused(pat, [102], 409, "wrong_guest")
 
     expect hotel.desk.delete("/arrivals/{sam}").status() == 204
@@ -440,7 +416,7 @@ test "a family that has left one room is still in the other, and `wrong_guest` c
   with_family((hotel, family) => {
     expect hotel.desk.delete("/arrivals/{hotel.turn_over(201, family)}").status() == 204
     hotel.expect_refused(family, [301, 302], 409, "already_vacated")
-    expect hotel.depart(202, none).text_at("arrival") == family
+    expect post_departure(hotel.desk, 202, none).text_at("arrival") == family
 
     sam = hotel.turn_over(202, family)
     hotel.expect_refused(family, [301, 302], 409, "wrong_guest")
@@ -452,11 +428,11 @@ test "a party that's given a room anew is its present party again" {
   with_lee((hotel, lee) => {
     _ = hotel.move(lee, [102])
     expect make_next_ready(hotel.boss, hotel.cleaner) == "101"
-    expect hotel.depart(101, hotel.check_in([101])).status() == 200
+    expect post_departure(hotel.desk, 101, hotel.check_in([101])).status() == 200
     expect make_next_ready(hotel.boss, hotel.cleaner) == "101"
 
     _ = hotel.move(lee, [101])
-    expect hotel.depart(101, none).text_at("arrival") == lee
+    expect post_departure(hotel.desk, 101, none).text_at("arrival") == lee
     expect make_next_ready(hotel.boss, hotel.cleaner) == "102"
     _ = hotel.move(lee, [102])
   })
@@ -464,7 +440,7 @@ test "a party that's given a room anew is its present party again" {
 
 test "a party isn't moved while its old room has a fault" {
   with_lee((hotel, lee) => {
-    expect hotel.depart(101, lee).status() == 200
+    expect post_departure(hotel.desk, 101, lee).status() == 200
     expect hotel.cleaner.clean_next_room() == "101"
     expect hotel.boss.post("/rooms/101/return", `{"fault":"dust"}`).status() == 200
     hotel.expect_refused(lee, [102], 409, "already_vacated")
@@ -474,7 +450,7 @@ test "a party isn't moved while its old room has a fault" {
 
 test "calling off a returned room's departure clears its fault, and lets its guest move" {
   with_lee((hotel, lee) => {
-    expect hotel.depart(101, lee).status() == 200
+    expect post_departure(hotel.desk, 101, lee).status() == 200
     expect hotel.cleaner.clean_next_room() == "101"
     expect hotel.boss.post("/rooms/101/return", `{"fault":"dust"}`).status() == 200
 

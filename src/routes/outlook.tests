@@ -1,7 +1,7 @@
-import json
 import server/scenarios { TestClient, wait }
 import /src/main {
-  add_dirty_room, add_room, book, departure_form, make_next_ready, put_on_shift, with_hotel,
+  add_dirty_room, add_room, add_row, book, connect, depart, make_next_ready, make_passed,
+  put_on_shift, with_hotel,
 }
 
 with scenarios
@@ -37,25 +37,10 @@ test "shortages are counted by need, and leave out a need that's met" {
   })
 }
 
-// These are kings that are queued from now, each with a door to the next.
-fn add_row(boss: TestClient, numbers: [Int], points: Int = 3) {
-  for i, number in numbers {
-    layout = json.object().put("floor", number / 100).put("points", points)
-    kings: List<Text> = ["king"]
-    expect boss.put("/rooms/{number}", layout.put("features", kings).finish()).status() == 200
-    expect boss.put("/rooms/{number}/departure", `{}`).status() == 200
-    if i > 0 { connect(boss, numbers[i - 1], number) }
-  }
-}
-
-fn connect(boss: TestClient, one: Int, other: Int) {
-  expect boss.put("/rooms/{one}/doors/{other}", "").status() == 200
-}
-
-// They're cleaned by someone who then leaves, so they have to be the next in the queue.
-fn make_passed(boss: TestClient, numbers: [Int]) {
+// Their cleaner then leaves, so that the ready times count only the scene's own crew.
+fn pass_beforehand(boss: TestClient, numbers: [Int]) {
   cleaner = put_on_shift(boss, "cy", 48)
-  for number in numbers { expect make_next_ready(boss, cleaner) == "{number}" }
+  make_passed(boss, cleaner, numbers)
   expect boss.delete("/staff/{cleaner.id}").status() == 204
 }
 
@@ -81,7 +66,7 @@ fn expect_kept(desk: TestClient, time: Str) {
 test "a family with one room left to clean isn't steered to four lighter ones" {
   with_hotel(boss => {
     add_row(boss, [201, 202, 203, 204])
-    make_passed(boss, [201, 202, 203])
+    pass_beforehand(boss, [201, 202, 203])
     add_row(boss, [301, 302, 303, 304], points: 2)
     _ = come_in(boss, `[["king"],["king"],["king"],["king"]]`, `["201","202","203","204"]`)
     ann = put_on_shift(boss, "ann", 48)
@@ -93,7 +78,7 @@ test "a family with one room left to clean isn't steered to four lighter ones" {
 test "an attendant's last points go on the room that completes a family's pair" {
   with_hotel(boss => {
     add_row(boss, [201, 202])
-    make_passed(boss, [201])
+    pass_beforehand(boss, [201])
     add_row(boss, [301, 302], points: 2)
     _ = come_in(boss, `[["king"],["king"]]`, `["201","202"]`)
     ann = put_on_shift(boss, "ann", 3)
@@ -105,7 +90,7 @@ test "an attendant's last points go on the room that completes a family's pair" 
 test "a family with no rooms is offered the pair that has less cleaning left" {
   with_hotel(boss => {
     add_dirty_room(boss, 202, ["twin"])
-    make_passed(boss, [202])
+    pass_beforehand(boss, [202])
     add_dirty_room(boss, 102, ["twin"])
     for king in [101, 201] {
       add_dirty_room(boss, king, ["king"])
@@ -122,7 +107,7 @@ test "a family with no rooms is offered the pair that has less cleaning left" {
 test "a family is still offered a pair that has less cleaning left than its own" {
   with_hotel(boss => {
     add_row(boss, [301, 302], points: 2)
-    make_passed(boss, [301])
+    pass_beforehand(boss, [301])
     add_row(boss, [201, 202])
     _ = come_in(boss, `[["king"],["king"]]`, `["201","202"]`)
     _ = put_on_shift(boss, "ann", 48)
@@ -130,17 +115,13 @@ test "a family is still offered a pair that has less cleaning left than its own"
   })
 }
 
-fn add_departing_room(boss: TestClient, number: Int, features: [Text], leaves_in: Duration) {
-  add_room(boss, number, features)
-  form = departure_form(Clock.now() + leaves_in, none)
-  expect boss.put("/rooms/{number}/departure", form).status() == 200
-}
-
 test "a party gives way to tomorrow's only if its whole wait in the lobby is under four hours" {
   with_hotel(boss => {
     is_late = each(true, false)
-    add_departing_room(boss, 101, ["king", "view"], 2h)
-    add_departing_room(boss, 102, ["king"], if is_late { 330m } else { 3h })
+    add_room(boss, 101, ["king", "view"])
+    depart(boss, 101, 2h)
+    add_room(boss, 102, ["king"])
+    depart(boss, 102, if is_late { 330m } else { 3h })
     _ = come_in(boss, `[["king"]]`)
     _ = book(boss, 23h, `[["view"]]`)
     ann = put_on_shift(boss, "ann", 48)
@@ -166,9 +147,10 @@ test "a party gives way to tomorrow's only if its whole wait in the lobby is und
 test "the only accessible room goes to the lobby when a swap frees it, and not to tomorrow's party" {
   with_hotel(boss => {
     add_dirty_room(boss, 102, ["king"])
-    make_passed(boss, [102])
+    pass_beforehand(boss, [102])
     add_dirty_room(boss, 101, ["king", "accessible"])
-    add_departing_room(boss, 103, ["king"], 1h)
+    add_room(boss, 103, ["king"])
+    depart(boss, 103, 1h)
     _ = put_on_shift(boss, "ann", 48)
     (lee, bo) = (come_in(boss, `[["accessible"]]`), book(boss, 20h, `[["accessible"]]`))
     (kim, pat) = (book(boss, 30m, `[["king"]]`, `["101"]`), book(boss, 6h, `[["king"]]`, `["102"]`))

@@ -3,8 +3,8 @@ import tasks
 import time
 import server/scenarios { Reply, TestClient, kill, start, wait }
 import /src/main {
-  Hired, add_room, ask_for_service, book, departure_form, hire, make_next_ready, put_on_shift,
-  service_form, shift_form, with_hotel,
+  Hired, add_room, ask_for_service, ask_for_services, book, depart, departure_form, hire,
+  make_next_ready, put_on_shift, service_form, shift_form, with_hotel,
 }
 
 with scenarios
@@ -15,11 +15,6 @@ fn with_rooms(count: Int, scene: fn(TestClient)) {
     for number in 101..101 + count { add_room(boss, number, ["king"]) }
     scene(boss)
   })
-}
-
-fn depart(desk: TestClient, number: Int, after: Duration = 0s) {
-  expect desk.put("/rooms/{number}/departure", departure_form(Clock.now() + after, none)).status()
-    == 200
 }
 
 // Its status, or none if the room shows no service.
@@ -51,10 +46,9 @@ test "a service needs a window that's still to come, and a guest who stays for a
 
     leaves_at = Clock.now() + 4h
     expect boss.put("/rooms/101/departure", departure_form(leaves_at, none)).status() == 200
-    form = json.object().put("until", leaves_at + 1ms).finish()
+    form = service_form(none, leaves_at + 1ms)
     expect_refusal(boss.put("/rooms/101/service", form), 409, "not_staying")
-    expect boss.put("/rooms/101/service", json.object().put("until", leaves_at).finish()).status()
-      == 200
+    expect boss.put("/rooms/101/service", service_form(none, leaves_at)).status() == 200
   })
 }
 
@@ -109,9 +103,7 @@ test "one that's declined or missed is shown until the room is given out for its
 }
 
 // Returns the rooms, as JSON.
-fn ask_for_each(desk: TestClient) -> Text {
-  desk.post("/services", service_form()).json_at("rooms")
-}
+fn ask_for_each(desk: TestClient) -> Text { ask_for_services(desk).json_at("rooms") }
 
 test "the desk asks for every room that qualifies, and for others one at a time" {
   with_rooms(6, boss => {
@@ -137,9 +129,9 @@ test "the desk asks for every room that qualifies, and for others one at a time"
 
     for number in 105..=106 { expect ask_for_service(boss, number).status() == 200 }
 
-    expect_refusal(boss.post("/services", service_form(until: -1m)), 400, "empty_window")
+    expect_refusal(ask_for_services(boss, until: -1m), 400, "empty_window")
     expect_refusal(ask_for_service(boss, 101, until: -1m), 400, "empty_window")
-    expect ann.client.post("/services", service_form()).status() == 403
+    expect ask_for_services(ann.client).status() == 403
     expect ask_for_service(ann.client, 101).status() == 403
   })
 }
@@ -156,26 +148,6 @@ test "a room qualifies again once its last window is over, or six hours after it
       expect ask_for_each(boss) == due
     }
   })
-}
-
-fn Hired.expect_given(self, number: Int, task: Str) {
-  reply = @ask()
-  expect reply.text_at("room.number") == "{number}" and reply.text_at("task") == task
-}
-
-fn Hired.report(self, number: Int, word: Str) -> Reply {
-  @client.post("/rooms/{number}/{word}", "")
-}
-
-fn Hired.points(self) -> Int {
-  shifts = @client.get("/shifts")
-  for at in 0..shifts.int_at("shifts.size") {
-    if shifts.text_at("shifts.{at}.attendant") == @id {
-      return shifts.int_at("shifts.{at}.points_assigned")
-    }
-  }
-
-  panic("they have a shift")
 }
 
 // A scene's requests take a little time.
