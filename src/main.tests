@@ -136,17 +136,27 @@ pub fn Hired.points(self) -> Int {
 }
 
 // `needs` and `held` are JSON.
-pub fn post_arrival(desk: TestClient, due_in: Duration, needs: Str, held: Str) -> Reply {
-  arrives_at = json.encode(Clock.now() + due_in)
-  desk.post(
-    "/arrivals",
-    `{"name":"Lee","arrives_at":` + arrives_at + `,"needs":` + needs + `,"rooms":` + held + `}`,
-  )
+pub fn post_arrival(
+  desk: TestClient,
+  due_in: Duration,
+  needs: Str,
+  held: Str,
+  name: Str = "Lee",
+) -> Reply {
+  (quoted, arrives_at) = (json.quote(name), json.encode(Clock.now() + due_in))
+  form = "\{\"name\":{quoted},\"arrives_at\":{arrives_at},\"needs\":{needs},\"rooms\":{held}}"
+  desk.post("/arrivals", form)
 }
 
 // Returns the new arrival's id.
-pub fn book(desk: TestClient, due_in: Duration, needs: Str, held: Str = "[]") -> Text {
-  post_arrival(desk, due_in, needs, held).text_at("id")
+pub fn book(
+  desk: TestClient,
+  due_in: Duration,
+  needs: Str,
+  held: Str = "[]",
+  name: Str = "Lee",
+) -> Text {
+  post_arrival(desk, due_in, needs, held, name).text_at("id")
 }
 
 pub fn move_party(desk: TestClient, id: Str, to: [Int]) -> Reply {

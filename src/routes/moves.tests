@@ -1,29 +1,14 @@
-import json
 import tasks
 import time
-import server/scenarios { Reply, TestClient, kill, start, wait }
+import server/scenarios { Reply, kill, start, wait }
 import /src/main {
-  Hired, add_dirty_room, add_room, add_row, ask_for_service, ask_for_services, book, hire,
-  make_next_ready, make_passed, move_party, post_departure, put_on_shift, with_hotel,
+  add_dirty_room, add_room, ask_for_service, ask_for_services, book, hire, make_next_ready,
+  move_party, post_departure, put_on_shift,
 }
+
+import ./guests { Hotel, with_lee }
 
 with scenarios
-
-// `cleaner` makes rooms ready for a scene, so that its own attendants start with no points used.
-data Hotel { boss: TestClient, desk: TestClient, cleaner: Hired }
-
-fn Hotel.add_passed(self, numbers: [Int]) {
-  add_row(@boss, numbers)
-  make_passed(@boss, @cleaner, numbers)
-}
-
-// Releases these rooms to a new party that was promised kings, and returns its id.
-fn Hotel.check_in(self, numbers: [Int]) -> Text {
-  needs = "[" + numbers.map(_ => `["king"]`).join(",") + "]"
-  id = book(@desk, 0s, needs, json.encode(numbers.map(number => "{number}")))
-  expect @desk.post("/arrivals/{id}/release", "").status() == 200
-  id
-}
 
 fn Hotel.status_of(self, number: Int) -> Text { @desk.get("/rooms/{number}").text_at("status") }
 
@@ -49,17 +34,7 @@ fn Hotel.expect_refused(self, party: Str, to: [Int], status: Int, code: Str) {
   expect paths.map(path => @desk.get(path).body) == before
 }
 
-// Lee has just been released to 101, and 102 has passed. The scene is given Lee's id.
-fn with_lee(scene: fn(Hotel, Text)) {
-  with_hotel(boss => {
-    desk = hire(boss, "dee", :desk).client
-    hotel = Hotel { boss, desk, cleaner: put_on_shift(boss, "cy", 48) }
-    for number in 101..=102 { hotel.add_passed([number]) }
-    scene(hotel, hotel.check_in([101]))
-  })
-}
-
-// As well, a family has 201 and 202, and 301 and 302 have passed. The scene is given its id.
+// As well as Lee, a family has 201 and 202, and 301 and 302 have passed. The scene is given its id.
 fn with_family(scene: fn(Hotel, Text)) {
   with_lee((hotel, _) => {
     for first in [201, 301] { hotel.add_passed([first, first + 1]) }
@@ -362,14 +337,6 @@ test "when one party is moved twice at once, the room in between is queued too" 
   })
 }
 
-// The party leaves this room, which is cleaned, passed and released to a new one. Returns that
-// one's id.
-fn Hotel.turn_over(self, number: Int, party: Str) -> Text {
-  expect post_departure(@desk, number, party).status() == 200
-  expect make_next_ready(@boss, @cleaner) == "{number}"
-  @check_in([number])
-}
-
 test "once a later party has moved out of a room, it has no present party" {
   with_lee((hotel, lee) => {
     hotel.add_passed([103])
@@ -386,7 +353,7 @@ test "once a later party has moved out of a room, it has no present party" {
 
 test "a party that has left can't be moved once the next is deleted, even after a restart" {
   with_lee((hotel, pat) => {
-    sam = hotel.turn_over(101, pat)
+    sam = hotel.turn_over(101, pat, "Sam")
     checkout = post_departure(hotel.desk, 101, none, 20h).text_at("from")
     hotel.expect_refused(pat, [102], 409, "wrong_guest")
 
@@ -418,7 +385,7 @@ test "a family that has left one room is still in the other, and `wrong_guest` c
     hotel.expect_refused(family, [301, 302], 409, "already_vacated")
     expect post_departure(hotel.desk, 202, none).text_at("arrival") == family
 
-    sam = hotel.turn_over(202, family)
+    sam = hotel.turn_over(202, family, "Sam")
     hotel.expect_refused(family, [301, 302], 409, "wrong_guest")
     expect move_party(hotel.desk, family, [301, 302]).text_at("arrival") == sam
   })

@@ -1,12 +1,11 @@
-import json
 import tasks
-import server/scenarios { Reply, TestClient, anonymous, kill, start }
+import server/scenarios { anonymous, kill, start }
 import /src/main {
-  Hired, add_dirty_room, add_room, book, departure_form, hire, make_next_ready, put_on_shift,
-  with_hotel,
+  add_dirty_room, add_room, book, departure_form, hire, make_next_ready, put_on_shift, with_hotel,
 }
 
 import /src/access { Role }
+import ./guests { expect_wrong_guest, with_lee }
 
 with scenarios
 
@@ -63,32 +62,9 @@ test "a door connects two rooms both ways, and a room has at most two" {
   })
 }
 
-// Has room 101 cleaned, passed and released to a new party, and returns the party's id.
-fn move_in(boss: TestClient, attendant: Hired, name: Str) -> Text {
-  id = book(boss, 0s, `[["king"]]`, `["101"]`)
-  expect boss.patch("/arrivals/{id}", json.object().put("name", name).finish()).status() == 200
-  expect make_next_ready(boss, attendant) == "101"
-  expect boss.post("/arrivals/{id}/release", "").status() == 200
-  id
-}
-
-// The scene is given the manager, an attendant and Lee's id.
-fn with_lee_in_101(scene: fn(TestClient, Hired, Text)) {
-  with_hotel(boss => {
-    add_dirty_room(boss, 101, ["king"])
-    ann = put_on_shift(boss, "ann", 48)
-    scene(boss, ann, move_in(boss, ann, "Lee"))
-  })
-}
-
-fn expect_wrong_guest(reply: Reply, id: Str, name: Str) {
-  expect reply.status() == 409 and reply.text_at("error") == "wrong_guest"
-  expect reply.text_at("arrival") == id and reply.text_at("name") == name
-}
-
 test "the last guest's departure is refused once the room has gone to the next" {
-  with_lee_in_101((boss, _, lee) => {
-    other = book(boss, 1h, `[["king"]]`)
+  with_lee((hotel, lee) => {
+    other = book(hotel.boss, 1h, `[["king"]]`)
     forms: List<Text> = [
       `{}`,
       departure_form(Clock.now() - 3h, none),
@@ -98,10 +74,10 @@ test "the last guest's departure is refused once the room has gone to the next" 
 
     for _ in 0..2 {
       for form in forms {
-        expect_wrong_guest(boss.put("/rooms/101/departure", form), lee, "Lee")
+        expect_wrong_guest(hotel.boss.put("/rooms/101/departure", form), lee, "Lee")
       }
 
-      expect boss.get("/rooms/101").text_at("status") == "occupied"
+      expect hotel.boss.get("/rooms/101").text_at("status") == "occupied"
       kill()
       start([])
     }
@@ -109,21 +85,21 @@ test "the last guest's departure is refused once the room has gone to the next" 
 }
 
 test "a departure is moved into a party's first six hours only by naming it" {
-  with_lee_in_101((boss, ann, lee) => {
-    posted = boss.put("/rooms/101/departure", departure_form(Clock.now() + 7h, none))
+  with_lee((hotel, lee) => {
+    posted = hotel.boss.put("/rooms/101/departure", departure_form(Clock.now() + 7h, none))
     expect posted.status() == 200
-    expect_wrong_guest(boss.put("/rooms/101/departure", `{}`), lee, "Lee")
-    expect boss.get("/rooms/101").text_at("from") == posted.text_at("from")
+    expect_wrong_guest(hotel.boss.put("/rooms/101/departure", `{}`), lee, "Lee")
+    expect hotel.boss.get("/rooms/101").text_at("from") == posted.text_at("from")
 
-    expect boss.put("/rooms/101/departure", departure_form(none, lee)).status() == 200
-    expect ann.next_room() == "101"
+    expect hotel.boss.put("/rooms/101/departure", departure_form(none, lee)).status() == 200
+    expect hotel.cleaner.next_room() == "101"
   })
 }
 
 test "a refused departure tells only the desk whose room it is, and has a message" {
-  with_lee_in_101((boss, _, _) => {
+  with_lee((hotel, _) => {
     role = each(Role.attendant, Role.inspector, Role.desk)
-    reply = hire(boss, "dee", role).client.put("/rooms/101/departure", `{}`)
+    reply = hire(hotel.boss, "sam", role).client.put("/rooms/101/departure", `{}`)
     expect reply.contains("Lee") == (role is :desk)
     if role is :desk {
       expect reply.text_at("message").starts_with("That room was released")
@@ -132,25 +108,28 @@ test "a refused departure tells only the desk whose room it is, and has a messag
 }
 
 test "a departure has to name the room's latest party, if it has had one" {
-  with_lee_in_101((boss, ann, lee) => {
-    expect boss.put("/rooms/101/departure", departure_form(none, lee)).status() == 200
-    kim = move_in(boss, ann, "Kim")
-    expect_wrong_guest(boss.put("/rooms/101/departure", departure_form(none, lee)), kim, "Kim")
-    expect boss.put("/rooms/101/departure", departure_form(none, kim)).status() == 200
+  with_lee((hotel, lee) => {
+    kim = hotel.turn_over(101, lee)
+    expect_wrong_guest(
+      hotel.boss.put("/rooms/101/departure", departure_form(none, lee)),
+      kim,
+      "Kim",
+    )
+    expect hotel.boss.put("/rooms/101/departure", departure_form(none, kim)).status() == 200
 
-    add_room(boss, 102, ["king"])
-    expect boss.put("/rooms/102/departure", departure_form(none, lee)).status() == 200
+    add_room(hotel.boss, 103, ["king"])
+    expect hotel.boss.put("/rooms/103/departure", departure_form(none, lee)).status() == 200
   })
 }
 
 test "a cleaned room is refused as vacated whoever is named, and a departure can be called off" {
-  with_lee_in_101((boss, ann, lee) => {
-    expect boss.put("/rooms/101/departure", departure_form(none, lee)).status() == 200
-    expect ann.clean_next_room() == "101"
-    expect boss.put("/rooms/101/departure", departure_form(none, each(none, "other")))
+  with_lee((hotel, lee) => {
+    expect hotel.boss.put("/rooms/101/departure", departure_form(none, lee)).status() == 200
+    expect hotel.cleaner.clean_next_room() == "101"
+    expect hotel.boss.put("/rooms/101/departure", departure_form(none, each(none, "other")))
         .text_at("error")
       == "already_vacated"
-    expect boss.delete("/rooms/101/departure").text_at("status") == "occupied"
+    expect hotel.boss.delete("/rooms/101/departure").text_at("status") == "occupied"
   })
 }
 
