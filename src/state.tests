@@ -1,4 +1,3 @@
-import random
 import ./housekeeping { Report }
 import ./shift { Job, Terms }
 import ./building
@@ -9,6 +8,7 @@ import ./room { Layout, Points, Reason, Status }
 
 // These build a hotel for tests that need no server.
 pub const noon = Moment.from_seconds(1_803_902_400)  // on 2027-03-01
+pub const day_shift = Terms { starts_at: noon, ends_at: noon + 8h, max_points: 9 }
 
 // A room of 3 points, whose floor is its number's hundreds.
 pub fn put_room(edit hotel: State, number: Int, features: Features, status: Status) {
@@ -30,153 +30,14 @@ pub fn put_arrival(edit hotel: State, id: Str, due_in: Duration, needs: Needs, r
   })
 }
 
-// A small hotel in any state, with few features so that parties compete for rooms.
-pub fn random_hotel(seed: u64) -> State {
-  kinds: List<Features> = [[], [], ["king"], ["view"], ["king", "view"]]
-  statuses: List<Status> = [
-    :occupied,
-    :queued(noon, :departure),
-    :queued(noon, :departure),
-    :queued(noon + 25m, :do_not_disturb),
-    :queued(noon + 3h, :departure),
-    :cleaned(noon),
-    :passed,
-  ]
-  times = [0s, 0s, -2h, 20m, 90m, 5h, 48h]
-  numbers = [101, 102, 103, 104, 201, 202, 203, 204, 501, 502, 503, 504]
-
-  var rng = random.new(seed), hotel = State {}
-  for at, number in numbers {
-    put_room(edit hotel, number, kinds[rng.below(kinds.size)], statuses[rng.below(statuses.size)])
-    if at > 0 and rng.below(3) > 0 {
-      building.connect(edit hotel, "{numbers[at - 1]}", "{number}")
-    }
-  }
-
-  var next = 0
-  while next + 3 <= numbers.size {
-    size = [1, 1, 1, 2, 3][rng.below(5)]
-    needs: Needs = List.filled_by(size, _ => kinds[rng.below(4)])
-    row: Held =
-      numbers[next..next + size].map(number => RoomNumber.of("{number}") else panic("digits"))
-    is_held = hotel.suits(needs, row) and rng.below(5) > 0
-    put_arrival(
-      edit hotel,
-      "party{next}",
-      times[rng.below(times.size)],
-      needs,
-      if is_held { row } else { [] },
-    )
-    next += size + rng.below(2)
-  }
-
-  hotel
-}
-
-// The same, but rooms differ in points and some are being cleaned, and times aren't round.
-pub fn uneven_hotel(seed: u64) -> State {
-  var rng = random.new(~seed), hotel = random_hotel(seed)
-  for (number, room) in hotel.rooms.all().to_list() {
-    layout = Layout { ..room.layout, points: 1 + rng.below(6) }
-    hotel.rooms.put(number, Room { ..room, layout })
-    :queued(opens_at, reason) = room.status else continue
-    hotel.force(number, :queued(opens_at + 1m * (rng.below(40) - 20), reason))
-
-    started_at = noon - 1m * rng.below(30)
-    if rng.below(3) == 0 {
-      hotel.force(number, :queued(started_at, reason))
-      housekeeping.add_shift(edit hotel, number, Terms { ..day_shift, starts_at: started_at }, noon)
-      housekeeping.assign(edit hotel, number, number, started_at)
-    }
-  }
-
-  for (id, party) in hotel.arrivals.all().to_list() {
-    hotel.arrivals.put(id, Arrival { ..party, arrives_at: party.arrives_at + 1m * rng.below(30) })
-  }
-
-  hotel
-}
-
-// An uneven hotel in which some departures and arrivals are up to a day later.
-pub fn two_day_hotel(seed: u64) -> State {
-  var rng = random.new(seed +% 1), hotel = uneven_hotel(seed)
-  for (number, room) in hotel.rooms.all().to_list() {
-    :queued(opens_at, :departure) = room.status else continue
-    if rng.below(2) == 0 {
-      hotel.force(number, :queued(opens_at + 1h * rng.below(24), :departure))
-    }
-  }
-
-  for (id, party) in hotel.arrivals.all().to_list() {
-    arrives_at = party.arrives_at + 1h * rng.below(24)
-    if rng.below(2) == 0 { hotel.arrivals.put(id, Arrival { ..party, arrives_at }) }
-  }
-
-  hotel
-}
-
-// A hotel with more parties than rooms for them. Those in the lobby came up to six hours ago.
-pub fn overbooked_hotel(seed: u64) -> State {
-  kinds: List<Features> = [[], ["king"], ["view"], ["king", "view"]]
-  var rng = random.new(seed +% 2), hotel = two_day_hotel(seed)
-  for extra in 0..1 + rng.below(5) {
-    needs: Needs = List.filled_by([1, 1, 1, 2, 3][rng.below(5)], _ => kinds[rng.below(kinds.size)])
-    put_arrival(edit hotel, "extra{extra}", [0s, 0s, 3h, 20h][rng.below(4)], needs, [])
-  }
-
-  for (id, party) in hotel.arrivals.all().to_list() {
-    if party.in_lobby_since is none { continue }
-    hotel.arrivals.put(id, Arrival { ..party, in_lobby_since: noon - 10m * rng.below(37) })
-  }
-
-  hotel
-}
-
-// One corridor of uneven rooms, most of them clean or open, and families that hold some of them.
-pub fn family_hotel(seed: u64, families: Size) -> State {
-  var rng = random.new(seed), hotel = State {}
-  for number in 101..=112 {
-    (points, status) = (1 + rng.below(6), Status.queued(noon - 1h, :departure))
-    hotel.rooms.put("{number}", Room { layout: Layout { floor: 1, points, features: [] }, status })
-    if number > 101 and rng.below(8) > 0 {
-      building.connect(edit hotel, "{number - 1}", "{number}")
-    }
-
-    match rng.below(12) {
-      0..=3 => hotel.force("{number}", :passed)
-      4 => hotel.force("{number}", :cleaned(noon))
-      5 => {
-        hotel.force("{number}", :passed)
-        hotel.send_back("{number}")
-      }
-      6 => {
-        hotel.shifts.put("{number}", Shift(Terms { ..day_shift, starts_at: noon - 1h }))
-        housekeeping.assign(edit hotel, "{number}", "{number}", noon - 1m * rng.below(40))
-      }
-      7 => hotel.force("{number}", :queued(noon + 1m * rng.below(90), :departure))
-      else => {}
-    }
-  }
-
-  for family in 0..families {
-    size = 2 + rng.below(3)
-    needs: Needs = List.filled_by(size, _ => [])
-    row: Held =
-      List.filled_by(size, i => { RoomNumber.of("{101 + 4 * family + i}") else panic("digits") })
-
-    is_held = hotel.suits(needs, row) and rng.below(5) > 0
-    due_in = [0s, 0s, 40m, 3h][rng.below(4)]
-    put_arrival(edit hotel, "family{family}", due_in, needs, if is_held { row } else { [] })
-  }
-
-  hotel
+pub fn put_status(edit hotel: State, number: Str, status: Status) {
+  hotel.rooms.put(number, Room { ..hotel.room(number), status })
 }
 
 // The tests below break each rule on purpose. The routes never do, so nothing else would notice if
 // a rule were weakened. They name the rule, since rules overlap and one could hide another's loss.
 
 const out_of_order = "a room is opened, cleaned and passed in that order"
-const day_shift = Terms { starts_at: noon, ends_at: noon + 8h, max_points: 9 }
 
 // 101 and 102 have passed, Ann has cleaned 103, 104 is dirty, and 105 isn't to be disturbed.
 fn busy_hotel() -> State {
@@ -205,10 +66,6 @@ fn rule_broken(before: State, make_edit: fn(edit State), role: access.Role = :ma
   tx.broken_rule.map(broken => copy Str(broken.text()))
 }
 
-fn State.force(edit self, number: Str, status: Status) {
-  @rooms.put(number, Room { ..@room(number), status })
-}
-
 fn State.send_back(edit self, number: Str) {
   expect @rooms.update(number, room => room.send_back("dust", noon))
 }
@@ -217,28 +74,29 @@ fn State.force_job(edit self, attendant: Str, number: Str, points: Points) {
   var shift = @shift(attendant)
   shift.assign(Job { room: number, points, started_at: noon }, 1)
   @shifts.put(attendant, shift)
-  @force(number, :cleaning(attendant))
+  put_status(edit self, number, :cleaning(attendant))
 }
 
 fn State.force_release(edit self, id: Str, occupied: [Str]) {
   @arrivals.put(id, Arrival { ..@arrival(id), released_at: noon })
-  for number in occupied { @force(number, :occupied) }
+  for number in occupied { put_status(edit self, number, :occupied) }
   for number in @arrival(id).rooms { @last_given_to.put(number, id) }
 }
 
 test "a room passes only after it's cleaned, and only by an inspector" {
-  expect is_allowed(hotel => hotel.force("103", :passed), :inspector)
+  expect is_allowed(hotel => put_status(edit hotel, "103", :passed), :inspector)
   role = each(access.Role.attendant, access.Role.desk)
-  expect rule_broken(busy_hotel(), hotel => hotel.force("103", :passed), role)
+  expect rule_broken(busy_hotel(), hotel => put_status(edit hotel, "103", :passed), role)
     == "only an inspector passes a room"
-  expect rule_broken(busy_hotel(), hotel => hotel.force("104", :passed)) == out_of_order
-  expect rule_broken(busy_hotel(), hotel => hotel.force("104", :cleaned(noon))) == out_of_order
+  expect rule_broken(busy_hotel(), hotel => put_status(edit hotel, "104", :passed)) == out_of_order
+  expect rule_broken(busy_hotel(), hotel => put_status(edit hotel, "104", :cleaned(noon)))
+    == out_of_order
 }
 
 test "a closed door is tried again after just half an hour" {
   pause = each(0s, 30m - 1ms, 30m, 30m + 1ms, 24h)
   broken = rule_broken(hotel_at_work(), hotel => {
-    hotel.force("104", :queued(noon + pause, :do_not_disturb))
+    put_status(edit hotel, "104", :queued(noon + pause, :do_not_disturb))
     hotel.change_shift("ann", shift => shift.drop_job())
   })
 
@@ -249,8 +107,10 @@ test "a closed door's time can't be moved, except by a new departure" {
   reason =
     each(Reason.do_not_disturb, Reason.handed_back, Reason.returned, Reason.handed_back_by("ann"))
   opens_at = noon + each(0s, 30m)
-  expect rule_broken(busy_hotel(), hotel => hotel.force("105", :queued(opens_at, reason)))
-    == out_of_order
+  expect rule_broken(
+    busy_hotel(),
+    hotel => put_status(edit hotel, "105", :queued(opens_at, reason)),
+  ) == out_of_order
 }
 
 test "only the desk opens a closed door early, or takes its room out of the queue" {
@@ -258,8 +118,8 @@ test "only the desk opens a closed door early, or takes its room out of the queu
   broken = rule_broken(
     busy_hotel(),
     hotel => match step {
-      0 => hotel.force("105", :queued(noon, :departure))
-      1 => hotel.force("105", :occupied)
+      0 => put_status(edit hotel, "105", :queued(noon, :departure))
+      1 => put_status(edit hotel, "105", :occupied)
       else => hotel.rooms.remove("105")
     },
     role,
@@ -288,7 +148,7 @@ test "a release can't change a party's rooms or what it was promised, or be undo
 
   expect rule_broken(before, hotel => {
     hotel.arrivals.put(id, released)
-    for number in released.rooms { hotel.force(number, :occupied) }
+    for number in released.rooms { put_status(edit hotel, number, :occupied) }
   }) == broken
 
   expect rule_broken(before, hotel => {
@@ -330,7 +190,7 @@ test "an assignment is charged, waits for the door, and isn't wiped from the shi
     busy_hotel(),
     hotel => housekeeping.assign(edit hotel, "ann", "105", noon + 1m),
   ) == out_of_order
-  expect rule_broken(busy_hotel(), hotel => hotel.force("104", :cleaning("ann")))
+  expect rule_broken(busy_hotel(), hotel => put_status(edit hotel, "104", :cleaning("ann")))
     == "an assigned room counts toward the shift"
   expect rule_broken(busy_hotel(), hotel => hotel.shifts.put("ann", Shift(day_shift)))
     == "points last until the shift is over"
@@ -362,16 +222,18 @@ test "only a return gives a room a fault, and the next departure clears it" {
   expect is_allowed(hotel => hotel.send_back("103"))
   expect rule_broken(before, hotel => _ = hotel.rooms.update("104", room => room.fault = "dust"))
     == broken
-  expect rule_broken(before, hotel => hotel.force("103", :queued(noon, :returned))) == broken
+  expect rule_broken(before, hotel => put_status(edit hotel, "103", :queued(noon, :returned)))
+    == broken
 
   before.rooms.put("104", Room { ..before.room("104"), status: :occupied, fault: "dust" })
-  expect rule_broken(before, hotel => hotel.force("104", :queued(noon, :departure))) == broken
+  expect rule_broken(before, hotel => put_status(edit hotel, "104", :queued(noon, :departure)))
+    == broken
 }
 
 test "a room doesn't keep its fault once it's occupied" {
   var before = busy_hotel()
   before.send_back("103")
-  expect rule_broken(before, hotel => hotel.force("103", :occupied))
+  expect rule_broken(before, hotel => put_status(edit hotel, "103", :occupied))
     == "only a returned room has a fault"
 }
 
@@ -396,7 +258,8 @@ test "a room and its attendant's job begin and end together" {
     == broken
   expect rule_broken(before, hotel => hotel.change_shift("ann", shift => shift.drop_job()))
     == broken
-  expect rule_broken(before, hotel => hotel.force("104", :queued(noon, :handed_back))) == broken
+  expect rule_broken(before, hotel => put_status(edit hotel, "104", :queued(noon, :handed_back)))
+    == broken
   expect rule_broken(before, hotel => hotel.rooms.remove("104")) == broken
   expect rule_broken(before, hotel => hotel.shifts.remove("ann")) == broken
 }
@@ -404,7 +267,11 @@ test "a room and its attendant's job begin and end together" {
 test "a job's points are kept if its room is cleaned, and only then" {
   (is_cleaned, is_kept) = (each(false, true), each(false, true))
   broken = rule_broken(hotel_at_work(), hotel => {
-    hotel.force("104", if is_cleaned { :cleaned(noon) } else { :queued(noon, :handed_back) })
+    put_status(
+      edit hotel,
+      "104",
+      if is_cleaned { :cleaned(noon) } else { :queued(noon, :handed_back) },
+    )
     hotel.change_shift("ann", shift => if is_kept { shift.finish_job() } else { shift.drop_job() })
   })
 
@@ -413,7 +280,7 @@ test "a job's points are kept if its room is cleaned, and only then" {
 
 test "nobody else says that an attendant's room is cleaned or handed back, or its door is closed" {
   var before = hotel_at_work()
-  before.force("105", :queued(noon, :departure))
+  put_status(edit before, "105", :queued(noon, :departure))
   housekeeping.assign(edit before, "bo", "105", noon)
   report = each(Report.cleaned, Report.do_not_disturb, Report.handed_back)
   expect rule_broken(before, hotel => housekeeping.report(edit hotel, "ann", "104", report, noon))
@@ -425,7 +292,7 @@ test "nobody else says that an attendant's room is cleaned or handed back, or it
 test "a hand-back is put down to the attendant who had the room, and dates from when it's made" {
   (who, since) = (each("ann", "bo"), noon - each(0s, 1h))
   broken = rule_broken(hotel_at_work(), hotel => {
-    hotel.force("104", :queued(since, :handed_back_by(who)))
+    put_status(edit hotel, "104", :queued(since, :handed_back_by(who)))
     hotel.change_shift("ann", shift => shift.drop_job())
   })
 
@@ -558,7 +425,7 @@ test "nobody is sent to a service outside its window, or to one that's declined 
 test "a service doesn't move its room, and isn't given up for a departure while it's under way" {
   broken = "a service never changes its room's status"
   var before = hotel_serviced_by("ann")
-  before.force("106", :queued(noon, :departure))
+  put_status(edit before, "106", :queued(noon, :departure))
   (service, status) = each<(Service?, Status)>(
     (some(Service { ..four_hours, stage: :done }), Status.occupied),
     (none, Status.cleaning("ann")),
@@ -571,7 +438,7 @@ test "a service doesn't move its room, and isn't given up for a departure while 
 
 test "a new service has time left and a guest who stays, and replaces none that's under way" {
   var before = hotel_with(none)
-  before.force("106", :queued(noon + 4h, :departure))
+  put_status(edit before, "106", :queued(noon + 4h, :departure))
   expect rule_broken(before, hotel => hotel.force_service(four_hours)) is none
 
   service = each(
@@ -606,7 +473,7 @@ test "a service goes back to waiting as it was or for half an hour, if its guest
 
   var before = hotel_serviced_by("ann")
   stay = each(3h, 4h)
-  before.force("106", :queued(noon + stay, :departure))
+  put_status(edit before, "106", :queued(noon + stay, :departure))
   broken = rule_broken(before, hotel => {
     hotel.force_service(Service { ..four_hours, from, stage })
     hotel.change_shift("ann", shift => shift.drop_job())
@@ -658,9 +525,9 @@ fn State.force_move(edit self) {
     released_at: noon,
   })
 
-  for number in ["101", "102"] { @force(number, :queued(noon, :departure)) }
+  for number in ["101", "102"] { put_status(edit self, number, :queued(noon, :departure)) }
   for number in ["201", "202"] {
-    @force(number, :occupied)
+    put_status(edit self, number, :occupied)
     @last_given_to.put(number, "family")
   }
 }
@@ -676,7 +543,7 @@ test "a move queues every room that's left from now" {
     (each("101", "102"), each(Status.occupied, Status.queued(noon + 1h, :departure)))
   expect rule_broken(hotel_before_move(), hotel => {
     hotel.force_move()
-    hotel.force(number, status)
+    put_status(edit hotel, number, status)
   }) == not_whole
 }
 
@@ -685,10 +552,10 @@ test "a move takes all of its new rooms, and only ones that have passed" {
   var before = hotel_before_move()
   expect rule_broken(before, hotel => {
     hotel.force_move()
-    hotel.force("202", :passed)
+    put_status(edit hotel, "202", :passed)
   }) == broken
 
-  before.force("202", each(Status.cleaned(noon), Status.occupied))
+  put_status(edit before, "202", each(Status.cleaned(noon), Status.occupied))
   expect rule_broken(before, hotel => hotel.force_move()) == broken
 }
 
@@ -716,13 +583,13 @@ test "a move dates from when it's made, and doesn't change what was promised" {
 test "a move takes a departure that's still to come to the matching room, and makes up none" {
   var before = hotel_before_move()
   (leaves_in, number) = (each(0s, 1ms, 20h), each("201", "202"))
-  before.force("102", :queued(noon + leaves_in, :departure))
+  put_status(edit before, "102", :queued(noon + leaves_in, :departure))
   expect rule_broken(before, hotel => hotel.force_move())
     == if leaves_in == 0s { none } else { not_whole }
 
   broken = rule_broken(before, hotel => {
     hotel.force_move()
-    hotel.force(number, :queued(noon + 20h, :departure))
+    put_status(edit hotel, number, :queued(noon + 20h, :departure))
   })
 
   expect broken == if leaves_in == 20h and number == "202" { none } else { not_whole }
@@ -730,10 +597,10 @@ test "a move takes a departure that's still to come to the matching room, and ma
 
 test "only a move gives a passed room a departure" {
   checkout = Status.queued(noon + 20h, :departure)
-  expect rule_broken(busy_hotel(), hotel => hotel.force("101", checkout)) == out_of_order
+  expect rule_broken(busy_hotel(), hotel => put_status(edit hotel, "101", checkout)) == out_of_order
   expect rule_broken(busy_hotel(), hotel => {
     hotel.force_release("family", ["102"])
-    hotel.force("101", checkout)
+    put_status(edit hotel, "101", checkout)
   }) == "a party's rooms are released together, once all have passed"
 }
 
@@ -759,7 +626,7 @@ test "a party isn't moved out of a room that has gone to another, or been return
   if each(true, false) {
     before.last_given_to.put("102", "later")
   } else {
-    before.force("102", :cleaned(noon))
+    put_status(edit before, "102", :cleaned(noon))
     before.send_back("102")
   }
 

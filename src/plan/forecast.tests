@@ -2,7 +2,8 @@ import random
 import /src/desk
 import /src/housekeeping
 import /src/room { Room, Status }
-import /src/state { noon, put_arrival, put_room, random_hotel }
+import /src/state { noon, put_arrival, put_room }
+import ./hotels { random_hotel }
 import ./matching
 
 test "ready times follow the queue, closed doors and the points that are left" {

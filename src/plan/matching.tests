@@ -1,7 +1,8 @@
 import /src/arrival { Needs }
 import /src/building
 import /src/room { RoomNumber, Status }
-import /src/state { family_hotel, noon, overbooked_hotel, put_arrival, put_room, two_day_hotel }
+import /src/state { noon, put_arrival, put_room }
+import ./hotels { family_hotel, overbooked_hotel, two_day_hotel }
 
 const dirty: Status = :queued(noon, :departure)
 

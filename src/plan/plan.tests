@@ -5,7 +5,8 @@ import /src/building
 import /src/desk
 import /src/room { RoomNumber }
 import /src/shift { Shift, Terms }
-import /src/state { noon, put_arrival, put_room, two_day_hotel }
+import /src/state { noon, put_arrival, put_room }
+import ./hotels { two_day_hotel }
 
 // Its only attendant who isn't in a room may start late, and have few points.
 fn short_staffed_hotel(seed: u64) -> State {

@@ -1,8 +1,6 @@
 import /src/offers { Offers }
-import /src/state {
-  family_hotel, noon, overbooked_hotel, put_arrival, put_room, random_hotel, State, two_day_hotel,
-  uneven_hotel,
-}
+import /src/state { State, noon, put_arrival, put_room }
+import ./hotels { family_hotel, overbooked_hotel, random_hotel, two_day_hotel, uneven_hotel }
 
 test "moves that don't depend on each other are separate swaps" {
   var hotel = State {}
