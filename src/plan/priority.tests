@@ -43,7 +43,7 @@ test "the heavy room goes to whoever has done less" {
   expect choose(chores, Asker("ann", 1, Workload { assigned: 10, allowed: 40 }, crew), noon) == 1
 }
 
-test "so does the heavier of two suites" {
+test "the heavier of two suites goes to whoever has done less" {
   chores = [chore_on(1, points: 20), chore_on(1, points: 10)]
   fresh = Asker { ..on_first_floor, points_left: 20 }
   expect choose(chores, Asker { ..fresh, is_busier_than_crew: true }, noon) == 1
@@ -56,7 +56,7 @@ test "a closed door or too many points rules a room out, even for the lobby" {
   expect choice([Chore { ..urgent, points: 10 }]) == 0
 }
 
-test "a room that they handed back comes last for just an hour, even for the lobby" {
+test "a room comes last for just an hour for whoever handed it back, even for the lobby" {
   (who, ago) = (each("ann", "bo"), each(0s, 1h - 1ms, 1h))
   hand_back = HandBack { attendant: who, at: noon - ago }
   urgent = Chore { ..chore_on(1, :in_lobby(noon)), opens_at: noon - ago, hand_back }

@@ -18,6 +18,7 @@ fn soonest_for(hotel: State, id: Str) -> Moment {
   matching.soonest_for(hotel, hotel.arrival(id).rooms)
 }
 
+// A sound suggestion is accepted, helps someone and makes nobody late.
 fn check_suggestions(hotel: State) {
   proposed = swaps_for(matching.place(hotel, noon))
   expect Offers(hotel, proposed, noon).swaps == proposed
@@ -44,22 +45,22 @@ test "each suggestion is accepted, helps someone and makes nobody late" (seed: u
   check_suggestions(random_hotel(seed))
 }
 
-test "the same holds in thousands of uneven hotels" {
+test "suggestions are sound when rooms differ in points, and some are being cleaned" {
   set_time_limit(120s)
   for seed in 0..5_000 { check_suggestions(uneven_hotel(u64(seed))) }
 }
 
-test "and when some departures and arrivals are tomorrow's" {
+test "suggestions are sound when some departures and arrivals are tomorrow's" {
   set_time_limit(120s)
   for seed in 0..5_000 { check_suggestions(two_day_hotel(u64(seed))) }
 }
 
-test "and when families compete for rows" {
+test "suggestions are sound when families compete for rows" {
   set_time_limit(120s)
   for seed in 0..2_000 { check_suggestions(family_hotel(u64(seed), 3)) }
 }
 
-test "and when there are too few rooms, and the lobby has waited for hours" {
+test "suggestions are sound when there are too few rooms, and the lobby has waited for hours" {
   set_time_limit(120s)
   for seed in 0..5_000 { check_suggestions(overbooked_hotel(u64(seed))) }
 }
@@ -75,7 +76,7 @@ test "a party that finds a readier room and has to give it up stays where it was
   check_suggestions(random_hotel(31178))  // the generated hotel that first showed this
 }
 
-test "nor is it moved to another room that's under five minutes readier than its own" {
+test "a party that gives up a readier room isn't offered another that gains under five minutes" {
   var hotel = State {}
   put_room(edit hotel, 101, ["king"], :passed)
   put_room(edit hotel, 102, [], :queued(noon, :departure))

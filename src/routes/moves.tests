@@ -369,7 +369,7 @@ test "a party that has left can't be moved once the next is deleted, even after 
   })
 }
 
-test "nor once its room has been removed and added again" {
+test "a party that has left can't be moved once its room has been removed and added again" {
   with_lee((hotel, lee) => {
     kim = hotel.turn_over(101, lee)
     expect hotel.boss.delete("/rooms/101").status() == 204

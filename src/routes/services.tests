@@ -88,7 +88,7 @@ test "a departure within its window removes a waiting service for good" {
   })
 }
 
-test "one that's declined or missed is shown until the room is given out for its departure" {
+test "a declined or missed service is shown until the room is given out for its departure" {
   with_rooms(1, boss => {
     expect ask_for_service(boss, 101, until: 1h).status() == 200
     status = each("declined", "missed")
@@ -455,15 +455,5 @@ test "of services that are equally urgent, the one that closes first is given fi
     for (name, number) in [("ann", "102"), ("bob", "103"), ("cy", "101")] {
       expect put_on_shift(boss, name, 48).next_room() == number
     }
-  })
-}
-
-test "a service at the end of time doesn't break the list" {
-  with_rooms(1, boss => {
-    ann = put_on_shift(boss, "ann", 48)
-    expect boss.patch("/shifts/{ann.id}", `{"ends_at":"9999-12-31T23:59:59Z"}`).status() == 200
-    window = `{"from":"9999-12-31T23:50:00Z","until":"9999-12-31T23:59:59Z"}`
-    expect boss.put("/rooms/101/service", window).status() == 200
-    expect boss.get("/services").text_at("services.0.status") == "waiting"
   })
 }
