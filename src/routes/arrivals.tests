@@ -1,7 +1,7 @@
 import tasks
 import server/scenarios { wait }
 import /src/main {
-  add_dirty_room, add_room, book, make_next_ready, post_arrival, put_on_shift, with_hotel,
+  add_dirty_room, add_room, book, hire, make_next_ready, post_arrival, put_on_shift, with_hotel,
 }
 
 with scenarios
@@ -115,5 +115,16 @@ test "when a release races with an inspector's return, only one succeeds" {
     }))
 
     expect statuses.sorted() == [200, 409]
+  })
+}
+
+test "an arrival that's posted twice with one idempotency key is added once" {
+  with_hotel(boss => {
+    desk = hire(boss, "dee", :desk).client.with_header("Idempotency-Key", "lee-1")
+    form = `{"name":"Lee","arrives_at":"2027-03-01T14:00:00Z","needs":[["king"]]}`
+    (first, second) = (desk.post("/arrivals", form), desk.post("/arrivals", form))
+    expect first.status() == 201 and second.status() == 201
+    expect first.text_at("id") == second.text_at("id")
+    expect boss.get("/arrivals").int_at("waiting.size") == 1
   })
 }

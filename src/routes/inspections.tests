@@ -32,6 +32,23 @@ test "a returned room is cleaned again for half its points, even if it had passe
   })
 }
 
+test "a returned room keeps its fault and its price through a hand-back and a closed door" {
+  with_hotel(boss => {
+    add_dirty_room(boss, 101, ["king"])
+    ann = put_on_shift(boss, "ann", 48)
+    expect ann.clean_next_room() == "101"
+    expect boss.post("/rooms/101/return", `{"fault":"dust"}`).status() == 200
+
+    for (report, reason) in [("hand-back", "handed_back"), ("do-not-disturb", "do_not_disturb")] {
+      expect ann.next_room() == "101" and ann.points() == 5
+      expect ann.report(101, report).status() == 200 and ann.points() == 3
+      room = boss.get("/rooms/101")
+      expect room.text_at("reason") == reason and room.text_at("fault") == "dust"
+      expect not room.contains("attendant")
+    }
+  })
+}
+
 test "the rooms that are wanted soonest are listed first" {
   with_hotel(boss => {
     ann = put_on_shift(boss, "ann", 9)

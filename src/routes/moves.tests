@@ -6,7 +6,7 @@ import /src/main {
   move_party, post_departure, put_on_shift,
 }
 
-import ./guests { Hotel, with_lee }
+import ./guests { Hotel, expect_wrong_guest, with_lee }
 
 with scenarios
 
@@ -379,6 +379,18 @@ test "a party that has left can't be moved once its room has been removed and ad
   })
 }
 
+test "when the last of a room's three parties is deleted, neither of the others is in it again" {
+  with_lee((hotel, lee) => {
+    kim = hotel.turn_over(101, lee)
+    sam = hotel.turn_over(101, kim, "Sam")
+    expect_wrong_guest(move_party(hotel.desk, lee, [102]), sam, "Sam")
+
+    expect hotel.desk.delete("/arrivals/{sam}").status() == 204
+    for party in [lee, kim] { hotel.expect_refused(party, [102], 409, "already_vacated") }
+    expect hotel.desk.put("/rooms/101/departure", `{}`).status() == 200
+  })
+}
+
 test "a family that has left one room is still in the other, and `wrong_guest` comes first" {
   with_family((hotel, family) => {
     expect hotel.desk.delete("/arrivals/{hotel.turn_over(201, family)}").status() == 204
@@ -412,6 +424,19 @@ test "a party isn't moved while its old room has a fault" {
     expect hotel.boss.post("/rooms/101/return", `{"fault":"dust"}`).status() == 200
     hotel.expect_refused(lee, [102], 409, "already_vacated")
     expect hotel.desk.get("/rooms/101").text_at("fault") == "dust"
+  })
+}
+
+test "a move gets `already_vacated` for its old room's fault before `wrong_guest` for its party" {
+  with_lee((hotel, lee) => {
+    kim = hotel.turn_over(101, lee)
+    expect post_departure(hotel.desk, 101, kim).status() == 200
+    expect hotel.cleaner.clean_next_room() == "101"
+    expect hotel.boss.post("/rooms/101/return", `{"fault":"dust"}`).status() == 200
+    hotel.expect_refused(lee, [102], 409, "already_vacated")
+
+    expect hotel.desk.delete("/rooms/101/departure").status() == 200
+    expect_wrong_guest(move_party(hotel.desk, lee, [102]), kim, "Kim")
   })
 }
 

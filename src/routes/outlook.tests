@@ -115,6 +115,18 @@ test "a family is still offered a pair that has less cleaning left than its own"
   })
 }
 
+// This is the limit that README.md gives. The two could have had 301 and 302 ready at 09:30.
+test "a family's rooms are judged as if one attendant did them, even when two are free" {
+  with_hotel(boss => {
+    add_row(boss, [201, 202])
+    pass_beforehand(boss, [201])
+    add_row(boss, [301, 302], points: 2)
+    _ = come_in(boss, `[["king"],["king"]]`, `["201","202"]`)
+    for name in ["ann", "bob"] { _ = put_on_shift(boss, name, 48) }
+    expect_kept(boss, "09:40")
+  })
+}
+
 test "a party gives way to tomorrow's only if its whole wait in the lobby is under four hours" {
   with_hotel(boss => {
     is_late = each(true, false)
@@ -163,5 +175,28 @@ test "the only accessible room goes to the lobby when a swap frees it, and not t
 
     held = [lee, kim, pat, bo].map(id => boss.get("/arrivals/{id}").json_at("rooms"))
     expect held.join(" ") == `["101"] ["102"] ["103"] []`
+  })
+}
+
+test "a party keeps its place in the lobby until it's marked as having left" {
+  with_hotel(boss => {
+    add_row(boss, [101])
+    pass_beforehand(boss, [101])
+    _ = put_on_shift(boss, "ann", 48)
+    lee = book(boss, 5h, `[["king"]]`)
+    expect boss.patch("/arrivals/{lee}", `{"in_lobby":true}`).status() == 200
+    kim = come_in(boss, `[["king"]]`)
+
+    has_left = each(false, true)
+    if has_left {
+      expect boss.patch("/arrivals/{lee}", `{"in_lobby":false}`).status() == 200
+    }
+
+    expect boss.patch("/arrivals/{lee}", `{"in_lobby":true}`).status() == 200
+
+    listed = boss.get("/arrivals")
+    expect listed.text_at("waiting.0.arrival.id") == if has_left { kim } else { lee }
+    expect_offered(boss, `["101"]`, "09:00")
+    expect not listed.json_at("waiting.1").contains("suggested")
   })
 }

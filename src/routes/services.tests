@@ -310,6 +310,20 @@ test "a service that no shift has the points for has no expected time" {
   })
 }
 
+test "a change to a room's points doesn't reprice a job that's begun, or a service that's waiting" {
+  with_rooms(2, boss => {
+    ann = put_on_shift(boss, "ann", 48)
+    depart(boss, 101)
+    ann.expect_given(101, "departure")
+    expect ask_for_service(boss, 102).status() == 200
+    for number in 101..=102 { add_room(boss, number, ["king"], points: 10) }
+
+    expect ann.report(101, "cleaned").status() == 200 and ann.points() == 3
+    ann.expect_given(102, "service")
+    expect ann.points() == 5
+  })
+}
+
 test "shortages allow for the time and the points that services take" {
   with_rooms(2, boss => {
     (max_points, due_in) = each((48, 45m), (4, 3h))
