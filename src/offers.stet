@@ -1,6 +1,6 @@
 // The swaps that the desk is shown. The planner proposes them, and this checks each one, so the
 // planner's search needs no proof.
-import ./desk { Move }
+import ./desk/swaps { Move, can_swap, would_accept }
 import ./plan/supply { Work }
 import ./room { RoomNumber }
 import ./state { State }
@@ -15,7 +15,7 @@ pub fn Offers.new(state: State, proposed: [List<Move>], now: Moment) -> Offers {
   }
 
   swaps = proposed.filter(moves => {
-    desk.would_accept(state, moves) and moves.all(move => is_fair(state, move, now))
+    would_accept(state, moves) and moves.all(move => is_fair(state, move, now))
   })
 
   Offers { withheld: proposed.size - swaps.size, swaps }
@@ -30,7 +30,7 @@ pub fn Offers.log_withheld(self) {
 }
 
 spec fn is_sound(state: State, moves: [Move], now: Moment) -> Bool {
-  desk.can_swap(state, moves) and every move in moves { keeps_nobody_waiting(state, move, now) }
+  can_swap(state, moves) and every move in moves { keeps_nobody_waiting(state, move, now) }
 }
 
 // As NOTES.md has it, the new rooms could all be ready no later than the party's own, or else, if

@@ -1,5 +1,5 @@
 // What the desk is told: where each party would go, by which swaps, and when rooms will be ready.
-import /src/desk { Move }
+import /src/desk/swaps { Move }
 import /src/state { State }
 import ./demands { Demands }
 import ./forecast { Forecast }

@@ -1,5 +1,5 @@
 // Turns placements into swaps that the desk can make.
-import /src/desk { Move }
+import /src/desk/swaps { Move }
 import ./matching { Placement }
 
 // Moves that hand a room from one party to another go in the same swap, so that the desk can make

@@ -1,3 +1,4 @@
+import /src/desk/swaps { swap_rooms }
 import /src/offers { Offers }
 import /src/state { State, noon, put_arrival, put_room }
 import ./hotels { family_hotel, overbooked_hotel, random_hotel, two_day_hotel, uneven_hotel }
@@ -26,8 +27,8 @@ fn check_suggestions(hotel: State) {
   var after_all = copy hotel
   for moves in proposed {
     var after = copy hotel
-    desk.swap_rooms(edit after, moves)
-    desk.swap_rooms(edit after_all, moves)
+    swap_rooms(edit after, moves)
+    swap_rooms(edit after_all, moves)
 
     for move in moves {
       party = hotel.arrival(move.arrival)

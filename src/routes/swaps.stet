@@ -4,7 +4,7 @@ import server/http { Request, Response }
 import server/verbs { Verbs }
 import /src/plan/plan { Plan }
 import /src/access { Desk }
-import /src/desk { Move }
+import /src/desk/swaps { Move, swap_rooms }
 import /src/offers { Offers }
 import /src/state { database }
 
@@ -29,7 +29,7 @@ fn suggest_swaps(_: Desk, request: Request) -> SwapList {
 
 fn make_swap(caller: Desk, request: Request, form: Swap) -> Response {
   database.write(request, caller.by, (state, _) => {
-    desk.swap_rooms(edit state, form.moves)
+    swap_rooms(edit state, form.moves)
     http.empty(204)
   })
 }
