@@ -1,21 +1,21 @@
 // The swaps that the desk is shown. The planner proposes them, and this checks each one, so the
 // planner's search needs no proof.
-import ./desk/swaps { Move, can_swap, would_accept }
+import ./desk/swaps { Leg, can_swap, would_accept }
 import ./plan/supply { Work }
 import ./room { RoomNumber }
 import ./state { State }
 import ./valid
 
-pub type Offers { pub readonly swaps: List<List<Move>>, withheld: Int }
+pub type Offers { pub readonly swaps: List<List<Leg>>, withheld: Int }
 
-pub fn Offers.new(state: State, proposed: [List<Move>], now: Moment) -> Offers {
-  claim every moves in result.swaps { is_sound(state, moves, now) }
-  claim every moves in proposed {
-    if is_sound(state, moves, now) { result.swaps.has(moves) }
+pub fn Offers.new(state: State, proposed: [List<Leg>], now: Moment) -> Offers {
+  claim every legs in result.swaps { is_sound(state, legs, now) }
+  claim every legs in proposed {
+    if is_sound(state, legs, now) { result.swaps.has(legs) }
   }
 
-  swaps = proposed.filter(moves => {
-    would_accept(state, moves) and moves.all(move => is_fair(state, move, now))
+  swaps = proposed.filter(legs => {
+    would_accept(state, legs) and legs.all(leg => is_fair(state, leg, now))
   })
 
   Offers { withheld: proposed.size - swaps.size, swaps }
@@ -29,15 +29,15 @@ pub fn Offers.log_withheld(self) {
   }
 }
 
-spec fn is_sound(state: State, moves: [Move], now: Moment) -> Bool {
-  can_swap(state, moves) and every move in moves { keeps_nobody_waiting(state, move, now) }
+spec fn is_sound(state: State, legs: [Leg], now: Moment) -> Bool {
+  can_swap(state, legs) and every leg in legs { keeps_nobody_waiting(state, leg, now) }
 }
 
 // As NOTES.md has it, the new rooms could all be ready no later than the party's own, or else, if
 // the party isn't in the lobby, in time for it or within the hour.
-spec fn keeps_nobody_waiting(state: State, move: Move, now: Moment) -> Bool {
-  state.arrivals.row(move.arrival) is some(party) and every number in move.to {
-    could_pass_at(state, move.to, number, now) is some(ready_at)
+spec fn keeps_nobody_waiting(state: State, leg: Leg, now: Moment) -> Bool {
+  state.arrivals.row(leg.arrival) is some(party) and every number in leg.to {
+    could_pass_at(state, leg.to, number, now) is some(ready_at)
       and (party.rooms.size == 0
         or any own in party.rooms {
           if could_pass_at(state, party.rooms, own, now) is some(own_at) { ready_at <= own_at }
@@ -76,12 +76,12 @@ spec fn cleaning_left(state: State, number: Str, now: Moment) -> Duration {
   max(job.started_at + 10m * job.points, now) - now
 }
 
-fn is_fair(state: State, move: Move, now: Moment) -> Bool {
-  claim result == keeps_nobody_waiting(state, move, now)
+fn is_fair(state: State, leg: Leg, now: Moment) -> Bool {
+  claim result == keeps_nobody_waiting(state, leg, now)
 
-  party = state.arrivals.get(move.arrival) else return false
-  move.to.all(number => {
-    ready_at = ready_time(state, move.to, number, now) else return false
+  party = state.arrivals.get(leg.arrival) else return false
+  leg.to.all(number => {
+    ready_at = ready_time(state, leg.to, number, now) else return false
     party.rooms.is_empty()
       or party.rooms.any(
         own => ready_at <= (ready_time(state, party.rooms, own, now) else ready_at)

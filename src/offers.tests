@@ -15,11 +15,11 @@ fn hotel_with(bo_due_in: Duration) -> State {
   hotel
 }
 
-const ann_up = Move { arrival: "ann", from: ["101"], to: ["102"] }
-const bo_down = Move { arrival: "bo", from: ["102"], to: ["101"] }
+const ann_up = Leg { arrival: "ann", from: ["101"], to: ["102"] }
+const bo_down = Leg { arrival: "bo", from: ["102"], to: ["101"] }
 
-fn is_offered(hotel: State, moves: List<Move>) -> Bool {
-  offers = Offers(hotel, [moves], noon)
+fn is_offered(hotel: State, legs: List<Leg>) -> Bool {
+  offers = Offers(hotel, [legs], noon)
   expect offers.swaps.size + offers.withheld == 1
   offers.withheld == 0
 }
@@ -29,19 +29,19 @@ test "a swap that the desk would refuse is withheld" {
   expect is_offered(hotel, [ann_up, bo_down])
   expect not is_offered(hotel, [ann_up])
   expect not is_offered(hotel, [ann_up, bo_down, bo_down])
-  expect not is_offered(hotel, [ann_up, Move { ..bo_down, to: ["102"] }])
-  expect not is_offered(hotel, [ann_up, Move { ..bo_down, from: [] }])
-  expect not is_offered(hotel, [ann_up, Move { ..bo_down, to: [] }])
+  expect not is_offered(hotel, [ann_up, Leg { ..bo_down, to: ["102"] }])
+  expect not is_offered(hotel, [ann_up, Leg { ..bo_down, from: [] }])
+  expect not is_offered(hotel, [ann_up, Leg { ..bo_down, to: [] }])
 
   put_arrival(edit hotel, "bo", 5h, [["view"]], ["102"])
   expect not is_offered(hotel, [ann_up, bo_down])
 }
 
 test "a swap that would keep a party waiting is withheld" {
-  bo_to_closed_door = Move { ..bo_down, to: ["103"] }
+  bo_to_closed_door = Leg { ..bo_down, to: ["103"] }
   expect is_offered(hotel_with(70m), [ann_up, bo_to_closed_door])
   expect not is_offered(hotel_with(69m), [ann_up, bo_to_closed_door])
-  expect not is_offered(hotel_with(5h), [ann_up, Move { ..bo_down, to: ["104"] }])
+  expect not is_offered(hotel_with(5h), [ann_up, Leg { ..bo_down, to: ["104"] }])
 
   // One that's overdue may wait for up to an hour, but one in the lobby may not.
   expect is_offered(hotel_with(-3h), [ann_up, bo_down])
@@ -56,10 +56,10 @@ test "connecting rooms are judged by all the cleaning that they still need" {
 
   (nearer, further): (Held, Held) = (["101", "102"], ["201", "202"])
   put_arrival(edit hotel, "family", 0s, [[], []], further)
-  expect is_offered(hotel, [Move { arrival: "family", from: further, to: nearer }])
+  expect is_offered(hotel, [Leg { arrival: "family", from: further, to: nearer }])
 
   due_in = each(0s, 69m, 70m)
   put_arrival(edit hotel, "family", due_in, [[], []], nearer)
-  expect is_offered(hotel, [Move { arrival: "family", from: nearer, to: further }])
+  expect is_offered(hotel, [Leg { arrival: "family", from: nearer, to: further }])
     == (due_in == 70m)
 }

@@ -17,11 +17,11 @@ fn short_staffed_hotel(seed: u64) -> State {
 }
 
 // By the ready times that the desk is shown, and counting none as next year.
-fn gains_from(moves: [Move], times: Forecast) -> List<Duration> {
+fn gains_from(legs: [Leg], times: Forecast) -> List<Duration> {
   next_year = noon + 24h * 365
-  moves.map(move => {
-    if move.from.is_empty() { return forever }
-    (times.ready_at(move.from) else next_year) - (times.ready_at(move.to) else next_year)
+  legs.map(leg => {
+    if leg.from.is_empty() { return forever }
+    (times.ready_at(leg.from) else next_year) - (times.ready_at(leg.to) else next_year)
   })
 }
 
@@ -30,14 +30,14 @@ test "by the ready times, a suggested swap helps someone or delays nobody" {
   for seed in 0..5_000 {
     hotel = short_staffed_hotel(u64(seed))
     Plan { placements, swaps, times } = Plan(hotel, noon)
-    for moves in swaps {
-      gains = gains_from(moves, times)
+    for legs in swaps {
+      gains = gains_from(legs, times)
       expect gains.any(gain => gain >= 5m) or gains.all(gain => gain >= 0s)
     }
 
     // No swap that helps is lost, and shortages are counted for just the ones that are suggested.
-    for moves in suggestions.swaps_for(matching.place(hotel, noon)) {
-      if gains_from(moves, times).any(gain => gain >= 5m) { expect swaps.has(moves) }
+    for legs in suggestions.swaps_for(matching.place(hotel, noon)) {
+      if gains_from(legs, times).any(gain => gain >= 5m) { expect swaps.has(legs) }
     }
 
     expect suggestions.swaps_for(placements) == swaps

@@ -3,7 +3,7 @@ import /src/offers { Offers }
 import /src/state { State, noon, put_arrival, put_room }
 import ./hotels { family_hotel, overbooked_hotel, random_hotel, two_day_hotel, uneven_hotel }
 
-test "moves that don't depend on each other are separate swaps" {
+test "legs that don't depend on each other are separate swaps" {
   var hotel = State {}
   put_room(edit hotel, 101, ["king"], :passed)
   put_room(edit hotel, 102, ["king"], :queued(noon, :departure))
@@ -12,7 +12,7 @@ test "moves that don't depend on each other are separate swaps" {
   put_arrival(edit hotel, "bo", 1h, [["twin"]], [])
   put_arrival(edit hotel, "cy", 5h, [["king"]], ["101"])
   swaps = swaps_for(matching.place(hotel, noon))
-  expect swaps.map(moves => moves.map(move => move.arrival).join("+")) == ["ann+cy", "bo"]
+  expect swaps.map(legs => legs.map(leg => leg.arrival).join("+")) == ["ann+cy", "bo"]
 }
 
 fn soonest_for(hotel: State, id: Str) -> Moment {
@@ -25,19 +25,19 @@ fn check_suggestions(hotel: State) {
   expect Offers(hotel, proposed, noon).swaps == proposed
 
   var after_all = copy hotel
-  for moves in proposed {
+  for legs in proposed {
     var after = copy hotel
-    swap_rooms(edit after, moves)
-    swap_rooms(edit after_all, moves)
+    swap_rooms(edit after, legs)
+    swap_rooms(edit after_all, legs)
 
-    for move in moves {
-      party = hotel.arrival(move.arrival)
+    for leg in legs {
+      party = hotel.arrival(leg.arrival)
       in_time = if party.in_lobby_since is none { max(party.arrives_at, noon + 1h) } else { noon }
-      expect soonest_for(after, move.arrival) <= max(soonest_for(hotel, move.arrival), in_time)
+      expect soonest_for(after, leg.arrival) <= max(soonest_for(hotel, leg.arrival), in_time)
     }
 
-    expect moves.any(move => {
-      soonest_for(after, move.arrival) <= soonest_for(hotel, move.arrival) - 5m
+    expect legs.any(leg => {
+      soonest_for(after, leg.arrival) <= soonest_for(hotel, leg.arrival) - 5m
     })
   }
 }
@@ -72,7 +72,7 @@ test "a party that finds a readier room and has to give it up stays where it was
   for number in 102..=103 { put_room(edit hotel, number, [], :queued(noon, :departure)) }
   put_arrival(edit hotel, "ann", 1h, [[]], ["103"])
   put_arrival(edit hotel, "bo", 90m, [["king"]], [])
-  expect swaps_for(matching.place(hotel, noon)) == [[Move { arrival: "bo", from: [], to: ["101"] }]]
+  expect swaps_for(matching.place(hotel, noon)) == [[Leg { arrival: "bo", from: [], to: ["101"] }]]
 
   check_suggestions(random_hotel(31178))  // the generated hotel that first showed this
 }
@@ -86,5 +86,5 @@ test "a party that gives up a readier room isn't offered another that gains unde
   put_arrival(edit hotel, "ann", 1h, [[]], ["103"])
   put_arrival(edit hotel, "bo", 90m, [["king"]], [])
   swaps = swaps_for(matching.place(hotel, noon))
-  expect swaps.any(moves => moves.any(move => move.arrival == "ann")) == (gain == 5m)
+  expect swaps.any(legs => legs.any(leg => leg.arrival == "ann")) == (gain == 5m)
 }

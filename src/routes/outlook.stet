@@ -30,7 +30,7 @@ fn list_waiting(_: Desk, request: Request) -> WaitingList {
   (waiting, offers) = database.read(request, state => {
     Plan { placements, swaps, times } = Plan(state, now)
     checked = Offers(state, swaps, now)
-    offered = Map.of(checked.swaps.flat_map(moves => moves), move => (move.arrival, move.to))
+    offered = Map.of(checked.swaps.flat_map(legs => legs), leg => (leg.arrival, leg.to))
     (placements.map(placement => view_of(placement, offered, times)), checked)
   })
 
