@@ -3,6 +3,7 @@
 import ./room { Points, Room, RoomNumber }
 import ./service { Service, check_window }
 import ./arrival { Arrival, Held, Needs }
+import ./desk/present { PresentParty, is_present_party, present_party }
 import ./refusal { Refusal }
 import ./state { State }
 import ./valid
@@ -121,8 +122,8 @@ fn with_departure(state: State, number: Text, at: Moment, named: Text?, now: Mom
 
   var room = state.room(number)
   room.post_departure(at, now)
-  if last_release(state, number) is some((released_at, id)) {
-    may_leave = if named is none { released_at + shortest_stay <= at } else { named == id }
+  if present_party(state, number) is some(PresentParty { id, since }) {
+    may_leave = if named is none { since + shortest_stay <= at } else { named == id }
     if not may_leave {
       fail WrongGuest { arrival: id, name: state.arrival(id).name }
     }
@@ -140,48 +141,6 @@ spec fn is_departure(was: Room, room: Room, at: Moment, now: Moment) -> Bool {
     and room.status == :queued(at, :departure)
     and room.fault is none
     and room.service == if is_moot { none } else { was.service }
-}
-
-// When a room's present party was released to it, and that party's id.
-fn last_release(state: State, number: Text) -> (Moment, Text)? {
-  claim if result is some((time, id)) {
-    is_present_party(state, id, number) and release_time(state, id, number) == time
-  }
-
-  claim every id: Text {
-    if result is none { release_time(state, id, number) is none }
-  }
-
-  released = state.arrivals.all_with_key(it => it.released_room, number).to_list()
-  releases = released.filter_map(((id, party)) => {
-    if has_gone_to_another(state, id, number) { none } else { (try party.released_at, copy id) }
-  })
-
-  prove every release in releases { release_time(state, release.1, number) == release.0 }
-  prove every id: Text {
-    if release_time(state, id, number) is some(time) { releases.has((time, id)) }
-  }
-
-  releases.max()
-}
-
-fn has_gone_to_another(state: State, id: Text, number: Text) -> Bool {
-  state.last_given_to.get(number) is some(last) and last != id
-}
-
-// When a party was given a room, unless it has moved on or a later party has been given it.
-spec fn release_time(state: State, id: Text, number: Text) -> Moment? {
-  party = try state.arrivals.row(id)
-  is_last = (state.last_given_to.row(number) else id) == id
-  if party.was_given(number) and is_last { party.released_at } else { none }
-}
-
-// The party that was last given a room, if it's remembered and hasn't moved on. Where an earlier
-// release didn't record which that was, it's the latest that's left, or in a tie the later posted.
-spec fn is_present_party(state: State, id: Text, number: Text) -> Bool {
-  release_time(state, id, number) is some(latest) and every other: Text {
-    if release_time(state, other, number) is some(time) { (time, other) <= (latest, id) }
-  }
 }
 
 spec fn lets_leave(state: State, id: Text, at: Moment, named: Text?) -> Bool {
@@ -271,10 +230,7 @@ spec fn is_still_in(state: State, id: Text, number: Text) -> Bool {
   state.rooms.row(number) is some(room)
     and room.status is :occupied | :queued(_, _)
     and room.fault is none
-    and (state.last_given_to.row(number) else id) == id
-    and every other: Text {
-      if is_present_party(state, other, number) { other == id }
-    }
+    and is_present_party(state, id, number)
 }
 
 spec fn is_vacated(before: State, after: State, number: Text, now: Moment) -> Bool {
@@ -316,8 +272,9 @@ fn vacated(state: State, id: Text, numbers: Held, now: Moment) -> List<Room> {
 
   left = numbers.map(number => with_departure(state, number, now, id, now))
 
-  // This comes last, so that `wrong_guest` names any party that's in one of them now.
-  if numbers.any(number => has_gone_to_another(state, id, number)) {
+  // A room that has gone to a later party may have no present one, and then its departure isn't
+  // refused. This comes last, so that `wrong_guest` names any party that's in one of them now.
+  if numbers.any(number => present_party(state, number)?.id != id) {
     fail Refusal.already_vacated.error()
   }
 
@@ -383,6 +340,6 @@ fn is_due_a_service(state: State, number: Text, until: Moment, now: Moment) -> B
   if not room.has_guest_until(until) or room.is_being_serviced() { return false }
   if room.service is some(last) and now < last.until { return false }
 
-  (released_at, _) = last_release(state, number) else return true
-  released_at + fresh_for <= now
+  guests = present_party(state, number) else return true
+  guests.since + fresh_for <= now
 }

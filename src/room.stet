@@ -26,7 +26,7 @@ pub data Layout { floor: Floor, points: Points, features: Features }
 pub type Reason =
   | departure
   | do_not_disturb
-  | handed_back  // Its attendant went home or was removed, or an earlier release didn't record who.
+  | handed_back  // Its attendant went home or was removed, or an earlier version didn't record who.
   | returned
   | handed_back_by(attendant: Text)
 

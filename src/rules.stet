@@ -224,9 +224,15 @@ pub fn nobody_moves_after_leaving(before: State, after: State) -> Bool {
   after.arrivals.all_changes(before.arrivals, (id, was, is_now) => {
     party = was else return true
     party.released_at is none or is_now is none or party.rooms.all(number => {
-      (before.last_given_to.get(number) else id) == id and before.rooms.get(number)?.fault is none
+      not has_gone_to_another(before, id, number) and before.rooms.get(number)?.fault is none
     })
   })
+}
+
+// A room has no record if an earlier version saved its last party, and then this can't tell. It
+// mustn't call `present_party`, which it checks.
+fn has_gone_to_another(state: State, id: Text, number: Text) -> Bool {
+  state.last_given_to.get(number) is some(last) and last != id
 }
 
 pub fn new_holds_keep_promises(before: State, after: State) -> Bool {
@@ -336,7 +342,7 @@ fn agree(state: State, attendant: Str, number: Str) -> Bool {
 
 fn attendant_in(room: Room?) -> Text? { (try room).attendant() }
 
-// This isn't a `where` on Terms, since earlier releases could save a shift that breaks it.
+// This isn't a `where` on Terms, since earlier versions could save a shift that breaks it.
 pub fn shifts_end_after_they_start(before: State, after: State) -> Bool {
   after.shifts.all_new_values(
     before.shifts,

@@ -58,7 +58,7 @@ pub type State {
 
   // The id of the party that was last released or moved to each room, by the room's number. A row
   // outlasts both the party and the room, so that no earlier party counts as being there again. An
-  // earlier release of this program didn't record it.
+  // earlier version of this program didn't record it, and desk/present.stet allows for that.
   pub last_given_to: store.Table<Text, Text> = store.Table(),
 }
 

@@ -636,7 +636,7 @@ test "a party isn't moved out of a room that has gone to another, or been return
   }) == "a party isn't moved out of a room that it has left"
 }
 
-test "where an earlier release didn't record a room's last party, it's the latest that's left" {
+test "where an earlier version didn't record a room's last party, it's the latest that's left" {
   var hotel = hotel_before_move()
   for number in ["101", "102"] { hotel.last_given_to.remove(number) }
   hotel.arrivals.put("earlier", Arrival { ..hotel.arrival("family"), released_at: noon - 9h })

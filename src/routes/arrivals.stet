@@ -67,7 +67,7 @@ fn ArrivalForm.to_arrival(self, came_at: Moment) -> Arrival {
   Arrival { name, arrives_at, needs, rooms, in_lobby_since: if in_lobby { came_at } else { none } }
 }
 
-// The form's field isn't a Time, since a patch starts from the saved one, which an earlier release
+// The form's field isn't a Time, since a patch starts from the saved one, which an earlier version
 // may not have checked.
 fn check_arrives_at(time: Moment) {
   _ = error.check_field("arrives_at", Time.of(time), "must be in the years 0000 to 9999 in UTC")
