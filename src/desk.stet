@@ -1,7 +1,5 @@
-// The front desk's changes: arrivals, the rooms that are held for them, departures, moves and
-// services.
-import ./room { Points, Room, RoomNumber }
-import ./service { Service, check_window }
+// The front desk's changes: arrivals, the rooms that are held for them, departures and moves.
+import ./room { Room, RoomNumber }
 import ./arrival { Arrival, Held, Needs }
 import ./desk/present { PresentParty, is_present_party, present_party }
 import ./refusal { Refusal }
@@ -301,45 +299,4 @@ fn check_available(state: State, id: Str, needs: Needs, numbers: Held) {
   if not state.suits(needs, numbers) { fail Refusal.promise_broken.error() }
   check_unshared(state, id, numbers)
   if not statuses.all(status => status is :passed) { fail Refusal.not_passed.error() }
-}
-
-// This replaces the room's last service.
-pub fn ask_for_service(
-  edit state: State,
-  number: Str,
-  from: Moment,
-  until: Moment,
-  points: Points?,
-  now: Moment,
-) {
-  var room = state.room(number)
-  check_window(from, until, now)
-  if not room.has_guest_until(until) { fail Refusal.not_staying.error() }
-  if room.is_being_serviced() { fail Refusal.still_cleaning.error() }
-  room.service = Service { from, until, points: points else room.layout.points.ceil_div(2) }
-  state.rooms.put(number, room)
-}
-
-// A room that was released any more recently is still fresh.
-const fresh_for = 6h
-
-// Asks for a service of each room that's due one, and returns their numbers in order.
-pub fn ask_for_services(edit state: State, from: Moment, until: Moment, now: Moment) -> List<Text> {
-  claim every number: Text {
-    state.rooms.row(number)?.status == (old state).rooms.row(number)?.status
-  }
-
-  check_window(from, until, now)
-  numbers = state.rooms.all().keys().filter(number => is_due_a_service(state, number, until, now))
-  for number in numbers { ask_for_service(edit state, number, from, until, none, now) }
-  numbers
-}
-
-fn is_due_a_service(state: State, number: Text, until: Moment, now: Moment) -> Bool {
-  room = state.room(number)
-  if not room.has_guest_until(until) or room.is_being_serviced() { return false }
-  if room.service is some(last) and now < last.until { return false }
-
-  guests = present_party(state, number) else return true
-  guests.since + fresh_for <= now
 }

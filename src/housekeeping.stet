@@ -130,19 +130,6 @@ fn end_service(edit state: State, attendant: Str, number: Str, outcome: Report, 
   state.rooms.put(number, room)
 }
 
-// The guest has told the desk that they don't want it.
-pub fn decline_service(edit state: State, number: Str, now: Moment) {
-  var room = state.room(number)
-  service = room.service else fail Refusal.no_service.error()
-  if service.stage is :under_way(attendant) {
-    return end_service(edit state, attendant, number, :declined, now)
-  }
-
-  if not service.is_waiting(now) { fail Refusal.no_service.error() }
-  room.service = Service { ..service, stage: :declined }
-  state.rooms.put(number, room)
-}
-
 // Puts whatever room an attendant has back in the queue.
 pub fn take_back_room(edit state: State, attendant: Str, now: Moment) {
   if state.shifts.get(attendant)?.job is some(job) {

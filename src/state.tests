@@ -2,6 +2,7 @@ import ./housekeeping { Report }
 import ./shift { Job, Terms }
 import ./building
 import ./desk
+import ./desk/services
 import ./service { HandBack, Service, Stage }
 import ./arrival { Held, Needs }
 import ./room { Layout, Points, Reason, Status }
@@ -502,7 +503,7 @@ test "only the desk asks for a service, or declines one that isn't their own" {
 
   at = each(0..3)
   before = [hotel_with(four_hours), hotel_serviced_by("bo"), hotel_serviced_by("ann")][at]
-  expect rule_broken(before, hotel => housekeeping.decline_service(edit hotel, "106", noon), role)
+  expect rule_broken(before, hotel => services.decline_service(edit hotel, "106", noon), role)
     == if at == 2 { none } else { expected }
 }
 

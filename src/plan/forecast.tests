@@ -1,5 +1,6 @@
 import random
 import /src/desk
+import /src/desk/services
 import /src/housekeeping
 import /src/room { Room, Status }
 import /src/state { noon, put_arrival, put_room }
@@ -31,7 +32,7 @@ test "a door is closed until its service is reported, which is expected in five 
     hotel.shifts.put(id, Shift(Terms { starts_at: noon, ends_at: noon + 8h, max_points: 9 }))
   }
 
-  desk.ask_for_service(edit hotel, "101", noon, noon + 4h, none, noon)
+  services.ask_for_service(edit hotel, "101", noon, noon + 4h, none, noon)
   housekeeping.assign_service(edit hotel, "ann", "101", noon)
   desk.post_departure(edit hotel, "101", noon, none, noon)
 
@@ -72,7 +73,7 @@ test "the forecast is what happens if attendants ask as soon as they're free" (
   for (number, room) in hotel.rooms.all().to_list() {
     until = noon + 10m * (1 + rng.below(18))
     if not room.has_guest_until(until) or rng.below(4) == 0 { continue }
-    desk.ask_for_service(
+    services.ask_for_service(
       edit hotel,
       number,
       until - 5m * (1 + rng.below(20)),

@@ -2,7 +2,7 @@ import random
 import tasks
 import /src/arrival { Held, Needs }
 import /src/building
-import /src/desk
+import /src/desk/services
 import /src/room { RoomNumber }
 import /src/shift { Shift, Terms }
 import /src/state { noon, put_arrival, put_room }
@@ -132,7 +132,7 @@ test "a plan is quick when every room has a service, and a departure after it" {
   for number in 0..3_000 {
     until = noon + 2h + 7s * number
     put_room(edit hotel, number, [], :queued(until, :departure))
-    desk.ask_for_service(edit hotel, "{number}", noon + 5s * number, until, none, noon)
+    services.ask_for_service(edit hotel, "{number}", noon + 5s * number, until, none, noon)
   }
 
   for at in 0..each(16, 1_000) {

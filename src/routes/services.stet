@@ -4,8 +4,7 @@ import json { Json }
 import server/http { Request, Response }
 import server/verbs { Verbs }
 import /src/access { AnyStaff, Desk }
-import /src/desk
-import /src/housekeeping
+import /src/desk/services as desk
 import /src/plan/demands { Demands }
 import /src/plan/forecast { Forecast }
 import /src/plan/matching
@@ -60,7 +59,7 @@ fn ask_for_one(caller: Desk, request: Request, number: RoomNumber, form: Service
 
 fn decline(caller: Desk, request: Request, number: RoomNumber) -> Response {
   database.write(request, caller.by, (state, tx) => {
-    housekeeping.decline_service(edit state, number, tx.now)
+    desk.decline_service(edit state, number, tx.now)
     rooms.room_reply(state, number, tx.now)
   })
 }
