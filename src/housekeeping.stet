@@ -1,6 +1,6 @@
 // Sending attendants to rooms, and what they report back. These changes keep a room and its
 // attendant's shift in step.
-import ./room { Floor, Status }
+import ./room { Floor }
 import ./refusal { Refusal }
 import ./service { HandBack, Service }
 import ./shift { Job, Shift, Terms }
@@ -97,20 +97,28 @@ pub fn report(edit state: State, attendant: Str, number: Str, outcome: Report, n
   assigned = room.attendant() else fail Refusal.not_being_cleaned.error()
   if assigned != attendant { fail Refusal.not_your_room.error() }
   if room.is_being_serviced() {
-    return end_service(edit state, attendant, number, outcome, now)
+    end_service(edit state, attendant, number, outcome, now)
+  } else {
+    end_cleaning(edit state, attendant, number, outcome, now)
   }
+}
 
-  move_on(edit state, number, match outcome {
+spec fn is_being_serviced(state: State, number: Str) -> Bool {
+  state.rooms.row(number)?.service?.stage is some(:under_way(_))
+}
+
+fn end_cleaning(edit state: State, attendant: Str, number: Str, outcome: Report, now: Moment) {
+  var room = state.room(number)
+  room.status = match outcome {
     :cleaned => :cleaned(now)
     :do_not_disturb => :queued(now + revisit_after, :do_not_disturb)
     :handed_back => :queued(now, :handed_back_by(attendant))
     :abandoned => :queued(now, :handed_back)
     :declined => fail Refusal.not_a_service.error()
-  })
-}
+  }
 
-spec fn is_being_serviced(state: State, number: Str) -> Bool {
-  state.rooms.row(number)?.service?.stage is some(:under_way(_))
+  end_job(edit state, attendant, is_cleaned: outcome is :cleaned)
+  state.rooms.put(number, room)
 }
 
 fn end_service(edit state: State, attendant: Str, number: Str, outcome: Report, now: Moment) {
@@ -142,21 +150,8 @@ pub fn remove_attendant(edit state: State, attendant: Str, now: Moment) {
   state.shifts.remove(attendant)
 }
 
-// The guest is staying after all. This works at any step, so that their room isn't given away.
-pub fn cancel_departure(edit state: State, number: Str) { move_on(edit state, number, :occupied) }
-
-// Gives a room its next status, and frees whoever was cleaning it.
-fn move_on(edit state: State, number: Str, status: Status) {
-  var room = state.room(number)
-  if room.status is :cleaning(attendant) {
-    end_job(edit state, attendant, is_cleaned: status is :cleaned(_))
-  }
-
-  if status is :occupied { room.occupy() } else { room.status = status }
-  state.rooms.put(number, room)
-}
-
-fn end_job(edit state: State, attendant: Str, is_cleaned: Bool) {
+// Frees an attendant. The caller has to take them off the room in the same change.
+pub fn end_job(edit state: State, attendant: Str, is_cleaned: Bool) {
   var shift = state.shift(attendant)
   if is_cleaned { shift.finish_job() } else { shift.drop_job() }
   state.shifts.put(attendant, shift)

@@ -4,7 +4,7 @@
 // What must never happen, and what stops it:
 // - A guest is released to a room that hasn't passed or wasn't held for them, or to only some of
 //   their connecting rooms. rules.stet.
-// - A late departure queues a room that its next party is in. `desk.post_departure`'s claims.
+// - A late departure queues a room that its next party is in. `departures.post_departure`'s claims.
 // - A move is half made, leaves a room out of the queue, or gives a room that hasn't passed, is
 //   held or lacks what was promised. rules.stet.
 // - A move queues a room that has gone to another party, or erases a fault. rules.stet, and

@@ -2,6 +2,7 @@ import ./housekeeping { Report }
 import ./shift { Job, Terms }
 import ./building
 import ./desk
+import ./desk/departures { WrongGuest }
 import ./desk/services
 import ./service { HandBack, Service, Stage }
 import ./arrival { Held, Needs }
@@ -641,7 +642,7 @@ test "where an earlier version didn't record a room's last party, it's the lates
   var hotel = hotel_before_move()
   for number in ["101", "102"] { hotel.last_given_to.remove(number) }
   hotel.arrivals.put("earlier", Arrival { ..hotel.arrival("family"), released_at: noon - 9h })
-  expect desk.move_party(edit hotel, "earlier", ["201", "202"], noon) fails desk.WrongGuest {
+  expect desk.move_party(edit hotel, "earlier", ["201", "202"], noon) fails WrongGuest {
     arrival: "family",
     ..,
   }

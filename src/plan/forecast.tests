@@ -1,5 +1,5 @@
 import random
-import /src/desk
+import /src/desk/departures
 import /src/desk/services
 import /src/housekeeping
 import /src/room { Room, Status }
@@ -34,7 +34,7 @@ test "a door is closed until its service is reported, which is expected in five 
 
   services.ask_for_service(edit hotel, "101", noon, noon + 4h, none, noon)
   housekeeping.assign_service(edit hotel, "ann", "101", noon)
-  desk.post_departure(edit hotel, "101", noon, none, noon)
+  departures.post_departure(edit hotel, "101", noon, none, noon)
 
   (now, report_at) = each((noon, noon + 20m), (noon + 16m, noon + 21m), (noon + 5h, noon + 305m))
   wanted = Demands([], now)
@@ -81,7 +81,9 @@ test "the forecast is what happens if attendants ask as soon as they're free" (
       1 + rng.below(3),
       noon,
     )
-    if rng.below(2) == 0 { desk.post_departure(edit hotel, number, until, none, noon) }
+    if rng.below(2) == 0 {
+      departures.post_departure(edit hotel, number, until, none, noon)
+    }
   }
 
   wanted = Demands(matching.place(hotel, noon), noon)

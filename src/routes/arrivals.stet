@@ -6,7 +6,8 @@ import server/jobs
 import server/verbs { Verbs }
 import /src/access { Desk }
 import /src/arrival { Arrival, Held, Needs, PartyName }
-import /src/desk { WrongGuest }
+import /src/desk
+import /src/desk/departures { WrongGuest }
 import /src/room { RoomNumber }
 import /src/state { database }
 import ./rooms { wrong_guest }

@@ -2,10 +2,9 @@
 import json { Json }
 import server/http { Request, Response }
 import server/verbs { Verbs }
-import /src/housekeeping
 import /src/access { AnyStaff, Desk, Manager }
 import /src/building
-import /src/desk { WrongGuest }
+import /src/desk/departures { WrongGuest }
 import /src/refusal { Refusal }
 import /src/room { Features, Floor, Layout, Points, Reason, RoomNumber }
 import /src/service { Service }
@@ -153,7 +152,7 @@ data Departure is Json { at: Time?, arrival: Text? }
 
 fn post_departure(caller: Desk, request: Request, number: RoomNumber, form: Departure) -> Response {
   database.write(request, caller.by, (state, tx) => {
-    desk.post_departure(
+    departures.post_departure(
       edit state,
       number,
       form.at else tx.now,
@@ -179,7 +178,7 @@ pub fn wrong_guest(present: WrongGuest) -> Response {
 
 fn cancel_departure(caller: Desk, request: Request, number: RoomNumber) -> Response {
   database.write(request, caller.by, (state, tx) => {
-    housekeeping.cancel_departure(edit state, number)
+    departures.cancel_departure(edit state, number)
     room_reply(state, number, tx.now)
   })
 }
