@@ -7,8 +7,8 @@ limits src/main.stet
   // `including` lets an operator link a subfolder to another disk, which they name in MORE_DATA.
   may edit ($DATA or data) including $MORE_DATA
   nobody may use saved_state.Tx.skip_proof
-  // It checks who is leaving.
-  only src/desk, src/desk/departures may use src/room.Room.post_departure
+  // These check who is leaving.
+  only src/desk/departures, src/desk/moves may use src/room.Room.post_departure
   // A manager may remove another, and has no other power over their account.
   only src/routes/accounts may use members.allowed_by_app, members.remove_account
   nobody may use members.delete_account, members.disable, members.set_password

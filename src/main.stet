@@ -1,5 +1,5 @@
 // A housekeeping queue for one hotel. routes/ has the HTTP API. plan/ proposes rooms, swaps and
-// ready times. desk.stet, housekeeping.stet and building.stet check and make the changes.
+// ready times. desk/, housekeeping.stet and building.stet check and make the changes.
 //
 // What must never happen, and what stops it:
 // - A guest is released to a room that hasn't passed or wasn't held for them, or to only some of
@@ -8,10 +8,10 @@
 // - A move is half made, leaves a room out of the queue, or gives a room that hasn't passed, is
 //   held or lacks what was promised. rules.stet.
 // - A move queues a room that has gone to another party, or erases a fault. rules.stet, and
-//   `desk.move_party`'s claims.
+//   `moves.move_party`'s claims.
 // - A guest who has left counts as being in the room again. rules.stet.
 // - An occupied room shows an old fault. rules.stet.
-// - A swap takes away something that was promised. valid.stet, and `desk.swap_rooms`'s claims.
+// - A swap takes away something that was promised. valid.stet, and `swaps.swap_rooms`'s claims.
 // - An attendant is given more points than their shift allows. Shift's claim, and rules.stet.
 // - A shift ends before it starts. rules.stet.
 // - A room is held for two parties, or two attendants have one room. valid.stet.

@@ -1,8 +1,8 @@
 import ./housekeeping { Report }
 import ./shift { Job, Terms }
 import ./building
-import ./desk
 import ./desk/departures { WrongGuest }
+import ./desk/moves
 import ./desk/services
 import ./service { HandBack, Service, Stage }
 import ./arrival { Held, Needs }
@@ -642,11 +642,11 @@ test "where an earlier version didn't record a room's last party, it's the lates
   var hotel = hotel_before_move()
   for number in ["101", "102"] { hotel.last_given_to.remove(number) }
   hotel.arrivals.put("earlier", Arrival { ..hotel.arrival("family"), released_at: noon - 9h })
-  expect desk.move_party(edit hotel, "earlier", ["201", "202"], noon) fails WrongGuest {
+  expect moves.move_party(edit hotel, "earlier", ["201", "202"], noon) fails WrongGuest {
     arrival: "family",
     ..,
   }
 
-  expect rule_broken(hotel, after => desk.move_party(edit after, "family", ["201", "202"], noon))
+  expect rule_broken(hotel, after => moves.move_party(edit after, "family", ["201", "202"], noon))
     is none
 }

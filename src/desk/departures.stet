@@ -37,7 +37,13 @@ pub fn post_departure(edit state: State, number: Text, at: Moment, named: Text?,
 }
 
 // The room as a departure would leave it. This fails if the departure is refused.
-pub fn with_departure(state: State, number: Text, at: Moment, named: Text?, now: Moment) -> Room {
+internal fn with_departure(
+  state: State,
+  number: Text,
+  at: Moment,
+  named: Text?,
+  now: Moment,
+) -> Room {
   claim succeeds
     == (state.rooms.row(number)?.status is some(:occupied | :queued(_, _)) and every id: Text {
       if is_present_party(state, id, number) { lets_leave(state, id, at, named) }
@@ -60,7 +66,7 @@ pub fn with_departure(state: State, number: Text, at: Moment, named: Text?, now:
 }
 
 // The room is queued, and loses its fault and any waiting service that the guest won't stay for.
-pub spec fn is_departure(was: Room, room: Room, at: Moment, now: Moment) -> Bool {
+internal spec fn is_departure(was: Room, room: Room, at: Moment, now: Moment) -> Bool {
   is_moot = was.service is some(service)
     and service.stage is :waiting(_)
     and max(max(service.from, now), at) < service.until

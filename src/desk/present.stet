@@ -3,9 +3,9 @@
 import /src/state { State }
 
 // `since` is the time of its release or move.
-pub data PresentParty { id: Text, since: Moment }
+internal data PresentParty { id: Text, since: Moment }
 
-pub fn present_party(state: State, number: Text) -> PresentParty? {
+internal fn present_party(state: State, number: Text) -> PresentParty? {
   claim every id: Text { (result?.id == id) == is_present_party(state, id, number) }
   claim if result is some(present) { given_at(state, present.id, number) == present.since }
 
@@ -39,7 +39,7 @@ fn latest_remembered(state: State, number: Text) -> PresentParty? {
   PresentParty { id, since }
 }
 
-pub spec fn is_present_party(state: State, id: Text, number: Text) -> Bool {
+internal spec fn is_present_party(state: State, id: Text, number: Text) -> Bool {
   given_at(state, id, number) is not none and match state.last_given_to.row(number) {
     some(last) => last == id
     none => is_latest(state, id, number)

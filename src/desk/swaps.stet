@@ -1,9 +1,9 @@
 // Swaps, which change the rooms that are held for several waiting parties at once.
 import /src/arrival { Held }
-import /src/desk { check_unshared, is_sole_holder, waiting_arrival }
 import /src/refusal { Refusal }
 import /src/state { State }
 import /src/valid
+import ./holds { check_unshared, is_sole_holder, waiting_arrival }
 
 // One party's part in a swap, which the API lists under `moves`. `from` is empty if the party holds
 // no rooms yet.

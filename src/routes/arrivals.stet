@@ -6,8 +6,9 @@ import server/jobs
 import server/verbs { Verbs }
 import /src/access { Desk }
 import /src/arrival { Arrival, Held, Needs, PartyName }
-import /src/desk
 import /src/desk/departures { WrongGuest }
+import /src/desk/holds
+import /src/desk/moves
 import /src/room { RoomNumber }
 import /src/state { database }
 import ./rooms { wrong_guest }
@@ -79,7 +80,7 @@ fn add_arrival(caller: Desk, request: Request, form: ArrivalForm) -> Response {
   database.write(request, caller.by, (state, tx) => {
     (id, arrival) = (tx.new_id(), form.to_arrival(tx.now))
     if state.arrivals.has(id) { panic("a new id isn't in use") }
-    desk.save_arrival(edit state, id, arrival)
+    holds.save_arrival(edit state, id, arrival)
     http.json_of(201, view_of(id, arrival))
   })
 }
@@ -91,10 +92,10 @@ fn change_arrival(
   patch: http.Patch<ArrivalForm>,
 ) -> Response {
   database.write(request, caller.by, (state, tx) => {
-    current = desk.waiting_arrival(state, id)
+    current = holds.waiting_arrival(state, id)
     changed = patch.applied_to(form_of(current)).to_arrival(current.in_lobby_since else tx.now)
     if changed.arrives_at != current.arrives_at { check_arrives_at(changed.arrives_at) }
-    desk.save_arrival(edit state, id, changed)
+    holds.save_arrival(edit state, id, changed)
     http.json_of(200, view_of(id, changed))
   })
 }
@@ -109,7 +110,7 @@ fn cancel_arrival(caller: Desk, request: Request, id: Str) -> Response {
 
 fn release(caller: Desk, request: Request, id: Str) -> Response {
   database.write(request, caller.by, (state, tx) => {
-    desk.release(edit state, id, tx.now)
+    holds.release(edit state, id, tx.now)
     http.json_of(200, view_of(id, state.arrival(id)))
   })
 }
@@ -119,7 +120,7 @@ data MoveForm is Json { to: List<RoomNumber> }
 
 fn move_party(caller: Desk, request: Request, id: Str, form: MoveForm) -> Response {
   database.write(request, caller.by, (state, tx) => {
-    desk.move_party(edit state, id, form.to, tx.now) catch WrongGuest(present) {
+    moves.move_party(edit state, id, form.to, tx.now) catch WrongGuest(present) {
       return wrong_guest(present)
     }
 

@@ -4,7 +4,7 @@ import json { Json }
 import server/http { Request, Response }
 import server/verbs { Verbs }
 import /src/access { AnyStaff, Desk }
-import /src/desk/services as desk
+import /src/desk/services
 import /src/plan/demands { Demands }
 import /src/plan/forecast { Forecast }
 import /src/plan/matching
@@ -27,13 +27,13 @@ fn list_services(_: AnyStaff, request: Request) -> ServiceList {
   now = Clock.now()
   database.read(request, state => {
     times = Forecast(state, Demands(matching.place(state, now), now), now)
-    services = state.rooms.all().to_list().filter_map(((number, room)) => {
+    listed = state.rooms.all().to_list().filter_map(((number, room)) => {
       service = rooms.view_of_service(try room.service, now)
       expected_at = if_writable(times.serviced_at(number))
       Listed { room: number, service: Flat(service), expected_at }
     })
 
-    ServiceList { services }
+    ServiceList { services: listed }
   })
 }
 
@@ -42,7 +42,7 @@ data Asked is Json { rooms: List<Text> }
 
 fn ask_for_all(caller: Desk, request: Request, form: WindowForm) -> Response {
   database.write(request, caller.by, (state, tx) => {
-    numbers = desk.ask_for_services(edit state, form.from else tx.now, form.until, tx.now)
+    numbers = services.ask_for_services(edit state, form.from else tx.now, form.until, tx.now)
     http.json_of(200, Asked { rooms: numbers })
   })
 }
@@ -52,14 +52,14 @@ data ServiceForm is Json { from: Time?, until: Time, points: Points? }
 fn ask_for_one(caller: Desk, request: Request, number: RoomNumber, form: ServiceForm) -> Response {
   ServiceForm { from, until, points } = form
   database.write(request, caller.by, (state, tx) => {
-    desk.ask_for_service(edit state, number, from else tx.now, until, points, tx.now)
+    services.ask_for_service(edit state, number, from else tx.now, until, points, tx.now)
     rooms.room_reply(state, number, tx.now)
   })
 }
 
 fn decline(caller: Desk, request: Request, number: RoomNumber) -> Response {
   database.write(request, caller.by, (state, tx) => {
-    desk.decline_service(edit state, number, tx.now)
+    services.decline_service(edit state, number, tx.now)
     rooms.room_reply(state, number, tx.now)
   })
 }
