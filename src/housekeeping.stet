@@ -74,7 +74,7 @@ pub fn report(edit state: State, attendant: Str, number: Str, outcome: Report, n
       :cleaned => room.status is :cleaned(_)
       :do_not_disturb => room.status is :queued(_, :do_not_disturb)
       :handed_back => room.status is :queued(_, :handed_back_by(who)) and who == attendant
-      :abandoned => room.status is :queued(_, :handed_back)
+      :abandoned => room.status is :queued(_, :abandoned)
       :declined => false
     }
   }
@@ -113,7 +113,7 @@ fn end_cleaning(edit state: State, attendant: Str, number: Str, outcome: Report,
     :cleaned => :cleaned(now)
     :do_not_disturb => :queued(now + revisit_after, :do_not_disturb)
     :handed_back => :queued(now, :handed_back_by(attendant))
-    :abandoned => :queued(now, :handed_back)
+    :abandoned => :queued(now, :abandoned)
     :declined => fail Refusal.not_a_service.error()
   }
 

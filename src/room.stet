@@ -1,4 +1,5 @@
 // A room, and the steps that take it from one guest to the next.
+import server/store
 import ./refusal { Refusal }
 import ./service { Service }
 
@@ -26,9 +27,13 @@ pub data Layout { floor: Floor, points: Points, features: Features }
 pub type Reason =
   | departure
   | do_not_disturb
-  | handed_back  // Its attendant went home or was removed, or an earlier version didn't record who.
+  | abandoned  // Its attendant went home without reporting on it, or was removed.
   | returned
   | handed_back_by(attendant: Text)
+
+// Saved rooms keep this case's first name. In old data it may also be a real hand-back, since an
+// earlier version didn't record who made one.
+pub Reason is store.Row { abandoned as "handed_back" }
 
 pub type Status =
   | occupied

@@ -13,7 +13,7 @@ fn is_step(from: Status?, to: Status, now: Moment) -> Bool {
     :queued(_, :departure) => from is some(:occupied | :queued(_, _))
     // This mustn't use housekeeping's `revisit_after`, which it checks.
     :queued(opens_at, :do_not_disturb) => from is some(:cleaning(_)) and opens_at == now + 30m
-    :queued(opens_at, :handed_back) => from is some(:cleaning(_)) and opens_at == now
+    :queued(opens_at, :abandoned) => from is some(:cleaning(_)) and opens_at == now
     :queued(opens_at, :handed_back_by(who)) => from == :cleaning(who) and opens_at == now
     :queued(opens_at, :returned) => from is some(:cleaned(_) | :passed) and opens_at == now
     :cleaning(_) => from is some(:queued(opens_at, _)) and opens_at <= now

@@ -107,7 +107,7 @@ test "a closed door is tried again after just half an hour" {
 
 test "a closed door's time can't be moved, except by a new departure" {
   reason =
-    each(Reason.do_not_disturb, Reason.handed_back, Reason.returned, Reason.handed_back_by("ann"))
+    each(Reason.do_not_disturb, Reason.abandoned, Reason.returned, Reason.handed_back_by("ann"))
   opens_at = noon + each(0s, 30m)
   expect rule_broken(
     busy_hotel(),
@@ -260,7 +260,7 @@ test "a room and its attendant's job begin and end together" {
     == broken
   expect rule_broken(before, hotel => hotel.change_shift("ann", shift => shift.drop_job()))
     == broken
-  expect rule_broken(before, hotel => put_status(edit hotel, "104", :queued(noon, :handed_back)))
+  expect rule_broken(before, hotel => put_status(edit hotel, "104", :queued(noon, :abandoned)))
     == broken
   expect rule_broken(before, hotel => hotel.rooms.remove("104")) == broken
   expect rule_broken(before, hotel => hotel.shifts.remove("ann")) == broken
@@ -272,7 +272,7 @@ test "a job's points are kept if its room is cleaned, and only then" {
     put_status(
       edit hotel,
       "104",
-      if is_cleaned { :cleaned(noon) } else { :queued(noon, :handed_back) },
+      if is_cleaned { :cleaned(noon) } else { :queued(noon, :abandoned) },
     )
     hotel.change_shift("ann", shift => if is_kept { shift.finish_job() } else { shift.drop_job() })
   })

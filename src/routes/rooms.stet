@@ -31,7 +31,7 @@ pub data RoomView is Json {
   connects_to: List<Text>,
   status: Text,
   fault: Text?,
-  reason: Reason? = none,
+  reason: Text? = none,
   from: Moment? = none,
   attendant: Text? = none,
   service: ServiceView?,
@@ -80,17 +80,19 @@ pub fn view_of(state: State, number: Str, now: Moment) -> RoomView {
 
   match room.status {
     :occupied => view
-    :queued(from, :handed_back_by(_)) => RoomView {
-      ..view,
-      status: "queued",
-      from,
-      reason: :handed_back,
-    }
-    :queued(from, reason) => RoomView { ..view, status: "queued", from, reason }
+    :queued(from, reason) => RoomView { ..view, status: "queued", from, reason: word_for(reason) }
     :cleaning(attendant) => RoomView { ..view, status: "cleaning", attendant }
     :cleaned(_) => RoomView { ..view, status: "cleaned" }
     :passed => RoomView { ..view, status: "passed" }
   }
+}
+
+// Staff aren't told who gave a room up, or whether they said so.
+table word_for(reason: Reason) -> Str {
+  :departure                       => "departure"
+  :do_not_disturb                  => "do_not_disturb"
+  :returned                        => "returned"
+  :abandoned or :handed_back_by(_) => "handed_back"
 }
 
 pub fn room_reply(state: State, number: Str, now: Moment) -> Response {
