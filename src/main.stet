@@ -3,24 +3,27 @@
 //
 // What must never happen, and what stops it:
 // - A guest is released to a room that hasn't passed or wasn't held for them, or to only some of
-//   their connecting rooms. rules.stet.
+//   their connecting rooms. rules/parties.stet.
 // - A late departure queues a room that its next party is in. `departures.post_departure`'s claims.
 // - A move is half made, leaves a room out of the queue, or gives a room that hasn't passed, is
-//   held or lacks what was promised. rules.stet.
-// - A move queues a room that has gone to another party, or erases a fault. rules.stet, and
+//   held or lacks what was promised. rules/parties.stet.
+// - A move queues a room that has gone to another party, or erases a fault. rules/parties.stet, and
 //   `moves.move_party`'s claims.
-// - A guest who has left counts as being in the room again. rules.stet.
-// - An occupied room shows an old fault. rules.stet.
+// - A guest who has left counts as being in the room again. rules/parties.stet, and
+//   `present.present_party`'s claims.
+// - An occupied room shows an old fault. rules/rooms.stet.
 // - A swap takes away something that was promised. valid.stet, and `swaps.swap_rooms`'s claims.
-// - An attendant is given more points than their shift allows. Shift's claim, and rules.stet.
-// - A shift ends before it starts. rules.stet.
+// - An attendant is given more points than their shift allows. Shift's claim, and
+//   rules/shifts.stet.
+// - A shift ends before it starts. rules/shifts.stet.
 // - A room is held for two parties, or two attendants have one room. valid.stet.
-// - An attendant is sent to a closed door too soon. rules.stet.
-// - A service changes its room's status, and so leads to a pass or a release. rules.stet.
-// - An attendant is sent to a service outside its window, or to one that was declined. rules.stet.
+// - An attendant is sent to a closed door too soon. rules/rooms.stet.
+// - A service changes its room's status, and so leads to a pass or a release. rules/services.stet.
+// - An attendant is sent to a service outside its window, or to one that was declined.
+//   rules/services.stet.
 // - An attendant is sent to strip a room while another is servicing it. Room's `where`, and
-//   rules.stet.
-// - A closed door is forgotten. rules.stet, and `dispatch.next_room`'s claims.
+//   rules/services.stet.
+// - A closed door is forgotten. rules/rooms.stet, and `dispatch.next_room`'s claims.
 // - A room is left for one that could wait much longer. `priority.choose`'s claims.
 // - An attendant can't get past a room that they handed back. `dispatch.next_room`'s claims.
 // - The desk is offered a swap that it can't make, or that keeps a party waiting. offers.stet, and

@@ -1,7 +1,10 @@
 // The stored data, and the rules that every change to it has to pass.
 import server/saved_state { Tx }
 import server/store
-import ./rules as rule
+import ./rules/parties as party_rules
+import ./rules/rooms as room_rules
+import ./rules/services as service_rules
+import ./rules/shifts as shift_rules
 import ./valid
 import ./access
 import ./arrival { Arrival }
@@ -140,74 +143,74 @@ pub State is saved_state.Stored {
     // A new table won't compile until it's listed here.
     State { rooms, doors, shifts, arrivals, last_given_to: _ } = after
 
-    in_order = rule.rooms_move_in_order(before, after, tx.now)
+    in_order = room_rules.rooms_move_in_order(before, after, tx.now)
     kept_in_order = tx.keeps_rule("a room is opened, cleaned and passed in that order", in_order)
     proved require kept_in_order
 
-    own = rule.cleaners_report_for_themselves(before, after, tx.user_id)
+    own = room_rules.cleaners_report_for_themselves(before, after, tx.user_id)
     kept_own = tx.keeps_rule("only its attendant reports on a room", own)
     proved require kept_own
 
-    status_alone = rule.services_leave_status_alone(before, after)
+    status_alone = service_rules.services_leave_status_alone(before, after)
     kept_status_alone = tx.keeps_rule("a service never changes its room's status", status_alone)
     proved require kept_status_alone
 
-    in_window = rule.services_move_in_order(before, after, tx.now)
+    in_window = service_rules.services_move_in_order(before, after, tx.now)
     kept_in_window = tx.keeps_rule("a service moves in order, and within its window", in_window)
     proved require kept_in_window
 
-    own_service = rule.services_are_reported_by_their_attendants(before, after, tx.user_id)
+    own_service = service_rules.services_are_reported_by_their_attendants(before, after, tx.user_id)
     kept_own_service = tx.keeps_rule("only its attendant reports on a service", own_service)
     proved require kept_own_service
 
-    inspected = rule.releases_are_whole_and_inspected(before, after)
+    inspected = party_rules.rooms_are_given_whole_and_inspected(before, after)
     kept_inspected =
-      tx.keeps_rule("a party's rooms are released together, once all have passed", inspected)
+      tx.keeps_rule("a party is given its rooms together, once all have passed", inspected)
     proved require kept_inspected
 
-    promises = rule.new_holds_keep_promises(before, after)
+    promises = party_rules.new_holds_keep_promises(before, after)
     kept_promises = tx.keeps_rule("a party is given only rooms that suit it", promises)
     proved require kept_promises
 
-    faults = rule.faults_follow_returns(before, after)
+    faults = room_rules.faults_follow_returns(before, after)
     kept_faults = tx.keeps_rule("only a returned room has a fault", faults)
     proved require kept_faults
 
-    charged = rule.assignments_are_charged(before, after, tx.now)
+    charged = shift_rules.assignments_are_charged(before, after, tx.now)
     kept_charged = tx.keeps_rule("an assigned room counts toward the shift", charged)
     proved require kept_charged
 
-    points = rule.points_last_the_shift(before, after, tx.now)
+    points = shift_rules.points_last_the_shift(before, after, tx.now)
     kept_points = tx.keeps_rule("points last until the shift is over", points)
     proved require kept_points
 
-    hours = rule.shifts_end_after_they_start(before, after)
+    hours = shift_rules.shifts_end_after_they_start(before, after)
     kept_hours = tx.keeps_rule("a shift ends after it starts", hours)
     proved require kept_hours
 
-    in_step = rule.jobs_follow_rooms(before, after)
+    in_step = shift_rules.jobs_follow_rooms(before, after)
     tx.guard_rule("a room that's being cleaned is one attendant's job", in_step)
 
-    counted = rule.cleaned_rooms_stay_counted(before, after)
-    tx.guard_rule("a cleaned room's points stay counted", counted)
+    counted = shift_rules.finished_jobs_stay_counted(before, after)
+    tx.guard_rule("a finished job's points stay counted", counted)
 
-    as_held = rule.releases_give_what_was_held(before, after)
+    as_held = party_rules.releases_give_what_was_held(before, after)
     tx.guard_rule("a party is released to the rooms that it held", as_held)
 
-    whole = rule.moves_are_whole(before, after, tx.now)
+    whole = party_rules.moves_are_whole(before, after, tx.now)
     kept_whole =
       tx.keeps_rule("a party moves whole, and the rooms that it leaves are queued", whole)
     proved require kept_whole
 
-    recorded = rule.last_parties_are_recorded(before, after)
+    recorded = party_rules.last_parties_are_recorded(before, after)
     kept_recorded = tx.keeps_rule("a room's last party is the last that was given it", recorded)
     proved require kept_recorded
 
-    still_in = rule.nobody_moves_after_leaving(before, after)
+    still_in = party_rules.nobody_moves_after_leaving(before, after)
     kept_still_in = tx.keeps_rule("a party isn't moved out of a room that it has left", still_in)
     proved require kept_still_in
 
-    by_inspector = rule.no_room_is_passed(before, after)
+    by_inspector = room_rules.no_room_is_passed(before, after)
       or access.may_work_as(access.role_of(tx.role), :inspector)
     tx.guard_rule("only an inspector passes a room", by_inspector)
 
@@ -215,16 +218,16 @@ pub State is saved_state.Stored {
       and doors.all_changes(before.doors, ((number, _), _, _) => after.suits_its_holder(number))
     tx.guard_rule("a held room keeps what was promised", still_suit)
 
-    by_desk =
-      rule.no_departure_changes(before, after) or access.may_work_as(access.role_of(tx.role), :desk)
+    by_desk = room_rules.no_departure_changes(before, after)
+      or access.may_work_as(access.role_of(tx.role), :desk)
     tx.guard_rule("only the desk moves a departure or takes a room out of the queue", by_desk)
 
-    asked_by_desk = rule.no_desk_work_on_services(before, after, tx.user_id)
+    asked_by_desk = service_rules.no_desk_work_on_services(before, after, tx.user_id)
       or access.may_work_as(access.role_of(tx.role), :desk)
     tx.guard_rule("only the desk asks for a service, or declines another's", asked_by_desk)
 
     // Otherwise points could be had by raising an allowance, or by starting a shift again.
-    by_manager = rule.no_terms_change(before, after) or tx.role == access.Role.manager.rank
+    by_manager = shift_rules.no_terms_change(before, after) or tx.role == access.Role.manager.rank
     tx.guard_rule("only a manager adds, changes or removes a shift", by_manager)
 
     two_sided =

@@ -131,7 +131,7 @@ test "only the desk opens a closed door early, or takes its room out of the queu
 }
 
 test "a release takes all of a party's rooms, and only ones that have passed" {
-  broken = "a party's rooms are released together, once all have passed"
+  broken = "a party is given its rooms together, once all have passed"
   expect is_allowed(hotel => hotel.force_release("family", ["101", "102"]))
   expect rule_broken(busy_hotel(), hotel => hotel.force_release("family", ["101"])) == broken
   expect rule_broken(busy_hotel(), hotel => hotel.force_release("single", ["103"])) == broken
@@ -277,7 +277,7 @@ test "a job's points are kept if its room is cleaned, and only then" {
     hotel.change_shift("ann", shift => if is_kept { shift.finish_job() } else { shift.drop_job() })
   })
 
-  expect broken == if is_cleaned == is_kept { none } else { "a cleaned room's points stay counted" }
+  expect broken == if is_cleaned == is_kept { none } else { "a finished job's points stay counted" }
 }
 
 test "nobody else says that an attendant's room is cleaned or handed back, or its door is closed" {
@@ -390,7 +390,7 @@ test "a service's points are kept if it's done, and only then" {
     hotel.change_shift("ann", shift => if is_kept { shift.finish_job() } else { shift.drop_job() })
   })
 
-  expect broken == if is_done == is_kept { none } else { "a cleaned room's points stay counted" }
+  expect broken == if is_done == is_kept { none } else { "a finished job's points stay counted" }
 }
 
 test "a service and its attendant's job begin and end together" {
@@ -550,7 +550,7 @@ test "a move queues every room that's left from now" {
 }
 
 test "a move takes all of its new rooms, and only ones that have passed" {
-  broken = "a party's rooms are released together, once all have passed"
+  broken = "a party is given its rooms together, once all have passed"
   var before = hotel_before_move()
   expect rule_broken(before, hotel => {
     hotel.force_move()
@@ -603,7 +603,7 @@ test "only a move gives a passed room a departure" {
   expect rule_broken(busy_hotel(), hotel => {
     hotel.force_release("family", ["102"])
     put_status(edit hotel, "101", checkout)
-  }) == "a party's rooms are released together, once all have passed"
+  }) == "a party is given its rooms together, once all have passed"
 }
 
 test "a room's last party is recorded by each release and move, and by nothing else" {
