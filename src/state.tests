@@ -150,7 +150,10 @@ test "a release can't change a party's rooms or what it was promised, or be undo
 
   expect rule_broken(before, hotel => {
     hotel.arrivals.put(id, released)
-    for number in released.rooms { put_status(edit hotel, number, :occupied) }
+    for number in released.rooms {
+      put_status(edit hotel, number, :occupied)
+      hotel.last_given_to.put(number, id)
+    }
   }) == broken
 
   expect rule_broken(before, hotel => {
@@ -158,9 +161,12 @@ test "a release can't change a party's rooms or what it was promised, or be undo
     hotel.force_release("family", ["102"])
   }) == broken
 
+  // The rule on moves is the first to refuse this, so the one on releases is asked by itself too.
   before.force_release("family", ["101", "102"])
-  waiting = Arrival { ..family, released_at: none }
-  expect rule_broken(before, hotel => hotel.arrivals.put("family", waiting)) == broken
+  var undone = copy before
+  undone.arrivals.put("family", Arrival { ..family, released_at: none })
+  expect rule_broken(before, hotel => hotel = copy undone) == not_whole
+  expect not party_rules.releases_give_what_was_held(before, undone)
 }
 
 test "a party can't be given rooms that lack a feature or a door" {
