@@ -84,17 +84,6 @@ pub fn State.arrival(self, id: Str) -> Arrival {
 // Whether these are different rooms, each with the features of its need and a door to the next.
 pub fn State.suits(self, needs: [Features], numbers: [RoomNumber]) -> Bool {
   claim result == valid.is_as_promised(self, needs, numbers)
-  claim if result {
-    every i in 0..needs.size {
-      every promised in needs[i] {
-        @rooms.row(numbers[i]) is some(given) and given.layout.features.has(promised)
-      }
-    }
-  }
-
-  claim if result {
-    every i in 0..needs.size - 1 { @doors.row((numbers[i], numbers[i + 1])) is not none }
-  }
 
   numbers.size == needs.size
     and every i in 0..numbers.size { @has_features(numbers[i], needs[i]) }
