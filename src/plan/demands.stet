@@ -98,13 +98,23 @@ pub fn Demands.chores_in(self, state: State, now: Moment) -> List<Chore> {
     }
   })
 
-  (departures + services).sorted_by(chore => @place_in_line(chore))
+  (departures + services).sorted_by(
+    chore => (@place_in_line(chore), time_left_to_start(chore, now))
+  )
 }
 
 // A service stands where a party that was due at its `until` would.
-fn Demands.place_in_line(self, chore: Chore) -> (Int, Moment) {
-  :service(until) = chore.task else return (@turn_of(chore.room), matching.no_time)
-  (@line.partition_point(demand => not (demand is :arriving(at) and until < at)), until)
+fn Demands.place_in_line(self, chore: Chore) -> Int {
+  :service(until) = chore.task else return @turn_of(chore.room)
+  @line.partition_point(demand => not (demand is :arriving(at) and until < at))
+}
+
+// Of chores that have the same place in line, the one that could be missed soonest goes first.
+fn time_left_to_start(chore: Chore, now: Moment) -> Duration {
+  match chore.task {
+    :service(until) => until - now
+    :departure => forever
+  }
 }
 
 spec fn is_departure_of(state: State, chore: Chore, room: Room, now: Moment) -> Bool {

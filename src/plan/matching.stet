@@ -24,9 +24,9 @@ const max_rows_asked_for = 150_000
 // that's asked for may mean a search of the whole hotel.
 const max_rooms_tried = 5_000_000
 
-// The ready time of a party with no rooms, or with one whose guest is staying. It is past the year
-// 9999, so it is later than any time that can be posted.
-pub const no_time = Moment.from_seconds(500_000_000_000)
+// The ready time of a party that lacks a room, because it has none or one's guest is staying. It's
+// past the year 9999, so any rooms at all are readier.
+const never_ready = Moment.from_seconds(500_000_000_000)
 
 // `rooms` is empty if the party holds none, and none could be found.
 pub data Placement { id: Text, arrival: Arrival, rooms: Held }
@@ -61,7 +61,7 @@ data Party {
   is_in_lobby: Bool,
   suitable: List<BitSet>,
   held: List<Size>,  // the rooms that the desk holds, but for any that's occupied
-  held_ready_at: Moment = no_time,
+  held_ready_at: Moment = never_ready,
   row: List<Size> = [],  // This starts as `held`.
 }
 
@@ -114,7 +114,7 @@ fn Seating.seat(edit self, party: Size, take row: List<Size>) {
 fn Party.is_seated(self) -> Bool { @row.size == @suitable.size }
 
 fn Seating.ready_at(self, party: Size) -> Moment {
-  if @parties[party].is_seated() { @supply.ready_at(@parties[party].row) } else { no_time }
+  if @parties[party].is_seated() { @supply.ready_at(@parties[party].row) } else { never_ready }
 }
 
 fn Seating.is_stranded(self, party: Size) -> Bool {
@@ -190,7 +190,7 @@ fn Seating.best_row(
   var choices = copy @parties[party].suitable
   for edit choice in choices { choice.retain_all(among) }
 
-  var best: List<Size>? = none, best_rank = (no_time, 0)
+  var best: List<Size>? = none, best_rank = (never_ready, 0)
   rooms_tried = @supply.each_row(choices, deadline, (row, ready_at) => {
     rank = (ready_at, @supply.richness(row))
     if rank < best_rank and is_allowed(row) {

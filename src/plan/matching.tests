@@ -167,7 +167,7 @@ test "a party whose rooms are clean or open isn't steered to more cleaning for i
 fn passed_at(hotel: State, rooms: [RoomNumber], start: Moment) -> Moment {
   times = rooms.map(first => {
     status = hotel.room(first).status
-    if status is :occupied { return no_time }
+    if status is :occupied { return never_ready }
     opens_at = if status is :queued(from, _) { from } else { start }
     cleaned_at = max(opens_at, start) + cleaning_left(hotel, first)
     rest_at = passed_at(hotel, rooms.filter(other => other != first), cleaned_at)
@@ -178,7 +178,7 @@ fn passed_at(hotel: State, rooms: [RoomNumber], start: Moment) -> Moment {
 }
 
 pub fn soonest_for(hotel: State, rooms: [RoomNumber]) -> Moment {
-  if rooms.is_empty() { no_time } else { passed_at(hotel, rooms, noon) }
+  if rooms.is_empty() { never_ready } else { passed_at(hotel, rooms, noon) }
 }
 
 test "a family alone in the lobby gets the rooms that one attendant would finish first" {
@@ -190,7 +190,7 @@ test "a family alone in the lobby gets the rooms that one attendant would finish
 
     numbers = hotel.rooms.all().keys().filter_map(number => RoomNumber.of(number))
     own_at = soonest_for(hotel, arrival.rooms)
-    var best_at = no_time
+    var best_at = never_ready
     for first in 0..=numbers.size - arrival.needs.size {
       row = numbers[first..first + arrival.needs.size]
       if hotel.suits(arrival.needs, row) { best_at = min(best_at, soonest_for(hotel, row)) }

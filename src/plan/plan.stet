@@ -26,12 +26,21 @@ pub fn Plan.new(state: State, now: Moment) -> Plan {
 // The matcher judges a party's rooms as if one attendant began them at once. With the real crew, a
 // swap that looked like a gain may be a loss.
 fn only_delays(legs: [Leg], times: Forecast) -> Bool {
-  gains = legs.map(leg => gain_from(leg, times))
-  gains.any(gain => gain < 0s) and gains.all(gain => gain < matching.least_gain)
+  legs.any(leg => delays(leg, times)) and not legs.any(leg => helps(leg, times))
 }
 
-fn gain_from(leg: Leg, times: Forecast) -> Duration {
-  if leg.from.is_empty() { return forever }
+// Rooms have no ready time if no shift will reach them, and that's later than any time.
+fn delays(leg: Leg, times: Forecast) -> Bool {
+  own_at = times.ready_at(leg.from) else return false
+  new_at = times.ready_at(leg.to) else return true
+  own_at < new_at
+}
 
-  (times.ready_at(leg.from) else matching.no_time) - (times.ready_at(leg.to) else matching.no_time)
+// Any rooms are a help to a party that holds none.
+fn helps(leg: Leg, times: Forecast) -> Bool {
+  if leg.from.is_empty() { return true }
+
+  new_at = times.ready_at(leg.to) else return false
+  own_at = times.ready_at(leg.from) else return true
+  new_at <= own_at - matching.least_gain
 }
