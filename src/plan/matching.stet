@@ -113,12 +113,14 @@ fn Seating.seat(edit self, party: Size, take row: List<Size>) {
 
 fn Party.is_seated(self) -> Bool { @row.size == @suitable.size }
 
+fn Party.stranded_after(self) -> Moment { @waits_from + longest_wait }
+
 fn Seating.ready_at(self, party: Size) -> Moment {
   if @parties[party].is_seated() { @supply.ready_at(@parties[party].row) } else { never_ready }
 }
 
 fn Seating.is_stranded(self, party: Size) -> Bool {
-  @ready_at(party) > @parties[party].waits_from + longest_wait
+  @ready_at(party) > @parties[party].stranded_after()
 }
 
 // The parties that gain by moving, and those that make way for them. Any other stays where the desk
@@ -254,22 +256,35 @@ fn Seating.try_to_take(edit self, party: Size, row: [Size]) -> Bool {
   true
 }
 
-// How late `holder`'s new rooms may be ready, if it gives up its own to `asker`.
+// How late `holder`'s new rooms may be ready, if it gives up its own to `asker`. It's the latest
+// that any of three rules allows.
 fn Seating.may_wait_until(self, holder: Size, asker: Size) -> Moment {
-  Party { due_at, waits_from, is_in_lobby, held_ready_at, .. } = @parties[holder]
-  var latest = max(@ready_at(holder), if asker < holder { due_at } else { @content_at(holder) })
+  var latest = @unharmed_until(holder, asker)
 
   // A clean room isn't kept from the lobby for a party that hasn't turned up.
-  if @parties[asker].is_in_lobby and not is_in_lobby { latest = max(latest, @now + grace) }
-
-  // Rather than leave the asker stranded, the holder gives back what this plan gained it, as long
-  // as that doesn't strand the holder instead.
-  if @is_stranded(asker) {
-    patience = min(max(@parties[asker].due_at, @now + grace), waits_from + longest_wait)
-    latest = max(latest, max(due_at, min(held_ready_at, patience)))
+  if @parties[asker].is_in_lobby and not @parties[holder].is_in_lobby {
+    latest = max(latest, @now + grace)
   }
 
+  if @is_stranded(asker) { latest = max(latest, @gives_way_until(holder, asker)) }
+
   latest
+}
+
+// A holder loses nothing if its new rooms are no later than its own, or are early enough to content
+// it. For an asker that's ahead of it in line, it gives up its safety margin too.
+fn Seating.unharmed_until(self, holder: Size, asker: Size) -> Moment {
+  in_time = if asker < holder { @parties[holder].due_at } else { @content_at(holder) }
+  max(@ready_at(holder), in_time)
+}
+
+// Rather than leave the asker stranded, a holder gives up its safety margin, and gives back what
+// this plan gained it. But it doesn't wait past the asker's own time, or until it's stranded too.
+fn Seating.gives_way_until(self, holder: Size, asker: Size) -> Moment {
+  askers_time = max(@parties[asker].due_at, @now + grace)
+  patience = min(askers_time, @parties[holder].stranded_after())
+  given_back = min(@parties[holder].held_ready_at, patience)
+  max(@parties[holder].due_at, given_back)
 }
 
 // A room may come free after a party's turn, or its holder may make way only for a later party. So
@@ -277,26 +292,38 @@ fn Seating.may_wait_until(self, holder: Size, asker: Size) -> Moment {
 // never adds to the time over four hours that anyone ahead of it waits.
 fn Seating.revisit_lobby(edit self) {
   loop {
-    // The rooms that are free, or that this plan gave to a party that's still to be visited.
-    var in_play = copy @free, has_gained = false
-    for party in @parties {
-      if party.row != party.held {
-        for slot in party.row { in_play.add(slot) }
-      }
-    }
-
+    var pool = @free_or_given_out(), has_gained = false
     for party in 0..@parties.size {
       if not @parties[party].is_in_lobby { break }
-      if @is_stranded(party) {
-        for slot in @parties[party].row { in_play.add(slot) }
-        if @try_to_reclaim(party, in_play) { has_gained = true }
-      }
-
-      for slot in @parties[party].row { in_play.remove(slot) }
+      if @draw_from(party, edit pool) { has_gained = true }
     }
 
     if not has_gained { return }
   }
+}
+
+// The rooms that are free, or that a party has only by this plan.
+fn Seating.free_or_given_out(self) -> BitSet {
+  var slots = copy @free
+  for party in @parties {
+    if party.row == party.held { continue }
+    for slot in party.row { slots.add(slot) }
+  }
+
+  slots
+}
+
+// A party that's stranded puts its rooms in the pool, and looks there for readier ones. Every party
+// then takes out those that it has, so that none behind it gets them. Returns whether it gained.
+fn Seating.draw_from(edit self, party: Size, edit pool: BitSet) -> Bool {
+  var has_gained = false
+  if @is_stranded(party) {
+    for slot in @parties[party].row { pool.add(slot) }
+    has_gained = @try_to_reclaim(party, pool)
+  }
+
+  for slot in @parties[party].row { pool.remove(slot) }
+  has_gained
 }
 
 // Moves a party to readier rooms among these. Any later party that had one goes back to what the
