@@ -16,6 +16,9 @@ pub type Demands {
   line: List<Demand>,  // by turn
 }
 
+// What the waiting parties would want, after the swaps that the matcher finds for them.
+pub fn Demands.of(state: State, now: Moment) -> Demands { Demands(matching.place(state, now), now) }
+
 pub fn Demands.new(placements: [Placement], now: Moment) -> Demands {
   var by_room = Map<Text, Want>(), line = List<Demand>()
   for turn, placement in placements {

@@ -5,7 +5,6 @@ import /src/housekeeping
 import /src/room { Room, Status }
 import /src/state { noon, put_arrival, put_room }
 import ./hotels { random_hotel }
-import ./matching
 
 test "ready times follow the queue, closed doors and the points that are left" {
   var hotel = State {}
@@ -16,7 +15,7 @@ test "ready times follow the queue, closed doors and the points that are left" {
   put_arrival(edit hotel, "ann", 1h, [["view"]], [])
   hotel.shifts.put("bo", Shift(Terms { starts_at: noon + 5m, ends_at: noon + 8h, max_points: 9 }))
 
-  times = Forecast(hotel, Demands(matching.place(hotel, noon), noon), noon)
+  times = Forecast(hotel, Demands.of(hotel, noon), noon)
   expect times.ready_at(["102"]) == noon + 45m
   expect times.ready_at(["101", "102"]) == noon + 75m
   expect times.ready_at(["103"]) == noon + 160m
@@ -86,7 +85,7 @@ test "the forecast is what happens if attendants ask as soon as they're free" (
     }
   }
 
-  wanted = Demands(matching.place(hotel, noon), noon)
+  wanted = Demands.of(hotel, noon)
   times = Forecast(hotel, wanted, noon)
   var serviced = 0
   for tick in 0..72 {

@@ -3,7 +3,6 @@ import json { Json }
 import server/http { Request, Response }
 import server/verbs { Verbs }
 import /src/plan/demands { Demands }
-import /src/plan/matching
 import /src/access { Attendant }
 import /src/housekeeping { Report }
 import /src/plan/dispatch
@@ -30,7 +29,7 @@ fn next_room(attendant: Attendant, request: Request) -> Response {
   // Matching is the slow part, so it's done where other writers don't wait for it. It only ranks
   // the rooms. Whether one can be assigned is decided in the change.
   now = Clock.now()
-  wanted = database.read(request, state => Demands(matching.place(state, now), now))
+  wanted = database.read(request, state => Demands.of(state, now))
 
   database.write(request, attendant.by, (state, tx) => {
     reply = match dispatch.next_room(edit state, tx.user_id, wanted, tx.now) {

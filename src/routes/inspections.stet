@@ -3,7 +3,6 @@ import json { Json }
 import server/http { Request, Response }
 import server/verbs { Verbs }
 import /src/plan/demands { Demands }
-import /src/plan/matching
 import /src/access { Inspector }
 import /src/room { Fault, RoomNumber }
 import /src/state { database }
@@ -18,7 +17,7 @@ pub fn add_routes(edit router: http.Router<Text>) {
 fn list_cleaned(_: Inspector, request: Request) -> RoomList {
   now = Clock.now()
   database.read(request, state => {
-    wanted = Demands(matching.place(state, now), now)
+    wanted = Demands.of(state, now)
     cleaned = state.rooms.all().keys().filter(number => state.room(number).status is :cleaned(_))
     in_turn = cleaned.sorted_by(number => wanted.turn_of(number))
     RoomList { rooms: in_turn.map(number => rooms.view_of(state, number, now)) }

@@ -7,7 +7,6 @@ import /src/access { AnyStaff, Desk }
 import /src/desk/services
 import /src/plan/demands { Demands }
 import /src/plan/forecast { Forecast }
-import /src/plan/matching
 import /src/room { Points, RoomNumber }
 import /src/state { database }
 import ./rooms { ServiceView }
@@ -26,7 +25,7 @@ data ServiceList is Json { services: List<Listed> }
 fn list_services(_: AnyStaff, request: Request) -> ServiceList {
   now = Clock.now()
   database.read(request, state => {
-    times = Forecast(state, Demands(matching.place(state, now), now), now)
+    times = Forecast(state, Demands.of(state, now), now)
     listed = state.rooms.all().to_list().filter_map(((number, room)) => {
       service = rooms.view_of_service(try room.service, now)
       expected_at = if_writable(times.serviced_at(number))
