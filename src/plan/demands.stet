@@ -101,9 +101,8 @@ pub fn Demands.chores_in(self, state: State, now: Moment) -> List<Chore> {
     }
   })
 
-  (departures + services).sorted_by(
-    chore => (@place_in_line(chore), time_left_to_start(chore, now))
-  )
+  // The sort is stable, so at each place in line the services come first, by when they close.
+  (services.sorted_by(closes_at) + departures).sorted_by(chore => @place_in_line(chore))
 }
 
 // A service stands where a party that was due at its `until` would.
@@ -112,12 +111,9 @@ fn Demands.place_in_line(self, chore: Chore) -> Int {
   @line.partition_point(demand => not (demand is :arriving(at) and until < at))
 }
 
-// Of chores that have the same place in line, the one that could be missed soonest goes first.
-fn time_left_to_start(chore: Chore, now: Moment) -> Duration {
-  match chore.task {
-    :service(until) => until - now
-    :departure => forever
-  }
+fn closes_at(service: Chore) -> Moment {
+  :service(until) = service.task else panic("only a service has a window")
+  until
 }
 
 spec fn is_departure_of(state: State, chore: Chore, room: Room, now: Moment) -> Bool {

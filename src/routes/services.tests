@@ -471,3 +471,13 @@ test "of services that are equally urgent, the one that closes first is given fi
     }
   })
 }
+
+test "a service goes before the room of a party that's due just after it, even decades from now" {
+  with_rooms(2, boss => {
+    (ann, until) = (put_on_shift(boss, "ann", 48), each(4h, 24h * 365 * 50) + 30s)
+    depart(boss, 101)
+    expect ask_for_service(boss, 102, until: until, points: 3).status() == 200
+    _ = book(boss, until + 1s, `[["king"]]`, `["101"]`)
+    ann.expect_given(102, "service")
+  })
+}
