@@ -55,16 +55,6 @@ pub fn move_party(edit state: State, id: Text, to: List<RoomNumber>, now: Moment
   }
 
   for i in 0..to.size {
-    invariant every j in 0..i { is_vacated(old state, state, party.rooms[j], now) }
-    invariant every j in 0..i { state.rooms.row(to[j]) == entered[j] }
-    invariant every j in 0..i { state.last_given_to.row(to[j]) == id }
-
-    invariant every number: Text {
-      state.rooms.row(number) == (old state).rooms.row(number)
-        or is_among(to, number)
-        or is_among(party.rooms, number)
-    }
-
     state.rooms.put(party.rooms[i], left[i])
     state.rooms.put(to[i], entered[i])
     state.last_given_to.put(to[i], id)

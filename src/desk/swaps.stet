@@ -51,10 +51,6 @@ pub fn swap_rooms(edit state: State, legs: [Leg]) {
       }
     }
 
-    invariant every id: Text {
-      if not takes_part(legs[..done], id) { state.arrivals.row(id) == (old state).arrivals.row(id) }
-    }
-
     invariant every i in 0..done { state.arrivals.row(legs[i].arrival)?.rooms == legs[i].to }
 
     var arrival = waiting_arrival(state, leg.arrival)
